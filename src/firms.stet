@@ -1,16 +1,17 @@
 // The routes for firms, which are the bank's suppliers and their subcontractors.
 import error
 import json { Json }
-import server/http { Created, Reply, Request, Response, SignedIn }
+import server/http { Created, Reply, Request, Response }
 import server/verbs { Verbs }
+import ./access { Procurement }
 import ./state { database, Firm, Id, Name }
 
 pub fn add_routes(edit router: http.Router<Text>) { router.write("POST /firms", create) }
 
 data NamedFirm is Json { id: Id, name: Name }
 
-fn create(caller: SignedIn<Text>, request: Request, new: NamedFirm) -> Response {
-  database.write(request, caller, (state, _) => {
+fn create(by: Procurement, request: Request, new: NamedFirm) -> Response {
+  database.write(request, by.caller, (state, _) => {
     firm = Firm { name: new.name }
     if state.firms.has(new.id) { fail error.conflict("a firm has that id", code: "id_taken") }
     if state.firms.has_conflict(new.id, firm) {

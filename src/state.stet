@@ -2,6 +2,7 @@
 import unicode
 import server/saved_state { Tx }
 import server/store
+import ./access { Role }
 
 // Staff choose each id, so that a chain of them can be read as it is.
 pub type Id = Text
@@ -30,9 +31,15 @@ pub State is saved_state.Stored {
   keeps_members = true
 
   // This runs after every change, whichever route made it. If a rule is broken, nothing is saved.
-  fn rules(_before: State, after: State, edit tx: Tx) {
+  fn rules(before: State, after: State, edit tx: Tx) {
     // A new table won't compile until it's listed here.
     State { firms } = after
+
+    is_register_unchanged = firms.all_changes(before.firms, (_, _, _) => false)
+    tx.guard_rule(
+      "only procurement staff change the register",
+      tx.role == Role.procurement.number or is_register_unchanged,
+    )
 
     tx.guard_rule(
       "the quota of firms",

@@ -1,15 +1,11 @@
-// These tests run the real server on a simulated network, disk and clock.
-import server/scenarios { TestClient, anonymous, as_user, kill, start }
+import server/scenarios { kill, start }
+import ./scenes { hire, with_server }
 
-fn with_server(scene: fn()) { scenarios.run(main, scene) }
+with scenarios
 
-fn sign_up(name: Str) -> TestClient {
-  as_user(name).with_login(anonymous().post("/join", "name={name}&password={name}+password", :form))
-}
-
-test "a firm is recorded once, however its name is typed" with scenarios {
+test "a firm is recorded once, however its name is typed" {
   with_server(() => {
-    pat = sign_up("pat")
+    pat = hire("pat", "procurement")
     expect pat.post("/firms", `{"id":"acme","name":"Acme"}`).status() == 201
     kill()
     start([])

@@ -1,0 +1,40 @@
+import server/scenarios { anonymous }
+import ./scenes { add_person, hire, signed_in, try_log_in, with_server }
+
+with scenarios
+
+test "only an admin manages staff, and only procurement records a firm" {
+  with_server(() => {
+    (ada, pat, rita) = (signed_in("ada"), hire("pat", "procurement"), hire("rita", "risk_officer"))
+    expect ada.get("/staff").text_at("staff.2.role") == "risk_officer"
+    expect add_person(anonymous(), "eve", "admin").status() == 401
+    for person in [pat, rita] {
+      expect add_person(person, "eve", "procurement").status() == 403
+      expect person.get("/staff").status() == 403
+    }
+
+    for person in [ada, rita] {
+      expect person.post("/firms", `{"id":"acme","name":"Acme"}`).status() == 403
+    }
+  })
+}
+
+test "someone who has left is shut out" {
+  with_server(() => {
+    (ada, pat) = (signed_in("ada"), hire("pat", "procurement"))
+    expect ada.delete("/staff/{ada.get("/staff").text_at("staff.1.id")}").status() == 204
+    expect pat.post("/firms", `{"id":"acme","name":"Acme"}`).status() == 401
+    expect try_log_in("pat", "pat password").status() == 403
+    expect ada.delete("/staff/nobody").status() == 404
+  })
+}
+
+test "a person replaces the password that the admin gave them" {
+  with_server(() => {
+    pat = hire("pat", "procurement")
+    change = `{"old_password":"pat password","new_password":"only pat knows"}`
+    expect pat.post("/password", change).status() == 200
+    expect try_log_in("pat", "pat password").status() == 401
+    expect try_log_in("pat", "only pat knows").status() == 200
+  })
+}

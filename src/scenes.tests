@@ -1,0 +1,27 @@
+// Helpers for the tests that run the real server on a simulated network, disk and clock. Each of
+// those begins on 2027-03-01.
+import json
+import server/scenarios { Reply, TestClient, anonymous, as_user }
+import ./main
+
+pub fn with_server(scene: fn()) {
+  scenarios.run(main.main, settings: ["ADMIN_NAME=ada", "ADMIN_PASSWORD=ada password"], scene)
+}
+
+pub fn try_log_in(name: Str, password: Str) -> Reply {
+  anonymous().post("/login", json.object().put("name", name).put("password", password).finish())
+}
+
+pub fn signed_in(name: Str) -> TestClient {
+  as_user(name).with_login(try_log_in(name, "{name} password"))
+}
+
+pub fn add_person(admin: TestClient, name: Str, role: Str) -> Reply {
+  person = json.object().put("name", name).put("password", "{name} password").put("role", role)
+  admin.post("/staff", person.finish())
+}
+
+pub fn hire(name: Str, role: Str) -> TestClient {
+  expect add_person(signed_in("ada"), name, role).status() == 201
+  signed_in(name)
+}

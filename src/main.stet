@@ -12,10 +12,12 @@ import server/saved_state
 import ./access { Role }
 import ./accounts
 import ./firms
+import ./services
 import ./state { database }
 
 fn add_routes(edit router: http.Router<Text>) {
   accounts.add_routes(edit router)
+  services.add_routes(edit router)
   firms.add_routes(edit router)
   router.health("/healthz", () => true)
 }

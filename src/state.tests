@@ -14,6 +14,7 @@ fn is_allowed(role: Role, make_edit: fn(edit State)) -> Bool {
 test "only procurement staff change the register" {
   role = each(Role.all)
   expect is_allowed(role, state => state.firms.remove("acme")) == (role is :procurement)
+  expect is_allowed(role, state => add_services(edit state, 1)) == (role is :procurement)
 }
 
 fn add_firms(edit state: State, count: Int) {
@@ -23,4 +24,15 @@ fn add_firms(edit state: State, count: Int) {
 test "there are at most 10,000 firms" {
   expect is_allowed(:procurement, state => add_firms(edit state, 9_999))
   expect not is_allowed(:procurement, state => add_firms(edit state, 10_000))
+}
+
+fn add_services(edit state: State, count: Int) {
+  for n in 0..count {
+    state.services.insert("s{n}", Service { name: "S{n}", criticality: :low })
+  }
+}
+
+test "there are at most 2,000 services" {
+  expect is_allowed(:procurement, state => add_services(edit state, 2_000))
+  expect not is_allowed(:procurement, state => add_services(edit state, 2_001))
 }

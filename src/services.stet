@@ -1,0 +1,76 @@
+// The routes for the bank's own services.
+import error
+import json { Json }
+import server/http { Created, Reply, Request, Response, SignedIn }
+import server/verbs { Verbs }
+import ./access { Procurement }
+import ./paging { Page, Wanted }
+import ./policy { Tier }
+import ./state { database, Id, Name, Service, State }
+
+pub fn add_routes(edit router: http.Router<Text>) {
+  router.read("GET /services", list)
+  router.read("GET /services/:id", show)
+  router.write("POST /services", create)
+  router.write("PATCH /services/:id", change)
+  router.write("DELETE /services/:id", remove)
+}
+
+data ServiceView is Json { id: Text, name: Text, criticality: Tier }
+
+fn view(state: State, id: Str) -> ServiceView {
+  service = error.found(state.services.get(id))
+  ServiceView { id, name: service.name, criticality: service.criticality }
+}
+
+fn list(_: SignedIn<Text>, request: Request, wanted: Wanted) -> Page<ServiceView> {
+  database.read(request, state => {
+    paging.of(state.services.all().page(wanted.cursor, wanted.limit, (id, _) => view(state, id)))
+  })
+}
+
+fn show(_: SignedIn<Text>, request: Request, id: Str) -> ServiceView {
+  database.read(request, state => view(state, id))
+}
+
+fn save(edit state: State, id: Str, take service: Service) {
+  if state.services.has_conflict(id, service) {
+    fail error.conflict("a service has that name", code: "name_taken")
+  }
+
+  state.services.put(id, service)
+}
+
+data NewService is Json { id: Id, name: Name, criticality: Tier }
+
+fn create(by: Procurement, request: Request, new: NewService) -> Response {
+  database.write(request, by.caller, (state, _) => {
+    if state.services.has(new.id) {
+      fail error.conflict("a service has that id", code: "id_taken")
+    }
+
+    save(edit state, new.id, Service { name: new.name, criticality: new.criticality })
+    Created(view(state, new.id)).respond()
+  })
+}
+
+data ServiceChange { name: Name?, criticality: Tier? }
+ServiceChange is Json { null_is_none = false }
+
+fn change(by: Procurement, request: Request, id: Str, wanted: ServiceChange) -> Response {
+  database.write(request, by.caller, (state, _) => {
+    var service = error.found(state.services.get(id))
+    if wanted.name is some(name) { service.name = name }
+    if wanted.criticality is some(criticality) { service.criticality = criticality }
+    save(edit state, id, service)
+    http.json_of(200, view(state, id))
+  })
+}
+
+fn remove(by: Procurement, request: Request, id: Str) -> Response {
+  database.write(request, by.caller, (state, _) => {
+    if not state.services.has(id) { fail error.not_found() }
+    state.services.remove(id)
+    http.empty(204)
+  })
+}

@@ -15,3 +15,14 @@ test "a firm is recorded once, however its name is typed" {
     expect pat.post("/firms", `{"id":"other","name":" "}`).status() == 400
   })
 }
+
+test "a firm is renamed, but not to another's name" {
+  with_server(() => {
+    pat = hire("pat", "procurement")
+    scenes.add_firms(pat, ["acme", "cloud"])
+    expect pat.patch("/firms/acme", `{"name":"Acme Ltd"}`).status() == 200
+    expect pat.get("/firms/acme").text_at("name") == "Acme Ltd"
+    expect pat.patch("/firms/cloud", `{"name":"acme ltd"}`).text_at("error") == "name_taken"
+    expect pat.patch("/firms/ghost", `{"name":"Ghost"}`).status() == 404
+  })
+}

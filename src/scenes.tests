@@ -25,3 +25,25 @@ pub fn hire(name: Str, role: Str) -> TestClient {
   expect add_person(signed_in("ada"), name, role).status() == 201
   signed_in(name)
 }
+
+pub fn add_firms(buyer: TestClient, ids: [Str]) {
+  for id in ids {
+    expect buyer.post("/firms", json.object().put("id", id).put("name", id).finish()).status()
+      == 201
+  }
+}
+
+pub fn add_service(buyer: TestClient, id: Str, criticality: Str, suppliers: [Str]) {
+  service = json.object().put("id", id).put("name", id).put("criticality", criticality)
+  expect buyer.post("/services", service.finish()).status() == 201
+  for firm in suppliers {
+    expect buyer.put("/services/{id}/suppliers/{firm}", "").status() == 204
+  }
+}
+
+// Has each of these firms subcontract to the next.
+pub fn link(buyer: TestClient, chain: [Str]) {
+  for i in 1..chain.size {
+    expect buyer.put("/firms/{chain[i - 1]}/subcontractors/{chain[i]}", "").status() == 204
+  }
+}

@@ -16,11 +16,12 @@ pub fn add_routes(edit router: http.Router<Text>) {
   router.write("DELETE /services/:id", remove)
 }
 
-data ServiceView is Json { id: Text, name: Text, criticality: Tier }
+data ServiceView is Json { id: Text, name: Text, criticality: Tier, suppliers: List<Text> }
 
 fn view(state: State, id: Str) -> ServiceView {
   service = error.found(state.services.get(id))
-  ServiceView { id, name: service.name, criticality: service.criticality }
+  suppliers = state.suppliers_of(id)
+  ServiceView { id, name: service.name, criticality: service.criticality, suppliers }
 }
 
 fn list(_: SignedIn<Text>, request: Request, wanted: Wanted) -> Page<ServiceView> {
@@ -71,6 +72,7 @@ fn remove(by: Procurement, request: Request, id: Str) -> Response {
   database.write(request, by.caller, (state, _) => {
     if not state.services.has(id) { fail error.not_found() }
     state.services.remove(id)
+    _ = state.suppliers.remove_range(:under(id))
     http.empty(204)
   })
 }

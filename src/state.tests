@@ -4,7 +4,10 @@
 // Returns whether the rules let someone in `role` make this edit to a small bank's data.
 fn is_allowed(role: Role, make_edit: fn(edit State)) -> Bool {
   var before = State {}
-  before.firms.insert("acme", Firm { name: "Acme" })
+  before.services.insert("payments", Service { name: "Payments", criticality: :critical })
+  for id in ["acme", "cloud", "spare"] { before.firms.insert(id, Firm { name: id }) }
+  before.suppliers.insert(("payments", "acme"), Link {})
+  before.subcontractors.insert(("acme", "cloud"), Link {})
   var after = copy before, tx = saved_state.fake_tx("ann", Moment.epoch(), role.number)
   make_edit(edit after)
   saved_state.run_rules(before, after, edit tx)
@@ -13,8 +16,25 @@ fn is_allowed(role: Role, make_edit: fn(edit State)) -> Bool {
 
 test "only procurement staff change the register" {
   role = each(Role.all)
-  expect is_allowed(role, state => state.firms.remove("acme")) == (role is :procurement)
+  expect is_allowed(role, state => state.firms.remove("spare")) == (role is :procurement)
   expect is_allowed(role, state => add_services(edit state, 1)) == (role is :procurement)
+  expect is_allowed(role, state => state.suppliers.remove(("payments", "acme")))
+    == (role is :procurement)
+  expect is_allowed(role, state => state.subcontractors.remove(("acme", "cloud")))
+    == (role is :procurement)
+}
+
+test "a link never leads to or from something that isn't recorded" {
+  for key in [("payments", "ghost"), ("ghost", "acme")] {
+    expect not is_allowed(:procurement, state => state.suppliers.insert(key, Link {}))
+  }
+
+  for key in [("acme", "ghost"), ("ghost", "acme")] {
+    expect not is_allowed(:procurement, state => state.subcontractors.insert(key, Link {}))
+  }
+
+  expect not is_allowed(:procurement, state => state.services.remove("payments"))
+  expect not is_allowed(:procurement, state => state.firms.remove("cloud"))
 }
 
 fn add_firms(edit state: State, count: Int) {
@@ -22,8 +42,8 @@ fn add_firms(edit state: State, count: Int) {
 }
 
 test "there are at most 10,000 firms" {
-  expect is_allowed(:procurement, state => add_firms(edit state, 9_999))
-  expect not is_allowed(:procurement, state => add_firms(edit state, 10_000))
+  expect is_allowed(:procurement, state => add_firms(edit state, 9_997))
+  expect not is_allowed(:procurement, state => add_firms(edit state, 9_998))
 }
 
 fn add_services(edit state: State, count: Int) {
@@ -33,6 +53,18 @@ fn add_services(edit state: State, count: Int) {
 }
 
 test "there are at most 2,000 services" {
-  expect is_allowed(:procurement, state => add_services(edit state, 2_000))
-  expect not is_allowed(:procurement, state => add_services(edit state, 2_001))
+  expect is_allowed(:procurement, state => add_services(edit state, 1_999))
+  expect not is_allowed(:procurement, state => add_services(edit state, 2_000))
+}
+
+fn add_links(edit state: State, count: Int) {
+  add_firms(edit state, 500)
+  for n in 0..count {
+    state.subcontractors.insert(("f{n / 250}", "f{250 + n % 250}"), Link {})
+  }
+}
+
+test "there are at most 50,000 links" {
+  expect is_allowed(:procurement, state => add_links(edit state, 49_998))
+  expect not is_allowed(:procurement, state => add_links(edit state, 49_999))
 }

@@ -1,0 +1,159 @@
+// Where one firm stands, and when that makes its next review due.
+import json { Json }
+import time { Date }
+import server/store
+import ./policy { Tier }
+
+// Why a firm has its tier. `service` is the most critical of those that rely on it, and `chain` has
+// the firms from that service's supplier down to this one.
+pub data Reliance {
+  tier: Tier,
+  service_count: Size,
+  service: Text,
+  criticality: Tier,
+  chain: List<Text>,
+}
+
+// A day that has come. The limit leaves room in the calendar for a deadline after it.
+pub type Day = Date where it.year < 9_990, "can't be in the future"
+
+// The days that deadlines count from. `open_incident` is that of the earliest incident that no
+// review has covered.
+pub data History { recorded_on: Day, last_review: Day? = none, open_incident: Day? = none }
+
+pub type Trigger = first_review | periodic_review | incident
+pub Trigger is Json
+
+pub data Due { on: Date, trigger: Trigger, counted_from: Date }
+
+// A review can still be done on the day that it's due.
+pub fn Due.is_overdue(self, today: Date) -> Bool {
+  claim result == (today > @on)
+
+  @on < today
+}
+
+// Returns when a firm with this history is due for review, if it's in this tier.
+pub fn due_at(tier: Tier, history: History) -> Due {
+  claim never panics
+  claim history.last_review is none
+    or history.last_review is some(day)
+      and day.plus_months(tier.months) is some(end)
+      and result.on <= end
+  claim history.last_review is not none
+    or history.recorded_on.plus_days(tier.notice_days) is some(end) and result.on <= end
+  claim history.open_incident is none
+    or history.open_incident is some(day)
+      and day.plus_days(tier.notice_days) is some(end)
+      and result.on <= end
+
+  // It's no earlier than it has to be, and says which of those set it.
+  claim match result.trigger {
+    :first_review => history.last_review is none and result.counted_from == history.recorded_on
+    :periodic_review => history.last_review == result.counted_from
+    :incident => history.open_incident == result.counted_from
+  }
+
+  claim result.on
+    == if result.trigger is :periodic_review {
+      result.counted_from.plus_months(tier.months)
+    } else {
+      result.counted_from.plus_days(tier.notice_days)
+    }
+
+  routine = if history.last_review is some(day) {
+    due_after(day, :periodic_review, tier)
+  } else {
+    due_after(history.recorded_on, :first_review, tier)
+  }
+
+  urgent = due_after(history.open_incident else return routine, :incident, tier)
+  if urgent.on < routine.on { urgent } else { routine }
+}
+
+fn due_after(day: Day, trigger: Trigger, tier: Tier) -> Due {
+  on = match trigger {
+    :periodic_review => day.plus_months(tier.months)
+    :first_review | :incident => day.plus_days(tier.notice_days)
+  }
+
+  Due { on: on else panic("a Day leaves room for a deadline"), trigger, counted_from: day }
+}
+
+pub proof fn a_higher_tier_is_never_due_later(lower: Tier, higher: Tier, history: History) {
+  require lower.rank <= higher.rank
+  claim due_at(higher, history).on <= due_at(lower, history).on
+}
+
+// A tier that the firm lost, and the day that it did.
+pub data Lowering { from: Reliance, on: Date }
+
+// No deadline is stored. It's worked out from these facts, so it comes out right even when a review
+// or an incident is logged late. `reliance` is none while no service relies on the firm.
+pub type Standing {
+  pub history: History,
+  pub readonly reliance: Reliance? = none,
+  pub readonly lowerings: List<Lowering> = [],
+}
+
+pub Standing is store.Row
+
+pub fn Standing.new(recorded_on: Day) -> Standing { Standing { history: History { recorded_on } } }
+
+// `lowered_on` is set if `reliance` has ended, and the review was already overdue by then.
+pub data Deadline { due: Due, reliance: Reliance, lowered_on: Date? = none }
+
+// Whether there's a deadline on or before this day.
+pub spec fn is_due_by(deadline: Deadline?, day: Date) -> Bool {
+  deadline is some(found) and found.due.on <= day
+}
+
+// Whether the firm really has or had the tier that this deadline names, and owes a review for it.
+spec fn Standing.explains(self, deadline: Deadline) -> Bool {
+  deadline.due == due_at(deadline.reliance.tier, @history)
+    and if deadline.lowered_on is some(on) {
+      deadline.due.on < on and @lowerings.has(Lowering { from: deadline.reliance, on })
+    } else {
+      @reliance == deadline.reliance
+    }
+}
+
+// Returns the earliest review that the firm owes, or none if it owes none.
+pub fn Standing.deadline(self) -> Deadline? {
+  claim never panics
+  claim if @reliance is some(current) { is_due_by(result, due_at(current.tier, @history).on) }
+  claim every lowering in @lowerings {
+    missed = due_at(lowering.from.tier, @history).on
+    missed >= lowering.on or is_due_by(result, missed)
+  }
+
+  claim if result is some(deadline) { @explains(deadline) }
+
+  var earliest =
+    @reliance.map(reliance => Deadline { due: due_at(reliance.tier, @history), reliance })
+  for lowering in @lowerings {
+    due = due_at(lowering.from.tier, @history)
+    if not due.is_overdue(lowering.on) { continue }
+    if earliest is some(found) and found.due.on <= due.on { continue }
+    earliest = Deadline { due, reliance: lowering.from, lowered_on: lowering.on }
+  }
+
+  earliest
+}
+
+pub fn Standing.set_reliance(edit self, take reliance: Reliance?, today: Date) {
+  claim @reliance == old reliance and @history == old @history
+
+  // A review that's overdue stays due, and no later than it was.
+  claim if (old self).deadline() is some(owed) and owed.due.on < today {
+    is_due_by(@deadline(), owed.due.on)
+  }
+
+  if @reliance is some(from) and (reliance?.tier.rank else 0) < from.tier.rank {
+    // This lowering holds whatever an earlier one from the same tier did, so the list stays short.
+    @lowerings.retain(earlier => earlier.from.tier != from.tier or earlier.on > today)
+    @lowerings.push(Lowering { from, on: today })
+  }
+
+  @reliance = reliance
+}

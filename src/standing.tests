@@ -1,0 +1,74 @@
+fn day(text: Str) -> Day {
+  Day.of(Date.parse(text) else panic("that isn't a date")) else panic("that's too late")
+}
+
+fn relied_on_at(tier: Tier) -> Reliance {
+  Reliance { tier, service_count: 1, service: tier.name, criticality: tier, chain: ["acme"] }
+}
+
+// A critical firm whose review is due on 2027-02-28.
+fn reviewed_in_august() -> Standing {
+  var standing = Standing(day("2026-01-01"))
+  standing.history.last_review = day("2026-08-31")
+  standing.set_reliance(relied_on_at(:critical), day("2026-09-01"))
+  standing
+}
+
+fn Standing.due_on(self) -> Text {
+  @deadline().map(deadline => "{deadline.due.on}") else "never"
+}
+
+test "each tier has its own deadlines" {
+  new = History { recorded_on: day("2027-01-01") }
+  reviewed = History { ..new, last_review: day("2027-01-31") }
+  troubled = History { ..reviewed, open_incident: day("2027-02-01") }
+  expect Tier.all.map(tier => "{due_at(tier, new).on}")
+    == ["2027-04-01", "2027-03-02", "2027-01-31", "2027-01-15"]
+  expect Tier.all.map(tier => "{due_at(tier, reviewed).on}")
+    == ["2030-01-31", "2029-01-31", "2028-01-31", "2027-07-31"]
+  expect Tier.all.map(tier => "{due_at(tier, troubled).on}")
+    == ["2027-05-02", "2027-04-02", "2027-03-03", "2027-02-15"]
+}
+
+test "an incident never postpones a review" {
+  var standing = reviewed_in_august()
+  standing.history.open_incident = day("2027-02-27")
+  expect standing.due_on() == "2027-02-28" and standing.deadline()?.due.trigger == :periodic_review
+}
+
+test "lowering a tier relaxes a review until the day that it's due, and not after" {
+  var in_time = reviewed_in_august(), too_late = reviewed_in_august()
+  in_time.set_reliance(relied_on_at(:high), day("2027-02-28"))
+  too_late.set_reliance(relied_on_at(:high), day("2027-03-01"))
+  expect in_time.due_on() == "2027-08-31" and too_late.due_on() == "2027-02-28"
+  expect too_late.deadline()?.reliance == relied_on_at(:critical)
+}
+
+test "an overdue review outlasts every reliance, until a recent enough one is logged" {
+  var standing = reviewed_in_august()
+  standing.set_reliance(relied_on_at(:low), day("2027-06-01"))
+  standing.set_reliance(none, day("2027-06-02"))
+  expect standing.due_on() == "2027-02-28"
+  standing.history.last_review = day("2026-10-01")
+  expect standing.due_on() == "2027-04-01"
+  standing.history.last_review = day("2027-06-03")
+  expect standing.due_on() == "never"
+}
+
+test "an overdue review outlasts a clock that's set back" {
+  var standing = reviewed_in_august()
+  standing.set_reliance(none, day("2027-06-01"))
+  standing.set_reliance(relied_on_at(:critical), day("2027-01-01"))
+  standing.set_reliance(none, day("2027-01-01"))
+  expect standing.due_on() == "2027-02-28"
+}
+
+test "a tier that goes up and down is remembered once" {
+  var standing = reviewed_in_august()
+  for _ in 0..5 {
+    standing.set_reliance(none, day("2027-01-01"))
+    standing.set_reliance(relied_on_at(:critical), day("2027-01-01"))
+  }
+
+  expect standing.lowerings.size == 1
+}

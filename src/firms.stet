@@ -1,10 +1,13 @@
 // The routes for firms, which are the bank's suppliers and their subcontractors.
 import error
 import json { Json }
+import time { Date }
 import server/http { Created, Reply, Request, Response, SignedIn }
 import server/verbs { Verbs }
 import ./access { Procurement }
+import ./deadlines { DeadlineView, RelianceView }
 import ./paging { Page, Wanted }
+import ./standing
 import ./state { database, Firm, Id, Name, State }
 
 pub fn add_routes(edit router: http.Router<Text>) {
@@ -15,21 +18,42 @@ pub fn add_routes(edit router: http.Router<Text>) {
   router.write("DELETE /firms/:id", remove)
 }
 
-data FirmView is Json { id: Text, name: Text, subcontractors: List<Text> }
+// `reliance` is what relies on the firm today, which may be less than when its review fell due.
+data FirmView {
+  id: Text,
+  name: Text,
+  subcontractors: List<Text>,
+  last_review: Date?,
+  reliance: RelianceView?,
+  deadline: DeadlineView?,
+}
 
-fn view(state: State, id: Str) -> FirmView {
-  firm = error.found(state.firms.get(id))
-  FirmView { id, name: firm.name, subcontractors: state.subcontractors_of(id) }
+FirmView is Json { writes_null = true }
+
+fn view(state: State, id: Str, today: Date) -> FirmView {
+  name = error.found(state.firms.get(id)).name
+  firm = state.standing_of(id)
+  FirmView {
+    id,
+    name,
+    subcontractors: state.subcontractors_of(id),
+    last_review: firm.history.last_review,
+    reliance: firm.reliance.map(reliance => deadlines.reliance_view(reliance)),
+    deadline: firm.deadline().map(deadline => deadlines.view(id, deadline, today)),
+  }
 }
 
 fn list(_: SignedIn<Text>, request: Request, wanted: Wanted) -> Page<FirmView> {
+  today = standing.day_of(Clock.now())
   database.read(request, state => {
-    paging.of(state.firms.all().page(wanted.cursor, wanted.limit, (id, _) => view(state, id)))
+    rows = state.firms.all()
+    paging.of(rows.page(wanted.cursor, wanted.limit, (id, _) => view(state, id, today)))
   })
 }
 
 fn show(_: SignedIn<Text>, request: Request, id: Str) -> FirmView {
-  database.read(request, state => view(state, id))
+  today = standing.day_of(Clock.now())
+  database.read(request, state => view(state, id, today))
 }
 
 fn save(edit state: State, id: Str, take firm: Firm) {
@@ -40,13 +64,13 @@ fn save(edit state: State, id: Str, take firm: Firm) {
   state.firms.put(id, firm)
 }
 
-data NewFirm is Json { id: Id, name: Name }
+data NamedFirm is Json { id: Id, name: Name }
 
-fn create(by: Procurement, request: Request, new: NewFirm) -> Response {
+fn create(by: Procurement, request: Request, new: NamedFirm) -> Response {
   database.write(request, by.caller, (state, _) => {
     if state.firms.has(new.id) { fail error.conflict("a firm has that id", code: "id_taken") }
     save(edit state, new.id, Firm { name: new.name })
-    Created(view(state, new.id)).respond()
+    Created(new).respond()
   })
 }
 
@@ -56,7 +80,7 @@ fn rename(by: Procurement, request: Request, id: Str, new: NewName) -> Response 
   database.write(request, by.caller, (state, _) => {
     firm = error.found(state.firms.get(id))
     save(edit state, id, Firm { ..firm, name: new.name })
-    http.json_of(200, view(state, id))
+    http.json_of(200, NamedFirm { id, name: new.name })
   })
 }
 
@@ -66,6 +90,10 @@ fn remove(by: Procurement, request: Request, id: Str) -> Response {
     if not state.firms.has(id) { fail error.not_found() }
     if state.is_linked(id) {
       fail error.conflict("the firm still has links", code: "linked")
+    }
+
+    if state.standing_of(id).deadline() is not none {
+      fail error.conflict("the firm's review is overdue", code: "review_overdue")
     }
 
     state.firms.remove(id)

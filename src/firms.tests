@@ -26,3 +26,14 @@ test "a firm is renamed, but not to another's name" {
     expect pat.patch("/firms/ghost", `{"name":"Ghost"}`).status() == 404
   })
 }
+
+test "a firm with an overdue review can't be removed, even with no links" {
+  with_server(() => {
+    pat = hire("pat", "procurement")
+    scenes.add_firms(pat, ["acme"])
+    scenes.add_service(pat, "payments", "critical", ["acme"])
+    scenarios.wait(15 * scenarios.day)
+    expect pat.delete("/services/payments").status() == 204
+    expect pat.delete("/firms/acme").text_at("error") == "review_overdue"
+  })
+}

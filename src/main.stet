@@ -11,6 +11,7 @@ import server/members
 import server/saved_state
 import ./access { Role }
 import ./accounts
+import ./deadlines
 import ./firms
 import ./links
 import ./services
@@ -21,6 +22,7 @@ fn add_routes(edit router: http.Router<Text>) {
   services.add_routes(edit router)
   firms.add_routes(edit router)
   links.add_routes(edit router)
+  deadlines.add_routes(edit router)
   router.health("/healthz", () => true)
 }
 

@@ -17,6 +17,10 @@ pub data Reliance {
 // A day that has come. The limit leaves room in the calendar for a deadline after it.
 pub type Day = Date where it.year < 9_990, "can't be in the future"
 
+pub fn day_of(now: Moment) -> Day {
+  Day.of(time.date(now)) else panic("the clock is thousands of years fast")
+}
+
 // The days that deadlines count from. `open_incident` is that of the earliest incident that no
 // review has covered.
 pub data History { recorded_on: Day, last_review: Day? = none, open_incident: Day? = none }

@@ -1,9 +1,12 @@
 // The stored data, and the rules that every change to it has to follow.
+import time { Date }
 import unicode
 import server/saved_state { Tx }
 import server/store
 import ./access { Role }
 import ./policy { Tier }
+import ./schedule
+import ./standing { Standing }
 
 // Staff choose each id, so that a chain of them can be read as it is.
 pub type Id = Text
@@ -44,11 +47,22 @@ pub LinkIndexes is store.Indexes<(Text, Text), Link> {
 
 pub type Links = store.Table<(Text, Text), Link, store.InMemory, LinkIndexes>
 
+pub data StandingIndexes { due_on: store.Index<Date> }
+
+pub StandingIndexes is store.Indexes<Text, Standing> {
+  fn add_keys(edit self, _id: Text, firm: Standing) {
+    if firm.deadline() is some(deadline) { @due_on.add(deadline.due.on) }
+  }
+}
+
 pub type State {
   pub services: store.Table<Text, Service, store.InMemory, ServiceIndexes> = store.Table(),
   pub firms: store.Table<Text, Firm, store.InMemory, FirmIndexes> = store.Table(),
   pub suppliers: Links = store.Table(),
   pub subcontractors: Links = store.Table(),
+
+  // By firm. Only schedule.stet writes these.
+  pub standings: store.Table<Text, Standing, store.InMemory, StandingIndexes> = store.Table(),
 }
 
 pub State is store.Tables
@@ -63,46 +77,81 @@ pub fn State.subcontractors_of(self, firm: Str) -> List<Text> {
   @subcontractors.all().under(firm).keys().map(key => key.1)
 }
 
+pub fn State.standing_of(self, firm: Str) -> Standing {
+  @standings.get(firm) else panic("every firm has a standing")
+}
+
 pub fn State.is_linked(self, firm: Str) -> Bool {
   @suppliers.count_by(it => it.used, firm) > 0
     or @subcontractors.count_by(it => it.used, firm) > 0
     or @subcontractors.count_under(firm) > 0
 }
 
+// Whether the change since `before` has left no link with a missing end.
+pub fn State.keeps_links_whole(self, before: State) -> Bool {
+  @suppliers.all_changes(before.suppliers, ((service, firm), _, link) => {
+    link is none or (@services.has(service) and @firms.has(firm))
+  })
+    and @subcontractors.all_changes(before.subcontractors, ((user, firm), _, link) => {
+      link is none or (@firms.has(user) and @firms.has(firm))
+    })
+    and changed_keys(before.services, @services)
+      .all(id => @services.has(id) or @suppliers.count_under(id) == 0)
+    and changed_keys(before.firms, @firms).all(id => @firms.has(id) or not @is_linked(id))
+}
+
+// Returns the keys of the rows that a change has added, edited or removed.
+pub fn changed_keys<K: store.SavedKey, V: Copy + Owned + Equal, By: store.Indexes<K, V>>(
+  before: store.Table<K, V, store.InMemory, By>,
+  after: store.Table<K, V, store.InMemory, By>,
+) -> List<K> {
+  var keys = List<K>()
+  _ = after.all_changes(before, (key, _, _) => {
+    keys.push(key)
+    true
+  })
+
+  keys
+}
+
+pub fn is_unchanged<K: store.SavedKey, V: Copy + Owned + Equal, By: store.Indexes<K, V>>(
+  before: store.Table<K, V, store.InMemory, By>,
+  after: store.Table<K, V, store.InMemory, By>,
+) -> Bool {
+  after.all_changes(before, (_, _, _) => false)
+}
+
 pub State is saved_state.Stored {
   keeps_members = true
+
+  fn add_to_change(before: State, edit after: State, edit tx: Tx) {
+    schedule.update(before, edit after, edit tx)
+  }
 
   // This runs after every change, whichever route made it. If a rule is broken, nothing is saved.
   fn rules(before: State, after: State, edit tx: Tx) {
     // A new table won't compile until it's listed here.
-    State { services, firms, suppliers, subcontractors } = after
+    State { services, firms, suppliers, subcontractors, standings } = after
 
-    is_register_unchanged = services.all_changes(before.services, (_, _, _) => false)
-      and firms.all_changes(before.firms, (_, _, _) => false)
-      and suppliers.all_changes(before.suppliers, (_, _, _) => false)
-      and subcontractors.all_changes(before.subcontractors, (_, _, _) => false)
+    today = standing.day_of(tx.now)
+    keeps_overdue = standings.all_changes(before.standings, (_, earlier, later) => {
+      owed = earlier?.deadline() else return true
+      not owed.due.is_overdue(today)
+        or (later?.deadline() is some(kept) and kept.due.on <= owed.due.on)
+    })
+
+    tx.guard_rule("an overdue review stays due", keeps_overdue)
+
+    is_register_unchanged = is_unchanged(before.services, services)
+      and is_unchanged(before.firms, firms)
+      and is_unchanged(before.suppliers, suppliers)
+      and is_unchanged(before.subcontractors, subcontractors)
     tx.guard_rule(
       "only procurement staff change the register",
       tx.role == Role.procurement.number or is_register_unchanged,
     )
 
-    new_links_are_whole = suppliers.all_changes(before.suppliers, ((service, firm), _, link) => {
-      link is none or (services.has(service) and firms.has(firm))
-    })
-      and subcontractors.all_changes(before.subcontractors, ((user, firm), _, link) => {
-        link is none or (firms.has(user) and firms.has(firm))
-      })
-
-    tx.guard_rule("a new link joins things that are recorded", new_links_are_whole)
-
-    no_loose_ends = services.all_changes(before.services, (id, _, service) => {
-      service is not none or suppliers.count_under(id) == 0
-    })
-      and firms.all_changes(
-        before.firms,
-        (id, _, firm) => firm is not none or not after.is_linked(id),
-      )
-    tx.guard_rule("what's removed leaves no links behind", no_loose_ends)
+    tx.guard_rule("a link joins things that are recorded", after.keeps_links_whole(before))
 
     tx.guard_rule(
       "the quota of links",

@@ -1,14 +1,19 @@
 // These tests break each rule in `State.rules` on purpose. The routes never do, so nothing else
 // would notice if a rule were weakened or removed.
 
-// Returns whether the rules let someone in `role` make this edit to a small bank's data.
+// Returns whether the rules let someone in `role` make this edit to a small bank's data, in which
+// the first reviews of acme and cloud are overdue.
 fn is_allowed(role: Role, make_edit: fn(edit State)) -> Bool {
   var before = State {}
+  empty = copy before
   before.services.insert("payments", Service { name: "Payments", criticality: :critical })
   for id in ["acme", "cloud", "spare"] { before.firms.insert(id, Firm { name: id }) }
   before.suppliers.insert(("payments", "acme"), Link {})
   before.subcontractors.insert(("acme", "cloud"), Link {})
-  var after = copy before, tx = saved_state.fake_tx("ann", Moment.epoch(), role.number)
+  var first_tx = saved_state.fake_tx("ann", Moment.epoch())
+  schedule.update(empty, edit before, edit first_tx)
+
+  var after = copy before, tx = saved_state.fake_tx("ann", Moment.epoch() + 30 * 24h, role.number)
   make_edit(edit after)
   saved_state.run_rules(before, after, edit tx)
   tx.broken_rule is none
@@ -67,4 +72,14 @@ fn add_links(edit state: State, count: Int) {
 test "there are at most 50,000 links" {
   expect is_allowed(:procurement, state => add_links(edit state, 49_998))
   expect not is_allowed(:procurement, state => add_links(edit state, 49_999))
+}
+
+test "an overdue review stays due" {
+  role = each(Role.all)
+  expect not is_allowed(role, state => state.standings.remove("cloud"))
+  expect not is_allowed(role, state => {
+    _ = state.standings.update("cloud", firm => {
+      firm.history.recorded_on = firm.history.recorded_on.with_day(2)
+    })
+  })
 }

@@ -1,0 +1,78 @@
+// The list of review deadlines, and how a deadline and its explanation are sent.
+import json { Json }
+import time { Date }
+import server/http { Request, SignedIn }
+import server/verbs { Verbs }
+import ./paging { Page, PageSize }
+import ./policy { Tier }
+import ./standing { Deadline, Reliance, Trigger }
+import ./state { database }
+
+pub fn add_routes(edit router: http.Router<Text>) { router.read("GET /deadlines", list) }
+
+pub data RelianceView is Json {
+  tier: Tier,
+  review_every_months: Int,
+  service: Text,
+  criticality: Tier,
+  chain: List<Text>,
+  service_count: Int,
+  raised_by_sharing: Bool,
+}
+
+pub fn reliance_view(reliance: Reliance) -> RelianceView {
+  Reliance { tier, service_count, service, criticality, chain } = reliance
+  RelianceView {
+    tier,
+    review_every_months: tier.months,
+    service,
+    criticality,
+    chain,
+    service_count,
+    raised_by_sharing: tier != criticality,
+  }
+}
+
+pub data DeadlineView {
+  firm: Text,
+  due_on: Date,
+  overdue: Bool,
+  trigger: Trigger,
+  counted_from: Date,
+  because: RelianceView,
+  tier_lowered_on: Date?,
+}
+
+pub DeadlineView is Json { writes_null = true }
+
+pub fn view(firm: Str, deadline: Deadline, today: Date) -> DeadlineView {
+  DeadlineView {
+    firm,
+    due_on: deadline.due.on,
+    overdue: deadline.due.is_overdue(today),
+    trigger: deadline.due.trigger,
+    counted_from: deadline.due.counted_from,
+    because: reliance_view(deadline.reliance),
+    tier_lowered_on: deadline.lowered_on,
+  }
+}
+
+data Wanted is http.Query {
+  due_by: Date?,
+  overdue: Bool = false,
+  cursor: Text = "",
+  limit: PageSize = 50,
+}
+
+// The earliest come first.
+fn list(_: SignedIn<Text>, request: Request, wanted: Wanted) -> Page<DeadlineView> {
+  today = standing.day_of(Clock.now())
+  database.read(request, state => {
+    var rows = state.standings.all_by(it => it.due_on)
+    if wanted.due_by is some(last) { rows = rows.through(last) }
+    if wanted.overdue { rows = rows.before(today) }
+    paging.of(rows.page(wanted.cursor, wanted.limit, (id, firm) => {
+      view(id, firm.deadline() else panic("only a firm with a deadline is in the index"), today)
+    }))
+  })
+}

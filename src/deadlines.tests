@@ -1,0 +1,81 @@
+import server/scenarios { day, kill, start, wait }
+import ./scenes { add_firms, add_service, hire, link, with_server }
+
+with scenarios
+
+test "a deadline comes with the chain that explains it" {
+  with_server(() => {
+    pat = hire("pat", "procurement")
+    add_firms(pat, ["acme", "cloud", "power", "unused"])
+    add_service(pat, "payments", "critical", ["acme"])
+    link(pat, ["acme", "cloud", "power"])
+    expect pat.get("/deadlines").int_at("items.size") == 3
+    expect pat.get("/firms/unused").json_at("deadline") == "null"
+    expect pat.get("/deadlines").json_at("items.2") == pat.get("/firms/power").json_at("deadline")
+    expect pat.get("/firms/power").json_at("deadline")
+      == `{"firm":"power","due_on":"2027-03-15","overdue":false,"trigger":"first_review",`
+        + `"counted_from":"2027-03-01","because":{"tier":"critical","review_every_months":6,`
+        + `"service":"payments","criticality":"critical","chain":["acme","cloud","power"],`
+        + `"service_count":1,"raised_by_sharing":false},"tier_lowered_on":null}`
+  })
+}
+
+test "a third service raises a shared subcontractor, and a third path doesn't" {
+  with_server(() => {
+    pat = hire("pat", "procurement")
+    add_firms(pat, ["a", "b", "c", "cloud"])
+    for id in ["a", "b", "c"] { link(pat, [id, "cloud"]) }
+    add_service(pat, "cards", "medium", ["a", "b"])
+    add_service(pat, "loans", "low", ["b", "cloud"])
+    expect pat.get("/firms/cloud").text_at("reliance.tier") == "medium"
+
+    add_service(pat, "post", "low", ["c"])
+    first = pat.get("/deadlines")
+    expect first.text_at("items.0.firm") == "cloud"
+      and first.text_at("items.0.because.tier") == "high"
+    expect first.json_at("items.0.because.raised_by_sharing") == "true"
+    expect pat.get("/deadlines?due_by=2027-03-30").int_at("items.size") == 0
+    expect pat.get("/deadlines?due_by=2027-03-31").int_at("items.size") == 1
+  })
+}
+
+test "no way of lowering a tier erases an overdue review" {
+  with_server(() => {
+    pat = hire("pat", "procurement")
+    add_firms(pat, ["acme", "cloud"])
+    add_service(pat, "payments", "critical", ["acme"])
+    link(pat, ["acme", "cloud"])
+    wait(14 * day)
+    expect pat.get("/deadlines?overdue=true").int_at("items.size") == 0
+    wait(day)
+    (method, path, body) = each(
+      ("PATCH", "/services/payments", `{"criticality":"low"}`),
+      ("DELETE", "/services/payments", ""),
+      ("DELETE", "/services/payments/suppliers/acme", ""),
+      ("DELETE", "/firms/acme/subcontractors/cloud", ""),
+    )
+
+    expect pat.call(method, path, body).status() < 300
+    expect pat.delete("/firms/cloud").status() == 409
+    kill()
+    start([])
+    owed = pat.get("/deadlines?overdue=true&due_by=2030-01-01")
+    expect owed.text_at("items.1.due_on") == "2027-03-15"
+      and owed.json_at("items.1.overdue") == "true"
+    expect owed.json_at("items.1.because.chain") == `["acme","cloud"]`
+    expect owed.text_at("items.1.tier_lowered_on") == "2027-03-16"
+    expect not pat.get("/firms/cloud").json_at("reliance").contains("critical\"")
+  })
+}
+
+test "a link that would make a chain of 51 firms is refused" {
+  with_server(() => {
+    pat = hire("pat", "procurement")
+    ids = List.filled_by(51, n => "f{n}")
+    add_firms(pat, ids.map(id => id[..]))
+    link(pat, ids[..50].map(id => id[..]))
+    add_service(pat, "payments", "critical", ["f0"])
+    expect pat.put("/firms/f49/subcontractors/f50", "").status() == 409
+    expect pat.get("/firms/f49").json_at("subcontractors") == "[]"
+  })
+}

@@ -1,0 +1,58 @@
+// The register's links, with services and firms numbered as chains.stet and tiers.stet need them.
+import ./standing { Reliance }
+import ./state { State }
+import ./tiers { Rating }
+
+// Both are numbered in the order of their ids.
+pub type Network {
+  pub readonly firm_ids: List<Text>,
+  service_ids: List<Text>,
+  subcontractors: List<List<Size>>,
+  services: List<tiers.Service>,
+}
+
+pub fn Network.new(state: State) -> Network {
+  (firm_ids, service_ids) = (state.firms.all().keys(), state.services.all().keys())
+  (firm_numbers, service_numbers) = (numbered(firm_ids), numbered(service_ids))
+
+  var subcontractors = List<List<Size>>.filled(firm_ids.size, [])
+  for link in state.subcontractors.all() {
+    (user, firm) = link.key()
+    subcontractors[number_of(firm_numbers, user)].push(number_of(firm_numbers, firm))
+  }
+
+  var services = state.services.all()
+    .values()
+    .map(service => tiers.Service { criticality: service.criticality, suppliers: [] })
+  for link in state.suppliers.all() {
+    (service, firm) = link.key()
+    services[number_of(service_numbers, service)].suppliers.push(number_of(firm_numbers, firm))
+  }
+
+  Network { firm_ids, service_ids, subcontractors, services }
+}
+
+fn numbered(ids: [Text]) -> Map<Text, Size> {
+  var numbers = Map<Text, Size>()
+  for number, id in ids { numbers[id] = number }
+  numbers
+}
+
+fn number_of(numbers: Map<Text, Size>, id: Str) -> Size {
+  numbers.get(id) else panic("a link joins things that are recorded")
+}
+
+// Returns what relies on each firm, in the order of `firm_ids`.
+pub fn Network.reliances(self) -> List<Reliance?> {
+  tiers.rate(@subcontractors, @services).map(rating => rating.map(found => @named(found)))
+}
+
+fn Network.named(self, rating: Rating) -> Reliance {
+  Reliance {
+    tier: rating.tier,
+    service_count: rating.service_count,
+    service: @service_ids[rating.service],
+    criticality: @services[rating.service].criticality,
+    chain: rating.chain.map(firm => @firm_ids[firm]),
+  }
+}

@@ -1,0 +1,43 @@
+// Keeps each firm's standing in step with the other tables. It's part of every change, so no route
+// can forget it.
+import server/saved_state { Tx }
+import ./network { Network }
+import ./standing { Day, Standing }
+import ./state { is_unchanged, State }
+
+pub fn update(before: State, edit after: State, edit tx: Tx) {
+  today = standing.day_of(tx.now)
+  follow_firms(before, edit after, today)
+
+  has_same_links = is_unchanged(before.services, after.services)
+    and is_unchanged(before.suppliers, after.suppliers)
+    and is_unchanged(before.subcontractors, after.subcontractors)
+  if has_same_links { return }
+  if not after.keeps_links_whole(before) { return }  // `State.rules` is about to refuse the change.
+
+  retrace(edit after, today) catch _ {
+    tx.guard_rule("the quota of chains", false, message: "The limit is 50 firms in one chain.")
+  }
+}
+
+fn follow_firms(before: State, edit after: State, today: Day) {
+  for id in state.changed_keys(before.firms, after.firms) {
+    if not after.firms.has(id) {
+      after.standings.remove(id)
+    } else if not before.firms.has(id) {
+      after.standings.insert(id, Standing(today))
+    }
+  }
+}
+
+// Traces the whole register again, and saves only the standings that differ.
+fn retrace(edit state: State, today: Day) {
+  network = Network(state)
+  for number, reliance in take network.reliances() {
+    id = network.firm_ids[number]
+    var firm = state.standing_of(id)
+    if firm.reliance == reliance { continue }
+    firm.set_reliance(reliance, today)
+    state.standings.put(id, firm)
+  }
+}

@@ -30,3 +30,18 @@ pub Procurement is verbs.Caller<Text> {
     Procurement { caller: by }
   }
 }
+
+// A caller who may write a firm's log.
+pub check RiskOfficer { pub caller: SignedIn<Text> }
+
+pub RiskOfficer is verbs.Caller<Text> {
+  checks = ["risk_officer"]
+
+  fn admit(take by: SignedIn<Text>, _given: (), edit _tx: verbs.NoDatabase) -> RiskOfficer {
+    if by.role != Role.risk_officer.number {
+      fail error.forbidden("only a risk officer may do that", code: "wrong_role")
+    }
+
+    RiskOfficer { caller: by }
+  }
+}

@@ -92,6 +92,7 @@ fn remove(by: Procurement, request: Request, id: Str) -> Response {
       fail error.conflict("the firm still has links", code: "linked")
     }
 
+    if state.log.count_under(id) > 0 { fail error.conflict("the firm has a log", code: "has_log") }
     if state.standing_of(id).deadline() is not none {
       fail error.conflict("the firm's review is overdue", code: "review_overdue")
     }

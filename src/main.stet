@@ -14,6 +14,7 @@ import ./accounts
 import ./deadlines
 import ./firms
 import ./links
+import ./risk_log
 import ./services
 import ./state { database }
 
@@ -22,6 +23,7 @@ fn add_routes(edit router: http.Router<Text>) {
   services.add_routes(edit router)
   firms.add_routes(edit router)
   links.add_routes(edit router)
+  risk_log.add_routes(edit router)
   deadlines.add_routes(edit router)
   router.health("/healthz", () => true)
 }

@@ -47,3 +47,10 @@ pub fn link(buyer: TestClient, chain: [Str]) {
     expect buyer.put("/firms/{chain[i - 1]}/subcontractors/{chain[i]}", "").status() == 204
   }
 }
+
+// Logs a review or an incident, and returns the entry's id.
+pub fn log_event(officer: TestClient, path: Str, date: Str) -> Text {
+  reply = officer.post(path, json.object().put("date", date).put("summary", "As on file").finish())
+  expect reply.status() == 201
+  reply.text_at("id")
+}

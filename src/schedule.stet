@@ -1,6 +1,7 @@
 // Keeps each firm's standing in step with the other tables. It's part of every change, so no route
 // can forget it.
 import server/saved_state { Tx }
+import ./entries
 import ./network { Network }
 import ./standing { Day, Standing }
 import ./state { is_unchanged, State }
@@ -8,6 +9,7 @@ import ./state { is_unchanged, State }
 pub fn update(before: State, edit after: State, edit tx: Tx) {
   today = standing.day_of(tx.now)
   follow_firms(before, edit after, today)
+  follow_log(before, edit after)
 
   has_same_links = is_unchanged(before.services, after.services)
     and is_unchanged(before.suppliers, after.suppliers)
@@ -27,6 +29,17 @@ fn follow_firms(before: State, edit after: State, today: Day) {
     } else if not before.firms.has(id) {
       after.standings.insert(id, Standing(today))
     }
+  }
+}
+
+fn follow_log(before: State, edit after: State) {
+  for (id, _) in state.changed_keys(before.log, after.log) {
+    facts = after.facts_about(id)
+
+    // If there's no such firm, `State.rules` is about to refuse the change.
+    _ = after.standings.update(id, firm => {
+      firm.history = entries.history_of(firm.history.recorded_on, facts)
+    })
   }
 }
 

@@ -4,6 +4,7 @@ import unicode
 import server/saved_state { Tx }
 import server/store
 import ./access { Role }
+import ./entries { Entry, Fact }
 import ./policy { Tier }
 import ./schedule
 import ./standing { Standing }
@@ -61,6 +62,9 @@ pub type State {
   pub suppliers: Links = store.Table(),
   pub subcontractors: Links = store.Table(),
 
+  // By firm, and then in the order that the entries were logged.
+  pub log: store.Table<(Text, Text), Entry> = store.Table(),
+
   // By firm. Only schedule.stet writes these.
   pub standings: store.Table<Text, Standing, store.InMemory, StandingIndexes> = store.Table(),
 }
@@ -75,6 +79,10 @@ pub fn State.suppliers_of(self, service: Str) -> List<Text> {
 
 pub fn State.subcontractors_of(self, firm: Str) -> List<Text> {
   @subcontractors.all().under(firm).keys().map(key => key.1)
+}
+
+pub fn State.facts_about(self, firm: Str) -> List<Fact> {
+  @log.all().under(firm).values().map(entry => entry.fact)
 }
 
 pub fn State.standing_of(self, firm: Str) -> Standing {
@@ -131,16 +139,40 @@ pub State is saved_state.Stored {
   // This runs after every change, whichever route made it. If a rule is broken, nothing is saved.
   fn rules(before: State, after: State, edit tx: Tx) {
     // A new table won't compile until it's listed here.
-    State { services, firms, suppliers, subcontractors, standings } = after
+    State { services, firms, suppliers, subcontractors, log, standings } = after
 
     today = standing.day_of(tx.now)
-    keeps_overdue = standings.all_changes(before.standings, (_, earlier, later) => {
+    logged_firms = changed_keys(before.log, log).map(key => key.0)
+    keeps_overdue = standings.all_changes(before.standings, (id, earlier, later) => {
+      if logged_firms.has(id) { return true }
       owed = earlier?.deadline() else return true
       not owed.due.is_overdue(today)
         or (later?.deadline() is some(kept) and kept.due.on <= owed.due.on)
     })
 
-    tx.guard_rule("an overdue review stays due", keeps_overdue)
+    tx.guard_rule("an overdue review stays due until the firm's log changes", keeps_overdue)
+
+    tx.guard_rule(
+      "only risk officers write the log",
+      tx.role == Role.risk_officer.number or logged_firms.is_empty(),
+    )
+
+    is_log_kept = log.all_old_rows(before.log, _ => false)
+      and changed_keys(before.firms, firms).all(id => firms.has(id) or log.count_under(id) == 0)
+    tx.guard_rule("the log is never rewritten", is_log_kept)
+
+    is_log_true = log.all_changes(before.log, ((firm, _), _, later) => {
+      entry = later else return true
+      firms.has(firm) and entry.logged.staff_id == tx.user_id and entry.fact.last_day() <= today
+    })
+
+    tx.guard_rule("an entry is signed, and is about a known firm's past", is_log_true)
+
+    tx.guard_rule(
+      "the quota of entries",
+      logged_firms.all(id => log.count_under(id) <= 10_000),
+      message: "The limit is 10,000 log entries for each firm.",
+    )
 
     is_register_unchanged = is_unchanged(before.services, services)
       and is_unchanged(before.firms, firms)

@@ -7,9 +7,10 @@ fn is_allowed(role: Role, make_edit: fn(edit State)) -> Bool {
   var before = State {}
   empty = copy before
   before.services.insert("payments", Service { name: "Payments", criticality: :critical })
-  for id in ["acme", "cloud", "spare"] { before.firms.insert(id, Firm { name: id }) }
+  for id in ["acme", "cloud", "spare", "former"] { before.firms.insert(id, Firm { name: id }) }
   before.suppliers.insert(("payments", "acme"), Link {})
   before.subcontractors.insert(("acme", "cloud"), Link {})
+  before.log.insert(("former", "1"), review_by("ann", 0))
   var first_tx = saved_state.fake_tx("ann", Moment.epoch())
   schedule.update(empty, edit before, edit first_tx)
 
@@ -47,8 +48,8 @@ fn add_firms(edit state: State, count: Int) {
 }
 
 test "there are at most 10,000 firms" {
-  expect is_allowed(:procurement, state => add_firms(edit state, 9_997))
-  expect not is_allowed(:procurement, state => add_firms(edit state, 9_998))
+  expect is_allowed(:procurement, state => add_firms(edit state, 9_996))
+  expect not is_allowed(:procurement, state => add_firms(edit state, 9_997))
 }
 
 fn add_services(edit state: State, count: Int) {
@@ -82,4 +83,33 @@ test "an overdue review stays due" {
       firm.history.recorded_on = firm.history.recorded_on.with_day(2)
     })
   })
+}
+
+fn review_by(staff_id: Str, days_after_epoch: Int) -> Entry {
+  date = standing.day_of(Moment.epoch() + days_after_epoch * 24h)
+  Entry {
+    fact: :review(entries.Event { date, summary: "Fine" }),
+    logged: entries.Stamp { staff_id, name: staff_id, at: Moment.epoch() },
+  }
+}
+
+test "only risk officers write the log" {
+  role = each(Role.all)
+  is_logged = is_allowed(role, state => state.log.insert(("cloud", "2"), review_by("ann", 30)))
+  expect is_logged == (role is :risk_officer)
+}
+
+test "the log is never rewritten" {
+  expect not is_allowed(:risk_officer, state => state.log.remove(("former", "1")))
+  expect not is_allowed(:risk_officer, state => state.log.put(("former", "1"), review_by("ann", 1)))
+  expect not is_allowed(:procurement, state => state.firms.remove("former"))
+}
+
+test "an entry is signed, and is about a known firm's past" {
+  (firm, entry) = each(
+    ("cloud", review_by("bo", 30)),
+    ("cloud", review_by("ann", 31)),
+    ("ghost", review_by("ann", 30)),
+  )
+  expect not is_allowed(:risk_officer, state => state.log.insert((firm, "2"), entry))
 }

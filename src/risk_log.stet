@@ -1,0 +1,60 @@
+// The routes for each firm's log.
+import error
+import json { Json }
+import server/http { Created, Reply, Request, Response, SignedIn }
+import server/saved_state { Tx }
+import server/verbs { Verbs }
+import ./access { RiskOfficer }
+import ./entries { Entry, Event, Fact, Stamp }
+import ./paging { Page, Wanted }
+import ./standing
+import ./state { database }
+
+pub fn add_routes(edit router: http.Router<Text>) {
+  router.read("GET /firms/:id/log", list)
+  router.write("POST /firms/:id/reviews", add_review)
+  router.write("POST /firms/:id/incidents", add_incident)
+}
+
+data EntryView is Json { id: Text, fact: Fact, logged: Stamp }
+
+fn view(id: Str, entry: Entry) -> EntryView {
+  EntryView { id, fact: entry.fact, logged: entry.logged }
+}
+
+// The newest come first.
+fn list(_: SignedIn<Text>, request: Request, id: Str, wanted: Wanted) -> Page<EntryView> {
+  database.read(request, state => {
+    if not state.firms.has(id) { fail error.not_found() }
+    rows = state.log.all().under(id).reversed()
+    paging.of(
+      rows.page(wanted.cursor, wanted.limit, ((_, entry_id), entry) => view(entry_id, entry))
+    )
+  })
+}
+
+fn add_review(by: RiskOfficer, request: Request, id: Str, review: Event) -> Response {
+  add(by, request, id, :review(review))
+}
+
+fn add_incident(by: RiskOfficer, request: Request, id: Str, incident: Event) -> Response {
+  add(by, request, id, :incident(incident))
+}
+
+fn add(by: RiskOfficer, request: Request, firm: Str, fact: Fact) -> Response {
+  database.write(request, by.caller, (state, tx) => {
+    if not state.firms.has(firm) { fail error.not_found() }
+    if fact.last_day() > standing.day_of(tx.now) {
+      fail error.bad_request("only what has already happened can be logged", code: "in_the_future")
+    }
+
+    (id, entry) = (tx.new_id(), Entry { fact, logged: stamp(tx) })
+    state.log.insert((firm, id), entry)
+    Created(view(id, entry)).respond()
+  })
+}
+
+fn stamp(tx: Tx) -> Stamp {
+  member = tx.members.get(tx.user_id) else panic("an account is never removed")
+  Stamp { staff_id: member.id, name: member.name, at: tx.now }
+}

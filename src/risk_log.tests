@@ -1,0 +1,81 @@
+import server/scenarios { TestClient, day, wait }
+import ./scenes { add_firms, add_service, hire, log_event, with_server }
+
+with scenarios
+
+// Runs the scene with a buyer and a risk officer, at a bank whose critical service uses acme.
+fn with_acme(scene: fn(TestClient, TestClient)) {
+  with_server(() => {
+    (pat, rita) = (hire("pat", "procurement"), hire("rita", "risk_officer"))
+    add_firms(pat, ["acme"])
+    add_service(pat, "payments", "critical", ["acme"])
+    scene(pat, rita)
+  })
+}
+
+fn acme_is_due(client: TestClient) -> Text {
+  firm = client.get("/firms/acme")
+  "{firm.text_at("deadline.trigger")} {firm.text_at("deadline.due_on")}"
+}
+
+test "the latest review sets the next, in whatever order they're logged" {
+  with_acme((pat, rita) => {
+    _ = log_event(rita, "/firms/acme/reviews", "2027-01-10")
+    _ = log_event(rita, "/firms/acme/reviews", "2026-01-10")
+    expect acme_is_due(pat) == "periodic_review 2027-07-10"
+    log = pat.get("/firms/acme/log")
+    expect log.text_at("items.0.fact.date") == "2026-01-10"
+      and log.text_at("items.0.logged.name") == "rita"
+  })
+}
+
+test "an incident brings a review forward, until a review covers it" {
+  with_acme((pat, rita) => {
+    _ = log_event(rita, "/firms/acme/reviews", "2027-03-01")
+
+    // That review can't have known of these, though they happened before it.
+    _ = log_event(rita, "/firms/acme/incidents", "2027-02-20")
+    _ = log_event(rita, "/firms/acme/incidents", "2027-02-25")
+    expect acme_is_due(pat) == "incident 2027-03-06"
+    _ = log_event(rita, "/firms/acme/reviews", "2027-02-24")
+    expect acme_is_due(pat) == "incident 2027-03-11"
+    _ = log_event(rita, "/firms/acme/reviews", "2027-02-25")
+    expect acme_is_due(pat) == "periodic_review 2027-09-01"
+  })
+}
+
+test "after a lowering, only a recent enough review clears one that's overdue" {
+  with_acme((pat, rita) => {
+    _ = log_event(rita, "/firms/acme/reviews", "2026-06-01")
+    expect pat.patch("/services/payments", `{"criticality":"low"}`).status() == 200
+    expect acme_is_due(pat) == "periodic_review 2026-12-01"
+    _ = log_event(rita, "/firms/acme/reviews", "2026-07-01")
+    expect acme_is_due(pat) == "periodic_review 2027-01-01"
+    wait(day)
+    _ = log_event(rita, "/firms/acme/reviews", "2027-03-02")
+    expect acme_is_due(pat) == "periodic_review 2030-03-02"
+  })
+}
+
+test "only a risk officer logs, and only what has happened to a known firm" {
+  with_acme((pat, rita) => {
+    kind = each("reviews", "incidents")
+    event = `{"date":"2027-03-01","summary":"Done"}`
+    expect pat.post("/firms/acme/{kind}", event).status() == 403
+    expect rita.post("/firms/ghost/{kind}", event).status() == 404
+    for date in ["2027-03-02", "9999-12-31", "2027-02-30"] {
+      expect rita.post("/firms/acme/{kind}", event.replace("2027-03-01", date)).status() == 400
+    }
+
+    expect rita.get("/firms/acme/log").int_at("items.size") == 0
+    expect rita.get("/firms/ghost/log").status() == 404
+  })
+}
+
+test "a firm that has a log can't be removed" {
+  with_acme((pat, rita) => {
+    _ = log_event(rita, "/firms/acme/reviews", "2027-03-01")
+    expect pat.delete("/services/payments").status() == 204
+    expect pat.delete("/firms/acme").text_at("error") == "has_log"
+  })
+}

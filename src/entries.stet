@@ -8,13 +8,18 @@ pub type Summary = Text
 // A review or an incident.
 pub data Event is Json { date: Day, summary: Summary }
 
-pub type Fact = review(Event) | incident(Event)
+// The period that an audit report covers, with both ends included.
+pub data Report is Json { from: Day, to: Day, summary: Summary }
+  where from <= to, "`from` can't be after `to`"
+
+pub type Fact = review(Event) | incident(Event) | audit_report(Report)
 pub Fact is Json { tag = :member("kind") }
 
 // The latest day that it says anything about.
 pub fn Fact.last_day(self) -> Day {
   match self {
     :review(event) | :incident(event) => event.date
+    :audit_report(report) => report.to
   }
 }
 
@@ -49,6 +54,7 @@ pub fn history_of(recorded_on: Day, facts: [Fact]) -> History {
         if history.last_review is some(reviewed) and reviewed >= date { continue }
         history.open_incident = min(history.open_incident else date, date)
       }
+      :audit_report(_) => {}
     }
   }
 

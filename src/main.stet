@@ -11,6 +11,7 @@ import server/members
 import server/saved_state
 import ./access { Role }
 import ./accounts
+import ./audit_gaps
 import ./deadlines
 import ./firms
 import ./links
@@ -25,6 +26,7 @@ fn add_routes(edit router: http.Router<Text>) {
   links.add_routes(edit router)
   risk_log.add_routes(edit router)
   deadlines.add_routes(edit router)
+  audit_gaps.add_routes(edit router)
   router.health("/healthz", () => true)
 }
 

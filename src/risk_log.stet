@@ -5,7 +5,7 @@ import server/http { Created, Reply, Request, Response, SignedIn }
 import server/saved_state { Tx }
 import server/verbs { Verbs }
 import ./access { RiskOfficer }
-import ./entries { Entry, Event, Fact, Stamp }
+import ./entries { Entry, Event, Fact, Report, Stamp }
 import ./paging { Page, Wanted }
 import ./standing
 import ./state { database }
@@ -14,6 +14,7 @@ pub fn add_routes(edit router: http.Router<Text>) {
   router.read("GET /firms/:id/log", list)
   router.write("POST /firms/:id/reviews", add_review)
   router.write("POST /firms/:id/incidents", add_incident)
+  router.write("POST /firms/:id/audit-reports", add_report)
 }
 
 data EntryView is Json { id: Text, fact: Fact, logged: Stamp }
@@ -39,6 +40,10 @@ fn add_review(by: RiskOfficer, request: Request, id: Str, review: Event) -> Resp
 
 fn add_incident(by: RiskOfficer, request: Request, id: Str, incident: Event) -> Response {
   add(by, request, id, :incident(incident))
+}
+
+fn add_report(by: RiskOfficer, request: Request, id: Str, report: Report) -> Response {
+  add(by, request, id, :audit_report(report))
 }
 
 fn add(by: RiskOfficer, request: Request, firm: Str, fact: Fact) -> Response {

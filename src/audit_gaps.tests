@@ -1,0 +1,56 @@
+import server/scenarios { Reply, TestClient }
+import ./scenes { add_firms, add_service, hire, link, with_server }
+
+with scenarios
+
+fn add_report(officer: TestClient, firm: Str, from: Str, to: Str) -> Reply {
+  report = json.object().put("from", from).put("to", to).put("summary", "SOC 2 type II")
+  officer.post("/firms/{firm}/audit-reports", report.finish())
+}
+
+test "the gaps are the days of the last 12 months that no report covers" {
+  with_server(() => {
+    (pat, rita) = (hire("pat", "procurement"), hire("rita", "risk_officer"))
+    add_firms(pat, ["acme"])
+    expect add_report(rita, "acme", "2026-07-02", "2026-12-31").status() == 201
+    expect add_report(rita, "acme", "2025-07-01", "2026-06-30").status() == 201
+    found = pat.get("/firms/acme/audit-gaps")
+    expect found.json_at("window") == `{"from":"2026-03-02","to":"2027-03-01","days":365}`
+    expect found.json_at("gaps")
+      == `[{"from":"2026-07-01","to":"2026-07-01","days":1},`
+        + `{"from":"2027-01-01","to":"2027-03-01","days":60}]`
+    expect pat.get("/firms/acme/audit-gaps?to=2026-06-30").json_at("gaps") == "[]"
+    expect pat.get("/firms/acme/audit-gaps?from=2025-06-30&to=2026-01-01").int_at("gaps.0.days")
+      == 1
+    expect pat.get("/firms/acme/audit-gaps?from=0000-01-01&to=9999-12-31").int_at("gaps.size") == 3
+  })
+}
+
+test "the list has each firm that's relied on and has a gap, whatever its contractor's reports" {
+  with_server(() => {
+    (pat, rita) = (hire("pat", "procurement"), hire("rita", "risk_officer"))
+    add_firms(pat, ["acme", "cloud", "unused"])
+    add_service(pat, "payments", "critical", ["acme"])
+    link(pat, ["acme", "cloud"])
+    expect add_report(rita, "acme", "2026-01-01", "2027-03-01").status() == 201
+    listed = pat.get("/audit-gaps")
+    expect listed.int_at("items.size") == 1 and listed.text_at("items.0.firm") == "cloud"
+    expect listed.text_at("items.0.tier") == "critical"
+      and listed.int_at("items.0.gaps.0.days") == 365
+  })
+}
+
+test "a period can't run backwards, and a report can't cover the future" {
+  with_server(() => {
+    (pat, rita) = (hire("pat", "procurement"), hire("rita", "risk_officer"))
+    add_firms(pat, ["acme"])
+    expect add_report(rita, "acme", "2026-02-01", "2026-01-31").status() == 400
+    expect add_report(rita, "acme", "2026-02-01", "2027-03-02").status() == 400
+    expect add_report(pat, "acme", "2026-02-01", "2026-02-01").status() == 403
+    for query in ["from=2027-03-02", "from=2026-01-02&to=2026-01-01", "to=0000-01-01"] {
+      expect rita.get("/audit-gaps?{query}").status() == 400
+    }
+
+    expect rita.get("/firms/ghost/audit-gaps").status() == 404
+  })
+}

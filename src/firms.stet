@@ -6,13 +6,16 @@ import server/http { Created, Reply, Request, Response, SignedIn }
 import server/verbs { Verbs }
 import ./access { Procurement }
 import ./deadlines { DeadlineView, RelianceView }
+import ./network { Network }
 import ./paging { Page, Wanted }
+import ./policy { Tier }
 import ./standing
 import ./state { database, Firm, Id, Name, State }
 
 pub fn add_routes(edit router: http.Router<Text>) {
   router.read("GET /firms", list)
   router.read("GET /firms/:id", show)
+  router.read("GET /firms/:id/dependents", list_dependents)
   router.write("POST /firms", create)
   router.write("PATCH /firms/:id", rename)
   router.write("DELETE /firms/:id", remove)
@@ -54,6 +57,25 @@ fn list(_: SignedIn<Text>, request: Request, wanted: Wanted) -> Page<FirmView> {
 fn show(_: SignedIn<Text>, request: Request, id: Str) -> FirmView {
   today = standing.day_of(Clock.now())
   database.read(request, state => view(state, id, today))
+}
+
+data Dependent is Json { service: Text, criticality: Tier, chain: List<Text> }
+
+// Lists each service that relies on the firm, once.
+fn list_dependents(
+  _: SignedIn<Text>,
+  request: Request,
+  id: Str,
+  wanted: Wanted,
+) -> Page<Dependent> {
+  database.read(request, state => {
+    if not state.firms.has(id) { fail error.not_found() }
+    network = Network(state)
+    paging.of(state.services.all().page(wanted.cursor, wanted.limit, (service_id, service) => {
+      chain = try network.chain(service_id, id)
+      Dependent { service: service_id, criticality: service.criticality, chain }
+    }))
+  })
 }
 
 fn save(edit state: State, id: Str, take firm: Firm) {

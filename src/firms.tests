@@ -37,3 +37,18 @@ test "a firm with an overdue review can't be removed, even with no links" {
     expect pat.delete("/firms/acme").text_at("error") == "review_overdue"
   })
 }
+
+test "each service that relies on a firm is listed once, with its shortest chain" {
+  with_server(() => {
+    pat = hire("pat", "procurement")
+    scenes.add_firms(pat, ["a", "b", "cloud", "print"])
+    scenes.link(pat, ["a", "b", "cloud", "a"])
+    scenes.add_service(pat, "cards", "high", ["a", "b"])
+    scenes.add_service(pat, "letters", "low", ["print"])
+    scenes.add_service(pat, "loans", "low", ["a"])
+    expect pat.get("/firms/cloud/dependents").json_at("items")
+      == `[{"service":"cards","criticality":"high","chain":["b","cloud"]},`
+        + `{"service":"loans","criticality":"low","chain":["a","b","cloud"]}]`
+    expect pat.get("/firms/ghost/dependents").status() == 404
+  })
+}

@@ -1,4 +1,5 @@
 // The register's links, with services and firms numbered as chains.stet and tiers.stet need them.
+import ./chains
 import ./standing { Reliance }
 import ./state { State }
 import ./tiers { Rating }
@@ -7,6 +8,8 @@ import ./tiers { Rating }
 pub type Network {
   pub readonly firm_ids: List<Text>,
   service_ids: List<Text>,
+  firm_numbers: Map<Text, Size>,
+  service_numbers: Map<Text, Size>,
   subcontractors: List<List<Size>>,
   services: List<tiers.Service>,
 }
@@ -29,7 +32,7 @@ pub fn Network.new(state: State) -> Network {
     services[number_of(service_numbers, service)].suppliers.push(number_of(firm_numbers, firm))
   }
 
-  Network { firm_ids, service_ids, subcontractors, services }
+  Network { firm_ids, service_ids, firm_numbers, service_numbers, subcontractors, services }
 }
 
 fn numbered(ids: [Text]) -> Map<Text, Size> {
@@ -39,7 +42,16 @@ fn numbered(ids: [Text]) -> Map<Text, Size> {
 }
 
 fn number_of(numbers: Map<Text, Size>, id: Str) -> Size {
-  numbers.get(id) else panic("a link joins things that are recorded")
+  numbers.get(id) else panic("only what's recorded is linked or asked about")
+}
+
+// Returns a shortest chain from one of the service's suppliers to the firm, or none if the service
+// doesn't rely on it.
+pub fn Network.chain(self, service: Str, firm: Str) -> List<Text>? {
+  reach = chains.reach(@subcontractors, @services[number_of(@service_numbers, service)].suppliers)
+  end = number_of(@firm_numbers, firm)
+  if reach.lengths[end] == 0 { return none }
+  reach.chain_to(end).map(number => @firm_ids[number])
 }
 
 // Returns what relies on each firm, in the order of `firm_ids`.

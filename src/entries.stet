@@ -26,7 +26,10 @@ pub fn Fact.last_day(self) -> Day {
 // Who did something, and when.
 pub data Stamp is Json { staff_id: Text, name: Text, at: Moment }
 
-pub data Entry { fact: Fact, logged: Stamp }
+pub data Withdrawal is Json { reason: Summary, logged: Stamp }
+
+// An entry that was a mistake is withdrawn. It then counts for nothing, but can still be read.
+pub data Entry { fact: Fact, logged: Stamp, withdrawn: Withdrawal? = none }
 
 // A review covers an incident only if it's logged after it, and isn't dated before it. So an
 // incident that comes to light late still brings a review forward.

@@ -44,7 +44,7 @@ pub fn main() {
   http_config = http.Config {
     max_body: 65_536,
     staff_role: Role.admin.number,
-    logged_params: ["id", "firm"],
+    logged_params: ["id", "firm", "entry"],
   }
 
   // Check the settings first, since opening the data may upgrade it, and that can't be undone.

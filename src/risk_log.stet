@@ -5,7 +5,7 @@ import server/http { Created, Reply, Request, Response, SignedIn }
 import server/saved_state { Tx }
 import server/verbs { Verbs }
 import ./access { RiskOfficer }
-import ./entries { Entry, Event, Fact, Report, Stamp }
+import ./entries { Entry, Event, Fact, Report, Stamp, Summary, Withdrawal }
 import ./paging { Page, Wanted }
 import ./standing
 import ./state { database }
@@ -15,12 +15,14 @@ pub fn add_routes(edit router: http.Router<Text>) {
   router.write("POST /firms/:id/reviews", add_review)
   router.write("POST /firms/:id/incidents", add_incident)
   router.write("POST /firms/:id/audit-reports", add_report)
+  router.write("POST /firms/:id/log/:entry/withdrawal", withdraw)
 }
 
-data EntryView is Json { id: Text, fact: Fact, logged: Stamp }
+data EntryView { id: Text, fact: Fact, logged: Stamp, withdrawn: Withdrawal? }
+EntryView is Json { writes_null = true }
 
 fn view(id: Str, entry: Entry) -> EntryView {
-  EntryView { id, fact: entry.fact, logged: entry.logged }
+  EntryView { id, fact: entry.fact, logged: entry.logged, withdrawn: entry.withdrawn }
 }
 
 // The newest come first.
@@ -56,6 +58,21 @@ fn add(by: RiskOfficer, request: Request, firm: Str, fact: Fact) -> Response {
     (id, entry) = (tx.new_id(), Entry { fact, logged: stamp(tx) })
     state.log.insert((firm, id), entry)
     Created(view(id, entry)).respond()
+  })
+}
+
+data Mistake is Json { reason: Summary }
+
+fn withdraw(by: RiskOfficer, request: Request, id: Str, entry: Str, mistake: Mistake) -> Response {
+  database.write(request, by.caller, (state, tx) => {
+    var found = error.found(state.log.get((id, entry)))
+    if found.withdrawn is not none {
+      fail error.conflict("the entry has already been withdrawn", code: "already_withdrawn")
+    }
+
+    found.withdrawn = Withdrawal { reason: mistake.reason, logged: stamp(tx) }
+    state.log.put((id, entry), found)
+    http.json_of(200, view(entry, found))
   })
 }
 

@@ -79,3 +79,32 @@ test "a firm that has a log can't be removed" {
     expect pat.delete("/firms/acme").text_at("error") == "has_log"
   })
 }
+
+const mistake = `{"reason":"Logged against the wrong firm"}`
+
+test "withdrawing a review brings back what it hid, even if the tier was lowered meanwhile" {
+  with_acme((pat, rita) => {
+    _ = log_event(rita, "/firms/acme/incidents", "2027-01-01")
+    wrong = log_event(rita, "/firms/acme/reviews", "2027-03-01")
+    expect pat.delete("/services/payments").status() == 204
+    expect pat.get("/firms/acme").json_at("deadline") == "null"
+
+    path = "/firms/acme/log/{wrong}/withdrawal"
+    expect pat.post(path, mistake).status() == 403
+    expect rita.post(path, mistake).status() == 200
+    expect acme_is_due(pat) == "incident 2027-01-15"
+    expect pat.get("/firms/acme/log").text_at("items.0.withdrawn.logged.name") == "rita"
+    expect rita.post(path, mistake).text_at("error") == "already_withdrawn"
+    expect rita.post("/firms/ghost/log/{wrong}/withdrawal", mistake).status() == 404
+  })
+}
+
+test "a withdrawn audit report covers nothing" {
+  with_acme((pat, rita) => {
+    report = `{"from":"2026-01-01","to":"2027-03-01","summary":"SOC 2"}`
+    id = rita.post("/firms/acme/audit-reports", report).text_at("id")
+    expect pat.get("/audit-gaps").int_at("items.size") == 0
+    expect rita.post("/firms/acme/log/{id}/withdrawal", mistake).status() == 200
+    expect pat.get("/audit-gaps").int_at("items.size") == 1
+  })
+}

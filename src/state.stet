@@ -81,8 +81,12 @@ pub fn State.subcontractors_of(self, firm: Str) -> List<Text> {
   @subcontractors.all().under(firm).keys().map(key => key.1)
 }
 
+// Returns what's in the firm's log and hasn't been withdrawn, in the order that it was logged.
 pub fn State.facts_about(self, firm: Str) -> List<Fact> {
-  @log.all().under(firm).values().map(entry => entry.fact)
+  @log.all()
+    .under(firm)
+    .values()
+    .filter_map(entry => if entry.withdrawn is none { entry.fact } else { none })
 }
 
 pub fn State.standing_of(self, firm: Str) -> Standing {
@@ -157,12 +161,19 @@ pub State is saved_state.Stored {
       tx.role == Role.risk_officer.number or logged_firms.is_empty(),
     )
 
-    is_log_kept = log.all_old_rows(before.log, _ => false)
-      and changed_keys(before.firms, firms).all(id => firms.has(id) or log.count_under(id) == 0)
-    tx.guard_rule("the log is never rewritten", is_log_kept)
+    is_log_kept = log.all_changes(before.log, (_, earlier, later) => {
+      entry = earlier else return true
+      later is some(kept) and Entry { ..kept, withdrawn: none } == entry
+    }) and changed_keys(before.firms, firms).all(id => firms.has(id) or log.count_under(id) == 0)
 
-    is_log_true = log.all_changes(before.log, ((firm, _), _, later) => {
+    tx.guard_rule("an entry can be withdrawn once, and never rewritten", is_log_kept)
+
+    is_log_true = log.all_changes(before.log, ((firm, _), earlier, later) => {
       entry = later else return true
+      if entry.withdrawn is some(withdrawal) {
+        return earlier is not none and withdrawal.logged.staff_id == tx.user_id
+      }
+
       firms.has(firm) and entry.logged.staff_id == tx.user_id and entry.fact.last_day() <= today
     })
 

@@ -113,3 +113,24 @@ test "an entry is signed, and is about a known firm's past" {
   )
   expect not is_allowed(:risk_officer, state => state.log.insert((firm, "2"), entry))
 }
+
+fn withdrawn_by(staff_id: Str, take entry: Entry) -> Entry {
+  logged = entries.Stamp { staff_id, name: staff_id, at: Moment.epoch() }
+  Entry { ..entry, withdrawn: entries.Withdrawal { reason: "Wrong firm", logged } }
+}
+
+test "a withdrawal is signed, and changes nothing else" {
+  key: (Text, Text) = ("former", "1")
+  expect is_allowed(
+    :risk_officer,
+    state => state.log.put(key, withdrawn_by("ann", review_by("ann", 0))),
+  )
+  expect not is_allowed(
+    :risk_officer,
+    state => state.log.put(key, withdrawn_by("bo", review_by("ann", 0))),
+  )
+  expect not is_allowed(
+    :risk_officer,
+    state => state.log.put(key, withdrawn_by("ann", review_by("ann", 1))),
+  )
+}

@@ -3,6 +3,7 @@
 import server/saved_state { Tx }
 import ./entries
 import ./network { Network }
+import ./rules
 import ./standing { Day, Standing }
 import ./state { is_unchanged, State }
 
@@ -15,10 +16,12 @@ pub fn update(before: State, edit after: State, edit tx: Tx) {
     and is_unchanged(before.suppliers, after.suppliers)
     and is_unchanged(before.subcontractors, after.subcontractors)
   if has_same_links { return }
-  if not after.keeps_links_whole(before) { return }  // `State.rules` is about to refuse the change.
+
+  // `State.rules` is about to refuse the change.
+  if not rules.keeps_links_whole(before, after) { return }
 
   retrace(edit after, today) catch _ {
-    tx.guard_rule("the quota of chains", false, message: "The limit is 50 firms in one chain.")
+    tx.guard_rule("chain quota", false, message: "The limit is 50 firms in one chain.")
   }
 }
 

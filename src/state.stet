@@ -1,11 +1,11 @@
-// The stored data, and the rules that every change to it has to follow.
+// The stored data. The services, the firms and their links are called the register.
 import time { Date }
 import unicode
 import server/saved_state { Tx }
 import server/store
-import ./access { Role }
 import ./entries { Entry, Fact }
 import ./policy { Tier }
+import ./rules
 import ./schedule
 import ./standing { Standing }
 
@@ -99,19 +99,6 @@ pub fn State.is_linked(self, firm: Str) -> Bool {
     or @subcontractors.count_under(firm) > 0
 }
 
-// Whether the change since `before` has left no link with a missing end.
-pub fn State.keeps_links_whole(self, before: State) -> Bool {
-  @suppliers.all_changes(before.suppliers, ((service, firm), _, link) => {
-    link is none or (@services.has(service) and @firms.has(firm))
-  })
-    and @subcontractors.all_changes(before.subcontractors, ((user, firm), _, link) => {
-      link is none or (@firms.has(user) and @firms.has(firm))
-    })
-    and changed_keys(before.services, @services)
-      .all(id => @services.has(id) or @suppliers.count_under(id) == 0)
-    and changed_keys(before.firms, @firms).all(id => @firms.has(id) or not @is_linked(id))
-}
-
 // Returns the keys of the rows that a change has added, edited or removed.
 pub fn changed_keys<K: store.SavedKey, V: Copy + Owned + Equal, By: store.Indexes<K, V>>(
   before: store.Table<K, V, store.InMemory, By>,
@@ -142,76 +129,12 @@ pub State is saved_state.Stored {
 
   // This runs after every change, whichever route made it. If a rule is broken, nothing is saved.
   fn rules(before: State, after: State, edit tx: Tx) {
-    // A new table won't compile until it's listed here.
-    State { services, firms, suppliers, subcontractors, log, standings } = after
+    // A new table won't compile until it's listed here. Give it a rule.
+    State { services: _, firms: _, suppliers: _, subcontractors: _, log: _, standings: _ } = after
 
-    today = standing.day_of(tx.now)
-    logged_firms = changed_keys(before.log, log).map(key => key.0)
-    keeps_overdue = standings.all_changes(before.standings, (id, earlier, later) => {
-      if logged_firms.has(id) { return true }
-      owed = earlier?.deadline() else return true
-      not owed.due.is_overdue(today)
-        or (later?.deadline() is some(kept) and kept.due.on <= owed.due.on)
-    })
-
-    tx.guard_rule("an overdue review stays due until the firm's log changes", keeps_overdue)
-
-    tx.guard_rule(
-      "only risk officers write the log",
-      tx.role == Role.risk_officer.number or logged_firms.is_empty(),
-    )
-
-    is_log_kept = log.all_changes(before.log, (_, earlier, later) => {
-      entry = earlier else return true
-      later is some(kept) and Entry { ..kept, withdrawn: none } == entry
-    }) and changed_keys(before.firms, firms).all(id => firms.has(id) or log.count_under(id) == 0)
-
-    tx.guard_rule("an entry can be withdrawn once, and never rewritten", is_log_kept)
-
-    is_log_true = log.all_changes(before.log, ((firm, _), earlier, later) => {
-      entry = later else return true
-      if entry.withdrawn is some(withdrawal) {
-        return earlier is not none and withdrawal.logged.staff_id == tx.user_id
-      }
-
-      firms.has(firm) and entry.logged.staff_id == tx.user_id and entry.fact.last_day() <= today
-    })
-
-    tx.guard_rule("an entry is signed, and is about a known firm's past", is_log_true)
-
-    tx.guard_rule(
-      "the quota of entries",
-      logged_firms.all(id => log.count_under(id) <= 10_000),
-      message: "The limit is 10,000 log entries for each firm.",
-    )
-
-    is_register_unchanged = is_unchanged(before.services, services)
-      and is_unchanged(before.firms, firms)
-      and is_unchanged(before.suppliers, suppliers)
-      and is_unchanged(before.subcontractors, subcontractors)
-    tx.guard_rule(
-      "only procurement staff change the register",
-      tx.role == Role.procurement.number or is_register_unchanged,
-    )
-
-    tx.guard_rule("a link joins things that are recorded", after.keeps_links_whole(before))
-
-    tx.guard_rule(
-      "the quota of links",
-      suppliers.size() + subcontractors.size() <= 50_000,
-      message: "The limit is 50,000 links.",
-    )
-
-    tx.guard_rule(
-      "the quota of services",
-      services.size() <= 2_000,
-      message: "The limit is 2,000 services.",
-    )
-
-    tx.guard_rule(
-      "the quota of firms",
-      firms.size() <= 10_000,
-      message: "The limit is 10,000 firms.",
-    )
+    rules.guard_register(before, after, edit tx)
+    rules.guard_log(before, after, edit tx)
+    rules.guard_overdue_reviews(before, after, edit tx)
+    rules.guard_quotas(before, after, edit tx)
   }
 }

@@ -1,5 +1,8 @@
-// These tests break each rule in `State.rules` on purpose. The routes never do, so nothing else
-// would notice if a rule were weakened or removed.
+// These tests break each rule on purpose. The routes never do, so nothing else would notice if a
+// rule were weakened or removed.
+import ./entries
+import ./schedule
+import ./state { Firm, Link, Service }
 
 // Returns whether the rules let someone in `role` make this edit to a small bank's data, in which
 // the first reviews of acme and cloud are overdue.

@@ -2,6 +2,8 @@
 import json
 import tasks
 import time { Date }
+import server/access_test { Customer }
+import server/request_search
 import server/scenarios { Reply, TestClient, day, kill, start, wait }
 import ./model { Bank, Logged, PastTier, later_by, tier_names }
 import ./scenes { add_firms, add_service, hire, link, log_event, signed_in, with_server }
@@ -150,4 +152,95 @@ test "the server agrees with a plain model" (steps: Steps) {
       expect_same(rita, bank)
     }
   })
+}
+
+test "staff who act at once leave every tier right, and an overdue review in place" {
+  with_server(() => {
+    (pat, paul, rita) =
+      (hire("pat", "procurement"), hire("paul", "procurement"), hire("rita", "risk_officer"))
+    add_firms(pat, ["acme", "cloud"])
+    add_service(pat, "payments", "critical", ["cloud"])
+    for id in ["cards", "loans", "post"] { add_service(pat, id, "low", ["acme"]) }
+    wait(15 * day)
+    calls = [
+      pat.new_request("DELETE", "/services/payments", ""),
+      paul.new_request("PUT", "/firms/acme/subcontractors/cloud", ""),
+      rita.new_request("POST", "/firms/cloud/incidents", `{"date":"2027-03-10","summary":"Down"}`),
+    ]
+    statuses = simulate(only: [], () => tasks.map_index(3, i => calls[i].send().status()))
+    expect statuses == [204, 204, 201]
+    cloud = pat.get("/firms/cloud")
+    expect cloud.text_at("reliance.tier") == "medium"
+      and cloud.int_at("reliance.service_count") == 3
+    expect cloud.text_at("deadline.due_on") == "2027-03-15"
+  })
+}
+
+fn send_review(officer: TestClient) -> Reply {
+  review = `{"date":"2027-03-01","summary":"Fine"}`
+  officer.with_header("idempotency-key", "review").post("/firms/cloud/reviews", review)
+}
+
+// This runs many times, with a crash, a power loss or a disk fault at each write and sync in turn.
+test "whatever fails, a change and its deadlines are saved together, and just once" {
+  with_server(() => {
+    (pat, rita) = (hire("pat", "procurement"), hire("rita", "risk_officer"))
+    add_firms(pat, ["acme", "cloud"])
+    add_service(pat, "payments", "critical", ["acme"])
+    replies = simulate(() => tasks.map_index(2, i => {
+      if i == 0 { pat.put("/firms/acme/subcontractors/cloud", "") } else { send_review(rita) }
+    }))
+
+    cloud = pat.get("/firms/cloud")
+    is_linked = pat.get("/firms/acme").int_at("subcontractors.size") == 1
+    is_reviewed = pat.get("/firms/cloud/log").int_at("items.size") == 1
+    if replies[0].end is :status(204) { expect is_linked }
+    if replies[1].end is :status(201) { expect is_reviewed }
+    expect is_linked == (cloud.json_at("deadline") != "null")
+    expect is_reviewed == (cloud.json_at("last_review") != "null")
+
+    expect send_review(rita).status() == 201
+    expect pat.get("/firms/cloud/log").int_at("items.size") == 1
+  })
+}
+
+// Sends a request that works to each route, for the next two tests to copy.
+fn set_up_bank(name: Str) -> Customer {
+  (ada, pat, rita) =
+    (signed_in("ada"), hire("{name}-pat", "procurement"), hire("{name}-rita", "risk_officer"))
+  (acme, cloud) = ("{name}-acme", "{name}-cloud")
+  add_firms(pat, [acme, cloud, "{name}-spare"])
+  add_service(pat, "{name}-payments", "critical", [acme])
+  link(pat, [acme, cloud])
+  _ = log_event(rita, "/firms/{cloud}/reviews", "2026-01-01")
+  incident = log_event(rita, "/firms/{acme}/incidents", "2027-02-01")
+  _ = rita.post("/firms/{acme}/log/{incident}/withdrawal", `{"reason":"Mistake"}`)
+  _ = rita.post(
+    "/firms/{acme}/audit-reports",
+    `{"from":"2026-01-01","to":"2026-12-31","summary":"SOC 2"}`,
+  )
+  Customer {
+    people: [ada, pat, rita],
+    refused: [
+      (ada, "POST PUT PATCH DELETE /firms/*"),
+      (ada, "POST PUT PATCH DELETE /services/*"),
+      (pat, "POST /firms/:id/*"),
+      (pat, "GET POST DELETE /staff/*"),
+      (rita, "POST /firms"),
+      (rita, "PUT PATCH DELETE /firms/*"),
+      (rita, "POST PUT PATCH DELETE /services/*"),
+      (rita, "GET POST DELETE /staff/*"),
+    ],
+  }
+}
+
+test "each route refuses strangers and the wrong roles" {
+  set_time_limit(5m)
+  access_test.run(with_server, set_up_bank, [:shared("/*")])
+}
+
+// This fails if a generated request breaks a rule in rules.stet, causes a panic or gets a 500.
+test "no sequence of requests breaks a rule" (seed: request_search.Seed) {
+  set_time_limit(5m)
+  request_search.run(with_server, seed, set_up_bank)
 }

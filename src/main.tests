@@ -118,7 +118,8 @@ fn number_in(id: Str) -> Int {
   id[1..].to_int() else panic("an id is a letter and a number")
 }
 
-// Each run starts with three services that share f3, so that a few steps can lower a tier.
+// Each run starts with three services that share f3, and with every firm but f1 overdue. So a
+// single step can lower the tier of a firm that is overdue, or of one that is not.
 const opening: List<Step> = [
   :set_criticality(0, 2),
   :set_criticality(1, 1),
@@ -129,7 +130,7 @@ const opening: List<Step> = [
   :toggle_subcontractor(0, 2),
   :toggle_subcontractor(2, 3),
   :toggle_subcontractor(1, 3),
-  :pass(14),
+  :pass(31),
 ]
 
 test "the server agrees with a plain model" (steps: Steps) {

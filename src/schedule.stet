@@ -12,17 +12,21 @@ pub fn update(before: State, edit after: State, edit tx: Tx) {
   follow_firms(before, edit after, today)
   follow_log(before, edit after)
 
-  has_same_links = is_unchanged(before.services, after.services)
-    and is_unchanged(before.suppliers, after.suppliers)
-    and is_unchanged(before.subcontractors, after.subcontractors)
-  if has_same_links { return }
-
-  // `State.rules` is about to refuse the change.
+  if not may_change_tiers(before, after) { return }
   if not rules.keeps_links_whole(before, after) { return }
 
   retrace(edit after, today) catch _ {
     tx.guard_rule("chain quota", false, message: "The limit is 50 firms in one chain.")
   }
+}
+
+// A link from a firm that no service relies on is on no chain. Skipping those makes it quick to
+// load a register from the bottom up.
+fn may_change_tiers(before: State, after: State) -> Bool {
+  not is_unchanged(before.services, after.services)
+    or not is_unchanged(before.suppliers, after.suppliers)
+    or state.changed_keys(before.subcontractors, after.subcontractors)
+      .any(((user, _)) => { before.standings.get(user)?.reliance is not none })
 }
 
 fn follow_firms(before: State, edit after: State, today: Day) {

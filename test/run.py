@@ -1,49 +1,26 @@
 #!/usr/bin/env python3
 """Checks that the built server keeps its data on a real disk, and stops cleanly."""
-import http.client
-import json
-import os
-import subprocess
+import datetime
 
+from support.server import Server
 
-class Server:
-    def __init__(self):
-        settings = dict(os.environ, ADMIN_NAME="ada", ADMIN_PASSWORD="ada password")
-        self.process = subprocess.Popen([os.environ["PROGRAM"]], env=settings, stdout=subprocess.PIPE)
-        assert self.process.stdout.readline(), "the server didn't start"
-        self.connection = http.client.HTTPConnection("127.0.0.1", int(os.environ["PORT"]))
-
-    def __enter__(self):
-        return self
-
-    def __exit__(self, *_):
-        self.process.kill()
-        self.process.wait()
-
-    def call(self, token, method, path, body=None, status=200):
-        headers = {"Content-Type": "application/json"}
-        if token:
-            headers["Authorization"] = f"Bearer {token}"
-        self.connection.request(method, path, body and json.dumps(body), headers)
-        response = self.connection.getresponse()
-        text = response.read()
-        assert response.status == status, (method, path, response.status, text)
-        return json.loads(text) if text else None
-
-    def log_in(self, name):
-        return self.call(None, "POST", "/login", {"name": name, "password": f"{name} password"})["token"]
-
-    def hire(self, name, role):
-        person = {"name": name, "password": f"{name} password", "role": role}
-        self.call(self.log_in("ada"), "POST", "/staff", person, 201)
-        return self.log_in(name)
-
+today = datetime.datetime.now(datetime.timezone.utc).date()
 
 with Server() as server:
-    pat = server.hire("pat", "procurement")
-    server.call(pat, "POST", "/firms", {"id": "acme", "name": "Acme"}, 201)
+    pat, rita = server.hire("pat", "procurement"), server.hire("rita", "risk_officer")
+    server.call(pat, "POST", "/services", {"id": "pay", "name": "Pay", "criticality": "critical"}, 201)
+    for firm in ["acme", "cloud"]:
+        server.call(pat, "POST", "/firms", {"id": firm, "name": "\N{BANK}" * 195 + firm}, 201)
+    server.call(pat, "PUT", "/services/pay/suppliers/acme", status=204)
+    server.call(pat, "PUT", "/firms/acme/subcontractors/cloud", status=204)
+    review = {"date": str(today - datetime.timedelta(days=300)), "summary": "\N{BANK}" * 2000}
+    server.call(rita, "POST", "/firms/cloud/reviews", review, 201)
+    server.call(pat, "PATCH", "/services/pay", {"criticality": "low"})
 
+# That server was killed.
 with Server() as server:
-    server.call(pat, "POST", "/firms", {"id": "acme", "name": "Acme"}, 409)
+    [owed] = server.call(rita, "GET", "/deadlines?overdue=true")["items"]
+    assert owed["because"]["tier"] == "critical" and owed["because"]["chain"] == ["acme", "cloud"]
+    assert server.call(rita, "GET", "/firms/cloud")["reliance"]["tier"] == "low"
     server.process.terminate()
     assert server.process.wait(10) == 0

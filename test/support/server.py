@@ -1,0 +1,38 @@
+"""Runs the built server, which PROGRAM names, on PORT, with its data in the current folder."""
+import http.client
+import json
+import os
+import subprocess
+
+
+class Server:
+    def __init__(self):
+        settings = dict(os.environ, ADMIN_NAME="ada", ADMIN_PASSWORD="ada password")
+        self.process = subprocess.Popen([os.environ["PROGRAM"]], env=settings, stdout=subprocess.PIPE)
+        assert self.process.stdout.readline(), "the server didn't start"
+        self.connection = http.client.HTTPConnection("127.0.0.1", int(os.environ["PORT"]))
+
+    def __enter__(self):
+        return self
+
+    def __exit__(self, *_):
+        self.process.kill()
+        self.process.wait()
+
+    def call(self, token, method, path, body=None, status=200):
+        headers = {"Content-Type": "application/json"}
+        if token:
+            headers["Authorization"] = f"Bearer {token}"
+        self.connection.request(method, path, body and json.dumps(body), headers)
+        response = self.connection.getresponse()
+        text = response.read()
+        assert response.status == status, (method, path, response.status, text)
+        return json.loads(text) if text else None
+
+    def log_in(self, name):
+        return self.call(None, "POST", "/login", {"name": name, "password": f"{name} password"})["token"]
+
+    def hire(self, name, role):
+        person = {"name": name, "password": f"{name} password", "role": role}
+        self.call(self.log_in("ada"), "POST", "/staff", person, 201)
+        return self.log_in(name)

@@ -16,19 +16,17 @@ pub data RelianceView is Json {
   service: Text,
   criticality: Tier,
   chain: List<Text>,
-  service_count: Int,
   raised_by_sharing: Bool,
 }
 
 pub fn reliance_view(reliance: Reliance) -> RelianceView {
-  Reliance { tier, service_count, service, criticality, chain } = reliance
+  Reliance { tier, service, criticality, chain } = reliance
   RelianceView {
     tier,
     review_every_months: tier.months,
     service,
     criticality,
     chain,
-    service_count,
     raised_by_sharing: tier != criticality,
   }
 }

@@ -16,7 +16,7 @@ test "a deadline comes with the chain that explains it" {
       == `{"firm":"power","due_on":"2027-03-15","overdue":false,"trigger":"first_review",`
         + `"counted_from":"2027-03-01","because":{"tier":"critical","review_every_months":6,`
         + `"service":"payments","criticality":"critical","chain":["acme","cloud","power"],`
-        + `"service_count":1,"raised_by_sharing":false},"tier_lowered_on":null}`
+        + `"raised_by_sharing":false},"tier_lowered_on":null}`
   })
 }
 
@@ -28,6 +28,7 @@ test "a third service raises a shared subcontractor, and a third path doesn't" {
     add_service(pat, "cards", "medium", ["a", "b"])
     add_service(pat, "loans", "low", ["b", "cloud"])
     expect pat.get("/firms/cloud").text_at("reliance.tier") == "medium"
+    expect pat.get("/firms/cloud").int_at("service_count") == 2
 
     add_service(pat, "post", "low", ["c"])
     first = pat.get("/deadlines")

@@ -27,6 +27,7 @@ data FirmView {
   name: Text,
   subcontractors: List<Text>,
   last_review: Date?,
+  service_count: Int,
   reliance: RelianceView?,
   deadline: DeadlineView?,
 }
@@ -41,6 +42,7 @@ fn view(state: State, id: Str, today: Date) -> FirmView {
     name,
     subcontractors: state.subcontractors_of(id),
     last_review: firm.history.last_review,
+    service_count: state.service_count(id),
     reliance: firm.reliance.map(reliance => deadlines.reliance_view(reliance)),
     deadline: firm.deadline().map(deadline => deadlines.view(id, deadline, today)),
   }

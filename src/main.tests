@@ -84,9 +84,9 @@ fn expect_same(reader: TestClient, bank: Bank) {
   listed = reader.get("/firms")
   for firm in 0..4 {
     (reliance, deadline) = ("items.{firm}.reliance", "items.{firm}.deadline")
+    expect listed.int_at("items.{firm}.service_count") == bank.dependents(firm).size
     if bank.tier(firm) is some(tier) {
       expect listed.text_at("{reliance}.tier") == tier_names[tier]
-      expect listed.int_at("{reliance}.service_count") == bank.dependents(firm).size
 
       service = number_in(listed.text_at("{reliance}.service"))
       chain = json.decode<List<Text>>(listed.json_at("{reliance}.chain")).map(id => number_in(id))
@@ -171,8 +171,7 @@ test "staff who act at once leave every tier right, and an overdue review in pla
     statuses = simulate(only: [], () => tasks.map_index(3, i => calls[i].send().status()))
     expect statuses == [204, 204, 201]
     cloud = pat.get("/firms/cloud")
-    expect cloud.text_at("reliance.tier") == "medium"
-      and cloud.int_at("reliance.service_count") == 3
+    expect cloud.text_at("reliance.tier") == "medium" and cloud.int_at("service_count") == 3
     expect cloud.text_at("deadline.due_on") == "2027-03-15"
   })
 }

@@ -54,15 +54,12 @@ pub fn Network.chain(self, service: Str, firm: Str) -> List<Text>? {
   reach.chain_to(end).map(number => @firm_ids[number])
 }
 
-// Returns what relies on each firm, in the order of `firm_ids`.
-pub fn Network.reliances(self) -> List<Reliance?> {
-  tiers.rate(@subcontractors, @services).map(rating => rating.map(found => @named(found)))
-}
+// Returns each firm's rating, in the order of `firm_ids`.
+pub fn Network.ratings(self) -> List<Rating?> { tiers.rate(@subcontractors, @services) }
 
-fn Network.named(self, rating: Rating) -> Reliance {
+pub fn Network.reliance(self, rating: Rating) -> Reliance {
   Reliance {
     tier: rating.tier,
-    service_count: rating.service_count,
     service: @service_ids[rating.service],
     criticality: @services[rating.service].criticality,
     chain: rating.chain.map(firm => @firm_ids[firm]),

@@ -33,8 +33,10 @@ fn follow_firms(before: State, edit after: State, today: Day) {
   for id in state.changed_keys(before.firms, after.firms) {
     if not after.firms.has(id) {
       after.standings.remove(id)
+      after.service_counts.remove(id)
     } else if not before.firms.has(id) {
       after.standings.insert(id, Standing(today))
+      after.service_counts.insert(id, 0)
     }
   }
 }
@@ -50,11 +52,15 @@ fn follow_log(before: State, edit after: State) {
   }
 }
 
-// Traces the whole register again, and saves only the standings that differ.
+// Traces the whole register again, and saves only the rows that differ.
 fn retrace(edit state: State, today: Day) {
   network = Network(state)
-  for number, reliance in take network.reliances() {
+  for number, rating in network.ratings() {
     id = network.firm_ids[number]
+    count = rating?.service_count else 0
+    if count != state.service_count(id) { state.service_counts.put(id, count) }
+
+    reliance = rating.map(found => network.reliance(found))
     var firm = state.standing_of(id)
     if firm.reliance == reliance { continue }
     firm.set_reliance(reliance, today)

@@ -6,13 +6,7 @@ import ./policy { Tier }
 
 // Why a firm has its tier. `service` is the most critical of those that rely on it, and `chain` has
 // the firms from that service's supplier down to this one.
-pub data Reliance {
-  tier: Tier,
-  service_count: Size,
-  service: Text,
-  criticality: Tier,
-  chain: List<Text>,
-}
+pub data Reliance { tier: Tier, service: Text, criticality: Tier, chain: List<Text> }
 
 // A day that has come. The limit leaves room in the calendar for a deadline after it.
 pub type Day = Date where it.year < 9_990, "can't be in the future"

@@ -3,7 +3,7 @@ fn day(text: Str) -> Day {
 }
 
 fn relied_on_at(tier: Tier) -> Reliance {
-  Reliance { tier, service_count: 1, service: tier.name, criticality: tier, chain: ["acme"] }
+  Reliance { tier, service: tier.name, criticality: tier, chain: ["acme"] }
 }
 
 // A critical firm whose review is due on 2027-02-28.

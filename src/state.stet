@@ -65,7 +65,9 @@ pub type State {
   // By firm, and then in the order that the entries were logged.
   pub log: store.Table<(Text, Text), Entry> = store.Table(),
 
-  // By firm. Only schedule.stet writes these.
+  // By firm. Only schedule.stet writes these two. The counts are kept apart from the chains, since
+  // one new service can change every count, and a change saves the whole of each row that it edits.
+  pub service_counts: store.Table<Text, Size> = store.Table(),
   pub standings: store.Table<Text, Standing, store.InMemory, StandingIndexes> = store.Table(),
 }
 
@@ -91,6 +93,11 @@ pub fn State.facts_about(self, firm: Str) -> List<Fact> {
 
 pub fn State.standing_of(self, firm: Str) -> Standing {
   @standings.get(firm) else panic("every firm has a standing")
+}
+
+// Returns how many services rely on the firm.
+pub fn State.service_count(self, firm: Str) -> Size {
+  @service_counts.get(firm) else panic("every firm has a count")
 }
 
 pub fn State.is_linked(self, firm: Str) -> Bool {
@@ -130,7 +137,15 @@ pub State is saved_state.Stored {
   // This runs after every change, whichever route made it. If a rule is broken, nothing is saved.
   fn rules(before: State, after: State, edit tx: Tx) {
     // A new table won't compile until it's listed here. Give it a rule.
-    State { services: _, firms: _, suppliers: _, subcontractors: _, log: _, standings: _ } = after
+    State {
+      services: _,
+      firms: _,
+      suppliers: _,
+      subcontractors: _,
+      log: _,
+      service_counts: _,
+      standings: _,
+    } = after
 
     rules.guard_register(before, after, edit tx)
     rules.guard_log(before, after, edit tx)

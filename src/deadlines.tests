@@ -69,14 +69,14 @@ test "no way of lowering a tier erases an overdue review" {
   })
 }
 
-test "a link that would make a chain of 51 firms is refused" {
+test "a link that would make a chain of 21 firms is refused" {
   with_server(() => {
     pat = hire("pat", "procurement")
-    ids = List.filled_by(51, n => "f{n}")
+    ids = List.filled_by(21, n => "f{n}")
     add_firms(pat, ids.map(id => id[..]))
-    link(pat, ids[..50].map(id => id[..]))
+    link(pat, ids[..20].map(id => id[..]))
     add_service(pat, "payments", "critical", ["f0"])
-    expect pat.put("/firms/f49/subcontractors/f50", "").status() == 409
-    expect pat.get("/firms/f49").json_at("subcontractors") == "[]"
+    expect pat.put("/firms/f19/subcontractors/f20", "").status() == 409
+    expect pat.get("/firms/f19").json_at("subcontractors") == "[]"
   })
 }

@@ -82,7 +82,7 @@ pub fn guard_quotas(before: State, after: State, edit tx: Tx) {
   (services, firms) = (after.services.size(), after.firms.size())
   links = after.suppliers.size() + after.subcontractors.size()
   logs_fit = firms_logged(before, after).all(id => after.log.count_under(id) <= 10_000)
-  tx.guard_rule("service quota", services <= 2_000, message: "The limit is 2,000 services.")
+  tx.guard_rule("service quota", services <= 1_000, message: "The limit is 1,000 services.")
   tx.guard_rule("firm quota", firms <= 10_000, message: "The limit is 10,000 firms.")
   tx.guard_rule("link quota", links <= 50_000, message: "The limit is 50,000 links.")
   tx.guard_rule("log quota", logs_fit, message: "The limit is 10,000 entries for a firm.")

@@ -61,9 +61,9 @@ fn add_services(edit state: State, count: Int) {
   }
 }
 
-test "there are at most 2,000 services" {
-  expect is_allowed(:procurement, state => add_services(edit state, 1_999))
-  expect not is_allowed(:procurement, state => add_services(edit state, 2_000))
+test "there are at most 1,000 services" {
+  expect is_allowed(:procurement, state => add_services(edit state, 999))
+  expect not is_allowed(:procurement, state => add_services(edit state, 1_000))
 }
 
 fn add_links(edit state: State, count: Int) {

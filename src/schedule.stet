@@ -16,7 +16,7 @@ pub fn update(before: State, edit after: State, edit tx: Tx) {
   if not rules.keeps_links_whole(before, after) { return }
 
   retrace(edit after, today) catch _ {
-    tx.guard_rule("chain quota", false, message: "The limit is 50 firms in one chain.")
+    tx.guard_rule("chain quota", false, message: "The limit is 20 firms in one chain.")
   }
 }
 

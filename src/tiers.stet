@@ -9,8 +9,9 @@ pub data Service { criticality: Tier, suppliers: List<Size> }
 // firm. In a tie it's the nearest, and then the first.
 pub data Rating { tier: Tier, service_count: Size, service: Size, chain: List<Size> }
 
-// Each firm's chain is stored, so this bounds what a change has to write.
-pub const longest_chain = 50
+// Each firm's chains are stored, and one change may rewrite those of every firm. This keeps that
+// within the store's 64 MiB.
+pub const longest_chain = 20
 pub data ChainTooLong {}
 
 // Whether this is the right rating for a firm, given these services.

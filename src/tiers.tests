@@ -26,8 +26,8 @@ fn line_of(count: Size) -> List<List<Size>> {
   List<List<Size>>.filled_by(count, firm => if firm + 1 < count { [firm + 1] } else { [] })
 }
 
-test "a chain may have 50 firms" {
-  expect rate(line_of(50), [service(:low, [0])])[49]?.chain.size == 50
-  expect rate(line_of(51), [service(:low, [0])]) fails ChainTooLong {}
-  expect rate(line_of(51), [service(:low, [0, 25])]).size == 51
+test "a chain may have 20 firms" {
+  expect rate(line_of(20), [service(:low, [0])])[19]?.chain.size == 20
+  expect rate(line_of(21), [service(:low, [0])]) fails ChainTooLong {}
+  expect rate(line_of(21), [service(:low, [0, 10])]).size == 21
 }

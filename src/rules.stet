@@ -72,8 +72,9 @@ pub fn guard_overdue_reviews(before: State, after: State, edit tx: Tx) {
   tx.guard_rule("an overdue review stays due until the firm's log changes", stays_due)
 }
 
-fn firms_logged(before: State, after: State) -> List<Text> {
-  changed_keys(before.log, after.log).map(key => key.0)
+// Returns the firms whose logs a change has touched.
+pub fn firms_logged(before: State, after: State) -> Set<Text> {
+  Set.of(changed_keys(before.log, after.log).map(key => key.0))
 }
 
 // These keep the tracing of the whole register short enough for one change. A request can break

@@ -137,3 +137,12 @@ test "a withdrawal is signed, and changes nothing else" {
     state => state.log.put(key, withdrawn_by("ann", review_by("ann", 1))),
   )
 }
+
+fn add_reviews(edit state: State, count: Int) {
+  for n in 0..count { state.log.insert(("cloud", "{n}"), review_by("ann", 0)) }
+}
+
+test "a firm has at most 10,000 entries" {
+  expect is_allowed(:risk_officer, state => add_reviews(edit state, 10_000))
+  expect not is_allowed(:risk_officer, state => add_reviews(edit state, 10_001))
+}

@@ -42,7 +42,7 @@ fn follow_firms(before: State, edit after: State, today: Day) {
 }
 
 fn follow_log(before: State, edit after: State) {
-  for (id, _) in state.changed_keys(before.log, after.log) {
+  for id in rules.firms_logged(before, after) {
     facts = after.facts_about(id)
 
     // If there's no such firm, `State.rules` is about to refuse the change.

@@ -20,3 +20,23 @@ SPEC.md gives no numbers and no API, so these are decisions. Each needs the bank
 5. A day is reported as a gap exactly when no audit report covers it.
 6. Only procurement staff change who relies on whom, and only risk officers write the log.
 7. Nothing that was logged is ever lost or rewritten.
+
+## Other rules
+- A firm that no service relies on has no tier, and owes no review unless one was already overdue.
+- A review is overdue from the day after it's due. Six months after 31 August is the end of February.
+- A first review counts from the day that the firm was recorded, so relinking a firm can't restart
+  its clock. Linking a firm, or raising its tier, can therefore make its review overdue at once.
+- An overdue review is kept however the tier fell, even by undoing a link that was a mistake.
+- It's cleared by a review that's recent enough for the lost tier, as of the day that it was lost.
+- Entries that are logged late or withdrawn are judged the same way. If they show that a review was
+  overdue when a tier was lowered, it's overdue now.
+- A review covers the incidents that were logged before it and aren't dated after it. So when
+  loading old records, log them oldest first. An incident never postpones a review.
+- A chain starts at the most critical service. In a tie that's the nearest, then the first by id.
+- Firms may subcontract to each other in a loop, but not to themselves.
+- No review, incident or audit period may be dated after today.
+- An audit report covers only its own firm, and not that firm's subcontractors.
+- Names are unique among services and among firms, ignoring case and spaces at either end.
+- A firm can be removed only if it has no links, no log and no overdue review.
+- Each account has one role for good. To change a role or replace a forgotten password, disable the
+  account and add another. The admin knows a first password until its owner changes it.

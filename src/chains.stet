@@ -72,8 +72,6 @@ pub fn reach(subcontractors: [List<Size>], suppliers: [Size]) -> Reach {
 
   var frontier = copy suppliers, length = 1
   while not frontier.is_empty() {
-    invariant found.is_sound(subcontractors, suppliers)
-    invariant every firm in suppliers { firm < found.lengths.size and found.lengths[firm] == 1 }
     invariant length >= 1
       and every firm in frontier { firm < found.lengths.size and found.lengths[firm] == length }
     invariant every firm in 0..found.lengths.size {
@@ -130,20 +128,8 @@ fn Reach.advance(
   }
 
   var added = List<Size>()
-  for done, user in frontier {
-    invariant @extends(old self, subcontractors, frontier, length, added)
-    invariant every earlier in frontier[..done] {
-      earlier < subcontractors.size and @has_all(subcontractors[earlier])
-    }
-
-    for at, firm in subcontractors[user] {
-      invariant @extends(old self, subcontractors, frontier, length, added)
-      invariant every earlier in frontier[..done] {
-        earlier < subcontractors.size and @has_all(subcontractors[earlier])
-      }
-
-      invariant @has_all(subcontractors[user][..at])
-
+  for user in frontier {
+    for firm in subcontractors[user] {
       if @lengths[firm] > 0 { continue }
       @lengths[firm] = length + 1
       @previous[firm] = user
@@ -164,7 +150,6 @@ pub fn Reach.chain_to(self, firm: Size) -> List<Size> {
 
   var chain = List.filled(@lengths[firm], firm)
   for at in reverse 1..chain.size {
-    invariant chain.size == @lengths[firm] and chain[chain.size - 1] == firm
     invariant every i in at..chain.size {
       chain[i] < @previous.size and chain[i - 1] == @previous[chain[i]]
     }

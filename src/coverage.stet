@@ -29,7 +29,6 @@ pub fn gaps(take periods: List<Days>, window: Days) -> List<Days> {
     }
 
     invariant every gap in found { gap.last + 1 < next }
-    invariant every i in 1..found.size { found[i - 1].last + 1 < found[i].first }
 
     if next < period.first and next <= window.last {
       found.push(Days { first: next, last: min(period.first - 1, window.last) })

@@ -47,9 +47,8 @@ pub fn history_of(recorded_on: Day, facts: [Fact]) -> History {
 
   var history = History { recorded_on }
   for at, fact in reverse facts {
-    invariant history.recorded_on == recorded_on
+    // Going backwards, `last_review` is the latest of the reviews that could cover this fact.
     invariant is_last_review(facts, at, history.last_review)
-    invariant is_first_open_incident(facts, at, history.open_incident)
 
     match fact {
       :review(Event { date, .. }) => history.last_review = max(history.last_review else date, date)

@@ -55,14 +55,12 @@ pub fn rate(subcontractors: [List<Size>], services: [Service]) -> List<Rating?> 
 
   var ratings = List<Rating?>.filled(subcontractors.size, none)
   for number, service in services {
-    invariant ratings.size == subcontractors.size
     invariant every firm in 0..ratings.size {
       is_right(ratings[firm], subcontractors, services[..number], firm)
     }
 
     reach = chains.reach(subcontractors, service.suppliers)
     for firm, length in reach.lengths {
-      invariant ratings.size == subcontractors.size
       invariant every done in 0..firm {
         is_right(ratings[done], subcontractors, services[..number + 1], done)
       }

@@ -27,7 +27,8 @@ SPEC.md gives no numbers and no API, so these are decisions. Each needs the bank
 - A first review counts from the day that the firm was recorded, so relinking a firm can't restart
   its clock. Linking a firm, or raising its tier, can therefore make its review overdue at once.
 - An overdue review is kept however the tier fell, even by undoing a link that was a mistake.
-- It's cleared by a review that's recent enough for the lost tier, as of the day that it was lost.
+- It's cleared by a review that's recent enough for the lost tier, as of the day that it was lost,
+  or by a risk officer withdrawing the entry that made it due.
 - Entries that are logged late or withdrawn are judged the same way. If they show that a review was
   overdue when a tier was lowered, it's overdue now.
 - A review covers the incidents that were logged before it and aren't dated after it. So when
@@ -40,3 +41,4 @@ SPEC.md gives no numbers and no API, so these are decisions. Each needs the bank
 - A firm can be removed only if it has no links, no log and no overdue review.
 - Each account has one role for good. To change a role or replace a forgotten password, disable the
   account and add another. The admin knows a first password until its owner changes it.
+- An admin may disable any account but their own.

@@ -1,4 +1,5 @@
 // Staff accounts. Nobody signs up: an admin adds each person, in one role.
+import error
 import json { Json }
 import server/account
 import server/http { Anyone, Created, NoLimit, Reply, Request, Response, SignedIn, Staff }
@@ -60,10 +61,15 @@ fn list(_: Staff<Text>) -> People {
   People { staff }
 }
 
-// The account is kept, so that nobody else can take the name that's on its log entries.
+// The account is kept, so that nobody else can take the name that's on its log entries. An admin
+// may disable another admin, but not themselves, so one is always left.
 fn disable(admin: Staff<Text>, request: Request, id: Str) -> Response {
   database.write(request, admin, (_, tx) => {
-    members.disable(edit tx, id, members.as_staff(admin), database)
+    if id == tx.user_id {
+      fail error.forbidden("you can't disable your own account", code: "own_account")
+    }
+
+    members.disable(edit tx, id, members.allowed_by_app(), database)
     http.empty(204)
   })
 }

@@ -1,3 +1,4 @@
+import tasks
 import server/scenarios { anonymous }
 import ./scenes { add_person, hire, signed_in, try_log_in, with_server }
 
@@ -36,5 +37,20 @@ test "a person replaces the password that the admin gave them" {
     expect pat.post("/password", change).status() == 200
     expect try_log_in("pat", "pat password").status() == 401
     expect try_log_in("pat", "only pat knows").status() == 200
+  })
+}
+
+test "an admin can be disabled, but one is always left" {
+  with_server(() => {
+    admins = [signed_in("ada"), hire("al", "admin")]
+    staff = admins[0].get("/staff")
+    ids = [staff.text_at("staff.0.id"), staff.text_at("staff.1.id")]
+    expect admins[0].delete("/staff/{ids[0]}").status() == 403
+    statuses = simulate(
+      only: [],
+      () => tasks.map_index(2, i => admins[i].delete("/staff/{ids[1 - i]}").status()),
+    )
+    expect statuses.count(status => status == 204) == 1
+    expect admins.count(admin => admin.get("/staff").status() == 200) == 1
   })
 }

@@ -21,10 +21,27 @@ data Window is http.Query { from: Date?, to: Date? }
 fn Window.days(self, today: Date) -> Days {
   to = @to else today
   from = @from
-    else to.plus_days(1)?.plus_months(-12)
+    else start_of_year_ending(to)
     else fail error.bad_request("the 12 months that end on `to` are outside the calendar")
   error.check(from <= to, "`from` can't be after `to`", code: "backwards")
   Days { first: from.day_number(), last: to.day_number() }
+}
+
+// Returns the first day of the 12 months that end on `to`, or none if that's before the calendar's.
+fn start_of_year_ending(to: Date) -> Date? {
+  claim never panics
+  claim (result is none) == (to.year == 0 and (to.month, to.day) != (12, 31))
+
+  // They leave out just the days that are a year old by `to`.
+  claim every day: Date {
+    if result is some(from) and day.plus_months(12) is some(anniversary) {
+      (day < from) == (anniversary <= to)
+    }
+  }
+
+  // At the end of a month, count whole months, since February's last day differs from year to year.
+  if to == to.with_day(31) { return to.with_day(1).plus_months(-11) }
+  to.plus_months(-12)?.plus_days(1)
 }
 
 data Period is Json { from: Date, to: Date, days: Int }

@@ -26,6 +26,28 @@ test "the gaps are the days of the last 12 months that no report covers" {
   })
 }
 
+test "the default window is 12 months, around a leap day and at the ends of the calendar" {
+  with_server(() => {
+    pat = hire("pat", "procurement")
+    add_firms(pat, ["acme"])
+    windows = [
+      ("2027-02-28", "2028-02-27", 365),
+      ("2027-03-01", "2028-02-28", 365),
+      ("2027-03-01", "2028-02-29", 366),
+      ("2027-03-02", "2028-03-01", 366),
+      ("2028-02-28", "2029-02-27", 366),
+      ("2028-03-01", "2029-02-28", 365),
+      ("2099-03-01", "2100-02-28", 365),
+      ("0000-01-01", "0000-12-31", 366),
+      ("9999-01-01", "9999-12-31", 365),
+    ]
+    for (from, to, days) in windows {
+      expect pat.get("/firms/acme/audit-gaps?to={to}").json_at("window")
+        == json.object().put("from", from).put("to", to).put("days", days).finish()
+    }
+  })
+}
+
 test "the list has each firm that's relied on and has a gap, whatever its contractor's reports" {
   with_server(() => {
     (pat, rita) = (hire("pat", "procurement"), hire("rita", "risk_officer"))

@@ -139,8 +139,34 @@ pub fn Standing.deadline(self) -> Deadline? {
   earliest
 }
 
+// Whether a change from this reliance to that one lowers a firm's tier, or leaves it with none.
+spec fn is_lower(from: Reliance, to: Reliance?) -> Bool {
+  to is none or to is some(next) and next.tier.months > from.tier.months
+}
+
+// Whether this remembers all that `was` did, and just what has happened since: at most one change
+// of reliance, made today.
+pub spec fn Standing.remembers(self, was: Standing, today: Date) -> Bool {
+  lost = if was.reliance is some(from) and is_lower(from, @reliance) {
+    some(Lowering { from, on: today })
+  } else {
+    none
+  }
+
+  records_the_loss = if lost is some(lowering) { @lowerings.has(lowering) }
+  invents_none = every lowering in @lowerings { was.lowerings.has(lowering) or lost == lowering }
+  forgets_none = every earlier in was.lowerings {
+    any kept in @lowerings {
+      kept.from.tier == earlier.from.tier and kept.on >= earlier.on
+    }
+  }
+
+  records_the_loss and invents_none and forgets_none
+}
+
 pub fn Standing.set_reliance(edit self, take reliance: Reliance?, today: Date) {
   claim @reliance == old reliance and @history == old @history
+  claim @remembers(old self, today)
 
   // A review that's overdue stays due, and no later than it was.
   claim if (old self).deadline() is some(owed) and owed.due.on < today {
@@ -154,4 +180,18 @@ pub fn Standing.set_reliance(edit self, take reliance: Reliance?, today: Date) {
   }
 
   @reliance = reliance
+}
+
+// No change of reliance hides an overdue review, even one that only comes to light afterward, when
+// a late entry or a withdrawal gives the firm another history.
+pub proof fn a_late_entry_finds_what_was_overdue(
+  was: Standing,
+  now: Standing,
+  today: Date,
+  history: History,
+) {
+  require now.remembers(was, today)
+  claim if Standing { ..was, history }.deadline() is some(owed) and owed.due.on < today {
+    is_due_by(Standing { ..now, history }.deadline(), owed.due.on)
+  }
 }

@@ -72,3 +72,18 @@ test "a tier that goes up and down is remembered once" {
 
   expect standing.lowerings.size == 1
 }
+
+test "a late incident is judged by each tier that was lost, as of the day that it was" {
+  var standing = reviewed_in_august()
+  standing.set_reliance(relied_on_at(:high), day("2026-10-01"))
+  standing.set_reliance(none, day("2026-12-01"))
+  expect standing.due_on() == "never"
+
+  (incident, due_on, tier, lowered_on) = each(
+    ("2026-09-16", "2026-09-30", Tier.critical, "2026-10-01"),
+    ("2026-09-17", "2026-10-17", Tier.high, "2026-12-01"),
+  )
+  standing.history.open_incident = day(incident)
+  expect standing.due_on() == due_on and standing.deadline()?.reliance == relied_on_at(tier)
+  expect standing.deadline()?.lowered_on == day(lowered_on)
+}

@@ -2,7 +2,7 @@
 import server/saved_state { Tx }
 import ./access { Role }
 import ./entries { Entry }
-import ./standing
+import ./standing { Due }
 import ./state { changed_keys, is_unchanged, State }
 
 pub fn guard_register(before: State, after: State, edit tx: Tx) {
@@ -62,14 +62,29 @@ pub fn guard_log(before: State, after: State, edit tx: Tx) {
 
 pub fn guard_overdue_reviews(before: State, after: State, edit tx: Tx) {
   today = standing.day_of(tx.now)
-  logged = firms_logged(before, after)
   stays_due = after.standings.all_changes(before.standings, (id, earlier, later) => {
     owed = earlier?.deadline() else return true
-    if logged.has(id) or not owed.due.is_overdue(today) { return true }
-    later?.deadline() is some(kept) and kept.due.on <= owed.due.on
+    if not owed.due.is_overdue(today) { return true }
+    if later?.deadline() is some(kept) and kept.due.on <= owed.due.on { return true }
+    not after.log.all_changes(before.log, ((firm, _), _, changed) => {
+      not (firm == id and changed is some(entry) and can_postpone(entry, owed.due))
+    })
   })
 
-  tx.guard_rule("an overdue review stays due until the firm's log changes", stays_due)
+  tx.guard_rule("only a newer review, or withdrawing its cause, moves an overdue review", stays_due)
+}
+
+// Whether this entry, which has just been logged or withdrawn, is a reason to put off that review.
+fn can_postpone(entry: Entry, due: Due) -> Bool {
+  is_new = entry.withdrawn is none
+  match (entry.fact, due.trigger) {
+    (:review(_), :first_review) => is_new
+    (:review(review), :periodic_review) if is_new => review.date > due.counted_from
+    (:review(review), :periodic_review) => review.date == due.counted_from
+    (:review(review), :incident) => is_new and review.date >= due.counted_from
+    (:incident(incident), :incident) => not is_new and incident.date == due.counted_from
+    (:incident(_), :first_review | :periodic_review) | (:audit_report(_), _) => false
+  }
 }
 
 // Returns the firms whose logs a change has touched.

@@ -7,6 +7,11 @@ import ./state { Firm, Link, Service }
 // Returns whether the rules let someone in `role` make this edit to a small bank's data, in which
 // the first reviews of acme and cloud are overdue.
 fn is_allowed(role: Role, make_edit: fn(edit State)) -> Bool {
+  is_allowed_with_log([], role, make_edit)
+}
+
+// The same, with these entries in cloud's log. Each one's id is its position.
+fn is_allowed_with_log(log: [Entry], role: Role, make_edit: fn(edit State)) -> Bool {
   var before = State {}
   empty = copy before
   before.services.insert("payments", Service { name: "Payments", criticality: :critical })
@@ -14,6 +19,7 @@ fn is_allowed(role: Role, make_edit: fn(edit State)) -> Bool {
   before.suppliers.insert(("payments", "acme"), Link {})
   before.subcontractors.insert(("acme", "cloud"), Link {})
   before.log.insert(("former", "1"), review_by("ann", 0))
+  for at, entry in log { before.log.insert(("cloud", "{at}"), entry) }
   var first_tx = saved_state.fake_tx("ann", Moment.epoch())
   schedule.update(empty, edit before, edit first_tx)
 
@@ -88,12 +94,103 @@ test "an overdue review stays due" {
   })
 }
 
+fn event(days_after_epoch: Int) -> entries.Event {
+  entries.Event { date: standing.day_of(Moment.epoch() + days_after_epoch * 24h), summary: "Noted" }
+}
+
+fn signed_by(staff_id: Str, take fact: entries.Fact) -> Entry {
+  Entry { fact, logged: entries.Stamp { staff_id, name: staff_id, at: Moment.epoch() } }
+}
+
 fn review_by(staff_id: Str, days_after_epoch: Int) -> Entry {
-  date = standing.day_of(Moment.epoch() + days_after_epoch * 24h)
-  Entry {
-    fact: :review(entries.Event { date, summary: "Fine" }),
-    logged: entries.Stamp { staff_id, name: staff_id, at: Moment.epoch() },
+  signed_by(staff_id, :review(event(days_after_epoch)))
+}
+
+fn review_on(day: Int) -> Entry { review_by("ann", day) }
+
+fn incident_on(day: Int) -> Entry { signed_by("ann", :incident(event(day))) }
+
+fn report_on(day: Int) -> Entry {
+  entries.Event { date, summary } = event(day)
+  signed_by("ann", :audit_report(entries.Report { from: date, to: date, summary }))
+}
+
+// Returns whether a change that puts this entry in a log may also clear cloud's overdue review. The
+// entry has to be allowed by itself, so that no other rule is the one that refuses it.
+fn may_clear(log: [Entry], key: (Text, Text), entry: Entry) -> Bool {
+  expect is_allowed_with_log(log, :risk_officer, state => state.log.put(key, entry))
+  is_allowed_with_log(log, :risk_officer, state => {
+    state.log.put(key, entry)
+    state.standings.put("cloud", standing.Standing(event(0).date))
+  })
+}
+
+test "no audit report or incident clears an overdue review, and nor does another firm's review" {
+  log = each<List<Entry>>([], [review_on(-300)], [review_on(-20), incident_on(-10)])
+  expect may_clear(log, ("cloud", "new"), review_on(30))
+  expect not may_clear(log, ("cloud", "new"), report_on(30))
+  expect not may_clear(log, ("cloud", "new"), incident_on(30))
+  expect not may_clear(log, ("acme", "new"), review_on(30))
+}
+
+test "a review that's too old to count clears nothing" {
+  key: (Text, Text) = ("cloud", "new")
+  expect may_clear([], key, review_on(-1))
+  expect may_clear([review_on(-300)], key, review_on(-299))
+  expect not may_clear([review_on(-300)], key, review_on(-300))
+  expect may_clear([review_on(-20), incident_on(-10)], key, review_on(-10))
+  expect not may_clear([review_on(-20), incident_on(-10)], key, review_on(-11))
+}
+
+// Returns the positions of the entries whose withdrawal may clear cloud's overdue review.
+fn cleared_by_withdrawing(log: [Entry]) -> List<Int> {
+  List
+    .filled_by(log.size, at => Int(at))
+    .filter(at => may_clear(log, ("cloud", "{at}"), withdrawn_by("ann", log[at])))
+}
+
+test "a withdrawal clears an overdue review only if that entry made it due" {
+  expect cleared_by_withdrawing([report_on(0), incident_on(0)]) == []
+  expect cleared_by_withdrawing([review_on(-400), incident_on(-300), review_on(-300)]) == [2]
+  expect cleared_by_withdrawing([review_on(-10), incident_on(-10), incident_on(-9), report_on(-10)])
+    == [1]
+}
+
+// There are few days, so that entries often share one.
+table Age  | day: Int {
+  long_ago | -400
+  overdue  | -300
+  earlier  | -11
+  lately   | -10
+  today    | 30
+}
+
+type Logged = review(Age) | incident(Age) | report(Age)
+type ShortLog = List<Logged> where it.size <= 5
+
+test "the rules let any entry be logged or withdrawn, whatever that does to a deadline" (
+  logged: ShortLog,
+) {
+  log = logged.map(entry => match entry {
+    :review(age) => review_on(age.day)
+    :incident(age) => incident_on(age.day)
+    :report(age) => report_on(age.day)
+  })
+
+  for at, entry in log {
+    expect is_accepted(log[..at], "{at}", entry)
+    expect is_accepted(log, "{at}", withdrawn_by("ann", entry))
   }
+}
+
+// Puts the entry in cloud's log, and updates its standing as the server would.
+fn is_accepted(log: [Entry], id: Str, entry: Entry) -> Bool {
+  is_allowed_with_log(log, :risk_officer, state => {
+    before = copy state
+    state.log.put(("cloud", id), entry)
+    var tx = saved_state.fake_tx("ann", Moment.epoch() + 30 * 24h)
+    schedule.update(before, edit state, edit tx)
+  })
 }
 
 test "only risk officers write the log" {
@@ -136,6 +233,12 @@ test "a withdrawal is signed, and changes nothing else" {
     :risk_officer,
     state => state.log.put(key, withdrawn_by("ann", review_by("ann", 1))),
   )
+}
+
+test "a withdrawal is never undone or rewritten" {
+  log = [withdrawn_by("bo", report_on(0))]
+  entry = each(report_on(0), withdrawn_by("ann", report_on(0)))
+  expect not is_allowed_with_log(log, :risk_officer, state => state.log.put(("cloud", "0"), entry))
 }
 
 fn add_reviews(edit state: State, count: Int) {

@@ -34,6 +34,8 @@ SPEC.md gives no numbers and no API, so these are decisions. Each needs the bank
 - A review covers the incidents that were logged before it and aren't dated after it. So when
   loading old records, log them oldest first. An incident never postpones a review.
 - A chain starts at the most critical service. In a tie that's the nearest, then the first by id.
+- If today's tier and a lost one give the same deadline, today's explains it. If a tier was lost
+  twice, the later time does. An incident is the trigger only if it makes the deadline earlier.
 - Firms may subcontract to each other in a loop, but not to themselves.
 - No review, incident or audit period may be dated after today.
 - An audit report covers only its own firm, and not that firm's subcontractors.

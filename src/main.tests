@@ -5,7 +5,8 @@ import time { Date }
 import server/access_test { Customer }
 import server/request_search
 import server/scenarios { Reply, TestClient, day, kill, start, wait }
-import ./model { Bank, Logged, PastTier, later_by, tier_names }
+import ./comparison { expect_same }
+import ./model { Bank, Logged, later_by, tier_names }
 import ./scenes { add_firms, add_service, hire, link, log_event, signed_in, with_server }
 
 with scenarios
@@ -80,44 +81,6 @@ fn take_step(pat: TestClient, rita: TestClient, edit bank: Bank, step: Step) {
   }
 }
 
-fn expect_same(reader: TestClient, bank: Bank) {
-  listed = reader.get("/firms")
-  for firm in 0..4 {
-    (reliance, deadline) = ("items.{firm}.reliance", "items.{firm}.deadline")
-    expect listed.int_at("items.{firm}.service_count") == bank.dependents(firm).size
-    if bank.tier(firm) is some(tier) {
-      expect listed.text_at("{reliance}.tier") == tier_names[tier]
-
-      service = number_in(listed.text_at("{reliance}.service"))
-      chain = json.decode<List<Text>>(listed.json_at("{reliance}.chain")).map(id => number_in(id))
-      expect bank.dependents(firm)
-        .all(other => bank.criticalities[other] <= bank.criticalities[service])
-      expect bank.suppliers.has((service, chain[0])) and chain.last() == firm
-      for i in 1..chain.size { expect bank.subcontractors.has((chain[i - 1], chain[i])) }
-    } else {
-      expect listed.json_at(reliance) == "null"
-    }
-
-    if bank.due(firm) is some(due) {
-      expect listed.text_at("{deadline}.due_on") == "{due}"
-    } else {
-      expect listed.json_at(deadline) == "null"
-    }
-  }
-
-  overdue = [0, 1, 2, 3]
-    .filter_map(firm => (try bank.due(firm), firm))
-    .filter(pair => pair.0 < bank.today)
-    .sorted()
-  found = reader.get("/deadlines?overdue=true")
-  expect found.int_at("items.size") == overdue.size
-  for at, pair in overdue { expect found.text_at("items.{at}.firm") == "f{pair.1}" }
-}
-
-fn number_in(id: Str) -> Int {
-  id[1..].to_int() else panic("an id is a letter and a number")
-}
-
 // Each run starts with three services that share f3, and with every firm but f1 overdue. So a
 // single step can lower the tier of a firm that is overdue, or of one that is not.
 const opening: List<Step> = [
@@ -144,12 +107,7 @@ test "the server agrees with a plain model" (steps: Steps) {
       before = copy bank
       take_step(pat, rita, edit bank, step)
       if step is :pass(_) { (pat, rita) = (signed_in("pat"), signed_in("rita")) }
-      for firm in 0..4 {
-        if before.tier(firm) is some(tier) and bank.tier(firm) != tier {
-          bank.past_tiers.push(PastTier { firm, tier, until: bank.today })
-        }
-      }
-
+      bank.note_past_tiers(before)
       expect_same(rita, bank)
     }
   })

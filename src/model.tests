@@ -3,13 +3,18 @@
 import time { Date }
 
 pub const tier_names: List<Text> = ["low", "medium", "high", "critical"]
-const months = [36, 24, 12, 6]
+pub const months = [36, 24, 12, 6]
 const notice_days = [90, 60, 30, 14]
 
 pub data Logged { id: Text, firm: Int, is_review: Bool, date: Date, is_withdrawn: Bool = false }
 
-// A firm was in this tier until this day.
-pub data PastTier { firm: Int, tier: Int, until: Date }
+// Why a firm has its tier. The server may give any one of `chains`.
+pub data Reason { tier: Int, service: Int, criticality: Int, chains: List<List<Int>> }
+
+// A firm had this tier until this day.
+pub data PastTier { firm: Int, reason: Reason, until: Date }
+
+pub data Owed { on: Date, trigger: Text, counted_from: Date, reason: Reason, until: Date? = none }
 
 pub data Bank {
   opened: Date,
@@ -23,50 +28,90 @@ pub data Bank {
 
 pub fn later_by(date: Date, days: Int) -> Date { date.plus_days(days) else panic("it's in range") }
 
-pub fn Bank.relies(self, service: Int, firm: Int) -> Bool {
-  var reached = Set.of(@suppliers.keys().filter(link => link.0 == service).map(link => link.1))
-  for _ in 0..@subcontractors.size {
-    for (user, used) in @subcontractors {
-      if reached.has(user) { reached.add(used) }
-    }
+// Returns each of the shortest chains from the service to the firm.
+pub fn Bank.chains(self, service: Int, firm: Int) -> List<List<Int>> {
+  var chains = List<List<Int>>()
+  for (user, supplier) in @suppliers {
+    if user == service { chains.push([supplier]) }
   }
 
-  reached.has(firm)
+  while not chains.is_empty() and not chains.any(chain => chain.last() == firm) {
+    var longer = List<List<Int>>()
+    for chain in chains {
+      for (user, used) in @subcontractors {
+        if chain.last() == user and not chain.has(used) { longer.push(chain + [used]) }
+      }
+    }
+
+    chains = longer
+  }
+
+  chains.filter(chain => chain.last() == firm)
 }
 
 pub fn Bank.dependents(self, firm: Int) -> List<Int> {
-  @criticalities.keys().filter(service => @relies(service, firm))
+  @criticalities.keys().sorted().filter(service => not @chains(service, firm).is_empty())
 }
 
-pub fn Bank.tier(self, firm: Int) -> Int? {
+pub fn Bank.reason(self, firm: Int) -> Reason? {
   services = @dependents(firm)
-  highest = try services.map(service => @criticalities[service]).max()
-  if services.size >= 3 and highest < 3 { highest + 1 } else { highest }
+  service = try services.min_by(it => (-@criticalities[it], @chains(it, firm)[0].size, it))
+  criticality = @criticalities[service]
+  tier = if services.size >= 3 and criticality < 3 { criticality + 1 } else { criticality }
+  Reason { tier, service, criticality, chains: @chains(service, firm) }
 }
 
-fn Bank.due_in_tier(self, firm: Int, tier: Int) -> Date {
-  log = @log.filter(entry => entry.firm == firm and not entry.is_withdrawn)
-  var due = match log.filter(entry => entry.is_review).map(entry => entry.date).max() {
-    some(reviewed) => reviewed.plus_months(months[tier]) else panic("it's in range")
-    none => later_by(@opened, notice_days[tier])
+// Call this after each step, with the bank as it was before.
+pub fn Bank.note_past_tiers(edit self, before: Bank) {
+  for firm in 0..4 {
+    if before.reason(firm) is some(reason) and @reason(firm)?.tier != reason.tier {
+      @past_tiers.push(PastTier { firm, reason, until: @today })
+    }
+  }
+}
+
+fn Bank.log_of(self, firm: Int) -> List<Logged> {
+  @log.filter(entry => entry.firm == firm and not entry.is_withdrawn)
+}
+
+pub fn Bank.last_review(self, firm: Int) -> Date? {
+  @log_of(firm).filter(entry => entry.is_review).map(entry => entry.date).max()
+}
+
+fn Bank.owed_for(self, firm: Int, reason: Reason) -> Owed {
+  notice = notice_days[reason.tier]
+  var owed = Owed {
+    on: later_by(@opened, notice),
+    trigger: "first_review",
+    counted_from: @opened,
+    reason,
   }
 
+  if @last_review(firm) is some(reviewed) {
+    on = reviewed.plus_months(months[reason.tier]) else panic("it's in range")
+    owed = Owed { on, trigger: "periodic_review", counted_from: reviewed, reason }
+  }
+
+  log = @log_of(firm)
   for at, entry in log {
-    if not log[at..].any(review => review.is_review and review.date >= entry.date) {
-      due = min(due, later_by(entry.date, notice_days[tier]))
+    on = later_by(entry.date, notice)
+    if on < owed.on
+        and not log[at..].any(review => review.is_review and review.date >= entry.date) {
+      owed = Owed { on, trigger: "incident", counted_from: entry.date, reason }
     }
   }
 
-  due
+  owed
 }
 
-pub fn Bank.due(self, firm: Int) -> Date? {
-  var dates = List<Date>()
-  if @tier(firm) is some(tier) { dates.push(@due_in_tier(firm, tier)) }
-  for past in @past_tiers {
-    due = @due_in_tier(firm, past.tier)
-    if past.firm == firm and due < past.until { dates.push(due) }
+// In a tie, today's tier explains a deadline, and then the one that was lost last.
+pub fn Bank.owed(self, firm: Int) -> Owed? {
+  var reviews = List<Owed>()
+  if @reason(firm) is some(reason) { reviews.push(@owed_for(firm, reason)) }
+  for past in @past_tiers.filter(it => it.firm == firm).reversed() {
+    owed = Owed { ..@owed_for(firm, past.reason), until: past.until }
+    if owed.on < past.until { reviews.push(owed) }
   }
 
-  dates.min()
+  reviews.min_by(owed => owed.on)
 }

@@ -3,7 +3,7 @@
 import json { Json }
 import time { Date }
 import server/scenarios { TestClient }
-import ./model { Bank, Reason, months, tier_names }
+import ./model { Bank, Reason, later_by, months, tier_names }
 
 // These don't share the server's types, so they also notice a field that's renamed or left out.
 data Because is Json {
@@ -27,10 +27,29 @@ data Deadline is Json {
 
 data Firm is Json {
   id: Text,
+  subcontractors: List<Text>,
   last_review: Date?,
   service_count: Int,
   reliance: Because?,
   deadline: Deadline?,
+}
+
+data Dependent is Json { service: Text, criticality: Text, chain: List<Text> }
+data Period is Json { from: Date, to: Date, days: Int }
+data Gaps is Json { firm: Text, tier: Text?, window: Period, gaps: List<Period> }
+
+// Reads a whole list, two items at a time. `path` ends with ? or &.
+fn read_pages<Item: Json + Owned>(reader: TestClient, path: Str) -> List<Item> {
+  var items = List<Item>(), cursor = ""
+  loop {
+    reply = reader.get("{path}limit=2&cursor={cursor}")
+    page = json.decode<List<Item>>(reply.json_at("items"))
+    is_last = reply.json_at("next") == "null"
+    expect page.size == 2 or (is_last and page.size < 2)
+    items.append(page)
+    if is_last { return items }
+    cursor = reply.text_at("next")
+  }
 }
 
 fn firm_ids(firms: [Int]) -> List<Text> { firms.map(firm => "f{firm}") }
@@ -64,6 +83,8 @@ fn expect_deadline(sent: Deadline?, bank: Bank, firm: Int) {
 
 fn expect_firm(sent: Firm, bank: Bank, firm: Int) {
   expect sent.id == "f{firm}" and sent.last_review == bank.last_review(firm)
+  expect sent.subcontractors
+    == firm_ids(bank.firms().filter(used => bank.subcontractors.has((firm, used))))
   expect sent.service_count == bank.dependents(firm).size
   expect (sent.reliance is none) == (bank.reason(firm) is none)
   if sent.reliance is some(reliance) and bank.reason(firm) is some(reason) {
@@ -73,15 +94,69 @@ fn expect_firm(sent: Firm, bank: Bank, firm: Int) {
   expect_deadline(sent.deadline, bank, firm)
 }
 
-pub fn expect_same(reader: TestClient, bank: Bank) {
-  firms = json.decode<List<Firm>>(reader.get("/firms").json_at("items"))
-  for firm in 0..4 { expect_firm(firms[firm], bank, firm) }
+pub fn expect_firms(reader: TestClient, bank: Bank) {
+  sent = read_pages<Firm>(reader, "/firms?")
+  expect sent.size == bank.firms().size
+  for at, firm in bank.firms() { expect_firm(sent[at], bank, firm) }
+}
 
-  overdue = [0, 1, 2, 3]
+fn expect_deadlines(reader: TestClient, bank: Bank, query: Str, is_wanted: fn(Date) -> Bool) {
+  wanted = bank.firms()
     .filter_map(firm => (try bank.owed(firm)?.on, firm))
-    .filter(pair => pair.0 < bank.today)
+    .filter(pair => is_wanted(pair.0))
     .sorted()
-  sent = json.decode<List<Deadline>>(reader.get("/deadlines?overdue=true").json_at("items"))
-  expect sent.size == overdue.size
-  for at, (_, firm) in overdue { expect_deadline(sent[at], bank, firm) }
+  sent = read_pages<Deadline>(reader, "/deadlines?{query}")
+  expect sent.size == wanted.size
+  for at, (_, firm) in wanted { expect_deadline(sent[at], bank, firm) }
+}
+
+pub fn expect_overdue(reader: TestClient, bank: Bank) {
+  expect_deadlines(reader, bank, "overdue=true&", on => on < bank.today)
+}
+
+fn expect_dependents(reader: TestClient, bank: Bank, firm: Int) {
+  sent = read_pages<Dependent>(reader, "/firms/f{firm}/dependents?")
+  expect sent.size == bank.dependents(firm).size
+  for at, service in bank.dependents(firm) {
+    expect sent[at].service == "s{service}"
+    expect sent[at].criticality == tier_names[bank.criticalities[service]]
+    expect bank.chains(service, firm).any(chain => firm_ids(chain) == sent[at].chain)
+  }
+}
+
+fn period(from: Date, to: Date) -> Period { Period { from, to, days: from.through(to).size } }
+
+fn expect_gaps(reader: TestClient, bank: Bank, from: Date, to: Date) {
+  wanted = bank.firms().map(firm => Gaps {
+    firm: "f{firm}",
+    tier: bank.reason(firm).map(reason => tier_names[reason.tier]),
+    window: period(from, to),
+    gaps: bank.gaps(firm, from, to).map(((first, last)) => period(first, last)),
+  })
+
+  query = "from={from}&to={to}"
+  for gaps in wanted {
+    expect json.decode<Gaps>(reader.get("/firms/{gaps.firm}/audit-gaps?{query}").body) == gaps
+  }
+
+  expect read_pages<Gaps>(reader, "/audit-gaps?{query}&")
+    == wanted.filter(gaps => gaps.tier is not none and not gaps.gaps.is_empty())
+}
+
+// Compares every other list. This takes too many requests to do after each step.
+pub fn expect_lists(reader: TestClient, bank: Bank) {
+  expect_deadlines(reader, bank, "", _ => true)
+  for firm in bank.firms() {
+    expect_dependents(reader, bank, firm)
+    owed = bank.owed(firm) else continue
+    for last in [owed.on, later_by(owed.on, -1)] {
+      expect_deadlines(reader, bank, "due_by={last}&", on => on <= last)
+    }
+
+    both = "due_by={owed.on}&overdue=true&"
+    expect_deadlines(reader, bank, both, on => on <= owed.on and on < bank.today)
+  }
+
+  expect_gaps(reader, bank, later_by(bank.today, -500), later_by(bank.today, 1))
+  expect_gaps(reader, bank, later_by(bank.today, -5), later_by(bank.today, -2))
 }

@@ -5,22 +5,26 @@ import time { Date }
 import server/access_test { Customer }
 import server/request_search
 import server/scenarios { Reply, TestClient, day, kill, start, wait }
-import ./comparison { expect_same }
-import ./model { Bank, Logged, later_by, tier_names }
+import ./comparison { expect_firms, expect_lists, expect_overdue }
+import ./model { Bank, Kind, Logged, later_by, tier_names }
 import ./scenes { add_firms, add_service, hire, link, log_event, signed_in, with_server }
 
 with scenarios
 
-// There are four services and four firms, so that random steps often meet.
+// There are few services and firms, so that random steps often meet.
 type Number = Int where 0 <= it < 4
+type FirmNumber = Int where 0 <= it < 6
 type Days = Int where 0 <= it <= 400
 
 type Step =
   | set_criticality(service: Number, tier: Number)
   | retire(service: Number)
-  | toggle_supplier(service: Number, firm: Number)
-  | toggle_subcontractor(user: Number, firm: Number)
-  | log(firm: Number, is_review: Bool, days_ago: Days)
+  | toggle_firm(FirmNumber)
+  | toggle_supplier(service: Number, firm: FirmNumber)
+  | toggle_subcontractor(user: FirmNumber, firm: FirmNumber)
+  | review(firm: FirmNumber, days_ago: Days)
+  | incident(firm: FirmNumber, days_ago: Days)
+  | report(firm: FirmNumber, days_ago: Days, longer_by: Days)
   | withdraw(nth: Number)
   | pass(Days)
   | crash
@@ -31,6 +35,34 @@ fn toggle(buyer: TestClient, edit links: Set<(Int, Int)>, pair: (Int, Int), path
   method = if links.add(pair) { "PUT" } else { "DELETE" }
   if method == "DELETE" { _ = links.swap_remove(pair) }
   expect buyer.call(method, path, "").status() == 204
+}
+
+fn toggle_firm(buyer: TestClient, edit bank: Bank, firm: Int) {
+  if not bank.recorded_on.has(firm) {
+    add_firms(buyer, ["f{firm}"])
+    bank.recorded_on[firm] = bank.today
+  } else if bank.why_kept(firm) is some(code) {
+    expect buyer.delete("/firms/f{firm}").text_at("error") == code
+  } else {
+    expect buyer.delete("/firms/f{firm}").status() == 204
+    _ = bank.recorded_on.swap_remove(firm)
+    bank.past_tiers.retain(past => past.firm != firm)
+  }
+}
+
+fn log(officer: TestClient, edit bank: Bank, firm: Int, kind: Kind, days_ago: Int) {
+  date = later_by(bank.today, -days_ago)
+  (route, body) = match kind {
+    :review => ("reviews", json.object().put("date", date))
+    :incident => ("incidents", json.object().put("date", date))
+    :report(from) => ("audit-reports", json.object().put("from", from).put("to", date))
+  }
+
+  reply = officer.post("/firms/f{firm}/{route}", body.put("summary", "As on file").finish())
+  expect reply.status() == if bank.recorded_on.has(firm) { 201 } else { 404 }
+  if reply.status() == 201 {
+    bank.log.push(Logged { id: reply.text_at("id"), firm, kind, date })
+  }
 }
 
 fn take_step(pat: TestClient, rita: TestClient, edit bank: Bank, step: Step) {
@@ -49,21 +81,19 @@ fn take_step(pat: TestClient, rita: TestClient, edit bank: Bank, step: Step) {
       expect pat.delete("/services/s{service}").status() == 204
       bank.suppliers.retain(pair => pair.0 != service)
     }
-    :toggle_supplier(service, firm) => if bank.criticalities.has(service) {
+    :toggle_firm(firm) => toggle_firm(pat, edit bank, firm)
+    :toggle_supplier(service, firm) => {
+      if not (bank.criticalities.has(service) and bank.recorded_on.has(firm)) { return }
       toggle(pat, edit bank.suppliers, (service, firm), "/services/s{service}/suppliers/f{firm}")
     }
-    :toggle_subcontractor(user, firm) => if user != firm {
+    :toggle_subcontractor(user, firm) => {
+      if user == firm or not (bank.recorded_on.has(user) and bank.recorded_on.has(firm)) { return }
       toggle(pat, edit bank.subcontractors, (user, firm), "/firms/f{user}/subcontractors/f{firm}")
     }
-    :log(firm, is_review, days_ago) => {
-      date = later_by(bank.today, -days_ago)
-      kind = if is_review { "reviews" } else { "incidents" }
-      bank.log.push(Logged {
-        id: log_event(rita, "/firms/f{firm}/{kind}", "{date}"),
-        firm,
-        is_review,
-        date,
-      })
+    :review(firm, days_ago) => log(rita, edit bank, firm, :review, days_ago)
+    :incident(firm, days_ago) => log(rita, edit bank, firm, :incident, days_ago)
+    :report(firm, days_ago, longer_by) => {
+      log(rita, edit bank, firm, :report(later_by(bank.today, -days_ago - longer_by)), days_ago)
     }
     :withdraw(nth) => if edit bank.log.get(nth) is some(entry) {
       reply = rita.post("/firms/f{entry.firm}/log/{entry.id}/withdrawal", `{"reason":"Mistake"}`)
@@ -81,9 +111,16 @@ fn take_step(pat: TestClient, rita: TestClient, edit bank: Bank, step: Step) {
   }
 }
 
-// Each run starts with three services that share f3, and with every firm but f1 overdue. So a
-// single step can lower the tier of a firm that is overdue, or of one that is not.
+// Each run starts with three services that share f3, and with f0 and f3 overdue. f2 was recorded a
+// day later, so it's due today. A single step can therefore lower the tier of a firm that's
+// overdue, or of one that isn't. f4 has no links, and f5 isn't recorded.
 const opening: List<Step> = [
+  :toggle_firm(0),
+  :toggle_firm(1),
+  :toggle_firm(3),
+  :pass(1),
+  :toggle_firm(2),
+  :toggle_firm(4),
   :set_criticality(0, 2),
   :set_criticality(1, 1),
   :set_criticality(2, 0),
@@ -93,24 +130,67 @@ const opening: List<Step> = [
   :toggle_subcontractor(0, 2),
   :toggle_subcontractor(2, 3),
   :toggle_subcontractor(1, 3),
-  :pass(31),
+  :pass(30),
 ]
 
-test "the server agrees with a plain model" (steps: Steps) {
-  set_time_limit(5m)
+fn expect_agreement(steps: [Step]) {
   with_server(() => {
     var pat = hire("pat", "procurement"), rita = hire("rita", "risk_officer")
-    add_firms(pat, ["f0", "f1", "f2", "f3"])
-    opened = Date.of(2027, 3, 1) else panic("that's a date")
-    var bank = Bank { opened, today: opened }
+    var bank = Bank { today: Date.of(2027, 3, 1) else panic("that's a date") }
     for step in opening + steps {
       before = copy bank
       take_step(pat, rita, edit bank, step)
       if step is :pass(_) { (pat, rita) = (signed_in("pat"), signed_in("rita")) }
       bank.note_past_tiers(before)
-      expect_same(rita, bank)
+      expect_firms(rita, bank)
+      expect_overdue(rita, bank)
     }
+
+    expect_lists(rita, bank)
   })
+}
+
+test "the server agrees with a plain model" (steps: Steps) {
+  set_time_limit(5m)
+  expect_agreement(steps)
+}
+
+// Random steps seldom get as far as these.
+test "the server agrees with the model on firms that leave and come back" {
+  expect_agreement([
+    // f4 loses a tier in time, and is removed. When it's back, it remembers nothing.
+    :toggle_supplier(0, 4),
+    :toggle_supplier(0, 4),
+    :toggle_firm(4),
+    :pass(10),
+    :toggle_firm(4),
+    :incident(4, 100),
+
+    // f5 loses the same tier twice when it's overdue, by different chains, and can't be removed.
+    :toggle_firm(5),
+    :toggle_subcontractor(2, 5),
+    :pass(31),
+    :toggle_subcontractor(2, 5),
+    :pass(5),
+    :toggle_supplier(0, 5),
+    :toggle_supplier(0, 5),
+    :toggle_firm(5),
+  ])
+}
+
+test "the server agrees with the model on reports that overlap, touch and are withdrawn" {
+  expect_agreement([
+    :report(2, 0, 20),
+    :report(2, 100, 50),
+    :report(2, 120, 100),
+    :report(2, 90, 9),
+    :report(2, 88, 0),
+    :report(0, 2, 3),
+    :report(1, 3, 2),
+    :report(4, 2, 2),
+    :review(3, 3),
+    :withdraw(0),
+  ])
 }
 
 test "staff who act at once leave every tier right, and an overdue review in place" {

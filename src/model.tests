@@ -6,7 +6,10 @@ pub const tier_names: List<Text> = ["low", "medium", "high", "critical"]
 pub const months = [36, 24, 12, 6]
 const notice_days = [90, 60, 30, 14]
 
-pub data Logged { id: Text, firm: Int, is_review: Bool, date: Date, is_withdrawn: Bool = false }
+// An audit report covers the days from this one to its entry's `date`.
+pub type Kind = review | incident | report(from: Date)
+
+pub data Logged { id: Text, firm: Int, kind: Kind, date: Date, is_withdrawn: Bool = false }
 
 // Why a firm has its tier. The server may give any one of `chains`.
 pub data Reason { tier: Int, service: Int, criticality: Int, chains: List<List<Int>> }
@@ -17,8 +20,8 @@ pub data PastTier { firm: Int, reason: Reason, until: Date }
 pub data Owed { on: Date, trigger: Text, counted_from: Date, reason: Reason, until: Date? = none }
 
 pub data Bank {
-  opened: Date,
   today: Date,
+  recorded_on: Map<Int, Date> = Map(),
   criticalities: Map<Int, Int> = Map(),
   suppliers: Set<(Int, Int)> = Set(),
   subcontractors: Set<(Int, Int)> = Set(),
@@ -27,6 +30,8 @@ pub data Bank {
 }
 
 pub fn later_by(date: Date, days: Int) -> Date { date.plus_days(days) else panic("it's in range") }
+
+pub fn Bank.firms(self) -> List<Int> { @recorded_on.keys().sorted() }
 
 // Returns each of the shortest chains from the service to the firm.
 pub fn Bank.chains(self, service: Int, firm: Int) -> List<List<Int>> {
@@ -63,7 +68,7 @@ pub fn Bank.reason(self, firm: Int) -> Reason? {
 
 // Call this after each step, with the bank as it was before.
 pub fn Bank.note_past_tiers(edit self, before: Bank) {
-  for firm in 0..4 {
+  for firm in @firms() {
     if before.reason(firm) is some(reason) and @reason(firm)?.tier != reason.tier {
       @past_tiers.push(PastTier { firm, reason, until: @today })
     }
@@ -75,15 +80,15 @@ fn Bank.log_of(self, firm: Int) -> List<Logged> {
 }
 
 pub fn Bank.last_review(self, firm: Int) -> Date? {
-  @log_of(firm).filter(entry => entry.is_review).map(entry => entry.date).max()
+  @log_of(firm).filter(entry => entry.kind is :review).map(entry => entry.date).max()
 }
 
 fn Bank.owed_for(self, firm: Int, reason: Reason) -> Owed {
-  notice = notice_days[reason.tier]
+  (recorded, notice) = (@recorded_on[firm], notice_days[reason.tier])
   var owed = Owed {
-    on: later_by(@opened, notice),
+    on: later_by(recorded, notice),
     trigger: "first_review",
-    counted_from: @opened,
+    counted_from: recorded,
     reason,
   }
 
@@ -95,8 +100,8 @@ fn Bank.owed_for(self, firm: Int, reason: Reason) -> Owed {
   log = @log_of(firm)
   for at, entry in log {
     on = later_by(entry.date, notice)
-    if on < owed.on
-        and not log[at..].any(review => review.is_review and review.date >= entry.date) {
+    is_covered = log[at..].any(later => later.kind is :review and later.date >= entry.date)
+    if entry.kind is :incident and not is_covered and on < owed.on {
       owed = Owed { on, trigger: "incident", counted_from: entry.date, reason }
     }
   }
@@ -114,4 +119,30 @@ pub fn Bank.owed(self, firm: Int) -> Owed? {
   }
 
   reviews.min_by(owed => owed.on)
+}
+
+// Returns the first and last day of each gap, looking at one day at a time.
+pub fn Bank.gaps(self, firm: Int, from: Date, to: Date) -> List<(Date, Date)> {
+  log = @log_of(firm)
+  var gaps = List<(Date, Date)>(), is_in_gap = false
+  for day in from.through(to) {
+    is_covered = log.any(entry => entry.kind is :report(first) and first <= day <= entry.date)
+    if not is_covered {
+      if is_in_gap { gaps[gaps.size - 1].1 = day } else { gaps.push((day, day)) }
+    }
+
+    is_in_gap = not is_covered
+  }
+
+  gaps
+}
+
+// Returns the code that a request to remove this firm is refused with, if it is.
+pub fn Bank.why_kept(self, firm: Int) -> Text? {
+  is_linked = @suppliers.any(link => link.1 == firm)
+    or @subcontractors.any(link => link.0 == firm or link.1 == firm)
+  if is_linked { return "linked" }
+  if @log.any(entry => entry.firm == firm) { return "has_log" }
+  if @owed(firm) is some(owed) and owed.on < @today { return "review_overdue" }
+  none
 }

@@ -167,7 +167,7 @@ pub fn Reach.chain_to(self, firm: Size) -> List<Size> {
 }
 
 // Whatever a chain leads to was reached, and by a chain that's no longer.
-proof fn chain_is_reached(
+pub proof fn chain_is_reached(
   subcontractors: [List<Size>],
   suppliers: [Size],
   found: Reach,

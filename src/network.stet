@@ -167,14 +167,40 @@ pub fn Network.chain(self, service: Str, firm: Str) -> List<Text>? {
   chain.map(number => @firm_ids[number])
 }
 
-// Returns each firm's rating, in the order of `firm_ids`.
-pub fn Network.ratings(self) -> List<Rating?> { tiers.rate(@subcontractors, @services) }
+// Whether this is the right rating for the firm with this number.
+pub spec fn Network.rates(self, firm: Size, rating: Rating?) -> Bool {
+  firm < @firm_ids.size and tiers.is_right(rating, @subcontractors, @services, firm)
+}
 
-pub fn Network.reliance(self, rating: Rating) -> Reliance {
+// Returns each firm's rating, in the order of `firm_ids`.
+pub fn Network.ratings(self) -> List<Rating?> {
+  claim if succeeds {
+    result.size == @firm_ids.size and every firm, rating in result { @rates(firm, rating) }
+  }
+
+  tiers.rate(@subcontractors, @services)
+}
+
+// Puts a firm's rating in terms of ids.
+pub fn Network.reliance(self, firm: Size, rating: Rating?) -> Reliance? {
+  proved require @rates(firm, rating)
+  claim @stored.rates(@firm_ids[firm], result, rating?.service_count else 0)
+
+  proof count_is_mirrored(self, firm, @services.size)
+  found = try rating
+  proof mirrored_chain_is_stored(self, found.service, found.chain, firm)
+  prove every number in 0..@services.size {
+    if @stored.relies(@service_ids[number], @firm_ids[firm]) {
+      @services[number].criticality.rank <= @services[found.service].criticality.rank
+    }
+  } by {
+    reliance_is_mirrored(self, number, firm)
+  }
+
   Reliance {
-    tier: rating.tier,
-    service: @service_ids[rating.service],
-    criticality: @services[rating.service].criticality,
-    chain: rating.chain.map(firm => @firm_ids[firm]),
+    tier: found.tier,
+    service: @service_ids[found.service],
+    criticality: @services[found.service].criticality,
+    chain: found.chain.map(number => @firm_ids[number]),
   }
 }

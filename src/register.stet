@@ -1,5 +1,6 @@
 // What the stored links mean, for claims to use. This says who relies on whom in terms of ids and
 // rows alone, and shares no code with the tracing that it judges.
+import ./standing { Reliance }
 import ./state { Links, Service, State }
 
 pub spec data Register { services: List<(Text, Service)>, suppliers: Links, subcontractors: Links }
@@ -30,4 +31,19 @@ pub spec data Chain { firms: List<Text> }
 // Whether the service relies on the firm, by any path at all.
 pub spec fn Register.relies(self, service: Text, firm: Text) -> Bool {
   any chain: Chain { @has_chain(service, chain.firms, firm) }
+}
+
+// Whether this is the right reliance and count of services for the firm.
+pub spec fn Register.rates(self, firm: Text, reliance: Reliance?, count: Int) -> Bool {
+  if count != @services.count(service => @relies(service.0, firm)) { return false }
+  lead = reliance else return count == 0
+  lead.tier.rank
+      == (if count >= 3 { min(lead.criticality.rank + 1, 4) } else { lead.criticality.rank })
+    and @has_chain(lead.service, lead.chain, firm)
+    and any (id, service) in @services {
+      id == lead.service and service.criticality == lead.criticality
+    }
+    and every (id, service) in @services {
+      if @relies(id, firm) { service.criticality.rank <= lead.criticality.rank }
+    }
 }

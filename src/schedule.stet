@@ -2,7 +2,8 @@
 // can forget it.
 import server/saved_state { Tx }
 import ./entries
-import ./network { Network }
+import ./network { Network, nothing_relies_on_a_stranger }
+import ./register { Register }
 import ./rules
 import ./standing { Day, Standing }
 import ./state { is_unchanged, State }
@@ -52,18 +53,72 @@ fn follow_log(before: State, edit after: State) {
   }
 }
 
+// Whether every firm has the tier, the chain and the count that the stored links call for, and no
+// service relies on anything else.
+pub spec fn is_traced(state: State) -> Bool {
+  every id: Text { has_traced(state, register.of(state), id) }
+}
+
+spec fn has_traced(state: State, stored: Register, id: Text) -> Bool {
+  stored.rates(id, state.standings.row(id)?.reliance, state.service_counts.row(id) else 0)
+}
+
+// Whether each firm has a standing and a count, and nothing else has.
+spec fn has_every_firm(state: State) -> Bool {
+  every id: Text {
+    is_firm = state.firms.row(id) is not none
+    (state.standings.row(id) is not none) == is_firm
+      and (state.service_counts.row(id) is not none) == is_firm
+  }
+}
+
+// Whether this standing is `was` with another reliance, or the same one.
+spec fn is_retraced(was: Standing?, now: Standing?, today: Day) -> Bool {
+  earlier = was else return now is none
+  now is some(later) and later.history == earlier.history and later.remembers(earlier, today)
+}
+
 // Traces the whole register again, and saves only the rows that differ.
 fn retrace(edit state: State, today: Day) {
+  claim identical(state, State {
+    ..old state,
+    standings: state.standings,
+    service_counts: state.service_counts,
+  })
+
+  claim if has_every_firm(old state) { has_every_firm(state) and (fails or is_traced(state)) }
+  claim every id: Text {
+    is_retraced((old state).standings.row(id), state.standings.row(id), today)
+  }
+
   network = Network(state)
-  for number, rating in network.ratings() {
+  ratings = network.ratings()
+  for number, rating in ratings {
+    invariant every done in 0..number { has_traced(state, network.stored, network.firm_ids[done]) }
+    invariant every id: Text {
+      network.firm_ids[..number].has(id)
+        or identical(state.standings.row(id), (old state).standings.row(id))
+    }
+
+    invariant if has_every_firm(old state) { has_every_firm(state) }
+    invariant every id: Text {
+      is_retraced((old state).standings.row(id), state.standings.row(id), today)
+    }
+
     id = network.firm_ids[number]
     count = rating?.service_count else 0
     if count != state.service_count(id) { state.service_counts.put(id, count) }
 
-    reliance = rating.map(found => network.reliance(found))
+    reliance = network.reliance(number, rating)
     var firm = state.standing_of(id)
     if firm.reliance == reliance { continue }
     firm.set_reliance(reliance, today)
     state.standings.put(id, firm)
+  }
+
+  prove every id: Text {
+    if not network.firm_ids.has(id) { network.stored.rates(id, none, 0) }
+  } by {
+    nothing_relies_on_a_stranger(network, id)
   }
 }

@@ -75,3 +75,34 @@ proof fn reliance_is_mirrored(network: Network, service: Size, firm: Size) {
     prove is_chain_to(network.subcontractors, suppliers, numbers.firms, firm)
   }
 }
+
+proof fn count_is_mirrored(network: Network, firm: Size, size: Size) {
+  require firm < network.firm_ids.size, size <= network.services.size
+  claim network.services[..size].count(
+    service => relies_on(network.subcontractors, service.suppliers, firm)
+  )
+    == network.stored.services[..size].count(
+      service => network.stored.relies(service.0, network.firm_ids[firm])
+    )
+  decreases size
+
+  if size > 0 {
+    count_is_mirrored(network, firm, size - 1)
+    reliance_is_mirrored(network, size - 1, firm)
+  }
+}
+
+pub proof fn nothing_relies_on_a_stranger(network: Network, firm: Text) {
+  require not network.firm_ids.has(firm)
+  claim network.stored.rates(firm, none, 0)
+
+  prove every number in 0..network.services.size {
+    not network.stored.relies(network.service_ids[number], firm)
+  } by {
+    prove every chain: register.Chain {
+      if network.stored.has_chain(network.service_ids[number], chain.firms, firm) { false }
+    } by {
+      stored_chain_has_numbers(network, number, chain.firms, firm)
+    }
+  }
+}

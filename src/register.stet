@@ -30,12 +30,18 @@ pub spec data Chain { firms: List<Text> }
 
 // Whether the service relies on the firm, by any path at all.
 pub spec fn Register.relies(self, service: Text, firm: Text) -> Bool {
+  opaque
   any chain: Chain { @has_chain(service, chain.firms, firm) }
+}
+
+// How many services rely on the firm.
+pub spec fn Register.count(self, firm: Text) -> Int {
+  @services.count(service => @relies(service.0, firm))
 }
 
 // Whether this is the right reliance and count of services for the firm.
 pub spec fn Register.rates(self, firm: Text, reliance: Reliance?, count: Int) -> Bool {
-  if count != @services.count(service => @relies(service.0, firm)) { return false }
+  if count != @count(firm) { return false }
   lead = reliance else return count == 0
   lead.tier.rank
       == (if count >= 3 { min(lead.criticality.rank + 1, 4) } else { lead.criticality.rank })

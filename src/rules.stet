@@ -14,11 +14,15 @@ pub fn guard_register(before: State, after: State, edit tx: Tx) {
     "only procurement staff change the register",
     is_same or tx.role == Role.procurement.number,
   )
+  guard_links(before, after, edit tx)
+}
+
+pub fn guard_links(before: State, after: State, edit tx: Tx) {
   tx.guard_rule("a link joins things that are recorded", keeps_links_whole(before, after))
 }
 
 // Whether a change has left no link with a missing end.
-pub fn keeps_links_whole(before: State, after: State) -> Bool {
+fn keeps_links_whole(before: State, after: State) -> Bool {
   after.suppliers.all_changes(before.suppliers, ((service, firm), _, link) => {
     link is none or (after.services.has(service) and after.firms.has(firm))
   })

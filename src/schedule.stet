@@ -1,20 +1,48 @@
 // Keeps each firm's standing in step with the other tables. It's part of every change, so no route
 // can forget it.
+part proofs/schedule
+
 import server/saved_state { Tx }
+import ./consistency { has_every_firm, has_traced, is_in_step, is_traced }
 import ./entries
 import ./network { Network, nothing_relies_on_a_stranger }
-import ./register { Register }
+import ./register { joins, Register }
 import ./rules
 import ./standing { Day, Standing }
 import ./state { is_unchanged, State }
 
+// Whether `after` is `before` with a route's edits, which leave this module's tables alone.
+pub spec fn is_edit_of(after: State, before: State) -> Bool {
+  after.services.has_same_origin(before.services)
+    and after.firms.has_same_origin(before.firms)
+    and after.suppliers.has_same_origin(before.suppliers)
+    and after.subcontractors.has_same_origin(before.subcontractors)
+    and after.log.has_same_origin(before.log)
+    and identical(after.standings, before.standings)
+    and identical(after.service_counts, before.service_counts)
+}
+
 pub fn update(before: State, edit after: State, edit tx: Tx) {
+  claim if is_edit_of(old after, before) and is_in_step(before) and tx.broken_rule is none {
+    is_in_step(after)
+  }
+
+  // A link with a missing end can't be traced, and nothing is about to be saved.
+  rules.guard_links(before, after, edit tx)
+  if tx.broken_rule is not none { return }
+
   today = standing.day_of(tx.now)
+  spec edited = after
   follow_firms(before, edit after, today)
   follow_log(before, edit after)
 
-  if not may_change_tiers(before, after) { return }
-  if not rules.keeps_links_whole(before, after) { return }
+  if not may_change_tiers(before, after) {
+    prove if is_edit_of(edited, before) and is_in_step(before) { is_traced(after) } by {
+      a_skip_keeps_the_tracing(before, after)
+    }
+
+    return
+  }
 
   retrace(edit after, today) catch _ {
     tx.guard_rule("chain quota", false, message: "The limit is 20 firms in one chain.")
@@ -24,13 +52,44 @@ pub fn update(before: State, edit after: State, edit tx: Tx) {
 // A link from a firm that no service relies on is on no chain. Skipping those makes it quick to
 // load a register from the bottom up.
 fn may_change_tiers(before: State, after: State) -> Bool {
-  not is_unchanged(before.services, after.services)
-    or not is_unchanged(before.suppliers, after.suppliers)
-    or state.changed_keys(before.subcontractors, after.subcontractors)
-      .any(((user, _)) => { before.standings.get(user)?.reliance is not none })
+  claim if not result
+      and is_traced(before)
+      and after.services.has_same_origin(before.services)
+      and after.suppliers.has_same_origin(before.suppliers)
+      and after.subcontractors.has_same_origin(before.subcontractors) {
+    differs_off_the_chains(register.of(before), register.of(after))
+  }
+
+  if not is_unchanged(before.services, after.services) { return true }
+  if not is_unchanged(before.suppliers, after.suppliers) { return true }
+  prove if after.services.has_same_origin(before.services) {
+    identical(before.services.entries(), after.services.entries())
+  } by {
+    same_rows_are_the_same_services(before, after)
+  }
+
+  prove every user: Text {
+    if is_traced(before) and before.standings.row(user)?.reliance is none {
+      register.of(before).count(user) == 0
+    }
+  }
+
+  not after.subcontractors.all_changes(before.subcontractors, ((user, _), _, _) => {
+    before.standings.get(user)?.reliance is none
+  })
 }
 
 fn follow_firms(before: State, edit after: State, today: Day) {
+  claim identical(after, State {
+    ..old after,
+    standings: after.standings,
+    service_counts: after.service_counts,
+  })
+
+  claim if is_edit_of(old after, before) and has_every_firm(before) {
+    every id: Text { follows_firm(before, after, id, today) }
+  }
+
   for id in state.changed_keys(before.firms, after.firms) {
     if not after.firms.has(id) {
       after.standings.remove(id)
@@ -43,6 +102,12 @@ fn follow_firms(before: State, edit after: State, today: Day) {
 }
 
 fn follow_log(before: State, edit after: State) {
+  claim identical(after, State { ..old after, standings: after.standings })
+  claim every id: Text {
+    (after.standings.row(id) is none) == ((old after).standings.row(id) is none)
+      and after.standings.row(id)?.reliance == (old after).standings.row(id)?.reliance
+  }
+
   for id in rules.firms_logged(before, after) {
     facts = after.facts_about(id)
 
@@ -51,31 +116,6 @@ fn follow_log(before: State, edit after: State) {
       firm.history = entries.history_of(firm.history.recorded_on, facts)
     })
   }
-}
-
-// Whether every firm has the tier, the chain and the count that the stored links call for, and no
-// service relies on anything else.
-pub spec fn is_traced(state: State) -> Bool {
-  every id: Text { has_traced(state, register.of(state), id) }
-}
-
-spec fn has_traced(state: State, stored: Register, id: Text) -> Bool {
-  stored.rates(id, state.standings.row(id)?.reliance, state.service_counts.row(id) else 0)
-}
-
-// Whether each firm has a standing and a count, and nothing else has.
-spec fn has_every_firm(state: State) -> Bool {
-  every id: Text {
-    is_firm = state.firms.row(id) is not none
-    (state.standings.row(id) is not none) == is_firm
-      and (state.service_counts.row(id) is not none) == is_firm
-  }
-}
-
-// Whether this standing is `was` with another reliance, or the same one.
-spec fn is_retraced(was: Standing?, now: Standing?, today: Day) -> Bool {
-  earlier = was else return now is none
-  now is some(later) and later.history == earlier.history and later.remembers(earlier, today)
 }
 
 // Traces the whole register again, and saves only the rows that differ.

@@ -72,7 +72,7 @@ fn remove(by: Procurement, request: Request, id: Str) -> Response {
   database.write(request, by.caller, (state, _) => {
     if not state.services.has(id) { fail error.not_found() }
     state.services.remove(id)
-    _ = state.suppliers.remove_range(:under(id))
+    for firm in state.suppliers_of(id) { state.suppliers.remove((id, firm)) }
     http.empty(204)
   })
 }

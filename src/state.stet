@@ -3,6 +3,7 @@ import time { Date }
 import unicode
 import server/saved_state { Tx }
 import server/store
+import ./consistency { is_in_step }
 import ./entries { Entry, Fact }
 import ./policy { Tier }
 import ./rules
@@ -101,6 +102,10 @@ pub fn State.service_count(self, firm: Str) -> Size {
 }
 
 pub fn State.is_linked(self, firm: Str) -> Bool {
+  claim every user: Text {
+    result or (@suppliers.row((user, firm)) is none and @subcontractors.row((user, firm)) is none)
+  }
+
   @suppliers.count_by(it => it.used, firm) > 0
     or @subcontractors.count_by(it => it.used, firm) > 0
     or @subcontractors.count_under(firm) > 0
@@ -110,13 +115,19 @@ pub fn State.is_linked(self, firm: Str) -> Bool {
 pub fn changed_keys<K: store.SavedKey, V: Copy + Owned + Equal, By: store.Indexes<K, V>>(
   before: store.Table<K, V, store.InMemory, By>,
   after: store.Table<K, V, store.InMemory, By>,
-) -> List<K> {
-  var keys = List<K>()
+) -> Set<K> {
+  claim every key: K {
+    if after.has_same_origin(before) and before.row(key) != after.row(key) { result.has(key) }
+  }
+
+  var keys = Set<K>()
   _ = after.all_changes(before, (key, _, _) => {
-    keys.push(key)
+    _ = keys.add(key)
     true
   })
 
+  // A proof knows what `all_changes` returns, but not which rows it visits.
+  if not after.all_changes(before, (key, _, _) => keys.has(key)) { panic("it visits every change") }
   keys
 }
 
@@ -124,6 +135,10 @@ pub fn is_unchanged<K: store.SavedKey, V: Copy + Owned + Equal, By: store.Indexe
   before: store.Table<K, V, store.InMemory, By>,
   after: store.Table<K, V, store.InMemory, By>,
 ) -> Bool {
+  claim if result and after.has_same_origin(before) {
+    every key: K { before.row(key) == after.row(key) }
+  }
+
   after.all_changes(before, (_, _, _) => false)
 }
 
@@ -131,6 +146,8 @@ pub State is saved_state.Stored {
   keeps_members = true
 
   fn add_to_change(before: State, edit after: State, edit tx: Tx) {
+    proved require schedule.is_edit_of(after, before)
+
     schedule.update(before, edit after, edit tx)
   }
 
@@ -146,6 +163,11 @@ pub State is saved_state.Stored {
       service_counts: _,
       standings: _,
     } = after
+
+    // This never runs. It's proved of every route, and so holds from a new server onward.
+    if not tx.skips_proof {
+      proved require if tx.broken_rule is none and is_in_step(before) { is_in_step(after) }
+    }
 
     rules.guard_register(before, after, edit tx)
     rules.guard_log(before, after, edit tx)

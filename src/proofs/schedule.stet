@@ -1,0 +1,131 @@
+// What each part of an update does, and why a change to links that are on no chain needs no
+// tracing.
+part of schedule
+
+// Whether this firm's rows have been added or removed along with it, or else left alone.
+spec fn follows_firm(before: State, after: State, id: Text, today: Day) -> Bool {
+  (firm, count) = (after.standings.row(id), after.service_counts.row(id))
+  if after.firms.row(id) is none { return firm is none and count is none }
+  if before.firms.row(id) is none { return firm == Standing(today) and count == 0 }
+  firm == before.standings.row(id) and count == before.service_counts.row(id)
+}
+
+// Whether this standing is `was` with another reliance, or the same one.
+spec fn is_retraced(was: Standing?, now: Standing?, today: Day) -> Bool {
+  earlier = was else return now is none
+  now is some(later) and later.history == earlier.history and later.remembers(earlier, today)
+}
+
+// Whether the only links that differ are from firms that no service relied on.
+spec fn differs_off_the_chains(was: Register, now: Register) -> Bool {
+  opaque
+  identical(was.services, now.services)
+    and every service: Text, firm: Text {
+      joins(was.suppliers, service, firm) == joins(now.suppliers, service, firm)
+    }
+    and every user: Text, firm: Text {
+      joins(was.subcontractors, user, firm) == joins(now.subcontractors, user, firm)
+        or was.count(user) == 0
+    }
+}
+
+proof fn chains_are_kept(was: Register, now: Register, at: Int, chain: [Text], firm: Text) {
+  require differs_off_the_chains(was, now), 0 <= at < was.services.size
+  claim was.has_chain(was.services[at].0, chain, firm)
+    == now.has_chain(was.services[at].0, chain, firm)
+  decreases chain.size
+
+  if chain.size > 1 {
+    spec service = was.services[at].0
+    spec start = register.Chain { firms: chain[..chain.size - 1] }
+    spec user = chain[chain.size - 2]
+    chains_are_kept(was, now, at, start.firms, user)
+    prove if was.has_chain(service, chain, firm) { was.has_chain(service, start.firms, user) }
+    prove if now.has_chain(service, chain, firm) { now.has_chain(service, start.firms, user) }
+    prove if was.has_chain(service, start.firms, user) {
+      was.relies(service, user) and was.count(user) > 0
+    }
+  }
+}
+
+proof fn reliance_is_kept(was: Register, now: Register, at: Int, firm: Text) {
+  require differs_off_the_chains(was, now), 0 <= at < was.services.size
+  claim was.relies(was.services[at].0, firm) == now.relies(was.services[at].0, firm)
+
+  prove every chain: register.Chain {
+    was.has_chain(was.services[at].0, chain.firms, firm)
+      == now.has_chain(was.services[at].0, chain.firms, firm)
+  } by {
+    chains_are_kept(was, now, at, chain.firms, firm)
+  }
+}
+
+proof fn ratings_are_kept(
+  was: Register,
+  now: Register,
+  firm: Text,
+  reliance: standing.Reliance?,
+  count: Int,
+) {
+  require differs_off_the_chains(was, now), was.rates(firm, reliance, count)
+  claim now.rates(firm, reliance, count)
+
+  prove identical(was.services, now.services)
+  prove every at in 0..was.services.size {
+    was.relies(was.services[at].0, firm) == now.relies(was.services[at].0, firm)
+  } by {
+    reliance_is_kept(was, now, at, firm)
+  }
+
+  count_same(
+    was.services,
+    service => was.relies(service.0, firm),
+    service => now.relies(service.0, firm),
+  )
+  if reliance is some(lead)
+      and was.services.find_where(service => service.0 == lead.service) is some(at) {
+    chains_are_kept(was, now, at, lead.chain, firm)
+  }
+}
+
+proof fn same_rows_are_the_same_services(was: State, now: State) {
+  require every id: Text { was.services.row(id) == now.services.row(id) }
+  claim identical(was.services.entries(), now.services.entries())
+
+  prove was.services.contents() == now.services.contents()
+}
+
+spec fn is_unused(stored: Register, firm: Text) -> Bool {
+  every user: Text {
+    not joins(stored.suppliers, user, firm) and not joins(stored.subcontractors, user, firm)
+  }
+}
+
+proof fn nothing_relies_on_an_unused_firm(stored: Register, firm: Text) {
+  require is_unused(stored, firm)
+  claim stored.rates(firm, none, 0)
+
+  prove every (id, _) in stored.services { not stored.relies(id, firm) }
+}
+
+proof fn a_skip_keeps_the_tracing(before: State, after: State) {
+  require is_traced(before), differs_off_the_chains(register.of(before), register.of(after))
+  require every id: Text {
+    rating_of(after, id) == rating_of(before, id)
+      or (rating_of(after, id) == (none, 0) and is_unused(register.of(after), id))
+  }
+
+  claim is_traced(after)
+
+  prove every id: Text { has_traced(after, register.of(after), id) } by {
+    spec rating = rating_of(before, id)
+    ratings_are_kept(register.of(before), register.of(after), id, rating.0, rating.1)
+    if is_unused(register.of(after), id) {
+      nothing_relies_on_an_unused_firm(register.of(after), id)
+    }
+  }
+}
+
+spec fn rating_of(state: State, id: Text) -> (standing.Reliance?, Int) {
+  (state.standings.row(id)?.reliance, state.service_counts.row(id) else 0)
+}

@@ -33,7 +33,7 @@ pub data Entry { fact: Fact, logged: Stamp, withdrawn: Withdrawal? = none }
 
 // A review covers an incident only if it's logged after it, and isn't dated before it. So an
 // incident that comes to light late still brings a review forward.
-spec fn is_open_incident(facts: [Fact], at: Size) -> Bool {
+pub spec fn is_open_incident(facts: [Fact], at: Size) -> Bool {
   at < facts.size and facts[at] is :incident(incident) and every later in at + 1..facts.size {
     if facts[later] is :review(review) { review.date < incident.date }
   }

@@ -93,6 +93,12 @@ fn can_postpone(entry: Entry, due: Due) -> Bool {
 
 // Returns the firms whose logs a change has touched.
 pub fn firms_logged(before: State, after: State) -> Set<Text> {
+  claim every firm: Text, id: Text {
+    if after.log.has_same_origin(before.log) and not result.has(firm) {
+      before.log.row((firm, id)) == after.log.row((firm, id))
+    }
+  }
+
   Set.of(changed_keys(before.log, after.log).map(key => key.0))
 }
 

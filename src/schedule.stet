@@ -3,8 +3,10 @@
 part proofs/schedule
 
 import server/saved_state { Tx }
-import ./consistency { has_every_firm, has_traced, is_in_step, is_traced }
-import ./entries
+import ./consistency {
+  follows_the_log, has_every_firm, has_no_stray_log, has_traced, is_in_step, is_traced,
+}
+import ./logbook
 import ./network { Network, nothing_relies_on_a_stranger }
 import ./register { joins, Register }
 import ./rules
@@ -23,7 +25,10 @@ pub spec fn is_edit_of(after: State, before: State) -> Bool {
 }
 
 pub fn update(before: State, edit after: State, edit tx: Tx) {
-  claim if is_edit_of(old after, before) and is_in_step(before) and tx.broken_rule is none {
+  claim if is_edit_of(old after, before)
+      and is_in_step(before)
+      and has_no_stray_log(before)
+      and tx.broken_rule is none {
     is_in_step(after)
   }
 
@@ -34,6 +39,14 @@ pub fn update(before: State, edit after: State, edit tx: Tx) {
   today = standing.day_of(tx.now)
   spec edited = after
   follow_firms(before, edit after, today)
+  prove if is_edit_of(edited, before) and is_in_step(before) and has_no_stray_log(before) {
+    follows_the_log(State { ..after, log: before.log })
+  } by {
+    prove every id: Text {
+      if before.firms.row(id) is none { logbook.sums_up(before.log, id, Standing(today).history) }
+    }
+  }
+
   follow_log(before, edit after)
 
   if not may_change_tiers(before, after) {
@@ -104,17 +117,46 @@ fn follow_firms(before: State, edit after: State, today: Day) {
 fn follow_log(before: State, edit after: State) {
   claim identical(after, State { ..old after, standings: after.standings })
   claim every id: Text {
-    (after.standings.row(id) is none) == ((old after).standings.row(id) is none)
-      and after.standings.row(id)?.reliance == (old after).standings.row(id)?.reliance
+    differs_in_history((old after).standings.row(id), after.standings.row(id))
   }
 
-  for id in rules.firms_logged(before, after) {
-    facts = after.facts_about(id)
+  claim if after.log.has_same_origin(before.log)
+      and follows_the_log(State { ..old after, log: before.log }) {
+    follows_the_log(after)
+  }
+
+  logged = rules.firms_logged(before, after)
+  for id in logged {
+    invariant every other: Text {
+      differs_in_history((old after).standings.row(other), after.standings.row(other))
+    }
+
+    invariant every other: Text {
+      if logged.has(other) and not _rest.has(other) {
+        if after.standings.row(other) is some(firm) {
+          logbook.sums_up(after.log, other, firm.history)
+        }
+      } else {
+        identical(after.standings.row(other), (old after).standings.row(other))
+      }
+    }
 
     // If there's no such firm, `State.rules` is about to refuse the change.
-    _ = after.standings.update(id, firm => {
-      firm.history = entries.history_of(firm.history.recorded_on, facts)
-    })
+    var firm = after.standings.get(id) else continue
+    firm.history = after.history_of(id, firm.history.recorded_on)
+    after.standings.put(id, firm)
+  }
+
+  prove every id: Text {
+    if after.log.has_same_origin(before.log)
+        and not logged.has(id)
+        and after.standings.row(id) is some(firm) {
+      logbook.sums_up(before.log, id, firm.history) == logbook.sums_up(after.log, id, firm.history)
+    }
+  } by {
+    if after.standings.row(id) is some(firm) {
+      logbook.the_same_facts_sum_up_alike(before.log, after.log, id, firm.history)
+    }
   }
 }
 

@@ -3,12 +3,13 @@ import time { Date }
 import unicode
 import server/saved_state { Tx }
 import server/store
-import ./consistency { is_in_step }
+import ./consistency { has_no_stray_log, is_in_step }
 import ./entries { Entry, Fact }
+import ./logbook { fact_at }
 import ./policy { Tier }
 import ./rules
 import ./schedule
-import ./standing { Standing }
+import ./standing { Day, History, Standing }
 
 // Staff choose each id, so that a chain of them can be read as it is.
 pub type Id = Text
@@ -86,10 +87,61 @@ pub fn State.subcontractors_of(self, firm: Str) -> List<Text> {
 
 // Returns what's in the firm's log and hasn't been withdrawn, in the order that it was logged.
 pub fn State.facts_about(self, firm: Str) -> List<Fact> {
-  @log.all()
-    .under(firm)
-    .values()
-    .filter_map(entry => if entry.withdrawn is none { entry.fact } else { none })
+  claim any ids: List<Text> { logbook.lists(@log, firm, ids, result) }
+
+  rows = @log.all().under(firm).to_list()
+  prove every i in 0..rows.size {
+    every j in 0..i { rows[j].0.1 < rows[i].0.1 }
+  }
+
+  prove every (key, entry) in rows { key.0 == firm and @log.row(key) == entry }
+  prove every id: Text {
+    if @log.row((firm, id)) is some(entry) {
+      any row in rows { row.0.1 == id and row.1 == entry }
+    }
+  }
+
+  var facts = List<Fact>()
+  spec var ids: List<Text> = []
+  for at, ((_, id), entry) in rows {
+    invariant ids.size == facts.size and ids.size <= at
+    invariant every i in 0..ids.size {
+      fact_at(@log, firm, ids[i]) == facts[i] and ids[i].size <= Size.max_items()
+    }
+
+    invariant every i in 0..ids.size {
+      every j in 0..i { ids[j] < ids[i] }
+    }
+
+    invariant every i in 0..ids.size {
+      every left in at..rows.size { ids[i] < rows[left].0.1 }
+    }
+
+    invariant every done in 0..at {
+      rows[done].1.withdrawn is not none or ids.has(rows[done].0.1)
+    }
+
+    if entry.withdrawn is not none { continue }
+    facts.push(entry.fact)
+    spec ids = ids + [id]
+  }
+
+  prove logbook.lists(@log, firm, ids, facts)
+  facts
+}
+
+pub fn State.history_of(self, firm: Str, recorded_on: Day) -> History {
+  claim result.recorded_on == recorded_on and logbook.sums_up(@log, firm, result)
+
+  facts = @facts_about(firm)
+  history = entries.history_of(recorded_on, facts)
+  prove every ids: List<Text> {
+    if logbook.lists(@log, firm, ids, facts) { logbook.sums_up(@log, firm, history) }
+  } by {
+    logbook.facts_sum_up(@log, firm, ids, facts, history)
+  }
+
+  history
 }
 
 pub fn State.standing_of(self, firm: Str) -> Standing {
@@ -166,7 +218,10 @@ pub State is saved_state.Stored {
 
     // This never runs. It's proved of every route, and so holds from a new server onward.
     if not tx.skips_proof {
-      proved require if tx.broken_rule is none and is_in_step(before) { is_in_step(after) }
+      proved require if has_no_stray_log(before) { has_no_stray_log(after) }
+      proved require if tx.broken_rule is none and is_in_step(before) and has_no_stray_log(before) {
+        is_in_step(after)
+      }
     }
 
     rules.guard_register(before, after, edit tx)

@@ -10,6 +10,15 @@ spec fn follows_firm(before: State, after: State, id: Text, today: Day) -> Bool 
   firm == before.standings.row(id) and count == before.service_counts.row(id)
 }
 
+// Whether these differ at most in their last review and their open incident.
+spec fn differs_in_history(was: Standing?, now: Standing?) -> Bool {
+  earlier = was else return now is none
+  now is some(later)
+    and later.history.recorded_on == earlier.history.recorded_on
+    and later.reliance == earlier.reliance
+    and later.lowerings == earlier.lowerings
+}
+
 // Whether this standing is `was` with another reliance, or the same one.
 spec fn is_retraced(was: Standing?, now: Standing?, today: Day) -> Bool {
   earlier = was else return now is none

@@ -1,0 +1,109 @@
+// What a firm's stored log means, for claims to use. Like register.stet, it shares no code with
+// what it judges.
+import server/store
+import ./entries { Entry, Fact }
+import ./standing { History }
+
+pub type LogTable = store.Table<(Text, Text), Entry>
+
+// The entry with this id, unless it has been withdrawn. Ids are in the order that they were logged.
+pub spec fn fact_at(log: LogTable, firm: Text, id: Text) -> Fact? {
+  if max(firm.size, id.size) > Size.max_items() { return none }
+  entry = try log.row((firm, id))
+  if entry.withdrawn is none { some(entry.fact) } else { none }
+}
+
+// Whether these are the firm's facts, in order, and those are their ids.
+pub spec fn lists(log: LogTable, firm: Text, ids: [Text], facts: [Fact]) -> Bool {
+  ids.size == facts.size
+    and every at in 0..ids.size { fact_at(log, firm, ids[at]) == facts[at] }
+    and every i in 0..ids.size {
+      every j in 0..i { ids[j] < ids[i] }
+    }
+    and every id: Text { fact_at(log, firm, id) is none or ids.has(id) }
+}
+
+pub spec fn review_at(log: LogTable, firm: Text, id: Text) -> standing.Day? {
+  if fact_at(log, firm, id) is some(:review(review)) { some(review.date) } else { none }
+}
+
+// The entry's date, if it's an incident that no review has covered.
+pub spec fn open_incident_at(log: LogTable, firm: Text, id: Text) -> standing.Day? {
+  some(:incident(incident)) = fact_at(log, firm, id) else return none
+  is_covered = any later: Text {
+    id < later and review_at(log, firm, later) is some(day) and day >= incident.date
+  }
+
+  if is_covered { none } else { some(incident.date) }
+}
+
+// Whether this has the firm's latest review and its earliest open incident.
+pub spec fn sums_up(log: LogTable, firm: Text, history: History) -> Bool {
+  opaque
+  every id: Text {
+    if review_at(log, firm, id) is some(day) { history.last_review is some(last) and day <= last }
+  }
+    and (history.last_review is none
+      or any id: Text { review_at(log, firm, id) == history.last_review })
+    and every id: Text {
+      if open_incident_at(log, firm, id) is some(day) {
+        history.open_incident is some(first) and first <= day
+      }
+    }
+    and (history.open_incident is none
+      or any id: Text { open_incident_at(log, firm, id) == history.open_incident })
+}
+
+pub proof fn facts_sum_up(log: LogTable, firm: Text, ids: [Text], facts: [Fact], history: History) {
+  require lists(log, firm, ids, facts)
+  require entries.is_last_review(facts, 0, history.last_review),
+    entries.is_first_open_incident(facts, 0, history.open_incident)
+  claim sums_up(log, firm, history)
+
+  prove every at in 0..ids.size {
+    open_incident_at(log, firm, ids[at])
+      == if facts[at] is :incident(incident) and entries.is_open_incident(facts, at) {
+        some(incident.date)
+      } else {
+        none
+      }
+  } by {
+    openness_agrees(log, firm, ids, facts, at)
+  }
+
+  prove every at in 0..ids.size {
+    review_at(log, firm, ids[at])
+      == if facts[at] is :review(review) { some(review.date) } else { none }
+  }
+}
+
+proof fn openness_agrees(log: LogTable, firm: Text, ids: [Text], facts: [Fact], at: Size) {
+  require lists(log, firm, ids, facts), at < ids.size
+  claim open_incident_at(log, firm, ids[at])
+    == if facts[at] is :incident(incident) and entries.is_open_incident(facts, at) {
+      some(incident.date)
+    } else {
+      none
+    }
+
+  prove every later in 0..ids.size { (ids[at] < ids[later]) == (at < later) }
+  prove every later in 0..ids.size {
+    review_at(log, firm, ids[later])
+      == if facts[later] is :review(review) { some(review.date) } else { none }
+  }
+}
+
+pub proof fn the_same_facts_sum_up_alike(
+  was: LogTable,
+  now: LogTable,
+  firm: Text,
+  history: History,
+) {
+  require every id: Text { fact_at(was, firm, id) == fact_at(now, firm, id) }
+  claim sums_up(was, firm, history) == sums_up(now, firm, history)
+
+  prove every id: Text { review_at(was, firm, id) == review_at(now, firm, id) }
+  prove every id: Text {
+    open_incident_at(was, firm, id) == open_incident_at(now, firm, id)
+  }
+}

@@ -2,6 +2,7 @@
 // when they're right. `State.rules` has the proof that they always are.
 import ./logbook
 import ./register { Register }
+import ./standing { Day, is_due_by, Standing }
 import ./state { State }
 
 // Whether what users read is right for the stored services, links and logs.
@@ -42,5 +43,70 @@ pub spec fn follows_the_log(state: State) -> Bool {
 pub spec fn has_no_stray_log(state: State) -> Bool {
   every firm: Text, id: Text {
     state.log.row((firm, id)) is none or state.firms.row(firm) is not none
+  }
+}
+
+// Whether a change has kept the day that each firm was recorded, and has noted each tier that fell
+// today and no other. The tiers that a firm has lost are therefore ones that it really had.
+pub spec fn keeps_the_past(before: State, after: State, today: Day) -> Bool {
+  opaque
+  every id: Text {
+    if after.standings.row(id) is some(firm) {
+      was = before.standings.row(id) else Standing(today)
+      firm.history.recorded_on == was.history.recorded_on and firm.remembers(was, today)
+    }
+  }
+}
+
+// Whether each review that was overdue is still due, and no later, unless that firm's log changed.
+pub spec fn keeps_overdue_reviews(before: State, after: State, today: Day) -> Bool {
+  opaque
+  every id: Text {
+    if before.standings.row(id)?.deadline() is some(owed)
+        and owed.due.on < today
+        and has_same_log(before, after, id) {
+      is_due_by(after.standings.row(id)?.deadline(), owed.due.on)
+    }
+  }
+}
+
+spec fn has_same_log(before: State, after: State, firm: Text) -> Bool {
+  every id: Text {
+    logbook.fact_at(before.log, firm, id) == logbook.fact_at(after.log, firm, id)
+  }
+}
+
+// Whether a change has only removed firms that owed no review.
+pub spec fn removes_no_deadline(before: State, after: State) -> Bool {
+  every id: Text {
+    if before.firms.row(id) is not none and after.firms.row(id) is none {
+      before.standings.row(id)?.deadline() is none
+    }
+  }
+}
+
+pub proof fn no_change_erases_an_overdue_review(before: State, after: State, today: Day) {
+  about keeps_overdue_reviews(before, after, today)
+
+  require is_in_step(before), is_in_step(after)
+  require keeps_the_past(before, after, today), removes_no_deadline(before, after)
+
+  claim keeps_overdue_reviews(before, after, today)
+
+  prove every id: Text {
+    if before.standings.row(id) is some(was)
+        and after.standings.row(id) is some(now)
+        and has_same_log(before, after, id) {
+      if was.deadline() is some(owed) and owed.due.on < today {
+        is_due_by(now.deadline(), owed.due.on)
+      }
+    }
+  } by {
+    if before.standings.row(id) is some(was) and after.standings.row(id) is some(now) {
+      logbook.the_same_facts_sum_up_alike(before.log, after.log, id, was.history)
+      logbook.a_log_has_one_sum(after.log, id, was.history, now.history)
+      prove was.history == now.history
+      standing.a_late_entry_finds_what_was_overdue(was, now, today, was.history)
+    }
   }
 }

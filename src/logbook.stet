@@ -107,3 +107,8 @@ pub proof fn the_same_facts_sum_up_alike(
     open_incident_at(was, firm, id) == open_incident_at(now, firm, id)
   }
 }
+
+pub proof fn a_log_has_one_sum(log: LogTable, firm: Text, one: History, other: History) {
+  require sums_up(log, firm, one), sums_up(log, firm, other)
+  claim one.last_review == other.last_review and one.open_incident == other.open_incident
+}

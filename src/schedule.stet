@@ -29,7 +29,7 @@ pub fn update(before: State, edit after: State, edit tx: Tx) {
       and is_in_step(before)
       and has_no_stray_log(before)
       and tx.broken_rule is none {
-    is_in_step(after)
+    is_in_step(after) and consistency.keeps_the_past(before, after, standing.day_of(tx.now))
   }
 
   // A link with a missing end can't be traced, and nothing is about to be saved.

@@ -216,11 +216,15 @@ pub State is saved_state.Stored {
       standings: _,
     } = after
 
-    // This never runs. It's proved of every route, and so holds from a new server onward.
+    // These never run. They're proved of every route, and so hold from a new server onward.
     if not tx.skips_proof {
       proved require if has_no_stray_log(before) { has_no_stray_log(after) }
+      proved require consistency.removes_no_deadline(before, after)
       proved require if tx.broken_rule is none and is_in_step(before) and has_no_stray_log(before) {
+        today = standing.day_of(tx.now)
         is_in_step(after)
+          and consistency.keeps_the_past(before, after, today)
+          and consistency.keeps_overdue_reviews(before, after, today)
       }
     }
 

@@ -5,6 +5,7 @@ import time { Date }
 import server/http { Request, SignedIn }
 import server/verbs { Verbs }
 import ./coverage { Days }
+import ./logbook
 import ./paging { Page, Wanted }
 import ./policy { Tier }
 import ./standing
@@ -47,6 +48,8 @@ fn start_of_year_ending(to: Date) -> Date? {
 data Period is Json { from: Date, to: Date, days: Int }
 
 fn period(days: Days) -> Period {
+  claim result.from.day_number() == days.first and result.to.day_number() == days.last
+
   (from, to) = (Date.from_day_number(days.first), Date.from_day_number(days.last))
   Period { from, to, days: days.last - days.first + 1 }
 }
@@ -55,10 +58,28 @@ data Gaps { firm: Text, tier: Tier?, window: Period, gaps: List<Period> }
 Gaps is Json { writes_null = true }
 
 fn gaps_of(state: State, firm: Str, window: Days) -> Gaps {
-  covered = state.facts_about(firm).filter_map(fact => {
+  claim every day: Int {
+    is_gap = any gap in result.gaps { gap.from.day_number() <= day <= gap.to.day_number() }
+    is_gap == (window.first <= day <= window.last and not logbook.covers(state.log, firm, day))
+  }
+
+  facts = state.facts_about(firm)
+  covered = facts.filter_map(fact => {
     :audit_report(report) = fact else return none
     Days { first: report.from.day_number(), last: report.to.day_number() }
   })
+
+  prove every fact in facts {
+    any id: Text { logbook.fact_at(state.log, firm, id) == fact }
+  }
+
+  prove every id: Text {
+    if logbook.fact_at(state.log, firm, id) is some(fact) { facts.has(fact) }
+  }
+
+  prove every day: Int {
+    coverage.includes(covered, day) == logbook.covers(state.log, firm, day)
+  }
 
   gaps = coverage.gaps(covered, window).map(period)
   Gaps { firm, tier: state.standing_of(firm).reliance?.tier, window: period(window), gaps }

@@ -112,3 +112,11 @@ pub proof fn a_log_has_one_sum(log: LogTable, firm: Text, one: History, other: H
   require sums_up(log, firm, one), sums_up(log, firm, other)
   claim one.last_review == other.last_review and one.open_incident == other.open_incident
 }
+
+// Whether one of the firm's own audit reports covers the day with this number.
+pub spec fn covers(log: LogTable, firm: Text, day: Int) -> Bool {
+  any id: Text {
+    fact_at(log, firm, id) is some(:audit_report(report))
+      and report.from.day_number() <= day <= report.to.day_number()
+  }
+}

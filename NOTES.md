@@ -37,8 +37,11 @@ SPEC.md gives no numbers and no API, so these are decisions. Each needs the bank
 - If today's tier and a lost one give the same deadline, today's explains it. If a tier was lost
   twice, the later time does. An incident is the trigger only if it makes the deadline earlier.
 - Firms may subcontract to each other in a loop, but not to themselves.
+- Removing a link is refused if it would leave a firm whose shortest chain has over 20 firms.
 - No review, incident or audit period may be dated after today.
 - An audit report covers only its own firm, and not that firm's subcontractors.
+- The 12 months that end on a month's last day are whole months. Those that end on 28 February in a
+  leap year begin on 1 March.
 - Names are unique among services and among firms, ignoring case and spaces at either end.
 - A firm can be removed only if it has no links, no log and no overdue review.
 - Each account has one role for good. To change a role or replace a forgotten password, disable the

@@ -48,6 +48,7 @@ fn read_pages<Item: Json + Owned>(reader: TestClient, path: Str) -> List<Item> {
     expect page.size == 2 or (is_last and page.size < 2)
     items.append(page)
     if is_last { return items }
+    expect reply.text_at("next") != cursor
     cursor = reply.text_at("next")
   }
 }

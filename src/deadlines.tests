@@ -80,3 +80,16 @@ test "a link that would make a chain of 21 firms is refused" {
     expect pat.get("/firms/f19").json_at("subcontractors") == "[]"
   })
 }
+
+test "a link can't be removed if that would leave only a chain of 21 firms" {
+  with_server(() => {
+    pat = hire("pat", "procurement")
+    ids = List.filled_by(21, n => "f{n}")
+    add_firms(pat, ids.map(id => id[..]))
+    link(pat, ids.map(id => id[..]))
+    link(pat, ["f0", "f20"])
+    add_service(pat, "payments", "critical", ["f0"])
+    expect pat.delete("/firms/f0/subcontractors/f20").status() == 409
+    expect pat.get("/firms/f20").json_at("reliance.chain") == `["f0","f20"]`
+  })
+}

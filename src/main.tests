@@ -178,6 +178,21 @@ test "the server agrees with the model on firms that leave and come back" {
   ])
 }
 
+test "the server agrees with the model on ties" {
+  expect_agreement([
+    // An incident on the day that f0 was recorded is due with its first review.
+    :incident(0, 31),
+
+    // s0 and s1 are equally critical. s1 is nearer to f3, until s0 is just as near.
+    :set_criticality(1, 2),
+    :toggle_subcontractor(0, 3),
+
+    // f0 loses its tier when it's overdue, and gets the same one from another service.
+    :toggle_supplier(0, 0),
+    :toggle_supplier(1, 0),
+  ])
+}
+
 test "the server agrees with the model on reports that overlap, touch and are withdrawn" {
   expect_agreement([
     :report(2, 0, 20),

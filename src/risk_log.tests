@@ -1,4 +1,4 @@
-import server/scenarios { TestClient, day, wait }
+import server/scenarios { TestClient, day, kill, move_clock, start, wait }
 import ./scenes { add_firms, add_service, hire, log_event, with_server }
 
 with scenarios
@@ -41,6 +41,22 @@ test "an incident brings a review forward, until a review covers it" {
     expect acme_is_due(pat) == "incident 2027-03-11"
     _ = log_event(rita, "/firms/acme/reviews", "2027-02-25")
     expect acme_is_due(pat) == "periodic_review 2027-09-01"
+  })
+}
+
+// The proofs take the order of the entries' ids for the order that they were logged in.
+test "a review doesn't cover a later entry, even if the clock is set back between them" {
+  with_acme((pat, rita) => {
+    wait(2h)
+    _ = log_event(rita, "/firms/acme/reviews", "2027-03-01")
+    move_clock(-1h)
+    if each(false, true) {
+      kill()
+      start([])
+    }
+
+    _ = log_event(rita, "/firms/acme/incidents", "2027-02-20")
+    expect acme_is_due(pat) == "incident 2027-03-06"
   })
 }
 

@@ -69,14 +69,6 @@ fn gaps_of(state: State, firm: Str, window: Days) -> Gaps {
     Days { first: report.from.day_number(), last: report.to.day_number() }
   })
 
-  prove every fact in facts {
-    any id: Text { logbook.fact_at(state.log, firm, id) == fact }
-  }
-
-  prove every id: Text {
-    if logbook.fact_at(state.log, firm, id) is some(fact) { facts.has(fact) }
-  }
-
   prove every day: Int {
     coverage.includes(covered, day) == logbook.covers(state.log, firm, day)
   }

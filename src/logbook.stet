@@ -59,38 +59,6 @@ pub proof fn facts_sum_up(log: LogTable, firm: Text, ids: [Text], facts: [Fact],
   require entries.is_last_review(facts, 0, history.last_review),
     entries.is_first_open_incident(facts, 0, history.open_incident)
   claim sums_up(log, firm, history)
-
-  prove every at in 0..ids.size {
-    open_incident_at(log, firm, ids[at])
-      == if facts[at] is :incident(incident) and entries.is_open_incident(facts, at) {
-        some(incident.date)
-      } else {
-        none
-      }
-  } by {
-    openness_agrees(log, firm, ids, facts, at)
-  }
-
-  prove every at in 0..ids.size {
-    review_at(log, firm, ids[at])
-      == if facts[at] is :review(review) { some(review.date) } else { none }
-  }
-}
-
-proof fn openness_agrees(log: LogTable, firm: Text, ids: [Text], facts: [Fact], at: Size) {
-  require lists(log, firm, ids, facts), at < ids.size
-  claim open_incident_at(log, firm, ids[at])
-    == if facts[at] is :incident(incident) and entries.is_open_incident(facts, at) {
-      some(incident.date)
-    } else {
-      none
-    }
-
-  prove every later in 0..ids.size { (ids[at] < ids[later]) == (at < later) }
-  prove every later in 0..ids.size {
-    review_at(log, firm, ids[later])
-      == if facts[later] is :review(review) { some(review.date) } else { none }
-  }
 }
 
 pub proof fn the_same_facts_sum_up_alike(
@@ -101,11 +69,6 @@ pub proof fn the_same_facts_sum_up_alike(
 ) {
   require every id: Text { fact_at(was, firm, id) == fact_at(now, firm, id) }
   claim sums_up(was, firm, history) == sums_up(now, firm, history)
-
-  prove every id: Text { review_at(was, firm, id) == review_at(now, firm, id) }
-  prove every id: Text {
-    open_incident_at(was, firm, id) == open_incident_at(now, firm, id)
-  }
 }
 
 pub proof fn a_log_has_one_sum(log: LogTable, firm: Text, one: History, other: History) {

@@ -5,7 +5,7 @@ import server/saved_state { Tx }
 import server/store
 import ./consistency { has_no_stray_log, is_in_step }
 import ./entries { Entry, Fact }
-import ./logbook { fact_at }
+import ./logbook
 import ./policy { Tier }
 import ./rules
 import ./schedule
@@ -105,14 +105,6 @@ pub fn State.facts_about(self, firm: Str) -> List<Fact> {
   spec var ids: List<Text> = []
   for at, ((_, id), entry) in rows {
     invariant ids.size == facts.size and ids.size <= at
-    invariant every i in 0..ids.size {
-      fact_at(@log, firm, ids[i]) == facts[i] and ids[i].size <= Size.max_items()
-    }
-
-    invariant every i in 0..ids.size {
-      every j in 0..i { ids[j] < ids[i] }
-    }
-
     invariant every i in 0..ids.size {
       every left in at..rows.size { ids[i] < rows[left].0.1 }
     }

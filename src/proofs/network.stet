@@ -61,8 +61,6 @@ proof fn reliance_is_mirrored(network: Network, service: Size, firm: Size) {
     }
   } by {
     mirrored_chain_is_stored(network, service, chain.firms, firm)
-    spec ids = register.Chain { firms: chain.firms.map(number => network.firm_ids[number]) }
-    prove network.stored.has_chain(service_id, ids.firms, firm_id)
   }
 
   prove every chain: register.Chain {
@@ -71,8 +69,6 @@ proof fn reliance_is_mirrored(network: Network, service: Size, firm: Size) {
     }
   } by {
     stored_chain_is_mirrored(network, service, chain.firms, firm_id)
-    spec numbers = chains.Chain { firms: network.numbers_in(chain.firms) }
-    prove is_chain_to(network.subcontractors, suppliers, numbers.firms, firm)
   }
 }
 
@@ -98,11 +94,5 @@ pub proof fn nothing_relies_on_a_stranger(network: Network, firm: Text) {
 
   prove every number in 0..network.services.size {
     not network.stored.relies(network.service_ids[number], firm)
-  } by {
-    prove every chain: register.Chain {
-      if network.stored.has_chain(network.service_ids[number], chain.firms, firm) { false }
-    } by {
-      stored_chain_has_numbers(network, number, chain.firms, firm)
-    }
   }
 }

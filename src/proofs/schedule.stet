@@ -49,23 +49,9 @@ proof fn chains_are_kept(was: Register, now: Register, at: Int, chain: [Text], f
     spec start = register.Chain { firms: chain[..chain.size - 1] }
     spec user = chain[chain.size - 2]
     chains_are_kept(was, now, at, start.firms, user)
-    prove if was.has_chain(service, chain, firm) { was.has_chain(service, start.firms, user) }
-    prove if now.has_chain(service, chain, firm) { now.has_chain(service, start.firms, user) }
     prove if was.has_chain(service, start.firms, user) {
       was.relies(service, user) and was.count(user) > 0
     }
-  }
-}
-
-proof fn reliance_is_kept(was: Register, now: Register, at: Int, firm: Text) {
-  require differs_off_the_chains(was, now), 0 <= at < was.services.size
-  claim was.relies(was.services[at].0, firm) == now.relies(was.services[at].0, firm)
-
-  prove every chain: register.Chain {
-    was.has_chain(was.services[at].0, chain.firms, firm)
-      == now.has_chain(was.services[at].0, chain.firms, firm)
-  } by {
-    chains_are_kept(was, now, at, chain.firms, firm)
   }
 }
 
@@ -82,15 +68,8 @@ proof fn ratings_are_kept(
   prove identical(was.services, now.services)
   prove every at in 0..was.services.size {
     was.relies(was.services[at].0, firm) == now.relies(was.services[at].0, firm)
-  } by {
-    reliance_is_kept(was, now, at, firm)
   }
 
-  count_same(
-    was.services,
-    service => was.relies(service.0, firm),
-    service => now.relies(service.0, firm),
-  )
   if reliance is some(lead)
       and was.services.find_where(service => service.0 == lead.service) is some(at) {
     chains_are_kept(was, now, at, lead.chain, firm)
@@ -100,21 +79,12 @@ proof fn ratings_are_kept(
 proof fn same_rows_are_the_same_services(was: State, now: State) {
   require every id: Text { was.services.row(id) == now.services.row(id) }
   claim identical(was.services.entries(), now.services.entries())
-
-  prove was.services.contents() == now.services.contents()
 }
 
 spec fn is_unused(stored: Register, firm: Text) -> Bool {
   every user: Text {
     not joins(stored.suppliers, user, firm) and not joins(stored.subcontractors, user, firm)
   }
-}
-
-proof fn nothing_relies_on_an_unused_firm(stored: Register, firm: Text) {
-  require is_unused(stored, firm)
-  claim stored.rates(firm, none, 0)
-
-  prove every (id, _) in stored.services { not stored.relies(id, firm) }
 }
 
 proof fn a_skip_keeps_the_tracing(before: State, after: State) {
@@ -129,9 +99,6 @@ proof fn a_skip_keeps_the_tracing(before: State, after: State) {
   prove every id: Text { has_traced(after, register.of(after), id) } by {
     spec rating = rating_of(before, id)
     ratings_are_kept(register.of(before), register.of(after), id, rating.0, rating.1)
-    if is_unused(register.of(after), id) {
-      nothing_relies_on_an_unused_firm(register.of(after), id)
-    }
   }
 }
 

@@ -13,6 +13,23 @@ pub spec fn is_in_step(state: State) -> Bool {
 
 pub proof fn a_new_server_is_in_step() { claim is_in_step(State {}) and has_no_stray_log(State {}) }
 
+// No service relies on a firm that's due for review later than that service requires.
+pub proof fn no_firm_is_reviewed_too_seldom(state: State, service: Text, firm: Text) {
+  require is_in_step(state), register.of(state).relies(service, firm)
+  claim if state.services.row(service) is some(user) {
+    state.standings.row(firm) is some(found)
+      and is_due_by(found.deadline(), standing.due_at(user.criticality, found.history).on)
+  }
+
+  if state.services.row(service) is some(user) {
+    prove any (id, row) in register.of(state).services { id == service and row == user }
+    prove has_traced(state, register.of(state), firm) and register.of(state).count(firm) > 0
+    if state.standings.row(firm) is some(found) and found.reliance is some(reliance) {
+      standing.a_higher_tier_is_never_due_later(user.criticality, reliance.tier, found.history)
+    }
+  }
+}
+
 // Whether every firm has the tier, the chain and the count that the stored links call for, and no
 // service relies on anything else.
 pub spec fn is_traced(state: State) -> Bool {

@@ -21,12 +21,10 @@ pub proof fn no_firm_is_reviewed_too_seldom(state: State, service: Text, firm: T
       and is_due_by(found.deadline(), standing.due_at(user.criticality, found.history).on)
   }
 
-  if state.services.row(service) is some(user) {
-    prove any (id, row) in register.of(state).services { id == service and row == user }
-    prove has_traced(state, register.of(state), firm) and register.of(state).count(firm) > 0
-    if state.standings.row(firm) is some(found) and found.reliance is some(reliance) {
-      standing.a_higher_tier_is_never_due_later(user.criticality, reliance.tier, found.history)
-    }
+  if state.services.row(service) is some(user)
+      and state.standings.row(firm) is some(found)
+      and found.reliance is some(reliance) {
+    standing.a_higher_tier_is_never_due_later(user.criticality, reliance.tier, found.history)
   }
 }
 

@@ -65,7 +65,6 @@ proof fn ratings_are_kept(
   require differs_off_the_chains(was, now), was.rates(firm, reliance, count)
   claim now.rates(firm, reliance, count)
 
-  prove identical(was.services, now.services)
   prove every at in 0..was.services.size {
     was.relies(was.services[at].0, firm) == now.relies(was.services[at].0, firm)
   }

@@ -95,25 +95,51 @@ register full and every service relying on every firm, the slowest write took ab
 server used about 210 MB (slow/largest.py).
 
 ## What's proved
-These are proved of the functions that work out the answers, for every input.
-- A firm's tier is at least that of each service that has any chain to it, and a firm that has no
-  such chain has no tier. The count is that of those services, each once. The chain that's given is
-  real, and starts at a most critical one (src/chains.stet, src/tiers.stet, src/policy.stet).
-- A firm's deadline is no later than its tier allows after its last review or its earliest open
-  incident, and a higher tier is never due later. It names a tier that the firm has, or one that it
-  lost when the review was already overdue (src/standing.stet).
-- No change in what relies on a firm erases or postpones an overdue review (src/standing.stet).
-- The last review and the earliest open incident are picked correctly from a log (src/entries.stet).
-- The gaps are exactly the days in the window that no given period covers (src/coverage.stet).
+These are proved of the stored data, for every route. A new server starts out with them, and no
+change that's saved can break them (src/consistency.stet, and `State.rules` in src/state.stet).
+- A firm's tier is that of the most critical service with any chain of stored links to it, and one
+  higher if there are three or more. Its count is of those services, each once. Its chain is real,
+  and starts at a most critical one. A firm that has no such chain has no tier.
+- A firm's deadline is no later than any service that relies on it requires.
+- Deadlines count from the day that the firm was recorded, its latest review and its earliest open
+  incident. Withdrawn entries are left out.
+- A deadline is exactly what the tier that it names allows. The firm has that tier now, or really
+  had it, by that chain, and lost it on the day that's given, when the review was already overdue.
+- No change erases or postpones an overdue review unless it changes that firm's log. Nor does a
+  lowering hide one that a late entry or a withdrawal shows afterward to have been overdue.
+
+These are proved of the functions that work out an answer from the stored rows.
+- A service has a chain among a firm's dependents exactly when it relies on the firm, and that chain
+  is a shortest one (src/network.stet).
+- The gaps are exactly the days in the window that none of the firm's audit reports covers, leaving
+  out withdrawn ones. The 12 months that end on a day are the days that aren't a year old by then
+  (src/audit_gaps.stet).
+
+The proofs stop at these points.
+- They take the store's word for what its tables do, and they cover the calls that return. A panic
+  fails its request, and saves nothing.
+- They say that a saved change is right, and not that a fair one is accepted.
+- They hold for data that was right before the change, and nothing checks that as the server runs.
+  After a new release changes the policy on sharing, stored tiers are out of date until the next
+  change to a service or to a supplier link.
 
 ## What's checked on every write
 A change is refused unless it follows src/rules.stet. Only procurement changes the register, and only
-risk officers write the log. An entry can be withdrawn once, but never rewritten or removed. An
-overdue review stays due unless that firm's log changes. No link has a missing end.
+risk officers write the log. An entry can be withdrawn once, but never rewritten or removed. No link
+has a missing end. An overdue review is only put off by a review that's new enough to count, or by
+withdrawing the entry that made it due, and so never by an audit report or a new incident.
+
+The proofs rely on two checks that run in each change: the one on links, and that the list of rows
+that it touched is complete (`changed_keys`).
 
 ## What's only tested
-Feeding the proved functions from the stored rows, running them again after each change, and sending
-their answers are only tested, by examples and, for tiers and deadlines, against a plain model. So
-are leaving out withdrawn entries, that a chain is the shortest, that only a chain of over 20 firms
-is refused as too long, sign-in, staff who act at once, and that an acknowledged write survives a
-crash or a disk fault.
+These are tested against a plain model (src/model.tests), over HTTP, and by examples.
+- That fair requests are accepted, and save what was asked for.
+- Turning stored rows into replies, with their order, their pages, `due_by` and `overdue`.
+- Which of several equally critical services explains a tier, and that its chain is a shortest one.
+- Which tier or trigger explains a deadline in a tie.
+
+These are tested by examples or by simulation: the policy's numbers of months and days, which day it
+is, reading an audit window from a query, that the ids of log entries keep their order when the clock
+is set back, that only a chain of over 20 firms is refused as too long, sign-in, staff who act at
+once, and that an acknowledged write survives a crash or a disk fault.

@@ -1,8 +1,13 @@
 // Helpers for the tests that run the real server on a simulated network, disk and clock. Each of
 // those begins on 2027-03-01.
 import json
+import server/rules
+import server/saved_state
 import server/scenarios { Reply, TestClient, anonymous, as_user }
 import ./main
+import ./policy { Tier }
+import ./standing { Reliance }
+import ./state { database }
 
 pub fn with_server(scene: fn()) {
   scenarios.run(main.main, settings: ["ADMIN_NAME=ada", "ADMIN_PASSWORD=ada password"], scene)
@@ -53,4 +58,22 @@ pub fn log_event(officer: TestClient, path: Str, date: Str) -> Text {
   reply = officer.post(path, json.object().put("date", date).put("summary", "As on file").finish())
   expect reply.status() == 201
   reply.text_at("id")
+}
+
+// Restarts the server on the data that another release would have left, if its policy on sharing
+// gave the firm this tier.
+pub fn restart_after_other_policy(firm: Str, tier: Tier) {
+  scenarios.kill()
+  with saved_state.Store = database.open_in("data") {
+    database.change(rules.no_caller(), (state, tx) => {
+      var found = state.standing_of(firm)
+      reliance = found.reliance.map(it => Reliance { ..it, tier })
+      found.set_reliance(reliance, standing.day_of(tx.now))
+      state.standings.put(firm, found)
+    })
+
+    database.close()
+  }
+
+  scenarios.start([])
 }

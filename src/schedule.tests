@@ -1,0 +1,18 @@
+import server/scenarios
+import ./scenes { add_firms, add_service, hire, log_event, restart_after_other_policy, with_server }
+
+with scenarios
+
+test "a release with a stricter policy on sharing brings reviews forward as soon as it starts" {
+  with_server(() => {
+    (pat, rita) = (hire("pat", "procurement"), hire("rita", "risk_officer"))
+    add_firms(pat, ["cloud"])
+    for id in ["cards", "loans", "post"] { add_service(pat, id, "medium", ["cloud"]) }
+    _ = log_event(rita, "/firms/cloud/reviews", "2026-06-01")
+
+    // To that release, three services weren't many.
+    restart_after_other_policy("cloud", :medium)
+    expect rita.get("/firms/cloud").text_at("reliance.tier") == "high"
+    expect rita.get("/deadlines").text_at("items.0.due_on") == "2027-06-01"
+  })
+}

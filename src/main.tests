@@ -6,7 +6,8 @@ import server/access_test { Customer }
 import server/request_search
 import server/scenarios { Reply, TestClient, day, kill, start, wait }
 import ./comparison { expect_firms, expect_lists, expect_overdue }
-import ./model { Bank, Kind, Logged, later_by, tier_names }
+import ./model { Bank, Kind, Logged, PastTier, Reason, later_by, tier_names }
+import ./policy { Tier }
 import ./scenes { add_firms, add_service, hire, link, log_event, signed_in, with_server }
 
 with scenarios
@@ -28,6 +29,7 @@ type Step =
   | withdraw(nth: Number)
   | pass(Days)
   | crash
+  | other_policy(firm: FirmNumber, tier: Number, service_count: Number)
 
 type Steps = List<Step> where it.size <= 24
 
@@ -107,6 +109,13 @@ fn take_step(pat: TestClient, rita: TestClient, edit bank: Bank, step: Step) {
     :crash => {
       kill()
       start([])
+    }
+
+    // The firm really had that tier, so a review that it made overdue stays due.
+    :other_policy(firm, tier, service_count) => if bank.reason(firm) is some(reason) {
+      scenes.restart_after_other_policy("f{firm}", Tier.all[tier], service_count)
+      bank.past_tiers.push(PastTier { firm, reason, until: bank.today })
+      bank.past_tiers.push(PastTier { firm, reason: Reason { ..reason, tier }, until: bank.today })
     }
   }
 }
@@ -206,6 +215,11 @@ test "the server agrees with the model on reports that overlap, touch and are wi
     :review(3, 3),
     :withdraw(0),
   ])
+}
+
+test "the server agrees with the model after a release with another policy on sharing" {
+  // f1 is medium, with one service, and is only overdue at a higher tier.
+  expect_agreement([:other_policy(1, each(0, 1, 3), each(1, 2))])
 }
 
 test "staff who act at once leave every tier right, and an overdue review in place" {

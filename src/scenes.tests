@@ -61,8 +61,8 @@ pub fn log_event(officer: TestClient, path: Str, date: Str) -> Text {
 }
 
 // Restarts the server on the data that another release would have left, if its policy on sharing
-// gave the firm this tier.
-pub fn restart_after_other_policy(firm: Str, tier: Tier) {
+// gave the firm this tier and this count of services.
+pub fn restart_after_other_policy(firm: Str, tier: Tier, service_count: Size) {
   scenarios.kill()
   with saved_state.Store = database.open_in("data") {
     database.change(rules.no_caller(), (state, tx) => {
@@ -70,6 +70,7 @@ pub fn restart_after_other_policy(firm: Str, tier: Tier) {
       reliance = found.reliance.map(it => Reliance { ..it, tier })
       found.set_reliance(reliance, standing.day_of(tx.now))
       state.standings.put(firm, found)
+      state.service_counts.put(firm, service_count)
     })
 
     database.close()

@@ -11,7 +11,7 @@ test "a release with a stricter policy on sharing brings reviews forward as soon
     _ = log_event(rita, "/firms/cloud/reviews", "2026-06-01")
 
     // To that release, three services weren't many.
-    restart_after_other_policy("cloud", :medium)
+    restart_after_other_policy("cloud", :medium, 3)
     expect rita.get("/firms/cloud").text_at("reliance.tier") == "high"
     expect rita.get("/deadlines").text_at("items.0.due_on") == "2027-06-01"
   })

@@ -31,6 +31,8 @@ SPEC.md gives no numbers and no API, so these are decisions. Each needs the bank
   or by a risk officer withdrawing the entry that made it due.
 - Entries that are logged late or withdrawn are judged the same way. If they show that a review was
   overdue when a tier was lowered, it's overdue now.
+- A release with another policy on sharing applies it as it starts. A tier that falls then counts as
+  lowered on that day.
 - A review covers the incidents that were logged before it and aren't dated after it. So when
   loading old records, log them oldest first. An incident never postpones a review.
 - A chain starts at the most critical service. In a tie that's the nearest, then the first by id.

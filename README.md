@@ -119,9 +119,10 @@ The proofs stop at these points.
 - They take the store's word for what its tables do, and they cover the calls that return. A panic
   fails its request, and saves nothing.
 - They say that a saved change is right, and not that a fair one is accepted.
-- They hold for data that was right before the change, and nothing checks that as the server runs.
-  After a new release changes the policy on sharing, stored tiers are out of date until the next
-  change to a service or to a supplier link.
+- They hold for data that was right before the change. A new release may have another policy on
+  sharing, so each start checks the stored tiers and counts, and repairs them before it serves. A
+  repair is proved to leave them right. That a start notices when one is needed is only tested.
+  Nothing checks the stored days of each firm's latest review and open incident against its log.
 
 ## What's checked on every write
 A change is refused unless it follows src/rules.stet. Only procurement changes the register, and only

@@ -16,6 +16,7 @@ import ./deadlines
 import ./firms
 import ./links
 import ./risk_log
+import ./schedule
 import ./services
 import ./state { database }
 
@@ -51,6 +52,7 @@ pub fn main() {
   http_config.validate(host)
   with saved_state.Store = database.open() {
     members.add_admin_from_env("ADMIN_NAME", "ADMIN_PASSWORD", database, Role.admin.number)
+    schedule.catch_up()
     cores.each(config.core_count(port), _ => {
       http.serve(
         host,

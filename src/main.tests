@@ -218,7 +218,7 @@ test "the server agrees with the model on reports that overlap, touch and are wi
 }
 
 test "the server agrees with the model after a release with another policy on sharing" {
-  // f1 is medium, with one service, and is only overdue at a higher tier.
+  // f1 is medium, with one service, and would be overdue if it were critical.
   expect_agreement([:other_policy(1, each(0, 1, 3), each(1, 2))])
 }
 

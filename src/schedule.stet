@@ -2,6 +2,7 @@
 // can forget it.
 part proofs/schedule
 
+import server/rules as server_rules
 import server/saved_state { Tx }
 import ./consistency {
   follows_the_log, has_every_firm, has_no_stray_log, has_traced, is_in_step, is_traced,
@@ -11,7 +12,7 @@ import ./network { Network, nothing_relies_on_a_stranger }
 import ./register { joins, Register }
 import ./rules
 import ./standing { Day, Standing }
-import ./state { is_unchanged, State }
+import ./state { database, is_unchanged, State }
 
 // Whether `after` is `before` with a route's edits, which leave this module's tables alone.
 pub spec fn is_edit_of(after: State, before: State) -> Bool {
@@ -32,6 +33,14 @@ pub fn update(before: State, edit after: State, edit tx: Tx) {
     is_in_step(after) and consistency.keeps_the_past(before, after, standing.day_of(tx.now))
   }
 
+  // A repair leaves the right tiers, whatever was stored.
+  claim if is_edit_of(old after, before)
+      and has_every_firm(before)
+      and after.repairs != before.repairs
+      and tx.broken_rule is none {
+    is_traced(after)
+  }
+
   // A link with a missing end can't be traced, and nothing is about to be saved.
   rules.guard_links(before, after, edit tx)
   if tx.broken_rule is not none { return }
@@ -49,7 +58,7 @@ pub fn update(before: State, edit after: State, edit tx: Tx) {
 
   follow_log(before, edit after)
 
-  if not may_change_tiers(before, after) {
+  if after.repairs == before.repairs and not may_change_tiers(before, after) {
     prove if is_edit_of(edited, before) and is_in_step(before) { is_traced(after) } by {
       a_skip_keeps_the_tracing(before, after)
     }
@@ -60,6 +69,23 @@ pub fn update(before: State, edit after: State, edit tx: Tx) {
   retrace(edit after, today) catch _ {
     tx.guard_rule("chain quota", false, message: "The limit is 20 firms in one chain.")
   }
+}
+
+// Brings the stored tiers up to date, in case the release that saved them had another policy on
+// sharing. Call it before serving. It writes nothing if they're right.
+pub fn catch_up() {
+  if is_up_to_date(database.state().value, standing.day_of(Clock.now())) { return }
+  database.change(server_rules.no_caller(), (state, _) => state.repairs += 1)
+  Log.line("the stored tiers were out of date, and have been traced again")
+}
+
+fn is_up_to_date(stored: State, today: Day) -> Bool {
+  var traced = copy stored
+
+  // allow(lost-edit): it's a dry run.
+  retrace(edit traced, today) catch _ { return false }
+  is_unchanged(stored.standings, traced.standings)
+    and is_unchanged(stored.service_counts, traced.service_counts)
 }
 
 // A link from a firm that no service relies on is on no chain. Skipping those makes it quick to

@@ -1,5 +1,7 @@
+import server/saved_state
 import server/scenarios
 import ./scenes { add_firms, add_service, hire, log_event, restart_after_other_policy, with_server }
+import ./state { database }
 
 with scenarios
 
@@ -14,5 +16,16 @@ test "a release with a stricter policy on sharing brings reviews forward as soon
     restart_after_other_policy("cloud", :medium, 3)
     expect rita.get("/firms/cloud").text_at("reliance.tier") == "high"
     expect rita.get("/deadlines").text_at("items.0.due_on") == "2027-06-01"
+  })
+}
+
+test "a start repairs nothing if the stored tiers are right" {
+  with_server(() => {
+    pat = hire("pat", "procurement")
+    add_firms(pat, ["cloud", "spare"])
+    add_service(pat, "cards", "medium", ["cloud"])
+    scenarios.start([])
+    scenarios.kill()
+    with saved_state.Store = database.open_in("data") { expect database.state().repairs == 0 }
   })
 }

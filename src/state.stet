@@ -71,6 +71,9 @@ pub type State {
   // one new service can change every count, and a change saves the whole of each row that it edits.
   pub service_counts: store.Table<Text, Size> = store.Table(),
   pub standings: store.Table<Text, Standing, store.InMemory, StandingIndexes> = store.Table(),
+
+  // How many starts have found those two out of date. A change that adds to this traces them anew.
+  pub repairs: saved_state.Count = 0,
 }
 
 pub State is store.Tables
@@ -206,6 +209,7 @@ pub State is saved_state.Stored {
       log: _,
       service_counts: _,
       standings: _,
+      repairs: _,
     } = after
 
     // These never run. They're proved of every route, and so hold from a new server onward.

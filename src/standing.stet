@@ -96,7 +96,12 @@ pub type Standing {
 
 pub Standing is store.Row
 
-pub fn Standing.new(recorded_on: Day) -> Standing { Standing { history: History { recorded_on } } }
+pub fn Standing.new(recorded_on: Day) -> Standing {
+  claim result.history == History { recorded_on, last_review: none, open_incident: none }
+  claim result.reliance is none and result.lowerings.is_empty()
+
+  Standing { history: History { recorded_on } }
+}
 
 // `lowered_on` is set if `reliance` has ended, and the review was already overdue by then.
 pub data Deadline { due: Due, reliance: Reliance, lowered_on: Date? = none }

@@ -27,6 +27,23 @@ test "a firm is renamed, but not to another's name" {
   })
 }
 
+test "no firm or service is given a name that's only zero-width spaces" {
+  with_server(() => {
+    pat = hire("pat", "procurement")
+    scenes.add_firms(pat, ["acme"])
+    scenes.add_service(pat, "payments", "low", [])
+    for name in ["\u{200b}", "\u{feff} \u{2060}"] {
+      renamed = json.object().put("name", name).finish()
+      firm = json.object().put("id", "new").put("name", name).finish()
+      service = json.object().put("id", "new").put("name", name).put("criticality", "low").finish()
+      expect pat.post("/firms", firm).status() == 400
+      expect pat.post("/services", service).status() == 400
+      expect pat.patch("/firms/acme", renamed).status() == 400
+      expect pat.patch("/services/payments", renamed).status() == 400
+    }
+  })
+}
+
 test "a firm with an overdue review can't be removed, even with no links" {
   with_server(() => {
     pat = hire("pat", "procurement")

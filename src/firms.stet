@@ -10,7 +10,7 @@ import ./network { Network }
 import ./paging { Page, Wanted }
 import ./policy { Tier }
 import ./standing
-import ./state { database, Firm, Id, Name, State }
+import ./state { database, Firm, Id, State, TypedName }
 
 pub fn add_routes(edit router: http.Router<Text>) {
   router.read("GET /firms", list)
@@ -88,7 +88,7 @@ fn save(edit state: State, id: Str, take firm: Firm) {
   state.firms.put(id, firm)
 }
 
-data NamedFirm is Json { id: Id, name: Name }
+data NamedFirm is Json { id: Id, name: TypedName }
 
 fn create(by: Procurement, request: Request, new: NamedFirm) -> Response {
   database.write(request, by.caller, (state, _) => {
@@ -98,7 +98,7 @@ fn create(by: Procurement, request: Request, new: NamedFirm) -> Response {
   })
 }
 
-data NewName is Json { name: Name }
+data NewName is Json { name: TypedName }
 
 fn rename(by: Procurement, request: Request, id: Str, new: NewName) -> Response {
   database.write(request, by.caller, (state, _) => {

@@ -6,7 +6,7 @@ import server/verbs { Verbs }
 import ./access { Procurement }
 import ./paging { Page, Wanted }
 import ./policy { Tier }
-import ./state { database, Id, Name, Service, State }
+import ./state { database, Id, Service, State, TypedName }
 
 pub fn add_routes(edit router: http.Router<Text>) {
   router.read("GET /services", list)
@@ -42,7 +42,7 @@ fn save(edit state: State, id: Str, take service: Service) {
   state.services.put(id, service)
 }
 
-data NewService is Json { id: Id, name: Name, criticality: Tier }
+data NewService is Json { id: Id, name: TypedName, criticality: Tier }
 
 fn create(by: Procurement, request: Request, new: NewService) -> Response {
   database.write(request, by.caller, (state, _) => {
@@ -55,7 +55,7 @@ fn create(by: Procurement, request: Request, new: NewService) -> Response {
   })
 }
 
-data ServiceChange { name: Name?, criticality: Tier? }
+data ServiceChange { name: TypedName?, criticality: Tier? }
 ServiceChange is Json { null_is_none = false }
 
 fn change(by: Procurement, request: Request, id: Str, wanted: ServiceChange) -> Response {

@@ -19,6 +19,9 @@ pub type Id = Text
 pub type Name = Text
   where not unicode.trim(it).is_empty() and it.char_count() <= 200, "must be 1 to 200 characters"
 
+// A name in a request. `Name` is looser, since it has to admit every name that was ever saved.
+pub type TypedName = Name where not it.is_blank(), "must be 1 to 200 characters"
+
 pub data Service { name: Name, criticality: Tier }
 
 // A service that was recorded twice would count twice.

@@ -10,6 +10,23 @@ SPEC.md gives no numbers and no API, so these are decisions. Each needs the bank
    doesn't. It affects only the firm that it's logged against, and all incidents count alike.
 4. **Does a gap in audit coverage bring a review forward?** Here it's only reported.
 5. **Whose midnight ends a day?** UTC's.
+6. **If the bank lengthens an interval, should reviews that are overdue stay overdue?** Here they
+   don't: a release's intervals apply to every deadline. Keeping them means storing past policies.
+7. **May a firm that a service once relied on be removed?** Here it may, if it has no log and isn't
+   overdue. So procurement can put off a first review for good, by removing the firm and recording
+   it again. Refusing would leave a trace, though they could still record it under another id.
+8. **Should a review cover an incident that was only logged after the review took place?** Here it
+   does, if the review is logged later still. So logging an old review again, to mend a typo, clears
+   such an incident. The alternative is for a review to name the incidents that it covers.
+9. **Should a risk officer be able to cancel a review that a mistaken link made overdue?** Here only
+   a review clears it, since a mistake can't be told from a lowering.
+10. **Are the limits in README.md enough?** A link that would make a chain of 21 firms is refused,
+    so the firms beyond it get no deadline. A firm with 10,000 entries, even withdrawn ones, can
+    have no more reviews logged.
+11. **Is one admin trusted with both roles?** An admin can add an account of each role and knows its
+    first password. The alternative is the bank's own single sign-on.
+12. **Should names that only look alike be refused?** "Cloud Hosting" with a no-break space is
+    another firm here, and a firm that's recorded twice splits its count of services.
 
 ## What must always hold
 1. A supplier or subcontractor, however far down the chain, is reviewed at least as often as the
@@ -45,7 +62,8 @@ SPEC.md gives no numbers and no API, so these are decisions. Each needs the bank
 - The 12 months that end on a month's last day are whole months. Those that end on 28 February in a
   leap year begin on 1 March.
 - Names are unique among services and among firms, ignoring case and spaces at either end.
-- A firm can be removed only if it has no links, no log and no overdue review.
+- A firm can be removed only if it has no links, no log and no overdue review. If it's recorded
+  again, it's a new firm.
 - Each account has one role for good. To change a role or replace a forgotten password, disable the
   account and add another. The admin knows a first password until its owner changes it.
 - An admin may disable any account but their own.

@@ -92,7 +92,8 @@ A refusal has an `error` code and a `message`. To retry a write safely, send an 
 It holds up to 1,000 services, 10,000 firms, 50,000 links and 10,000 log entries for each firm. The
 shortest chain from a service to a firm may have 20 firms. Past those, a write gets 409. With the
 register full and every service relying on every firm, the slowest write took about 0.3 s, and the
-server used about 210 MB (slow/largest.py).
+server used about 210 MB (slow/largest.py). Logs are kept in memory too, and have no limit in total:
+300,000 entries of 2,000 letters each took about 750 MB.
 
 ## What's proved
 These are proved of the stored data, for every route. A new server starts out with them, and no
@@ -123,6 +124,9 @@ The proofs stop at these points.
   sharing, so each start checks the stored tiers and counts, and repairs them before it serves. A
   repair is proved to leave them right. That a start notices when one is needed is only tested.
   Nothing checks the stored days of each firm's latest review and open incident against its log.
+- They use this release's intervals. One that lengthens them puts off overdue reviews too.
+- They follow a firm only until it's removed. If it's recorded again, its first review counts from
+  that day, and the tiers that it had lost are forgotten.
 
 ## What's checked on every write
 A change is refused unless it follows src/rules.stet. Only procurement changes the register, and only

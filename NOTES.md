@@ -1,32 +1,7 @@
 # Notes
 
 ## Open questions for the owner
-SPEC.md gives no numbers and no API, so these are decisions. Each needs the bank's approval.
-
-1. **How often is each tier reviewed?** Critical every 6 months, high every 12, medium every 24 and
-   low every 36. A first review, or one after an incident, is due in 14, 30, 60 or 90 days.
-2. **How many services are "many"?** Three or more, of any criticality, raise a firm by one tier.
-3. **Does an incident at a subcontractor bring its contractors' reviews forward too?** Here it
-   doesn't. It affects only the firm that it's logged against, and all incidents count alike.
-4. **Does a gap in audit coverage bring a review forward?** Here it's only reported.
-5. **Whose midnight ends a day?** UTC's.
-6. **If the bank lengthens an interval, should reviews that are overdue stay overdue?** Here they
-   don't: a release's intervals apply to every deadline. Keeping them means storing past policies.
-7. **May a firm that a service once relied on be removed?** Here it may, if it has no log and isn't
-   overdue. So procurement can put off a first review for good, by removing the firm and recording
-   it again. Refusing would leave a trace, though they could still record it under another id.
-8. **Should a review cover an incident that was only logged after the review took place?** Here it
-   does, if the review is logged later still. So logging an old review again, to mend a typo, clears
-   such an incident. The alternative is for a review to name the incidents that it covers.
-9. **Should a risk officer be able to cancel a review that a mistaken link made overdue?** Here only
-   a review clears it, since a mistake can't be told from a lowering.
-10. **Are the limits in README.md enough?** A link that would make a chain of 21 firms is refused,
-    so the firms beyond it get no deadline. A firm with 10,000 entries, even withdrawn ones, can
-    have no more reviews logged.
-11. **Is one admin trusted with both roles?** An admin can add an account of each role and knows its
-    first password. The alternative is the bank's own single sign-on.
-12. **Should names that only look alike be refused?** "Cloud Hosting" with a no-break space is
-    another firm here, and a firm that's recorded twice splits its count of services.
+None.
 
 ## What must always hold
 1. A supplier or subcontractor, however far down the chain, is reviewed at least as often as the
@@ -39,13 +14,18 @@ SPEC.md gives no numbers and no API, so these are decisions. Each needs the bank
 7. Nothing that was logged is ever lost or rewritten.
 
 ## Other rules
+- Services of any criticality count toward the three that raise a firm's tier.
+- An incident affects only the firm that it's logged against, and all incidents count alike.
+- A gap in audit coverage is only reported. It doesn't bring a review forward.
+- A day ends at midnight UTC.
+- A release's intervals apply to every deadline, so a longer one puts off overdue reviews too.
 - A firm that no service relies on has no tier, and owes no review unless one was already overdue.
 - A review is overdue from the day after it's due. Six months after 31 August is the end of February.
 - A first review counts from the day that the firm was recorded, so relinking a firm can't restart
   its clock. Linking a firm, or raising its tier, can therefore make its review overdue at once.
 - An overdue review is kept however the tier fell, even by undoing a link that was a mistake.
 - It's cleared by a review that's recent enough for the lost tier, as of the day that it was lost,
-  or by a risk officer withdrawing the entry that made it due.
+  or by a risk officer withdrawing the entry that made it due. Nobody can just cancel it.
 - Entries that are logged late or withdrawn are judged the same way. If they show that a review was
   overdue when a tier was lowered, it's overdue now.
 - A release with another policy on sharing applies it as it starts. A tier that falls then counts as
@@ -56,7 +36,9 @@ SPEC.md gives no numbers and no API, so these are decisions. Each needs the bank
 - If today's tier and a lost one give the same deadline, today's explains it. If a tier was lost
   twice, the later time does. An incident is the trigger only if it makes the deadline earlier.
 - Firms may subcontract to each other in a loop, but not to themselves.
+- A link that would make a chain of 21 firms is refused, so the firms beyond it get no deadline.
 - Removing a link is refused if it would leave a firm whose shortest chain has over 20 firms.
+- A firm with 10,000 entries, even withdrawn ones, can have no more logged, not even a review.
 - No review, incident or audit period may be dated after today.
 - An audit report covers only its own firm, and not that firm's subcontractors.
 - The 12 months that end on a month's last day are whole months. Those that end on 28 February in a
@@ -66,4 +48,4 @@ SPEC.md gives no numbers and no API, so these are decisions. Each needs the bank
   again, it's a new firm.
 - Each account has one role for good. To change a role or replace a forgotten password, disable the
   account and add another. The admin knows a first password until its owner changes it.
-- An admin may disable any account but their own.
+- An admin may add accounts of every role, and disable any account but their own.

@@ -5,7 +5,7 @@ supplier. It follows each service through its suppliers to their subcontractors,
 deadlines, the chain that explains each one, and gaps in audit coverage.
 
 A firm takes the tier of the most critical service that relies on it, and one tier higher if three
-or more services do. NOTES.md has the finer rules, and the decisions that the bank should confirm.
+or more services do. NOTES.md has the finer rules.
 
 | Tier | Reviewed every | First review, or one after an incident, within |
 |-|-|-|

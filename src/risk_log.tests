@@ -4,13 +4,17 @@ import ./scenes { add_firms, add_service, hire, log_event, with_server }
 with scenarios
 
 // Runs the scene with a buyer and a risk officer, at a bank whose critical service uses acme.
-fn with_acme(scene: fn(TestClient, TestClient)) {
-  with_server(() => {
-    (pat, rita) = (hire("pat", "procurement"), hire("rita", "risk_officer"))
-    add_firms(pat, ["acme"])
-    add_service(pat, "payments", "critical", ["acme"])
-    scene(pat, rita)
-  })
+fn with_acme(scene: fn(TestClient, TestClient)) { with_server(() => play_with_acme(scene)) }
+
+fn with_acme_in_january(scene: fn(TestClient, TestClient)) {
+  scenes.with_server_in_january(() => play_with_acme(scene))
+}
+
+fn play_with_acme(scene: fn(TestClient, TestClient)) {
+  (pat, rita) = (hire("pat", "procurement"), hire("rita", "risk_officer"))
+  add_firms(pat, ["acme"])
+  add_service(pat, "payments", "critical", ["acme"])
+  scene(pat, rita)
 }
 
 fn acme_is_due(client: TestClient) -> Text {
@@ -122,5 +126,20 @@ test "a withdrawn audit report covers nothing" {
     expect pat.get("/audit-gaps").int_at("items.size") == 0
     expect rita.post("/firms/acme/log/{id}/withdrawal", mistake).status() == 200
     expect pat.get("/audit-gaps").int_at("items.size") == 1
+  })
+}
+
+fn withdraw_entry(officer: TestClient, id: Str) {
+  expect officer.post("/firms/acme/log/{id}/withdrawal", mistake).status() == 200
+}
+
+test "logging an old review again doesn't clear an incident that has come to light since" {
+  with_acme_in_january((pat, rita) => {
+    misspelt = log_event(rita, "/firms/acme/reviews", "2026-12-01")
+    _ = log_event(rita, "/firms/acme/incidents", "2026-11-20")
+    if each(true, false) { withdraw_entry(rita, misspelt) }
+    _ = log_event(rita, "/firms/acme/reviews", each("2026-12-01", "2026-12-02"))
+    expect acme_is_due(pat) == "incident 2026-12-04"
+    expect pat.get("/firms/acme").json_at("deadline.overdue") == "true"
   })
 }

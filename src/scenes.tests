@@ -13,6 +13,14 @@ pub fn with_server(scene: fn()) {
   scenarios.run(main.main, settings: ["ADMIN_NAME=ada", "ADMIN_PASSWORD=ada password"], scene)
 }
 
+// The same, but it begins on 2027-01-07.
+pub fn with_server_in_january(scene: fn()) {
+  with_server(() => {
+    scenarios.move_clock(-53 * scenarios.day)
+    scene()
+  })
+}
+
 pub fn try_log_in(name: Str, password: Str) -> Reply {
   anonymous().post("/login", json.object().put("name", name).put("password", password).finish())
 }

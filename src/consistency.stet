@@ -1,5 +1,7 @@
 // Users read each firm's standing and count, which are worked out from the other tables. This says
 // when they're right. `State.rules` has the proof that they always are.
+import time
+import ./entries
 import ./logbook
 import ./register { Register }
 import ./standing { Day, is_due_by, Standing }
@@ -89,6 +91,33 @@ spec fn has_same_log(before: State, after: State, firm: Text) -> Bool {
   every id: Text {
     logbook.fact_at(before.log, firm, id) == logbook.fact_at(after.log, firm, id)
   }
+}
+
+// Whether each incident that was open still counts toward its firm's deadline, unless the change
+// withdrew it, or logged a review that can have looked at it.
+pub spec fn keeps_unseen_incidents(before: State, after: State) -> Bool {
+  opaque
+  every firm: Text, id: Text {
+    if logbook.open_incident_at(before.log, firm, id) is some(day)
+        and is_left_unseen(before, after, firm, id) {
+      after.standings.row(firm)?.history.open_incident is some(first) and first <= day
+    }
+  }
+}
+
+// Whether this entry still stands, and every new review took place before it was logged.
+spec fn is_left_unseen(before: State, after: State, firm: Text, id: Text) -> Bool {
+  incident = logbook.entry_at(before.log, firm, id) else return false
+  logbook.entry_at(after.log, firm, id) == incident and every other: Text {
+    if new_review_at(before, after, firm, other) is some(review) {
+      review.date < time.date(incident.logged.at)
+    }
+  }
+}
+
+spec fn new_review_at(before: State, after: State, firm: Text, id: Text) -> entries.Event? {
+  if logbook.entry_at(before.log, firm, id) == logbook.entry_at(after.log, firm, id) { return none }
+  if logbook.fact_at(after.log, firm, id) is some(:review(review)) { some(review) } else { none }
 }
 
 // Whether a change has only removed firms that owed no review.

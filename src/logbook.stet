@@ -7,11 +7,13 @@ import ./standing { History }
 pub type LogTable = store.Table<(Text, Text), Entry>
 
 // The entry with this id, unless it has been withdrawn. Ids are in the order that they were logged.
-pub spec fn fact_at(log: LogTable, firm: Text, id: Text) -> Fact? {
+pub spec fn entry_at(log: LogTable, firm: Text, id: Text) -> Entry? {
   if max(firm.size, id.size) > Size.max_items() { return none }
   entry = try log.row((firm, id))
-  if entry.withdrawn is none { some(entry.fact) } else { none }
+  if entry.withdrawn is none { some(entry) } else { none }
 }
+
+pub spec fn fact_at(log: LogTable, firm: Text, id: Text) -> Fact? { entry_at(log, firm, id)?.fact }
 
 // Whether these are the firm's facts, in order, and those are their ids.
 pub spec fn lists(log: LogTable, firm: Text, ids: [Text], facts: [Fact]) -> Bool {

@@ -63,7 +63,7 @@ fn log(officer: TestClient, edit bank: Bank, firm: Int, kind: Kind, days_ago: In
   reply = officer.post("/firms/f{firm}/{route}", body.put("summary", "As on file").finish())
   expect reply.status() == if bank.recorded_on.has(firm) { 201 } else { 404 }
   if reply.status() == 201 {
-    bank.log.push(Logged { id: reply.text_at("id"), firm, kind, date })
+    bank.log.push(Logged { id: reply.text_at("id"), firm, kind, date, logged_on: bank.today })
   }
 }
 
@@ -162,6 +162,27 @@ fn expect_agreement(steps: [Step]) {
 test "the server agrees with a plain model" (steps: Steps) {
   set_time_limit(5m)
   expect_agreement(steps)
+}
+
+// These steps are all in one firm's log, and within a few days, so that dates often tie.
+type FewDays = Int where 0 <= it <= 2
+
+type LogStep =
+  | review(days_ago: FewDays)
+  | incident(days_ago: FewDays)
+  | withdraw(nth: Number)
+  | pass
+
+type LogSteps = List<LogStep> where it.size <= 8
+
+test "the server agrees with the model on which incidents a review covers" (steps: LogSteps) {
+  set_time_limit(5m)
+  expect_agreement(steps.map(step => match step {
+    :review(days_ago) => Step.review(0, days_ago)
+    :incident(days_ago) => Step.incident(0, days_ago)
+    :withdraw(nth) => Step.withdraw(nth)
+    :pass => Step.pass(1)
+  }))
 }
 
 // Random steps seldom get as far as these.

@@ -9,7 +9,19 @@ const notice_days = [90, 60, 30, 14]
 // An audit report covers the days from this one to its entry's `date`.
 pub type Kind = review | incident | report(from: Date)
 
-pub data Logged { id: Text, firm: Int, kind: Kind, date: Date, is_withdrawn: Bool = false }
+pub data Logged {
+  id: Text,
+  firm: Int,
+  kind: Kind,
+  date: Date,
+  logged_on: Date,
+  is_withdrawn: Bool = false,
+}
+
+// Whether this is a review that covers an incident which was logged before it.
+fn Logged.covers(self, incident: Logged) -> Bool {
+  @kind is :review and incident.date <= @date and incident.logged_on <= @date
+}
 
 // Why a firm has its tier. The server may give any one of `chains`.
 pub data Reason { tier: Int, service: Int, criticality: Int, chains: List<List<Int>> }
@@ -100,7 +112,7 @@ fn Bank.owed_for(self, firm: Int, reason: Reason) -> Owed {
   log = @log_of(firm)
   for at, entry in log {
     on = later_by(entry.date, notice)
-    is_covered = log[at..].any(later => later.kind is :review and later.date >= entry.date)
+    is_covered = log[at..].any(later => later.covers(entry))
     if entry.kind is :incident and not is_covered and on < owed.on {
       owed = Owed { on, trigger: "incident", counted_from: entry.date, reason }
     }

@@ -224,6 +224,7 @@ pub State is saved_state.Stored {
         is_in_step(after)
           and consistency.keeps_the_past(before, after, today)
           and consistency.keeps_overdue_reviews(before, after, today)
+          and consistency.keeps_unseen_incidents(before, after)
       }
     }
 

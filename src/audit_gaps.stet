@@ -63,9 +63,9 @@ fn gaps_of(state: State, firm: Str, window: Days) -> Gaps {
     is_gap == (window.first <= day <= window.last and not logbook.covers(state.log, firm, day))
   }
 
-  facts = state.facts_about(firm)
-  covered = facts.filter_map(fact => {
-    :audit_report(report) = fact else return none
+  entries = state.entries_about(firm)
+  covered = entries.filter_map(entry => {
+    :audit_report(report) = entry.fact else return none
     Days { first: report.from.day_number(), last: report.to.day_number() }
   })
 

@@ -89,7 +89,7 @@ pub spec fn keeps_overdue_reviews(before: State, after: State, today: Day) -> Bo
 
 spec fn has_same_log(before: State, after: State, firm: Text) -> Bool {
   every id: Text {
-    logbook.fact_at(before.log, firm, id) == logbook.fact_at(after.log, firm, id)
+    logbook.entry_at(before.log, firm, id) == logbook.entry_at(after.log, firm, id)
   }
 }
 
@@ -115,9 +115,16 @@ spec fn is_left_unseen(before: State, after: State, firm: Text, id: Text) -> Boo
   }
 }
 
-spec fn new_review_at(before: State, after: State, firm: Text, id: Text) -> entries.Event? {
+spec fn new_review_at(before: State, after: State, firm: Text, id: Text) -> entries.Review? {
   if logbook.entry_at(before.log, firm, id) == logbook.entry_at(after.log, firm, id) { return none }
   if logbook.fact_at(after.log, firm, id) is some(:review(review)) { some(review) } else { none }
+}
+
+pub spec fn logs_no_legacy_review(before: State, after: State) -> Bool {
+  opaque
+  every firm: Text, id: Text {
+    if new_review_at(before, after, firm, id) is some(review) { not review.is_legacy }
+  }
 }
 
 // Whether a change has only removed firms that owed no review.
@@ -153,4 +160,12 @@ pub proof fn no_change_erases_an_overdue_review(before: State, after: State, tod
       standing.a_late_entry_finds_what_was_overdue(was, now, today, was.history)
     }
   }
+}
+
+pub proof fn no_change_clears_an_unseen_incident(before: State, after: State) {
+  about keeps_unseen_incidents(before, after)
+
+  require is_in_step(after), has_no_stray_log(after), logs_no_legacy_review(before, after)
+
+  claim keeps_unseen_incidents(before, after)
 }

@@ -1,24 +1,33 @@
 // What risk officers log about a firm, and what that adds up to.
 import json { Json }
+import time { Date }
+import server/store
 import ./standing { Day, History }
 
 pub type Summary = Text
   where not it.is_blank() and it.char_count() <= 2_000, "must be 1 to 2,000 characters"
 
-// A review or an incident.
+// An incident.
 pub data Event is Json { date: Day, summary: Summary }
+
+// `is_legacy` is for the reviews that earlier releases saved, which cover an incident however late
+// it was logged. No new review may have it.
+pub data Review { date: Day, summary: Summary, is_legacy: Bool = true }
+pub Review is Json { skip is_legacy }
+pub Review is store.Row
 
 // The period that an audit report covers, with both ends included.
 pub data Report is Json { from: Day, to: Day, summary: Summary }
   where from <= to, "`from` can't be after `to`"
 
-pub type Fact = review(Event) | incident(Event) | audit_report(Report)
+pub type Fact = review(Review) | incident(Event) | audit_report(Report)
 pub Fact is Json { tag = :member("kind") }
 
 // The latest day that it says anything about.
 pub fn Fact.last_day(self) -> Day {
   match self {
-    :review(event) | :incident(event) => event.date
+    :review(review) => review.date
+    :incident(incident) => incident.date
     :audit_report(report) => report.to
   }
 }
@@ -31,30 +40,41 @@ pub data Withdrawal is Json { reason: Summary, logged: Stamp }
 // An entry that was a mistake is withdrawn. It then counts for nothing, but can still be read.
 pub data Entry { fact: Fact, logged: Stamp, withdrawn: Withdrawal? = none }
 
-// A review covers an incident only if it's logged after it, and isn't dated before it. So an
-// incident that comes to light late still brings a review forward.
-pub spec fn is_open_incident(facts: [Fact], at: Size) -> Bool {
-  at < facts.size and facts[at] is :incident(incident) and every later in at + 1..facts.size {
-    if facts[later] is :review(review) { review.date < incident.date }
+// Whether a review covers an incident that comes before it in the log. One that comes to light late
+// still brings a review forward, since those that had taken place by then can't have looked at it.
+pub spec fn Review.answers(self, incident: Event, logged_at: Moment) -> Bool {
+  incident.date <= @date and (time.date(logged_at) <= @date or @is_legacy)
+}
+
+pub spec fn is_open_incident(log: [Entry], at: Size) -> Bool {
+  at < log.size and log[at].fact is :incident(incident) and every later in at + 1..log.size {
+    if log[later].fact is :review(review) { not review.answers(incident, log[at].logged.at) }
   }
 }
 
-// `facts` are in the order that they were logged.
-pub fn history_of(recorded_on: Day, facts: [Fact]) -> History {
+// `log` has a firm's entries that haven't been withdrawn, in the order that they were logged.
+pub fn history_of(recorded_on: Day, log: [Entry]) -> History {
   claim result.recorded_on == recorded_on
-  claim is_last_review(facts, 0, result.last_review)
-  claim is_first_open_incident(facts, 0, result.open_incident)
+  claim is_last_review(log, 0, result.last_review)
+  claim is_first_open_incident(log, 0, result.open_incident)
 
-  var history = History { recorded_on }
-  for at, fact in reverse facts {
-    // Going backwards, `last_review` is the latest of the reviews that could cover this fact.
-    invariant is_last_review(facts, at, history.last_review)
+  var history = History { recorded_on }, last_legacy: Day? = none
+  for at, entry in reverse log {
+    // Going backwards, these are the latest of the reviews that could cover this entry.
+    invariant is_last_review(log, at, history.last_review)
+    invariant is_last_legacy_review(log, at, last_legacy)
 
-    match fact {
-      :review(Event { date, .. }) => history.last_review = max(history.last_review else date, date)
+    match entry.fact {
+      :review(review) => {
+        history.last_review = latest(history.last_review, review.date)
+        if review.is_legacy { last_legacy = latest(last_legacy, review.date) }
+      }
       :incident(Event { date, .. }) => {
-        if history.last_review is some(reviewed) and reviewed >= date { continue }
-        history.open_incident = min(history.open_incident else date, date)
+        is_covered = reaches(history.last_review, max(time.date(entry.logged.at), date))
+          or reaches(last_legacy, date)
+        if not is_covered {
+          history.open_incident = min(history.open_incident else date, date)
+        }
       }
       :audit_report(_) => {}
     }
@@ -63,23 +83,38 @@ pub fn history_of(recorded_on: Day, facts: [Fact]) -> History {
   history
 }
 
+fn latest(so_far: Day?, day: Day) -> Day { max(so_far else day, day) }
+
+fn reaches(reviewed: Day?, day: Date) -> Bool { reviewed is some(last) and last >= day }
+
 // Whether `day` is the latest of the reviews from `from` on, or none if there aren't any.
-pub spec fn is_last_review(facts: [Fact], from: Size, day: Day?) -> Bool {
-  every at in from..facts.size {
-    if facts[at] is :review(review) { day is some(last) and review.date <= last }
+pub spec fn is_last_review(log: [Entry], from: Size, day: Day?) -> Bool {
+  every at in from..log.size {
+    if log[at].fact is :review(review) { day is some(last) and review.date <= last }
   }
     and (day is none
-      or any at in from..facts.size { facts[at] is :review(review) and day == review.date })
+      or any at in from..log.size { log[at].fact is :review(review) and day == review.date })
+}
+
+spec fn is_last_legacy_review(log: [Entry], from: Size, day: Day?) -> Bool {
+  every at in from..log.size {
+    if log[at].fact is :review(review) and review.is_legacy {
+      day is some(last) and review.date <= last
+    }
+  }
+    and (day is none or any at in from..log.size {
+      log[at].fact is :review(review) and review.is_legacy and day == review.date
+    })
 }
 
 // The same for the earliest of the open incidents.
-pub spec fn is_first_open_incident(facts: [Fact], from: Size, day: Day?) -> Bool {
-  every at in from..facts.size {
-    if facts[at] is :incident(incident) and is_open_incident(facts, at) {
+pub spec fn is_first_open_incident(log: [Entry], from: Size, day: Day?) -> Bool {
+  every at in from..log.size {
+    if log[at].fact is :incident(incident) and is_open_incident(log, at) {
       day is some(first) and first <= incident.date
     }
   }
-    and (day is none or any at in from..facts.size {
-      facts[at] is :incident(incident) and is_open_incident(facts, at) and day == incident.date
+    and (day is none or any at in from..log.size {
+      log[at].fact is :incident(incident) and is_open_incident(log, at) and day == incident.date
     })
 }

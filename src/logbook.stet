@@ -15,14 +15,14 @@ pub spec fn entry_at(log: LogTable, firm: Text, id: Text) -> Entry? {
 
 pub spec fn fact_at(log: LogTable, firm: Text, id: Text) -> Fact? { entry_at(log, firm, id)?.fact }
 
-// Whether these are the firm's facts, in order, and those are their ids.
-pub spec fn lists(log: LogTable, firm: Text, ids: [Text], facts: [Fact]) -> Bool {
-  ids.size == facts.size
-    and every at in 0..ids.size { fact_at(log, firm, ids[at]) == facts[at] }
+// Whether these are the firm's entries that stand, in order, and those are their ids.
+pub spec fn lists(log: LogTable, firm: Text, ids: [Text], kept: [Entry]) -> Bool {
+  ids.size == kept.size
+    and every at in 0..ids.size { entry_at(log, firm, ids[at]) == kept[at] }
     and every i in 0..ids.size {
       every j in 0..i { ids[j] < ids[i] }
     }
-    and every id: Text { fact_at(log, firm, id) is none or ids.has(id) }
+    and every id: Text { entry_at(log, firm, id) is none or ids.has(id) }
 }
 
 pub spec fn review_at(log: LogTable, firm: Text, id: Text) -> standing.Day? {
@@ -31,9 +31,12 @@ pub spec fn review_at(log: LogTable, firm: Text, id: Text) -> standing.Day? {
 
 // The entry's date, if it's an incident that no review has covered.
 pub spec fn open_incident_at(log: LogTable, firm: Text, id: Text) -> standing.Day? {
-  some(:incident(incident)) = fact_at(log, firm, id) else return none
+  entry = try entry_at(log, firm, id)
+  :incident(incident) = entry.fact else return none
   is_covered = any later: Text {
-    id < later and review_at(log, firm, later) is some(day) and day >= incident.date
+    id < later
+      and fact_at(log, firm, later) is some(:review(review))
+      and review.answers(incident, entry.logged.at)
   }
 
   if is_covered { none } else { some(incident.date) }
@@ -56,10 +59,10 @@ pub spec fn sums_up(log: LogTable, firm: Text, history: History) -> Bool {
       or any id: Text { open_incident_at(log, firm, id) == history.open_incident })
 }
 
-pub proof fn facts_sum_up(log: LogTable, firm: Text, ids: [Text], facts: [Fact], history: History) {
-  require lists(log, firm, ids, facts)
-  require entries.is_last_review(facts, 0, history.last_review),
-    entries.is_first_open_incident(facts, 0, history.open_incident)
+pub proof fn facts_sum_up(log: LogTable, firm: Text, ids: [Text], kept: [Entry], history: History) {
+  require lists(log, firm, ids, kept)
+  require entries.is_last_review(kept, 0, history.last_review),
+    entries.is_first_open_incident(kept, 0, history.open_incident)
   claim sums_up(log, firm, history)
 }
 
@@ -69,7 +72,7 @@ pub proof fn the_same_facts_sum_up_alike(
   firm: Text,
   history: History,
 ) {
-  require every id: Text { fact_at(was, firm, id) == fact_at(now, firm, id) }
+  require every id: Text { entry_at(was, firm, id) == entry_at(now, firm, id) }
   claim sums_up(was, firm, history) == sums_up(now, firm, history)
 }
 

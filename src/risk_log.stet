@@ -5,7 +5,7 @@ import server/http { Created, Reply, Request, Response, SignedIn }
 import server/saved_state { Tx }
 import server/verbs { Verbs }
 import ./access { RiskOfficer }
-import ./entries { Entry, Event, Fact, Report, Stamp, Summary, Withdrawal }
+import ./entries { Entry, Event, Fact, Report, Review, Stamp, Summary, Withdrawal }
 import ./paging { Page, Wanted }
 import ./standing
 import ./state { database }
@@ -36,7 +36,10 @@ fn list(_: SignedIn<Text>, request: Request, id: Str, wanted: Wanted) -> Page<En
   })
 }
 
-fn add_review(by: RiskOfficer, request: Request, id: Str, review: Event) -> Response {
+data NewReview is Json { date: standing.Day, summary: Summary }
+
+fn add_review(by: RiskOfficer, request: Request, id: Str, new: NewReview) -> Response {
+  review = Review { date: new.date, summary: new.summary, is_legacy: false }
   add(by, request, id, :review(review))
 }
 
@@ -49,6 +52,8 @@ fn add_report(by: RiskOfficer, request: Request, id: Str, report: Report) -> Res
 }
 
 fn add(by: RiskOfficer, request: Request, firm: Str, fact: Fact) -> Response {
+  proved require if fact is :review(review) { not review.is_legacy }
+
   database.write(request, by.caller, (state, tx) => {
     if not state.firms.has(firm) { fail error.not_found() }
     if fact.last_day() > standing.day_of(tx.now) {

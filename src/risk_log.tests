@@ -39,12 +39,13 @@ test "an incident brings a review forward, until a review covers it" {
 
     // That review can't have known of these, though they happened before it.
     _ = log_event(rita, "/firms/acme/incidents", "2027-02-20")
+    wait(day)
     _ = log_event(rita, "/firms/acme/incidents", "2027-02-25")
     expect acme_is_due(pat) == "incident 2027-03-06"
-    _ = log_event(rita, "/firms/acme/reviews", "2027-02-24")
+    _ = log_event(rita, "/firms/acme/reviews", "2027-03-01")
     expect acme_is_due(pat) == "incident 2027-03-11"
-    _ = log_event(rita, "/firms/acme/reviews", "2027-02-25")
-    expect acme_is_due(pat) == "periodic_review 2027-09-01"
+    _ = log_event(rita, "/firms/acme/reviews", "2027-03-02")
+    expect acme_is_due(pat) == "periodic_review 2027-09-02"
   })
 }
 
@@ -141,5 +142,19 @@ test "logging an old review again doesn't clear an incident that has come to lig
     _ = log_event(rita, "/firms/acme/reviews", each("2026-12-01", "2026-12-02"))
     expect acme_is_due(pat) == "incident 2026-12-04"
     expect pat.get("/firms/acme").json_at("deadline.overdue") == "true"
+  })
+}
+
+test "a review covers an incident that was logged on or before its date" {
+  with_acme_in_january((pat, rita) => {
+    move_clock(-43 * day)
+    _ = log_event(scenes.signed_in("rita"), "/firms/acme/incidents", "2026-11-20")
+    move_clock(43 * day)
+    expect pat.get("/firms/acme/log").text_at("items.0.logged.at").starts_with("2026-11-25")
+
+    (date, due) =
+      each(("2026-11-25", "periodic_review 2027-05-25"), ("2026-11-24", "incident 2026-12-04"))
+    _ = log_event(rita, "/firms/acme/reviews", date)
+    expect acme_is_due(pat) == due
   })
 }

@@ -103,12 +103,18 @@ fn signed_by(staff_id: Str, take fact: entries.Fact) -> Entry {
 }
 
 fn review_by(staff_id: Str, days_after_epoch: Int) -> Entry {
-  signed_by(staff_id, :review(event(days_after_epoch)))
+  entries.Event { date, summary } = event(days_after_epoch)
+  signed_by(staff_id, :review(entries.Review { date, summary, is_legacy: false }))
 }
 
 fn review_on(day: Int) -> Entry { review_by("ann", day) }
 
-fn incident_on(day: Int) -> Entry { signed_by("ann", :incident(event(day))) }
+// It's logged on the day that it happens.
+fn incident_on(day: Int) -> Entry {
+  var entry = signed_by("ann", :incident(event(day)))
+  entry.logged.at = Moment.epoch() + day * 24h
+  entry
+}
 
 fn report_on(day: Int) -> Entry {
   entries.Event { date, summary } = event(day)
@@ -165,7 +171,7 @@ table Age  | day: Int {
   today    | 30
 }
 
-type Logged = review(Age) | incident(Age) | report(Age)
+type Logged = review(Age) | incident(Age) | late_incident(Age) | report(Age)
 type ShortLog = List<Logged> where it.size <= 5
 
 test "the rules let any entry be logged or withdrawn, whatever that does to a deadline" (
@@ -174,6 +180,7 @@ test "the rules let any entry be logged or withdrawn, whatever that does to a de
   log = logged.map(entry => match entry {
     :review(age) => review_on(age.day)
     :incident(age) => incident_on(age.day)
+    :late_incident(age) => Entry { ..incident_on(30), fact: incident_on(age.day).fact }
     :report(age) => report_on(age.day)
   })
 

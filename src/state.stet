@@ -4,7 +4,7 @@ import unicode
 import server/saved_state { Tx }
 import server/store
 import ./consistency { has_no_stray_log, is_in_step }
-import ./entries { Entry, Fact }
+import ./entries { Entry }
 import ./logbook
 import ./policy { Tier }
 import ./rules
@@ -92,7 +92,7 @@ pub fn State.subcontractors_of(self, firm: Str) -> List<Text> {
 }
 
 // Returns what's in the firm's log and hasn't been withdrawn, in the order that it was logged.
-pub fn State.facts_about(self, firm: Str) -> List<Fact> {
+pub fn State.entries_about(self, firm: Str) -> List<Entry> {
   claim any ids: List<Text> { logbook.lists(@log, firm, ids, result) }
 
   rows = @log.all().under(firm).to_list()
@@ -107,10 +107,10 @@ pub fn State.facts_about(self, firm: Str) -> List<Fact> {
     }
   }
 
-  var facts = List<Fact>()
+  var kept = List<Entry>()
   spec var ids: List<Text> = []
   for at, ((_, id), entry) in rows {
-    invariant ids.size == facts.size and ids.size <= at
+    invariant ids.size == kept.size and ids.size <= at
     invariant every i in 0..ids.size {
       every left in at..rows.size { ids[i] < rows[left].0.1 }
     }
@@ -120,23 +120,23 @@ pub fn State.facts_about(self, firm: Str) -> List<Fact> {
     }
 
     if entry.withdrawn is not none { continue }
-    facts.push(entry.fact)
+    kept.push(entry)
     spec ids = ids + [id]
   }
 
-  prove logbook.lists(@log, firm, ids, facts)
-  facts
+  prove logbook.lists(@log, firm, ids, kept)
+  kept
 }
 
 pub fn State.history_of(self, firm: Str, recorded_on: Day) -> History {
   claim result.recorded_on == recorded_on and logbook.sums_up(@log, firm, result)
 
-  facts = @facts_about(firm)
-  history = entries.history_of(recorded_on, facts)
+  kept = @entries_about(firm)
+  history = entries.history_of(recorded_on, kept)
   prove every ids: List<Text> {
-    if logbook.lists(@log, firm, ids, facts) { logbook.sums_up(@log, firm, history) }
+    if logbook.lists(@log, firm, ids, kept) { logbook.sums_up(@log, firm, history) }
   } by {
-    logbook.facts_sum_up(@log, firm, ids, facts, history)
+    logbook.facts_sum_up(@log, firm, ids, kept, history)
   }
 
   history
@@ -219,6 +219,7 @@ pub State is saved_state.Stored {
     if not tx.skips_proof {
       proved require if has_no_stray_log(before) { has_no_stray_log(after) }
       proved require consistency.removes_no_deadline(before, after)
+      proved require consistency.logs_no_legacy_review(before, after)
       proved require if tx.broken_rule is none and is_in_step(before) and has_no_stray_log(before) {
         today = standing.day_of(tx.now)
         is_in_step(after)

@@ -19,3 +19,15 @@ with Server() as server:
 
         # This runs on the real clock, so the deadline will pass one day.
         assert json.loads(sent.replace('"overdue": true', '"overdue": false')) == items, (path, sent)
+
+    def acme_is_due():
+        return server.call(rita, "GET", "/firms/acme")["deadline"]["due_on"]
+
+    # A stored review goes on covering an incident that was logged after its date. A copy doesn't.
+    review = server.call(rita, "GET", "/firms/acme/log")["items"][0]
+    report = {"from": "2026-01-01", "to": "2026-12-31", "summary": "SOC 2"}
+    server.call(rita, "POST", "/firms/acme/audit-reports", report, 201)
+    assert acme_is_due() == "2027-06-01"
+    server.call(rita, "POST", f"/firms/acme/log/{review['id']}/withdrawal", {"reason": "Typo"})
+    server.call(rita, "POST", "/firms/acme/reviews", {"date": "2026-12-01", "summary": "Fine"}, 201)
+    assert acme_is_due() == "2026-12-04"

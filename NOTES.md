@@ -12,7 +12,8 @@ None.
 5. A day is reported as a gap exactly when no audit report covers it.
 6. Only procurement staff change who relies on whom, and only risk officers write the log.
 7. Nothing that was logged is ever lost or rewritten.
-8. A newly logged review never clears an incident that was logged after the review's date.
+8. A newly logged review never clears an incident that was logged after the review's date, unless it
+   names that incident.
 
 ## Other rules
 - Services of any criticality count toward the three that raise a firm's tier.
@@ -31,9 +32,10 @@ None.
   overdue when a tier was lowered, it's overdue now.
 - A release with another policy on sharing applies it as it starts. A tier that falls then counts as
   lowered on that day.
-- A review covers an incident that was logged before it and isn't dated after it, but only if the
-  incident was logged on or before the review's date. Reviews that were stored before that last
-  condition was added don't have to meet it.
+- A review that was stored before `covers` existed covers every incident that was logged before it
+  and isn't dated after it. If it's withdrawn and logged again, it's a new review.
+- The limit of 200 is on `covers` as it's sent. The log shows each id once, even after that incident
+  is withdrawn, and has no `covers` for a review that named nothing.
 - An incident never postpones a review.
 - A chain starts at the most critical service. In a tie that's the nearest, then the first by id.
 - If today's tier and a lost one give the same deadline, today's explains it. If a tier was lost

@@ -79,7 +79,8 @@ same explanation, and `tier_lowered_on` would say when.
 | | `PATCH`, `DELETE /firms/:id` | `name` |
 | | `PUT`, `DELETE /services/:id/suppliers/:firm` | |
 | | `PUT`, `DELETE /firms/:id/subcontractors/:firm` | |
-| `risk_officer` | `POST /firms/:id/reviews`, `/firms/:id/incidents` | `date`, `summary` |
+| `risk_officer` | `POST /firms/:id/reviews` | `date`, `summary`, and optionally `covers` |
+| | `POST /firms/:id/incidents` | `date`, `summary` |
 | | `POST /firms/:id/audit-reports` | `from`, `to`, `summary` |
 | | `POST /firms/:id/log/:entry/withdrawal` | `reason`. The entry stays, but no longer counts |
 | `admin` | `GET`, `POST /staff` | `name`, `password`, `role` |
@@ -88,6 +89,12 @@ same explanation, and `tier_lowered_on` would say when.
 An id is up to 40 lower-case letters, digits and hyphens. Periods include both ends. Lists other
 than the staff's come in pages of `items`: pass `limit` (up to 200), and a page's `next` as `cursor`.
 A refusal has an `error` code and a `message`. To retry a write safely, send an `Idempotency-Key`.
+
+A review covers an incident that was logged before it and isn't dated after it, if the incident was
+logged on or before the review's date, or the review names it in `covers`. That's a list of up to 200
+entry ids, and is how old records are loaded. Each must be an incident of that firm, neither withdrawn
+nor dated after the review, or the review gets 400 `cannot_cover`. Within one day, only the order of
+logging decides: a review that's dated today covers an incident that was logged earlier today.
 
 It holds up to 1,000 services, 10,000 firms, 50,000 links and 10,000 log entries for each firm. The
 shortest chain from a service to a firm may have 20 firms. Past those, a write gets 409. With the

@@ -64,7 +64,7 @@ fn gaps_of(state: State, firm: Str, window: Days) -> Gaps {
   }
 
   entries = state.entries_about(firm)
-  covered = entries.filter_map(entry => {
+  covered = entries.filter_map(((_, entry)) => {
     :audit_report(report) = entry.fact else return none
     Days { first: report.from.day_number(), last: report.to.day_number() }
   })

@@ -105,12 +105,13 @@ pub spec fn keeps_unseen_incidents(before: State, after: State) -> Bool {
   }
 }
 
-// Whether this entry still stands, and every new review took place before it was logged.
+// Whether this entry still stands, and every new review took place before it was logged and doesn't
+// name it.
 spec fn is_left_unseen(before: State, after: State, firm: Text, id: Text) -> Bool {
   incident = logbook.entry_at(before.log, firm, id) else return false
   logbook.entry_at(after.log, firm, id) == incident and every other: Text {
     if new_review_at(before, after, firm, other) is some(review) {
-      review.date < time.date(incident.logged.at)
+      review.date < time.date(incident.logged.at) and not review.names(id)
     }
   }
 }

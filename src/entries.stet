@@ -10,15 +10,26 @@ pub type Summary = Text
 // An incident.
 pub data Event is Json { date: Day, summary: Summary }
 
-// `is_legacy` is for the reviews that earlier releases saved, which cover an incident however late
-// it was logged. No new review may have it.
-pub data Review { date: Day, summary: Summary, is_legacy: Bool = true }
+pub data Review {
+  date: Day,
+  summary: Summary,
+
+  // The ids of the incidents that it names, if there are any. They're shared, or each read of a
+  // firm's whole log would copy up to two million of them.
+  covers: Frozen<List<Text>>? = none,
+
+  // A review that an earlier release saved covers an incident however late that was logged.
+  is_legacy: Bool = true,
+}
+
 pub Review is Json { skip is_legacy }
 pub Review is store.Row
 
 // The period that an audit report covers, with both ends included.
 pub data Report is Json { from: Day, to: Day, summary: Summary }
   where from <= to, "`from` can't be after `to`"
+
+pub spec fn Review.names(self, id: Text) -> Bool { @covers is some(ids) and ids.has(id) }
 
 pub type Fact = review(Review) | incident(Event) | audit_report(Report)
 pub Fact is Json { tag = :member("kind") }
@@ -42,35 +53,42 @@ pub data Entry { fact: Fact, logged: Stamp, withdrawn: Withdrawal? = none }
 
 // Whether a review covers an incident that comes before it in the log. One that comes to light late
 // still brings a review forward, since those that had taken place by then can't have looked at it.
-pub spec fn Review.answers(self, incident: Event, logged_at: Moment) -> Bool {
-  incident.date <= @date and (time.date(logged_at) <= @date or @is_legacy)
+pub spec fn Review.answers(self, id: Text, incident: Event, logged_at: Moment) -> Bool {
+  incident.date <= @date and (time.date(logged_at) <= @date or @names(id) or @is_legacy)
 }
 
-pub spec fn is_open_incident(log: [Entry], at: Size) -> Bool {
-  at < log.size and log[at].fact is :incident(incident) and every later in at + 1..log.size {
-    if log[later].fact is :review(review) { not review.answers(incident, log[at].logged.at) }
+pub spec fn is_open_incident(log: [(Text, Entry)], at: Size) -> Bool {
+  at < log.size and log[at].1.fact is :incident(incident) and every later in at + 1..log.size {
+    if log[later].1.fact is :review(review) {
+      not review.answers(log[at].0, incident, log[at].1.logged.at)
+    }
   }
 }
 
-// `log` has a firm's entries that haven't been withdrawn, in the order that they were logged.
-pub fn history_of(recorded_on: Day, log: [Entry]) -> History {
+// `log` has a firm's entries that haven't been withdrawn, with their ids, in the order of logging.
+pub fn history_of(recorded_on: Day, log: [(Text, Entry)]) -> History {
   claim result.recorded_on == recorded_on
   claim is_last_review(log, 0, result.last_review)
   claim is_first_open_incident(log, 0, result.open_incident)
 
-  var history = History { recorded_on }, last_legacy: Day? = none
-  for at, entry in reverse log {
+  var history = History { recorded_on }, last_legacy: Day? = none, last_naming = Map<Text, Day>()
+  for at, (id, entry) in reverse log {
     // Going backwards, these are the latest of the reviews that could cover this entry.
     invariant is_last_review(log, at, history.last_review)
     invariant is_last_legacy_review(log, at, last_legacy)
+    invariant every named: Text {
+      is_last_review_naming(log, at, named, last_naming.get(named))
+    }
 
     match entry.fact {
       :review(review) => {
         history.last_review = latest(history.last_review, review.date)
         if review.is_legacy { last_legacy = latest(last_legacy, review.date) }
+        if review.covers is some(ids) { note_named(edit last_naming, ids.value, review.date) }
       }
       :incident(Event { date, .. }) => {
         is_covered = reaches(history.last_review, max(time.date(entry.logged.at), date))
+          or reaches(last_naming.get(id), date)
           or reaches(last_legacy, date)
         if not is_covered {
           history.open_incident = min(history.open_incident else date, date)
@@ -83,38 +101,64 @@ pub fn history_of(recorded_on: Day, log: [Entry]) -> History {
   history
 }
 
+fn note_named(edit last_naming: Map<Text, Day>, ids: [Text], day: Day) {
+  for at, id in ids {
+    invariant every other: Text {
+      was = (old last_naming).get(other)
+      if ids[..at].has(other) {
+        last_naming.get(other) == latest(was, day)
+      } else {
+        last_naming.get(other) == was
+      }
+    }
+
+    last_naming[id] = latest(last_naming.get(id), day)
+  }
+}
+
 fn latest(so_far: Day?, day: Day) -> Day { max(so_far else day, day) }
 
 fn reaches(reviewed: Day?, day: Date) -> Bool { reviewed is some(last) and last >= day }
 
 // Whether `day` is the latest of the reviews from `from` on, or none if there aren't any.
-pub spec fn is_last_review(log: [Entry], from: Size, day: Day?) -> Bool {
+pub spec fn is_last_review(log: [(Text, Entry)], from: Size, day: Day?) -> Bool {
   every at in from..log.size {
-    if log[at].fact is :review(review) { day is some(last) and review.date <= last }
+    if log[at].1.fact is :review(review) { day is some(last) and review.date <= last }
   }
     and (day is none
-      or any at in from..log.size { log[at].fact is :review(review) and day == review.date })
+      or any at in from..log.size { log[at].1.fact is :review(review) and day == review.date })
 }
 
-spec fn is_last_legacy_review(log: [Entry], from: Size, day: Day?) -> Bool {
+spec fn is_last_legacy_review(log: [(Text, Entry)], from: Size, day: Day?) -> Bool {
   every at in from..log.size {
-    if log[at].fact is :review(review) and review.is_legacy {
+    if log[at].1.fact is :review(review) and review.is_legacy {
       day is some(last) and review.date <= last
     }
   }
     and (day is none or any at in from..log.size {
-      log[at].fact is :review(review) and review.is_legacy and day == review.date
+      log[at].1.fact is :review(review) and review.is_legacy and day == review.date
+    })
+}
+
+spec fn is_last_review_naming(log: [(Text, Entry)], from: Size, id: Text, day: Day?) -> Bool {
+  every at in from..log.size {
+    if log[at].1.fact is :review(review) and review.names(id) {
+      day is some(last) and review.date <= last
+    }
+  }
+    and (day is none or any at in from..log.size {
+      log[at].1.fact is :review(review) and review.names(id) and day == review.date
     })
 }
 
 // The same for the earliest of the open incidents.
-pub spec fn is_first_open_incident(log: [Entry], from: Size, day: Day?) -> Bool {
+pub spec fn is_first_open_incident(log: [(Text, Entry)], from: Size, day: Day?) -> Bool {
   every at in from..log.size {
-    if log[at].fact is :incident(incident) and is_open_incident(log, at) {
+    if log[at].1.fact is :incident(incident) and is_open_incident(log, at) {
       day is some(first) and first <= incident.date
     }
   }
     and (day is none or any at in from..log.size {
-      log[at].fact is :incident(incident) and is_open_incident(log, at) and day == incident.date
+      log[at].1.fact is :incident(incident) and is_open_incident(log, at) and day == incident.date
     })
 }

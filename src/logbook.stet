@@ -15,14 +15,15 @@ pub spec fn entry_at(log: LogTable, firm: Text, id: Text) -> Entry? {
 
 pub spec fn fact_at(log: LogTable, firm: Text, id: Text) -> Fact? { entry_at(log, firm, id)?.fact }
 
-// Whether these are the firm's entries that stand, in order, and those are their ids.
-pub spec fn lists(log: LogTable, firm: Text, ids: [Text], kept: [Entry]) -> Bool {
-  ids.size == kept.size
-    and every at in 0..ids.size { entry_at(log, firm, ids[at]) == kept[at] }
-    and every i in 0..ids.size {
-      every j in 0..i { ids[j] < ids[i] }
+// Whether these are the firm's entries that stand, in order, each with its id.
+pub spec fn lists(log: LogTable, firm: Text, kept: [(Text, Entry)]) -> Bool {
+  every at in 0..kept.size { entry_at(log, firm, kept[at].0) == kept[at].1 }
+    and every i in 0..kept.size {
+      every j in 0..i { kept[j].0 < kept[i].0 }
     }
-    and every id: Text { entry_at(log, firm, id) is none or ids.has(id) }
+    and every id: Text {
+      entry_at(log, firm, id) is none or any row in kept { row.0 == id }
+    }
 }
 
 pub spec fn review_at(log: LogTable, firm: Text, id: Text) -> standing.Day? {
@@ -36,7 +37,7 @@ pub spec fn open_incident_at(log: LogTable, firm: Text, id: Text) -> standing.Da
   is_covered = any later: Text {
     id < later
       and fact_at(log, firm, later) is some(:review(review))
-      and review.answers(incident, entry.logged.at)
+      and review.answers(id, incident, entry.logged.at)
   }
 
   if is_covered { none } else { some(incident.date) }
@@ -59,8 +60,8 @@ pub spec fn sums_up(log: LogTable, firm: Text, history: History) -> Bool {
       or any id: Text { open_incident_at(log, firm, id) == history.open_incident })
 }
 
-pub proof fn facts_sum_up(log: LogTable, firm: Text, ids: [Text], kept: [Entry], history: History) {
-  require lists(log, firm, ids, kept)
+pub proof fn facts_sum_up(log: LogTable, firm: Text, kept: [(Text, Entry)], history: History) {
+  require lists(log, firm, kept)
   require entries.is_last_review(kept, 0, history.last_review),
     entries.is_first_open_incident(kept, 0, history.open_incident)
   claim sums_up(log, firm, history)

@@ -24,6 +24,7 @@ type Step =
   | toggle_supplier(service: Number, firm: FirmNumber)
   | toggle_subcontractor(user: FirmNumber, firm: FirmNumber)
   | review(firm: FirmNumber, days_ago: Days)
+  | review_naming(firm: FirmNumber, days_ago: Days, nth: Number, other: Number)
   | incident(firm: FirmNumber, days_ago: Days)
   | report(firm: FirmNumber, days_ago: Days, longer_by: Days)
   | withdraw(nth: Number)
@@ -55,14 +56,18 @@ fn toggle_firm(buyer: TestClient, edit bank: Bank, firm: Int) {
 fn log(officer: TestClient, edit bank: Bank, firm: Int, kind: Kind, days_ago: Int) {
   date = later_by(bank.today, -days_ago)
   (route, body) = match kind {
-    :review => ("reviews", json.object().put("date", date))
+    :review(covers) => ("reviews", json.object().put("date", date).put("covers", covers))
     :incident => ("incidents", json.object().put("date", date))
     :report(from) => ("audit-reports", json.object().put("from", from).put("to", date))
   }
 
   reply = officer.post("/firms/f{firm}/{route}", body.put("summary", "As on file").finish())
-  expect reply.status() == if bank.recorded_on.has(firm) { 201 } else { 404 }
-  if reply.status() == 201 {
+  if not bank.recorded_on.has(firm) {
+    expect reply.status() == 404
+  } else if kind is :review(covers) and not covers.all(id => bank.may_name(firm, date, id)) {
+    expect reply.text_at("error") == "cannot_cover"
+  } else {
+    expect reply.status() == 201
     bank.log.push(Logged { id: reply.text_at("id"), firm, kind, date, logged_on: bank.today })
   }
 }
@@ -92,7 +97,11 @@ fn take_step(pat: TestClient, rita: TestClient, edit bank: Bank, step: Step) {
       if user == firm or not (bank.recorded_on.has(user) and bank.recorded_on.has(firm)) { return }
       toggle(pat, edit bank.subcontractors, (user, firm), "/firms/f{user}/subcontractors/f{firm}")
     }
-    :review(firm, days_ago) => log(rita, edit bank, firm, :review, days_ago)
+    :review(firm, days_ago) => log(rita, edit bank, firm, :review([]), days_ago)
+    :review_naming(firm, days_ago, nth, other) => {
+      covers = [nth, other].filter_map(at => bank.log.get(at)?.id)
+      log(rita, edit bank, firm, :review(covers), days_ago)
+    }
     :incident(firm, days_ago) => log(rita, edit bank, firm, :incident, days_ago)
     :report(firm, days_ago, longer_by) => {
       log(rita, edit bank, firm, :report(later_by(bank.today, -days_ago - longer_by)), days_ago)
@@ -169,6 +178,7 @@ type FewDays = Int where 0 <= it <= 2
 
 type LogStep =
   | review(days_ago: FewDays)
+  | review_naming(days_ago: FewDays, nth: Number, other: Number)
   | incident(days_ago: FewDays)
   | withdraw(nth: Number)
   | pass
@@ -179,6 +189,7 @@ test "the server agrees with the model on which incidents a review covers" (step
   set_time_limit(5m)
   expect_agreement(steps.map(step => match step {
     :review(days_ago) => Step.review(0, days_ago)
+    :review_naming(days_ago, nth, other) => Step.review_naming(0, days_ago, nth, other)
     :incident(days_ago) => Step.incident(0, days_ago)
     :withdraw(nth) => Step.withdraw(nth)
     :pass => Step.pass(1)
@@ -205,6 +216,17 @@ test "the server agrees with the model on firms that leave and come back" {
     :toggle_supplier(0, 5),
     :toggle_supplier(0, 5),
     :toggle_firm(5),
+  ])
+}
+
+test "the server agrees with the model on incidents that two reviews name" {
+  expect_agreement([
+    :incident(0, 20),
+    :incident(0, 10),
+    :review_naming(0, 5, 0, 1),
+    :review_naming(0, 15, 0, 0),
+    :withdraw(2),
+    :withdraw(3),
   ])
 }
 
@@ -302,6 +324,8 @@ fn set_up_bank(name: Str) -> Customer {
   link(pat, [acme, cloud])
   _ = log_event(rita, "/firms/{cloud}/reviews", "2026-01-01")
   incident = log_event(rita, "/firms/{acme}/incidents", "2027-02-01")
+  review = json.object().put("date", "2027-02-02").put("summary", "Fine").put("covers", [incident])
+  _ = rita.post("/firms/{acme}/reviews", review.finish())
   _ = rita.post("/firms/{acme}/log/{incident}/withdrawal", `{"reason":"Mistake"}`)
   _ = rita.post(
     "/firms/{acme}/audit-reports",

@@ -7,7 +7,7 @@ pub const months = [36, 24, 12, 6]
 const notice_days = [90, 60, 30, 14]
 
 // An audit report covers the days from this one to its entry's `date`.
-pub type Kind = review | incident | report(from: Date)
+pub type Kind = review(covers: List<Text>) | incident | report(from: Date)
 
 pub data Logged {
   id: Text,
@@ -20,7 +20,9 @@ pub data Logged {
 
 // Whether this is a review that covers an incident which was logged before it.
 fn Logged.covers(self, incident: Logged) -> Bool {
-  @kind is :review and incident.date <= @date and incident.logged_on <= @date
+  @kind is :review(named)
+    and incident.date <= @date
+    and (incident.logged_on <= @date or named.has(incident.id))
 }
 
 // Why a firm has its tier. The server may give any one of `chains`.
@@ -91,8 +93,13 @@ fn Bank.log_of(self, firm: Int) -> List<Logged> {
   @log.filter(entry => entry.firm == firm and not entry.is_withdrawn)
 }
 
+// Whether a review of the firm on this date may name that entry.
+pub fn Bank.may_name(self, firm: Int, date: Date, id: Str) -> Bool {
+  @log_of(firm).any(entry => entry.id == id and entry.kind is :incident and entry.date <= date)
+}
+
 pub fn Bank.last_review(self, firm: Int) -> Date? {
-  @log_of(firm).filter(entry => entry.kind is :review).map(entry => entry.date).max()
+  @log_of(firm).filter(entry => entry.kind is :review(_)).map(entry => entry.date).max()
 }
 
 fn Bank.owed_for(self, firm: Int, reason: Reason) -> Owed {

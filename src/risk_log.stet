@@ -36,10 +36,14 @@ fn list(_: SignedIn<Text>, request: Request, id: Str, wanted: Wanted) -> Page<En
   })
 }
 
-data NewReview is Json { date: standing.Day, summary: Summary }
+type EntryIds = List<Text> where it.size <= 200
+
+data NewReview is Json { date: standing.Day, summary: Summary, covers: EntryIds = [] }
 
 fn add_review(by: RiskOfficer, request: Request, id: Str, new: NewReview) -> Response {
-  review = Review { date: new.date, summary: new.summary, is_legacy: false }
+  ids = Set.of(new.covers).keys()
+  covers = if ids.is_empty() { none } else { some(Frozen.of(ids)) }
+  review = Review { date: new.date, summary: new.summary, covers, is_legacy: false }
   add(by, request, id, :review(review))
 }
 
@@ -60,10 +64,23 @@ fn add(by: RiskOfficer, request: Request, firm: Str, fact: Fact) -> Response {
       fail error.bad_request("only what has already happened can be logged", code: "in_the_future")
     }
 
+    if fact is :review(review) and review.covers is some(ids) {
+      error.check(
+        ids.all(named => can_cover(review, state.log.get((firm, named)))),
+        "a review can only name its firm's incidents that aren't withdrawn or dated after it",
+        code: "cannot_cover",
+      )
+    }
+
     (id, entry) = (tx.new_id(), Entry { fact, logged: stamp(tx) })
     state.log.insert((firm, id), entry)
     Created(view(id, entry)).respond()
   })
+}
+
+fn can_cover(review: Review, named: Entry?) -> Bool {
+  entry = named else return false
+  entry.withdrawn is none and entry.fact is :incident(incident) and incident.date <= review.date
 }
 
 data Mistake is Json { reason: Summary }

@@ -1,3 +1,5 @@
+import json
+import tasks
 import server/scenarios { TestClient, day, kill, move_clock, start, wait }
 import ./scenes { add_firms, add_service, hire, log_event, with_server }
 
@@ -156,5 +158,102 @@ test "a review covers an incident that was logged on or before its date" {
       each(("2026-11-25", "periodic_review 2027-05-25"), ("2026-11-24", "incident 2026-12-04"))
     _ = log_event(rita, "/firms/acme/reviews", date)
     expect acme_is_due(pat) == due
+  })
+}
+
+fn review_naming(officer: TestClient, covers: [Text]) -> scenarios.Reply {
+  review = json.object().put("date", "2026-12-01").put("summary", "Fine").put("covers", covers)
+  officer.post("/firms/acme/reviews", review.finish())
+}
+
+test "a review covers the incidents that it names, and no others that were logged late" {
+  with_acme_in_january((pat, rita) => {
+    outage = log_event(rita, "/firms/acme/incidents", "2026-11-20")
+    review = review_naming(rita, [outage]).text_at("id")
+    kill()
+    start([])
+    expect acme_is_due(pat) == "periodic_review 2027-06-01"
+    expect pat.get("/firms/acme/log").json_at("items.0.fact.covers") == json.encode([outage])
+
+    _ = log_event(rita, "/firms/acme/incidents", "2026-11-25")
+    withdraw_entry(rita, review)
+    expect acme_is_due(pat) == "incident 2026-12-04"
+    expect review_naming(rita, [outage]).status() == 201
+    expect acme_is_due(pat) == "incident 2026-12-09"
+    expect pat.get("/firms/acme").text_at("deadline.counted_from") == "2026-11-25"
+  })
+}
+
+test "a review that names anything it can't cover isn't logged" {
+  with_acme_in_january((pat, rita) => {
+    add_firms(pat, ["cloud"])
+    good = log_event(rita, "/firms/acme/incidents", "2026-12-01")
+    withdrawn = log_event(rita, "/firms/acme/incidents", "2026-11-20")
+    withdraw_entry(rita, withdrawn)
+    report = `{"from":"2026-01-01","to":"2026-06-30","summary":"SOC 2"}`
+    bad: List<Text> = [
+      "unknown",
+      "",
+      "x".repeat(40_000),
+      log_event(rita, "/firms/cloud/incidents", "2026-11-20"),
+      rita.post("/firms/acme/audit-reports", report).text_at("id"),
+      log_event(rita, "/firms/acme/reviews", "2026-11-20"),
+      withdrawn,
+      log_event(rita, "/firms/acme/incidents", "2026-12-02"),
+    ]
+
+    log = pat.get("/firms/acme/log").body
+    for id in bad {
+      for reply in [review_naming(rita, [id]), review_naming(rita, [good, id])] {
+        expect reply.status() == 400 and reply.text_at("error") == "cannot_cover"
+      }
+    }
+
+    expect pat.get("/firms/acme/log").body == log
+    expect review_naming(rita, [good]).status() == 201
+  })
+}
+
+test "a review names up to 200 ids, a repeat counts once, and what it names can be withdrawn" {
+  with_acme_in_january((pat, rita) => {
+    outage = log_event(rita, "/firms/acme/incidents", "2026-11-20")
+    expect review_naming(rita, []).json_at("fact")
+      == `{"kind":"review","date":"2026-12-01","summary":"Fine"}`
+    expect review_naming(rita, List.filled(201, outage)).status() == 400
+    expect acme_is_due(pat) == "incident 2026-12-04"
+    expect review_naming(rita, List.filled(200, outage)).status() == 201
+    withdraw_entry(rita, outage)
+    expect pat.get("/firms/acme/log").json_at("items.0.fact.covers") == json.encode([outage])
+    expect acme_is_due(pat) == "periodic_review 2027-06-01"
+  })
+}
+
+test "an incident can't name anything, and a review can't ask for the old rule" {
+  with_acme((_, rita) => {
+    event = `{"date":"2027-03-01","summary":"Done",`
+    expect rita.post("/firms/acme/incidents", event + `"covers":[]}`).status() == 400
+    expect rita.post("/firms/acme/reviews", event + `"is_legacy":true}`).status() == 400
+  })
+}
+
+test "a review that names an incident as it's withdrawn is logged whole or not at all" {
+  with_acme((pat, rita) => {
+    ravi = hire("ravi", "risk_officer")
+    outage = log_event(rita, "/firms/acme/incidents", "2026-11-20")
+    replies = simulate(only: [], () => tasks.map_index(2, i => {
+      if i == 0 {
+        review_naming(rita, [outage])
+      } else {
+        ravi.post("/firms/acme/log/{outage}/withdrawal", mistake)
+      }
+    }))
+
+    expect replies[1].status() == 200
+    if replies[0].status() == 201 {
+      expect acme_is_due(pat) == "periodic_review 2027-06-01"
+    } else {
+      expect replies[0].text_at("error") == "cannot_cover"
+      expect acme_is_due(pat) == "first_review 2027-03-15"
+    }
   })
 }

@@ -92,8 +92,8 @@ pub fn State.subcontractors_of(self, firm: Str) -> List<Text> {
 }
 
 // Returns what's in the firm's log and hasn't been withdrawn, in the order that it was logged.
-pub fn State.entries_about(self, firm: Str) -> List<Entry> {
-  claim any ids: List<Text> { logbook.lists(@log, firm, ids, result) }
+pub fn State.entries_about(self, firm: Str) -> List<(Text, Entry)> {
+  claim logbook.lists(@log, firm, result)
 
   rows = @log.all().under(firm).to_list()
   prove every i in 0..rows.size {
@@ -107,24 +107,21 @@ pub fn State.entries_about(self, firm: Str) -> List<Entry> {
     }
   }
 
-  var kept = List<Entry>()
-  spec var ids: List<Text> = []
+  var kept = List<(Text, Entry)>()
   for at, ((_, id), entry) in rows {
-    invariant ids.size == kept.size and ids.size <= at
-    invariant every i in 0..ids.size {
-      every left in at..rows.size { ids[i] < rows[left].0.1 }
+    invariant kept.size <= at
+    invariant every i in 0..kept.size {
+      every left in at..rows.size { kept[i].0 < rows[left].0.1 }
     }
 
     invariant every done in 0..at {
-      rows[done].1.withdrawn is not none or ids.has(rows[done].0.1)
+      rows[done].1.withdrawn is not none or any row in kept { row.0 == rows[done].0.1 }
     }
 
     if entry.withdrawn is not none { continue }
-    kept.push(entry)
-    spec ids = ids + [id]
+    kept.push((id, entry))
   }
 
-  prove logbook.lists(@log, firm, ids, kept)
   kept
 }
 
@@ -133,12 +130,7 @@ pub fn State.history_of(self, firm: Str, recorded_on: Day) -> History {
 
   kept = @entries_about(firm)
   history = entries.history_of(recorded_on, kept)
-  prove every ids: List<Text> {
-    if logbook.lists(@log, firm, ids, kept) { logbook.sums_up(@log, firm, history) }
-  } by {
-    logbook.facts_sum_up(@log, firm, ids, kept, history)
-  }
-
+  proof logbook.facts_sum_up(@log, firm, kept, history)
   history
 }
 

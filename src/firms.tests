@@ -55,6 +55,28 @@ test "a firm with an overdue review can't be removed, even with no links" {
   })
 }
 
+test "a firm can be removed only if no service has ever relied on it" {
+  with_server(() => {
+    pat = hire("pat", "procurement")
+    scenes.add_firms(pat, ["acme", "cloud", "a", "b"])
+    scenes.add_service(pat, "payments", "critical", ["acme"])
+    scenes.link(pat, ["acme", "cloud"])
+    expect pat.delete("/firms/cloud").text_at("error") == "linked"
+    expect pat.delete("/firms/acme/subcontractors/cloud").status() == 204
+    if each(false, true) {
+      kill()
+      start([])
+    }
+
+    refusal = pat.delete("/firms/cloud")
+    expect refusal.status() == 409 and refusal.text_at("error") == "was_relied_on"
+
+    scenes.link(pat, ["a", "b"])
+    expect pat.delete("/firms/a/subcontractors/b").status() == 204
+    expect pat.delete("/firms/b").status() == 204
+  })
+}
+
 test "each service that relies on a firm is listed once, with its shortest chain" {
   with_server(() => {
     pat = hire("pat", "procurement")

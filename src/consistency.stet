@@ -75,6 +75,32 @@ pub spec fn keeps_the_past(before: State, after: State, today: Day) -> Bool {
   }
 }
 
+// Whether the firm has a tier, or has lost one.
+spec fn has_had_a_tier(state: State, id: Text) -> Bool {
+  state.standings.row(id) is some(firm) and (firm.reliance is not none or firm.lowerings.size > 0)
+}
+
+pub proof fn a_firm_that_is_relied_on_has_had_a_tier(state: State, service: Text, firm: Text) {
+  require is_in_step(state), state.services.row(service) is not none
+  require register.of(state).relies(service, firm)
+
+  claim has_had_a_tier(state, firm)
+}
+
+// Whether each firm that has had a tier is still recorded, as of the same day, and still shows it.
+// With the lemma above, a firm that a service has ever relied on therefore stays for good.
+pub spec fn keeps_firms_relied_on(before: State, after: State) -> Bool {
+  opaque
+  every id: Text {
+    if has_had_a_tier(before, id) {
+      after.firms.row(id) is not none
+        and has_had_a_tier(after, id)
+        and after.standings.row(id)?.history.recorded_on
+          == before.standings.row(id)?.history.recorded_on
+    }
+  }
+}
+
 // Whether each review that was overdue is still due, and no later, unless that firm's log changed.
 pub spec fn keeps_overdue_reviews(before: State, after: State, today: Day) -> Bool {
   opaque

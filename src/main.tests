@@ -49,7 +49,6 @@ fn toggle_firm(buyer: TestClient, edit bank: Bank, firm: Int) {
   } else {
     expect buyer.delete("/firms/f{firm}").status() == 204
     _ = bank.recorded_on.swap_remove(firm)
-    bank.past_tiers.retain(past => past.firm != firm)
   }
 }
 
@@ -159,7 +158,7 @@ fn expect_agreement(steps: [Step]) {
       before = copy bank
       take_step(pat, rita, edit bank, step)
       if step is :pass(_) { (pat, rita) = (signed_in("pat"), signed_in("rita")) }
-      bank.note_past_tiers(before)
+      bank.note_the_past(before)
       expect_firms(rita, bank)
       expect_overdue(rita, bank)
     }
@@ -199,11 +198,12 @@ test "the server agrees with the model on which incidents a review covers" (step
 // Random steps seldom get as far as these.
 test "the server agrees with the model on firms that leave and come back" {
   expect_agreement([
-    // f4 loses a tier in time, and is removed. When it's back, it remembers nothing.
-    :toggle_supplier(0, 4),
-    :toggle_supplier(0, 4),
+    // f4 is removed and comes back as a new firm. Then it loses a tier in time, and has to stay.
     :toggle_firm(4),
     :pass(10),
+    :toggle_firm(4),
+    :toggle_supplier(0, 4),
+    :toggle_supplier(0, 4),
     :toggle_firm(4),
     :incident(4, 100),
 

@@ -41,6 +41,7 @@ pub data Bank {
   subcontractors: Set<(Int, Int)> = Set(),
   log: List<Logged> = [],
   past_tiers: List<PastTier> = [],
+  ever_relied_on: Set<Int> = Set(),
 }
 
 pub fn later_by(date: Date, days: Int) -> Date { date.plus_days(days) else panic("it's in range") }
@@ -81,8 +82,9 @@ pub fn Bank.reason(self, firm: Int) -> Reason? {
 }
 
 // Call this after each step, with the bank as it was before.
-pub fn Bank.note_past_tiers(edit self, before: Bank) {
+pub fn Bank.note_the_past(edit self, before: Bank) {
   for firm in @firms() {
+    if not @dependents(firm).is_empty() { _ = @ever_relied_on.add(firm) }
     if before.reason(firm) is some(reason) and @reason(firm)?.tier != reason.tier {
       @past_tiers.push(PastTier { firm, reason, until: @today })
     }
@@ -163,5 +165,6 @@ pub fn Bank.why_kept(self, firm: Int) -> Text? {
   if is_linked { return "linked" }
   if @log.any(entry => entry.firm == firm) { return "has_log" }
   if @owed(firm) is some(owed) and owed.on < @today { return "review_overdue" }
+  if @ever_relied_on.has(firm) { return "was_relied_on" }
   none
 }

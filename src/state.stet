@@ -216,6 +216,7 @@ pub State is saved_state.Stored {
         today = standing.day_of(tx.now)
         is_in_step(after)
           and consistency.keeps_the_past(before, after, today)
+          and consistency.keeps_firms_relied_on(before, after)
           and consistency.keeps_overdue_reviews(before, after, today)
           and consistency.keeps_unseen_incidents(before, after)
       }

@@ -14,6 +14,7 @@ None.
 7. Nothing that was logged is ever lost or rewritten.
 8. A newly logged review never clears an incident that was logged after the review's date, unless it
    names that incident.
+9. A firm that a service has ever relied on stays in the register, with the day that it was recorded.
 
 ## Other rules
 - Services of any criticality count toward the three that raise a firm's tier.
@@ -49,8 +50,8 @@ None.
 - The 12 months that end on a month's last day are whole months. Those that end on 28 February in a
   leap year begin on 1 March.
 - Names are unique among services and among firms, ignoring case and spaces at either end.
-- A firm can be removed only if it has no links, no log and no overdue review. If it's recorded
-  again, it's a new firm.
+- Removing a firm is refused with the first of these that applies: `linked`, `has_log`,
+  `review_overdue` and `was_relied_on`. One that's removed and recorded again is a new firm.
 - Each account has one role for good. To change a role or replace a forgotten password, disable the
   account and add another. The admin knows a first password until its owner changes it.
 - An admin may add accounts of every role, and disable any account but their own.

@@ -96,6 +96,9 @@ entry ids, and is how old records are loaded. Each must be an incident of that f
 nor dated after the review, or the review gets 400 `cannot_cover`. Within one day, only the order of
 logging decides: a review that's dated today covers an incident that was logged earlier today.
 
+A firm that any service has ever relied on, through any chain, can't be removed (409 `was_relied_on`).
+Recording it again under another id and name can't be detected.
+
 It holds up to 1,000 services, 10,000 firms, 50,000 links and 10,000 log entries for each firm. The
 shortest chain from a service to a firm may have 20 firms. Past those, a write gets 409. With the
 register full and every service relying on every firm, the slowest write took about 0.3 s, and the
@@ -115,6 +118,7 @@ change that's saved can break them (src/consistency.stet, and `State.rules` in s
   had it, by that chain, and lost it on the day that's given, when the review was already overdue.
 - No change erases or postpones an overdue review unless it changes that firm's log. Nor does a
   lowering hide one that a late entry or a withdrawal shows afterward to have been overdue.
+- A firm that a service has ever relied on stays in the register, with the day that it was recorded.
 
 These are proved of the functions that work out an answer from the stored rows.
 - A service has a chain among a firm's dependents exactly when it relies on the firm, and that chain
@@ -132,8 +136,7 @@ The proofs stop at these points.
   repair is proved to leave them right. That a start notices when one is needed is only tested.
   Nothing checks the stored days of each firm's latest review and open incident against its log.
 - They use this release's intervals. One that lengthens them puts off overdue reviews too.
-- They follow a firm only until it's removed. If it's recorded again, its first review counts from
-  that day, and the tiers that it had lost are forgotten.
+- They know nothing of a firm that an earlier release removed.
 
 ## What's checked on every write
 A change is refused unless it follows src/rules.stet. Only procurement changes the register, and only

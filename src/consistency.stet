@@ -163,6 +163,23 @@ pub spec fn removes_no_deadline(before: State, after: State) -> Bool {
   }
 }
 
+pub spec fn removes_no_firm_relied_on(before: State, after: State) -> Bool {
+  every id: Text {
+    if before.firms.row(id) is not none and after.firms.row(id) is none {
+      not has_had_a_tier(before, id)
+    }
+  }
+}
+
+pub proof fn no_change_forgets_a_reliance(before: State, after: State, today: Day) {
+  about keeps_the_past(before, after, today)
+
+  require is_in_step(before), is_in_step(after)
+  require keeps_the_past(before, after, today), removes_no_firm_relied_on(before, after)
+
+  claim keeps_firms_relied_on(before, after)
+}
+
 pub proof fn no_change_erases_an_overdue_review(before: State, after: State, today: Day) {
   about keeps_overdue_reviews(before, after, today)
 

@@ -117,8 +117,13 @@ fn remove(by: Procurement, request: Request, id: Str) -> Response {
     }
 
     if state.log.count_under(id) > 0 { fail error.conflict("the firm has a log", code: "has_log") }
-    if state.standing_of(id).deadline() is not none {
+    firm = state.standing_of(id)
+    if firm.deadline() is not none {
       fail error.conflict("the firm's review is overdue", code: "review_overdue")
+    }
+
+    if firm.was_ever_relied_on() {
+      fail error.conflict("a service has relied on the firm", code: "was_relied_on")
     }
 
     state.firms.remove(id)

@@ -47,8 +47,10 @@ test "a firm can be removed only once it has no links" {
     }
 
     expect pat.delete("/services/payments").status() == 204
-    expect pat.delete("/firms/print").status() == 204
-    expect pat.get("/firms/print").status() == 404
+    expect pat.delete("/firms/print").text_at("error") == "was_relied_on"
+    expect pat.delete("/firms/acme/subcontractors/cloud").status() == 204
+    expect pat.delete("/firms/acme").status() == 204
+    expect pat.get("/firms/acme").status() == 404
   })
 }
 

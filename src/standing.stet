@@ -103,6 +103,11 @@ pub fn Standing.new(recorded_on: Day) -> Standing {
   Standing { history: History { recorded_on } }
 }
 
+// Losing the last service is a lowering, and a firm never forgets all of those.
+pub fn Standing.was_ever_relied_on(self) -> Bool {
+  @reliance is not none or not @lowerings.is_empty()
+}
+
 // `lowered_on` is set if `reliance` has ended, and the review was already overdue by then.
 pub data Deadline { due: Due, reliance: Reliance, lowered_on: Date? = none }
 

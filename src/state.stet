@@ -211,6 +211,7 @@ pub State is saved_state.Stored {
     if not tx.skips_proof {
       proved require if has_no_stray_log(before) { has_no_stray_log(after) }
       proved require consistency.removes_no_deadline(before, after)
+      proved require consistency.removes_no_firm_relied_on(before, after)
       proved require consistency.logs_no_legacy_review(before, after)
       proved require if tx.broken_rule is none and is_in_step(before) and has_no_stray_log(before) {
         today = standing.day_of(tx.now)

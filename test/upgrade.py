@@ -20,6 +20,9 @@ with Server() as server:
         # This runs on the real clock, so the deadline will pass one day.
         assert json.loads(sent.replace('"overdue": true', '"overdue": false')) == items, (path, sent)
 
+    assert server.call(pat, "DELETE", "/firms/cloud", status=409)["error"] == "was_relied_on"
+    server.call(pat, "DELETE", "/firms/spare", status=204)
+
     def acme_is_due():
         return server.call(rita, "GET", "/firms/acme")["deadline"]["due_on"]
 

@@ -1,4 +1,4 @@
-import server/scenarios { kill, start }
+import server/scenarios { TestClient, kill, start }
 import ./scenes { hire, with_server }
 
 with scenarios
@@ -40,6 +40,52 @@ test "no firm or service is given a name that's only zero-width spaces" {
       expect pat.post("/services", service).status() == 400
       expect pat.patch("/firms/acme", renamed).status() == 400
       expect pat.patch("/services/payments", renamed).status() == 400
+    }
+  })
+}
+
+// Runs the scene with a firm and a service named "Cloud Hosting", and one more of each.
+fn with_cloud_hosting(scene: fn(TestClient)) {
+  with_server(() => {
+    pat = hire("pat", "procurement")
+    expect record_both(pat, "cloud", "Cloud Hosting") == ["201", "201"]
+    expect record_both(pat, "other", "Other") == ["201", "201"]
+    scene(pat)
+  })
+}
+
+fn outcome(reply: scenarios.Reply) -> Text {
+  if reply.status() == 409 { reply.text_at("error") } else { "{reply.status()}" }
+}
+
+fn record_both(buyer: TestClient, id: Str, name: Str) -> List<Text> {
+  firm = json.object().put("id", id).put("name", name).finish()
+  service = json.object().put("id", id).put("name", name).put("criticality", "low").finish()
+  [outcome(buyer.post("/firms", firm)), outcome(buyer.post("/services", service))]
+}
+
+fn rename_both(buyer: TestClient, id: Str, name: Str) -> List<Text> {
+  change = json.object().put("name", name).finish()
+  ["firms", "services"].map(kind => outcome(buyer.patch("/{kind}/{id}", change)))
+}
+
+fn expect_refused(buyer: TestClient, name: Str, refusal: Str) {
+  for found in record_both(buyer, "new", name) + rename_both(buyer, "other", name) {
+    expect found == refusal
+  }
+}
+
+test "a name that only looks like another's is taken" {
+  with_cloud_hosting(pat => {
+    for name in ["Cloud  Hosting", "Cloud\u{a0}Hosting", "Cloud Hosting\u{200b}"] {
+      expect_refused(pat, name, "name_taken")
+    }
+
+    expect_refused(pat, "Cloud\nHosting", "400")
+    expect record_both(pat, "new", "CloudHosting") == ["201", "201"]
+    expect rename_both(pat, "cloud", "Cloud  Hosting") == ["200", "200"]
+    for kind in ["firms", "services"] {
+      expect pat.get("/{kind}/cloud").text_at("name") == "Cloud  Hosting"
     }
   })
 }

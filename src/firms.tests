@@ -1,3 +1,5 @@
+import sim
+import unicode
 import server/scenarios { TestClient, kill, start }
 import ./scenes { hire, with_server }
 
@@ -86,6 +88,53 @@ test "a name that only looks like another's is taken" {
     expect rename_both(pat, "cloud", "Cloud  Hosting") == ["200", "200"]
     for kind in ["firms", "services"] {
       expect pat.get("/{kind}/cloud").text_at("name") == "Cloud  Hosting"
+    }
+  })
+}
+
+const invisibles = "\u{ad}\u{200b}\u{200c}\u{200d}\u{2060}\u{feff}"
+
+// This is all of Unicode's white space, other than control characters.
+const spaces = " \u{a0}\u{1680}\u{2000}\u{2001}\u{2002}\u{2003}\u{2004}\u{2005}\u{2006}\u{2007}"
+  + "\u{2008}\u{2009}\u{200a}\u{2028}\u{2029}\u{202f}\u{205f}\u{3000}"
+
+// Draws up to three of these characters.
+fn some_of(choices: Str) -> Text {
+  var drawn = ""
+  for _ in 0..Sim.below(4) { drawn.push_char(sim.one_of(choices.char_list())) }
+  drawn
+}
+
+// Draws a name that a person would read as these words.
+fn spelling_of(words: [Str]) -> Text {
+  var name = some_of(spaces + invisibles)
+  for at, word in words {
+    if at > 0 { name.push_char(sim.one_of(spaces.char_list())) }
+    for letter in word.chars {
+      name.add(some_of(invisibles))
+      name.push_char(sim.one_of([letter, unicode.upper_char(letter)]))
+    }
+
+    name.add(some_of(spaces + invisibles))
+  }
+
+  name
+}
+
+test "a name is taken exactly when it reads as the same words" (_seed: sim.Seed) {
+  with_cloud_hosting(pat => {
+    expect_refused(pat, spelling_of(["cloud", "hosting"]), "name_taken")
+    expect rename_both(pat, "cloud", spelling_of(["cloud", "hosting"])) == ["200", "200"]
+    expect_refused(pat, "Cloud Hosting", "name_taken")
+    expect record_both(pat, "joined", spelling_of(["cloudhosting"])) == ["201", "201"]
+    expect record_both(pat, "split", spelling_of(["cloud", "host", "ing"])) == ["201", "201"]
+  })
+}
+
+test "no name may have a control character" {
+  with_cloud_hosting(pat => {
+    for byte in 0..=0x9f {
+      if byte < 0x20 or byte >= 0x7f { expect_refused(pat, "Acme{Char(u8(byte))}", "400") }
     }
   })
 }

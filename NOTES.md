@@ -49,7 +49,9 @@ None.
 - An audit report covers only its own firm, and not that firm's subcontractors.
 - The 12 months that end on a month's last day are whole months. Those that end on 28 February in a
   leap year begin on 1 March.
-- Names are unique among services and among firms, ignoring case and spaces at either end.
+- A firm or service whose stored name clashes with another's may be sent that exact name in a PATCH.
+  Any other spelling of it gets `name_taken`.
+- Control characters are U+0000 to U+001F and U+007F to U+009F, so a name can't have a tab.
 - Removing a firm is refused with the first of these that applies: `linked`, `has_log`,
   `review_overdue` and `was_relied_on`. One that's removed and recorded again is a new firm.
 - Each account has one role for good. To change a role or replace a forgotten password, disable the

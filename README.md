@@ -99,6 +99,12 @@ logging decides: a review that's dated today covers an incident that was logged 
 A firm that any service has ever relied on, through any chain, can't be removed (409 `was_relied_on`).
 Recording it again under another id and name can't be detected.
 
+A firm can't be given another firm's name, nor a service another service's (409 `name_taken`). Names
+are shown as typed, but compared without case, U+00AD, U+200B to U+200D, U+2060 or U+FEFF, and with
+each run of white space as one space, and none at either end. Other look-alikes, such as a Cyrillic
+letter for a Latin one, aren't caught. A name with a control character gets 400. Names that are already
+stored are kept, even if they clash.
+
 It holds up to 1,000 services, 10,000 firms, 50,000 links and 10,000 log entries for each firm. The
 shortest chain from a service to a firm may have 20 firms. Past those, a write gets 409. With the
 register full and every service relying on every firm, the slowest write took about 0.3 s, and the

@@ -10,7 +10,7 @@ import ./network { Network }
 import ./paging { Page, Wanted }
 import ./policy { Tier }
 import ./standing
-import ./state { database, Firm, Id, State, TypedName }
+import ./state { database, Firm, Id, name_key, State, TypedName }
 
 pub fn add_routes(edit router: http.Router<Text>) {
   router.read("GET /firms", list)
@@ -81,7 +81,9 @@ fn list_dependents(
 }
 
 fn save(edit state: State, id: Str, take firm: Firm) {
-  if state.firms.has_conflict(id, firm) {
+  is_new_name = state.firms.get(id)?.name != firm.name
+  namesakes = state.firms.all_with_key(it => it.name, name_key(firm.name)).keys()
+  if is_new_name and namesakes.any(other => other != id) {
     fail error.conflict("a firm has that name", code: "name_taken")
   }
 

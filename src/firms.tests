@@ -131,6 +131,13 @@ test "a name is taken exactly when it reads as the same words" (_seed: sim.Seed)
   })
 }
 
+test "an invisible character doesn't part a letter from its accent" {
+  with_cloud_hosting(pat => {
+    expect record_both(pat, "cafe", "Caf\u{e9}") == ["201", "201"]
+    expect_refused(pat, "CAFE\u{200d}\u{301}", "name_taken")
+  })
+}
+
 test "no name may have a control character" {
   with_cloud_hosting(pat => {
     for byte in 0..=0x9f {

@@ -3,7 +3,7 @@ import server/saved_state { Tx }
 import ./access { Role }
 import ./entries { Entry }
 import ./standing { Due }
-import ./state { changed_keys, is_unchanged, State }
+import ./state { changed_keys, is_unchanged, name_key, State }
 
 pub fn guard_register(before: State, after: State, edit tx: Tx) {
   is_same = is_unchanged(before.services, after.services)
@@ -33,6 +33,19 @@ fn keeps_links_whole(before: State, after: State) -> Bool {
       .all(id => after.services.has(id) or after.suppliers.count_under(id) == 0)
     and changed_keys(before.firms, after.firms)
       .all(id => after.firms.has(id) or not after.is_linked(id))
+}
+
+pub fn guard_names(before: State, after: State, edit tx: Tx) {
+  are_free = after.services.all_changes(before.services, (_, earlier, later) => {
+    name = later?.name else return true
+    earlier?.name == name or after.services.count_by(it => it.name, name_key(name)) == 1
+  })
+    and after.firms.all_changes(before.firms, (_, earlier, later) => {
+      name = later?.name else return true
+      earlier?.name == name or after.firms.count_by(it => it.name, name_key(name)) == 1
+    })
+
+  tx.guard_rule("no firm or service is given another's name", are_free)
 }
 
 pub fn guard_log(before: State, after: State, edit tx: Tx) {

@@ -52,6 +52,16 @@ test "a link never leads to or from something that isn't recorded" {
   expect not is_allowed(:procurement, state => state.firms.remove("cloud"))
 }
 
+test "no firm or service is given another's name" {
+  for id in ["new", "spare"] {
+    expect not is_allowed(:procurement, state => state.firms.put(id, Firm { name: "Acme\u{200b}" }))
+    expect is_allowed(:procurement, state => state.firms.put(id, Firm { name: "Payments" }))
+  }
+
+  twin = Service { name: "Pay\u{ad}ments", criticality: :low }
+  expect not is_allowed(:procurement, state => state.services.insert("new", twin))
+}
+
 fn add_firms(edit state: State, count: Int) {
   for n in 0..count { state.firms.insert("f{n}", Firm { name: "F{n}" }) }
 }

@@ -6,7 +6,7 @@ import server/verbs { Verbs }
 import ./access { Procurement }
 import ./paging { Page, Wanted }
 import ./policy { Tier }
-import ./state { database, Id, Service, State, TypedName }
+import ./state { database, Id, name_key, Service, State, TypedName }
 
 pub fn add_routes(edit router: http.Router<Text>) {
   router.read("GET /services", list)
@@ -35,7 +35,9 @@ fn show(_: SignedIn<Text>, request: Request, id: Str) -> ServiceView {
 }
 
 fn save(edit state: State, id: Str, take service: Service) {
-  if state.services.has_conflict(id, service) {
+  is_new_name = state.services.get(id)?.name != service.name
+  namesakes = state.services.all_with_key(it => it.name, name_key(service.name)).keys()
+  if is_new_name and namesakes.any(other => other != id) {
     fail error.conflict("a service has that name", code: "name_taken")
   }
 

@@ -20,17 +20,30 @@ pub type Name = Text
   where not unicode.trim(it).is_empty() and it.char_count() <= 200, "must be 1 to 200 characters"
 
 // A name in a request. `Name` is looser, since it has to admit every name that was ever saved.
-pub type TypedName = Name where not it.is_blank(), "must be 1 to 200 characters"
+pub type TypedName = Name
+  where not it.is_blank(), "must be 1 to 200 characters",
+    not it.chars.any(char => unicode.category(char) is :control), "can't have a control character"
+
+// Names with the same key are the same name.
+pub fn name_key(name: Str) -> Text {
+  var visible = ""
+  for char in name.chars {
+    if char is not '\u{ad}' | '\u{200b}'..='\u{200d}' | '\u{2060}' | '\u{feff}' {
+      visible.push_char(char)
+    }
+  }
+
+  unicode.name_key(unicode.words(visible).join(" "))
+}
 
 pub data Service { name: Name, criticality: Tier }
 
-// A service that was recorded twice would count twice.
+// A service that was recorded twice would count twice. This index and the next can't be unique,
+// since an earlier release may have saved names that now clash. rules.stet refuses new clashes.
 pub data ServiceIndexes { name: store.Index<Text> }
 
 pub ServiceIndexes is store.Indexes<Text, Service> {
-  fn add_keys(edit self, _id: Text, service: Service) {
-    @name.add_unique(unicode.name_key(service.name))
-  }
+  fn add_keys(edit self, _id: Text, service: Service) { @name.add(name_key(service.name)) }
 }
 
 // A firm may be a supplier, a subcontractor or both. That depends only on its links.
@@ -40,7 +53,7 @@ pub data Firm { name: Name }
 pub data FirmIndexes { name: store.Index<Text> }
 
 pub FirmIndexes is store.Indexes<Text, Firm> {
-  fn add_keys(edit self, _id: Text, firm: Firm) { @name.add_unique(unicode.name_key(firm.name)) }
+  fn add_keys(edit self, _id: Text, firm: Firm) { @name.add(name_key(firm.name)) }
 }
 
 // A link is all in its key, which is the id of a service or a firm, and then of the firm it uses.
@@ -224,6 +237,7 @@ pub State is saved_state.Stored {
     }
 
     rules.guard_register(before, after, edit tx)
+    rules.guard_names(before, after, edit tx)
     rules.guard_log(before, after, edit tx)
     rules.guard_overdue_reviews(before, after, edit tx)
     rules.guard_quotas(before, after, edit tx)

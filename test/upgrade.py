@@ -34,3 +34,27 @@ with Server() as server:
     server.call(rita, "POST", f"/firms/acme/log/{review['id']}/withdrawal", {"reason": "Typo"})
     server.call(rita, "POST", "/firms/acme/reviews", {"date": "2026-12-01", "summary": "Fine"}, 201)
     assert acme_is_due() == "2026-12-04"
+
+    # Names that would now be refused don't stop other changes, even if they're sent back as they are.
+    for service in ["cards", "cards-2", "post"]:
+        server.call(pat, "PATCH", f"/services/{service}", {"criticality": "high"})
+        server.call(pat, "PUT", f"/services/{service}/suppliers/cloud-2", status=204)
+    server.call(pat, "PATCH", "/services/cards-2", {"name": "Card  Issuing", "criticality": "low"})
+    server.call(pat, "PATCH", "/firms/cloud", {"name": "Cloud Hosting"})
+
+# A name stays taken until both of those that share it have been renamed, in either order.
+for suffixes in [["", "-2"], ["-2", ""]]:
+    shutil.rmtree("data")
+    shutil.unpack_archive(earlier / "data.tar.gz")
+    with Server() as server:
+        pat = server.log_in("pat")
+        for path, stem, third in [
+            ("/services", "cards", {"id": "third", "name": "Card Issuing", "criticality": "low"}),
+            ("/firms", "cloud", {"id": "third", "name": "Cloud Hosting"}),
+        ]:
+            respelt = {"name": third["name"].upper()}
+            assert server.call(pat, "PATCH", f"{path}/{stem}{suffixes[0]}", respelt, 409)["error"] == "name_taken"
+            for suffix in suffixes:
+                assert server.call(pat, "POST", path, third, 409)["error"] == "name_taken"
+                server.call(pat, "PATCH", f"{path}/{stem}{suffix}", {"name": f"Free{suffix}"})
+            server.call(pat, "POST", path, third, 201)

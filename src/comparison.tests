@@ -113,6 +113,7 @@ fn expect_deadlines(reader: TestClient, bank: Bank, query: Str, is_wanted: fn(Da
 
 pub fn expect_overdue(reader: TestClient, bank: Bank) {
   expect_deadlines(reader, bank, "overdue=true&", on => on < bank.today)
+  expect_deadlines(reader, bank, "overdue=false&", on => on >= bank.today)
 }
 
 fn expect_dependents(reader: TestClient, bank: Bank, firm: Int) {
@@ -154,8 +155,10 @@ pub fn expect_lists(reader: TestClient, bank: Bank) {
       expect_deadlines(reader, bank, "due_by={last}&", on => on <= last)
     }
 
-    both = "due_by={owed.on}&overdue=true&"
-    expect_deadlines(reader, bank, both, on => on <= owed.on and on < bank.today)
+    for is_overdue in [true, false] {
+      both = "due_by={owed.on}&overdue={is_overdue}&"
+      expect_deadlines(reader, bank, both, on => on <= owed.on and (on < bank.today) == is_overdue)
+    }
   }
 
   expect_gaps(reader, bank, later_by(bank.today, -500), later_by(bank.today, 1))

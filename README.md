@@ -64,7 +64,7 @@ same explanation, and `tier_lowered_on` would say when.
 |-|-|-|
 | Anyone | `POST /login` | `name`, `password`. Returns a bearer `token` |
 | | `GET /healthz` | Whether the server is ready |
-| All staff | `GET /deadlines` | Earliest first. Narrow it by `due_by=DATE` or `overdue=true` |
+| All staff | `GET /deadlines` | Earliest first. Narrow it by `due_by=DATE`, and `overdue=true` or `false` |
 | | `GET /firms`, `/firms/:id` | With `service_count`, today's `reliance` and the `deadline` |
 | | `GET /firms/:id/dependents` | Each service that relies on it, with a shortest chain |
 | | `GET /firms/:id/log` | Newest first |

@@ -1,4 +1,5 @@
 // The list of review deadlines, and how a deadline and its explanation are sent.
+import error
 import json { Json }
 import time { Date }
 import server/http { Request, SignedIn }
@@ -57,7 +58,7 @@ pub fn view(firm: Str, deadline: Deadline, today: Date) -> DeadlineView {
 
 data Wanted is http.Query {
   due_by: Date?,
-  overdue: Bool = false,
+  overdue: Bool??,  // A plain optional would let `overdue=` list everything.
   cursor: Text = "",
   limit: PageSize = 50,
 }
@@ -68,7 +69,11 @@ fn list(_: SignedIn<Text>, request: Request, wanted: Wanted) -> Page<DeadlineVie
   database.read(request, state => {
     var rows = state.standings.all_by(it => it.due_on)
     if wanted.due_by is some(last) { rows = rows.through(last) }
-    if wanted.overdue { rows = rows.before(today) }
+    if wanted.overdue is some(sent) {
+      is_overdue = error.check_field("overdue", sent, "it has to be true or false")
+      rows = if is_overdue { rows.before(today) } else { rows.from(today) }
+    }
+
     paging.of(rows.page(wanted.cursor, wanted.limit, (id, firm) => {
       view(id, firm.deadline() else panic("only a firm with a deadline is in the index"), today)
     }))

@@ -314,6 +314,19 @@ test "whatever fails, a change and its deadlines are saved together, and just on
   })
 }
 
+test "a filter that's misspelt, or meant for another route, is refused" {
+  with_server(() => {
+    (path, name) = each(
+      ("/deadlines?dueby=2020-01-01", "dueby"),
+      ("/audit-gaps?form=2026-01-01", "form"),
+      ("/firms?overdue=true", "overdue"),
+    )
+
+    refusal = signed_in("ada").get(path)
+    expect refusal.status() == 400 and refusal.text_at("message").contains(name)
+  })
+}
+
 // Sends a request that works to each route, for the next two tests to copy.
 fn set_up_bank(name: Str) -> Customer {
   (ada, pat, rita) =

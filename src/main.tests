@@ -327,6 +327,46 @@ test "a filter that's misspelt, or meant for another route, is refused" {
   })
 }
 
+// The query parameters that README.md gives each route.
+table parameters_of(pattern: Str) -> Str {
+  "/deadlines"                                => "due_by overdue cursor limit"
+  "/audit-gaps"                               => "from to cursor limit"
+  "/firms/:id/audit-gaps"                     => "from to"
+  "/firms" or "/services"                     => "cursor limit"
+  "/firms/:id/log" or "/firms/:id/dependents" => "cursor limit"
+  else                                        => ""
+}
+
+test "every GET that needs sign-in takes its own query parameters, and refuses any other" {
+  with_server(() => {
+    (ada, pat) = (signed_in("ada"), hire("pat", "procurement"))
+    add_firms(pat, ["acme"])
+    add_service(pat, "acme", "low", ["acme"])
+    queries = "cursor= limit=1 due_by=2027-01-01 overdue=false from=2027-01-01 to=2027-01-01 "
+      + "id=acme LIMIT=1 due-by=2027-01-01 empty= bare"
+
+    reads = scenarios.served_routes().filter(route => route.0 == "GET" and route.1 != "/healthz")
+    expect reads.size >= 10
+    for (_, pattern) in reads {
+      path = pattern.replace(":id", "acme")
+      expect scenarios.anonymous().get("{path}?bare").status() == 401
+      for query in queries.words() {
+        (name, _) = query.cut('=')
+        if parameters_of(pattern).words().has(name) {
+          expect ada.get("{path}?{query}").status() == 200
+          expect ada.get("{path}?{query}&b%61re").text_at("field") == "bare"
+        } else {
+          refusal = ada.get("{path}?{query}")
+          expect refusal.status() == 400 and refusal.text_at("field") == name
+        }
+      }
+    }
+
+    expect pat.get("/staff?bare").status() == 403
+    expect scenarios.anonymous().get("/healthz?bare").status() == 200
+  })
+}
+
 // Sends a request that works to each route, for the next two tests to copy.
 fn set_up_bank(name: Str) -> Customer {
   (ada, pat, rita) =

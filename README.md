@@ -89,6 +89,7 @@ same explanation, and `tier_lowered_on` would say when.
 An id is up to 40 lower-case letters, digits and hyphens. Periods include both ends. Lists other
 than the staff's come in pages of `items`: pass `limit` (up to 200), and a page's `next` as `cursor`.
 A refusal has an `error` code and a `message`. To retry a write safely, send an `Idempotency-Key`.
+A GET that needs sign-in answers 400 to a query parameter that it doesn't take, and names it in `field`.
 
 A review covers an incident that was logged before it and isn't dated after it, if the incident was
 logged on or before the review's date, or the review names it in `covers`. That's a list of up to 200

@@ -6,6 +6,7 @@ import server/http { Anyone, Created, NoLimit, Reply, Request, Response, SignedI
 import server/members
 import server/verbs { Verbs }
 import ./access { Role }
+import ./queries
 import ./state { database }
 
 pub fn add_routes(edit router: http.Router<Text>) {
@@ -52,7 +53,8 @@ fn add(admin: Staff<Text>, request: Request, new: NewPerson) -> Response {
   })
 }
 
-fn list(_: Staff<Text>) -> People {
+fn list(_: Staff<Text>, request: Request) -> People {
+  queries.allow_only(request, [])
   staff = database.members().list().items.map(member => {
     role = access.role_numbered(member.role) else panic("every account is given a role")
     Person { id: member.id, name: member.name, role, disabled: member.disabled }

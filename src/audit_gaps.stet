@@ -8,6 +8,7 @@ import ./coverage { Days }
 import ./logbook
 import ./paging { Page, Wanted }
 import ./policy { Tier }
+import ./queries
 import ./standing
 import ./state { database, State }
 
@@ -78,6 +79,7 @@ fn gaps_of(state: State, firm: Str, window: Days) -> Gaps {
 }
 
 fn show(_: SignedIn<Text>, request: Request, id: Str, window: Window) -> Gaps {
+  queries.allow_only(request, queries.names_in<Window>)
   days = window.days(standing.day_of(Clock.now()))
   database.read(request, state => {
     if not state.firms.has(id) { fail error.not_found() }
@@ -87,6 +89,7 @@ fn show(_: SignedIn<Text>, request: Request, id: Str, window: Window) -> Gaps {
 
 // Lists the firms that have a gap, of those that a service relies on.
 fn list(_: SignedIn<Text>, request: Request, window: Window, wanted: Wanted) -> Page<Gaps> {
+  queries.allow_only(request, queries.names_in<Window> + queries.names_in<Wanted>)
   days = window.days(standing.day_of(Clock.now()))
   database.read(request, state => {
     paging.of(state.standings.all().page(wanted.cursor, wanted.limit, (id, firm) => {

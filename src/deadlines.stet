@@ -6,6 +6,7 @@ import server/http { Request, SignedIn }
 import server/verbs { Verbs }
 import ./paging { Page, PageSize }
 import ./policy { Tier }
+import ./queries
 import ./standing { Deadline, Reliance, Trigger }
 import ./state { database }
 
@@ -65,6 +66,7 @@ data Wanted is http.Query {
 
 // The earliest come first.
 fn list(_: SignedIn<Text>, request: Request, wanted: Wanted) -> Page<DeadlineView> {
+  queries.allow_only(request, queries.names_in<Wanted>)
   today = standing.day_of(Clock.now())
   database.read(request, state => {
     var rows = state.standings.all_by(it => it.due_on)

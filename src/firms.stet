@@ -9,6 +9,7 @@ import ./deadlines { DeadlineView, RelianceView }
 import ./network { Network }
 import ./paging { Page, Wanted }
 import ./policy { Tier }
+import ./queries
 import ./standing
 import ./state { database, Firm, Id, name_key, State, TypedName }
 
@@ -49,6 +50,7 @@ fn view(state: State, id: Str, today: Date) -> FirmView {
 }
 
 fn list(_: SignedIn<Text>, request: Request, wanted: Wanted) -> Page<FirmView> {
+  queries.allow_only(request, queries.names_in<Wanted>)
   today = standing.day_of(Clock.now())
   database.read(request, state => {
     rows = state.firms.all()
@@ -57,6 +59,7 @@ fn list(_: SignedIn<Text>, request: Request, wanted: Wanted) -> Page<FirmView> {
 }
 
 fn show(_: SignedIn<Text>, request: Request, id: Str) -> FirmView {
+  queries.allow_only(request, [])
   today = standing.day_of(Clock.now())
   database.read(request, state => view(state, id, today))
 }
@@ -70,6 +73,7 @@ fn list_dependents(
   id: Str,
   wanted: Wanted,
 ) -> Page<Dependent> {
+  queries.allow_only(request, queries.names_in<Wanted>)
   database.read(request, state => {
     if not state.firms.has(id) { fail error.not_found() }
     network = Network(state)

@@ -7,6 +7,7 @@ import server/verbs { Verbs }
 import ./access { RiskOfficer }
 import ./entries { Entry, Event, Fact, Report, Review, Stamp, Summary, Withdrawal }
 import ./paging { Page, Wanted }
+import ./queries
 import ./standing
 import ./state { database }
 
@@ -27,6 +28,7 @@ fn view(id: Str, entry: Entry) -> EntryView {
 
 // The newest come first.
 fn list(_: SignedIn<Text>, request: Request, id: Str, wanted: Wanted) -> Page<EntryView> {
+  queries.allow_only(request, queries.names_in<Wanted>)
   database.read(request, state => {
     if not state.firms.has(id) { fail error.not_found() }
     rows = state.log.all().under(id).reversed()

@@ -6,6 +6,7 @@ import server/verbs { Verbs }
 import ./access { Procurement }
 import ./paging { Page, Wanted }
 import ./policy { Tier }
+import ./queries
 import ./state { database, Id, name_key, Service, State, TypedName }
 
 pub fn add_routes(edit router: http.Router<Text>) {
@@ -25,12 +26,14 @@ fn view(state: State, id: Str) -> ServiceView {
 }
 
 fn list(_: SignedIn<Text>, request: Request, wanted: Wanted) -> Page<ServiceView> {
+  queries.allow_only(request, queries.names_in<Wanted>)
   database.read(request, state => {
     paging.of(state.services.all().page(wanted.cursor, wanted.limit, (id, _) => view(state, id)))
   })
 }
 
 fn show(_: SignedIn<Text>, request: Request, id: Str) -> ServiceView {
+  queries.allow_only(request, [])
   database.read(request, state => view(state, id))
 }
 

@@ -25,11 +25,11 @@ pub data Review {
 pub Review is Json { skip is_legacy }
 pub Review is store.Row
 
+pub spec fn Review.names(self, id: Text) -> Bool { @covers is some(ids) and ids.has(id) }
+
 // The period that an audit report covers, with both ends included.
 pub data Report is Json { from: Day, to: Day, summary: Summary }
   where from <= to, "`from` can't be after `to`"
-
-pub spec fn Review.names(self, id: Text) -> Bool { @covers is some(ids) and ids.has(id) }
 
 pub type Fact = review(Review) | incident(Event) | audit_report(Report)
 pub Fact is Json { tag = :member("kind") }
@@ -52,7 +52,7 @@ pub data Withdrawal is Json { reason: Summary, logged: Stamp }
 pub data Entry { fact: Fact, logged: Stamp, withdrawn: Withdrawal? = none }
 
 // Whether a review covers an incident that comes before it in the log. One that comes to light late
-// still brings a review forward, since those that had taken place by then can't have looked at it.
+// still brings a review forward, since one that took place before then may not have looked at it.
 pub spec fn Review.answers(self, id: Text, incident: Event, logged_at: Moment) -> Bool {
   incident.date <= @date and (time.date(logged_at) <= @date or @names(id) or @is_legacy)
 }
@@ -101,6 +101,7 @@ pub fn history_of(recorded_on: Day, log: [(Text, Entry)]) -> History {
   history
 }
 
+// Notes that a review on this day names these incidents.
 fn note_named(edit last_naming: Map<Text, Day>, ids: [Text], day: Day) {
   for at, id in ids {
     invariant every other: Text {

@@ -35,7 +35,7 @@ with Server() as server:
     server.call(rita, "POST", "/firms/acme/reviews", {"date": "2026-12-01", "summary": "Fine"}, 201)
     assert acme_is_due() == "2026-12-04"
 
-    # Names that would now be refused don't stop other changes, even if they're sent back as they are.
+    # Names that would now be refused don't stop other changes, and one that clashes can be sent back.
     for service in ["cards", "cards-2", "post"]:
         server.call(pat, "PATCH", f"/services/{service}", {"criticality": "high"})
         server.call(pat, "PUT", f"/services/{service}/suppliers/cloud-2", status=204)

@@ -70,6 +70,7 @@ fn gaps_of(state: State, firm: Str, window: Days) -> Gaps {
     Days { first: report.from.day_number(), last: report.to.day_number() }
   })
 
+  // These periods have just the days that the stored reports cover.
   prove every day: Int {
     coverage.includes(covered, day) == logbook.covers(state.log, firm, day)
   }

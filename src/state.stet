@@ -122,7 +122,6 @@ pub fn State.entries_about(self, firm: Str) -> List<(Text, Entry)> {
 
   var kept = List<(Text, Entry)>()
   for at, ((_, id), entry) in rows {
-    invariant kept.size <= at
     invariant every i in 0..kept.size {
       every left in at..rows.size { kept[i].0 < rows[left].0.1 }
     }

@@ -14,7 +14,8 @@ None.
 7. Nothing that was logged is ever lost or rewritten.
 8. A newly logged review never clears an incident that was logged after the review's date, unless it
    names that incident.
-9. A firm that a service has ever relied on stays in the register, with the day that it was recorded.
+9. A firm that a service has ever relied on stays in the register, with the day that it was
+   recorded.
 
 ## Other rules
 - Services of any criticality count toward the three that raise a firm's tier.
@@ -54,7 +55,8 @@ None.
 - Control characters are U+0000 to U+001F and U+007F to U+009F, so a name can't have a tab.
 - Removing a firm is refused with the first of these that applies: `linked`, `has_log`,
   `review_overdue` and `was_relied_on`. One that's removed and recorded again is a new firm.
-- An empty `due_by`, `from`, `to` or `cursor` counts as left out. An empty `overdue` or `limit` gets 400.
+- An empty `due_by`, `from`, `to` or `cursor` counts as left out. An empty `overdue` or `limit`
+  gets 400.
 - Each account has one role for good. To change a role or replace a forgotten password, disable the
   account and add another. The admin knows a first password until its owner changes it.
 - An admin may add accounts of every role, and disable any account but their own.

@@ -87,30 +87,33 @@ same explanation, and `tier_lowered_on` would say when.
 | | `DELETE /staff/:id` | Disables the account |
 
 An id is up to 40 lower-case letters, digits and hyphens. Periods include both ends. Lists other
-than the staff's come in pages of `items`: pass `limit` (up to 200), and a page's `next` as `cursor`.
-A refusal has an `error` code and a `message`. To retry a write safely, send an `Idempotency-Key`.
-A GET that needs sign-in answers 400 to a query parameter that it doesn't take, and names it in `field`.
+than the staff's come in pages of `items`: pass `limit` (up to 200), and a page's `next` as
+`cursor`. A refusal has an `error` code and a `message`. To retry a write safely, send an
+`Idempotency-Key`. A GET that needs sign-in answers 400 to a query parameter that it doesn't take,
+and names it in `field`.
 
 A review covers an incident that was logged before it and isn't dated after it, if the incident was
-logged on or before the review's date, or the review names it in `covers`. That's a list of up to 200
-entry ids, and is how old records are loaded. Each must be an incident of that firm, neither withdrawn
-nor dated after the review, or the review gets 400 `cannot_cover`. Within one day, only the order of
-logging decides: a review that's dated today covers an incident that was logged earlier today.
+logged on or before the review's date, or the review names it in `covers`. That's a list of up to
+200 entry ids, and is how old records are loaded. Each must be an incident of that firm, neither
+withdrawn nor dated after the review, or the review gets 400 `cannot_cover`. Within one day, only
+the order of logging decides: a review that's dated today covers an incident that was logged earlier
+today.
 
-A firm that any service has ever relied on, through any chain, can't be removed (409 `was_relied_on`).
-Recording it again under another id and name can't be detected.
+A firm that any service has ever relied on, through any chain, can't be removed (409
+`was_relied_on`). Recording it again under another id and name can't be detected.
 
 A firm can't be given another firm's name, nor a service another service's (409 `name_taken`). Names
 are shown as typed, but compared without case, U+00AD, U+200B to U+200D, U+2060 or U+FEFF, and with
 each run of white space as one space, and none at either end. Other look-alikes, such as a Cyrillic
-letter for a Latin one, aren't caught. A name with a control character gets 400. Names that are already
-stored are kept, even if they clash.
+letter for a Latin one, aren't caught. A name with a control character gets 400. Names that are
+already stored are kept, even if they clash.
 
 It holds up to 1,000 services, 10,000 firms, 50,000 links and 10,000 log entries for each firm. The
 shortest chain from a service to a firm may have 20 firms. Past those, a write gets 409. With the
 register full and every service relying on every firm, the slowest write took about 0.3 s, and the
 server used about 210 MB (slow/largest.py). Logs are kept in memory too, and have no limit in total:
-300,000 entries of 2,000 letters each took about 750 MB.
+300,000 entries of 2,000 letters each took about 750 MB, and one firm's full log of reviews that
+each name 200 incidents took about 330 MB (slow/most_named.py).
 
 ## What's proved
 These are proved of the stored data, for every route. A new server starts out with them, and no
@@ -121,6 +124,8 @@ change that's saved can break them (src/consistency.stet, and `State.rules` in s
 - A firm's deadline is no later than any service that relies on it requires.
 - Deadlines count from the day that the firm was recorded, its latest review and its earliest open
   incident. Withdrawn entries are left out.
+- A newly logged review never clears an incident that was logged after the review's date, unless it
+  names that incident.
 - A deadline is exactly what the tier that it names allows. The firm has that tier now, or really
   had it, by that chain, and lost it on the day that's given, when the review was already overdue.
 - No change erases or postpones an overdue review unless it changes that firm's log. Nor does a
@@ -146,10 +151,11 @@ The proofs stop at these points.
 - They know nothing of a firm that an earlier release removed.
 
 ## What's checked on every write
-A change is refused unless it follows src/rules.stet. Only procurement changes the register, and only
-risk officers write the log. An entry can be withdrawn once, but never rewritten or removed. No link
-has a missing end. An overdue review is only put off by a review that's new enough to count, or by
-withdrawing the entry that made it due, and so never by an audit report or a new incident.
+A change is refused unless it follows src/rules.stet. Only procurement changes the register, and
+only risk officers write the log. An entry can be withdrawn once, but never rewritten or removed. No
+link has a missing end. No firm or service is given a name that another has. An overdue review is
+only put off by a review that's new enough to count, or by withdrawing the entry that made it due,
+and so never by an audit report or a new incident.
 
 The proofs rely on two checks that run in each change: the one on links, and that the list of rows
 that it touched is complete (`changed_keys`).
@@ -157,6 +163,7 @@ that it touched is complete (`changed_keys`).
 ## What's only tested
 These are tested against a plain model (src/model.tests), over HTTP, and by examples.
 - That fair requests are accepted, and save what was asked for.
+- Which entries a review may name in `covers`.
 - Turning stored rows into replies, with their order, their pages, `due_by` and `overdue`.
 - Which of several equally critical services explains a tier, and that its chain is a shortest one.
 - Which tier or trigger explains a deadline in a tie.
@@ -165,3 +172,7 @@ These are tested by examples or by simulation: the policy's numbers of months an
 is, reading an audit window from a query, that the ids of log entries keep their order when the clock
 is set back, that only a chain of over 20 firms is refused as too long, sign-in, staff who act at
 once, and that an acknowledged write survives a crash or a disk fault.
+
+Which names count as the same is tested on drawn spellings, and query parameters on every GET route.
+That an earlier release's data opens with every name, entry and deadline as it was, and that its
+reviews go on covering what they did, is tested on one saved sample (test/upgrade.py).

@@ -16,10 +16,24 @@ None.
    names that incident.
 9. A firm that a service has ever relied on stays in the register, with the day that it was
    recorded.
+10. Every firm that uses the firm of a major incident, by a chain of up to 20 firms, when it's logged
+    or by the 30th day after, is exposed to it exactly once, by a chain that was real. No other firm
+    is.
+11. An exposure counts toward its firm's deadline until a risk officer closes it or withdraws the
+    incident.
+12. Data that an earlier release saved opens with every entry and deadline as it was.
 
 ## Other rules
 - Services of any criticality count toward the three that raise a firm's tier.
-- An incident affects only the firm that it's logged against, and all incidents count alike.
+- An ordinary incident affects only the firm that it's logged against. A `severity` of null gets 400.
+- A major incident that's withdrawn and logged again is a new one. It exposes by that day's links,
+  and nothing that closed the old exposures closes the new ones.
+- A firm's day of exposure is never before the day of logging, even if the clock is set back.
+- If several chains are equally short, an exposure may have any of them.
+- The limit of 20,000 counts only new exposures. A write that's over it saves nothing, not even its
+  link.
+- An assessment of an unknown id gets `not_exposed`. If it's also dated after today, it gets
+  `in_the_future`.
 - A gap in audit coverage is only reported. It doesn't bring a review forward.
 - A day ends at midnight UTC.
 - A release's intervals apply to every deadline, so a longer one puts off overdue reviews too.
@@ -29,7 +43,8 @@ None.
   its clock. Linking a firm, or raising its tier, can therefore make its review overdue at once.
 - An overdue review is kept however the tier fell, even by undoing a link that was a mistake.
 - It's cleared by a review that's recent enough for the lost tier, as of the day that it was lost,
-  or by a risk officer withdrawing the entry that made it due. Nobody can just cancel it.
+  or by a risk officer withdrawing the entry that made it due, or closing the exposure that did.
+  Nobody can just cancel it.
 - Entries that are logged late or withdrawn are judged the same way. If they show that a review was
   overdue when a tier was lowered, it's overdue now.
 - A release with another policy on sharing applies it as it starts. A tier that falls then counts as
@@ -45,8 +60,9 @@ None.
 - Firms may subcontract to each other in a loop, but not to themselves.
 - A link that would make a chain of 21 firms is refused, so the firms beyond it get no deadline.
 - Removing a link is refused if it would leave a firm whose shortest chain has over 20 firms.
-- A firm with 10,000 entries, even withdrawn ones, can have no more logged, not even a review.
-- No review, incident or audit period may be dated after today.
+- A firm with 10,000 entries, even withdrawn ones, can have no more logged, not even a review or an
+  assessment. It can still be exposed.
+- No review, incident, assessment or audit period may be dated after today.
 - An audit report covers only its own firm, and not that firm's subcontractors.
 - The 12 months that end on a month's last day are whole months. Those that end on 28 February in a
   leap year begin on 1 March.
@@ -54,9 +70,10 @@ None.
   Any other spelling of it gets `name_taken`.
 - Control characters are U+0000 to U+001F and U+007F to U+009F, so a name can't have a tab.
 - Removing a firm is refused with the first of these that applies: `linked`, `has_log`,
-  `review_overdue` and `was_relied_on`. One that's removed and recorded again is a new firm.
-- An empty `due_by`, `from`, `to` or `cursor` counts as left out. An empty `overdue` or `limit`
-  gets 400.
+  `review_overdue`, `was_relied_on` and `was_exposed`. The last applies even if the incident was
+  withdrawn. One that's removed and recorded again is a new firm.
+- An empty `due_by`, `from`, `to`, `firm`, `incident` or `cursor` counts as left out. An empty
+  `overdue`, `open` or `limit` gets 400.
 - Each account has one role for good. To change a role or replace a forgotten password, disable the
   account and add another. The admin knows a first password until its owner changes it.
 - An admin may add accounts of every role, and disable any account but their own.

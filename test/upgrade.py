@@ -1,7 +1,8 @@
 #!/usr/bin/env python3
-"""Checks that the built server opens an earlier release's data, with everything as it was.
+"""Checks that the built server opens earlier releases' data, with everything as it was.
 
 earlier-release/ has a data folder that the build of commit f8a5394 saved, and the lists that it sent.
+before-exposures/ has the same for commit 6a52b44.
 """
 import json
 import pathlib
@@ -9,16 +10,34 @@ import shutil
 
 from support.server import Server
 
-earlier = pathlib.Path(__file__).resolve().parent / "earlier-release"
-shutil.unpack_archive(earlier / "data.tar.gz")
+here = pathlib.Path(__file__).resolve().parent
+earlier, before_exposures = here / "earlier-release", here / "before-exposures"
 
+
+def restore(release):
+    shutil.rmtree("data", ignore_errors=True)
+    shutil.unpack_archive(release / "data.tar.gz")
+
+
+def expect_same_lists(server, reader, release):
+    # This runs on the real clock, so each deadline will pass one day.
+    def timeless(text):
+        return json.loads(text.replace('"overdue": true', '"overdue": false'))
+
+    for path, items in timeless((release / "replies.json").read_text()).items():
+        sent = json.dumps(server.call(reader, "GET", path)["items"])
+        assert timeless(sent) == items, (path, sent)
+
+
+restore(before_exposures)
 with Server() as server:
     pat, rita = server.log_in("pat"), server.log_in("rita")
-    for path, items in json.loads((earlier / "replies.json").read_text()).items():
-        sent = json.dumps(server.call(rita, "GET", path)["items"])
+    expect_same_lists(server, rita, before_exposures)
 
-        # This runs on the real clock, so the deadline will pass one day.
-        assert json.loads(sent.replace('"overdue": true', '"overdue": false')) == items, (path, sent)
+restore(earlier)
+with Server() as server:
+    pat, rita = server.log_in("pat"), server.log_in("rita")
+    expect_same_lists(server, rita, earlier)
 
     assert server.call(pat, "DELETE", "/firms/cloud", status=409)["error"] == "was_relied_on"
     server.call(pat, "DELETE", "/firms/spare", status=204)
@@ -44,8 +63,7 @@ with Server() as server:
 
 # A name stays taken until both of those that share it have been renamed, in either order.
 for suffixes in [["", "-2"], ["-2", ""]]:
-    shutil.rmtree("data")
-    shutil.unpack_archive(earlier / "data.tar.gz")
+    restore(earlier)
     with Server() as server:
         pat = server.log_in("pat")
         for path, stem, third in [

@@ -80,7 +80,7 @@ same explanation, and `tier_lowered_on` would say when.
 | | `PUT`, `DELETE /services/:id/suppliers/:firm` | |
 | | `PUT`, `DELETE /firms/:id/subcontractors/:firm` | |
 | `risk_officer` | `POST /firms/:id/reviews` | `date`, `summary`, and optionally `covers` |
-| | `POST /firms/:id/incidents` | `date`, `summary` |
+| | `POST /firms/:id/incidents` | `date`, `summary`, and optionally `severity`: `ordinary` or `major` |
 | | `POST /firms/:id/audit-reports` | `from`, `to`, `summary` |
 | | `POST /firms/:id/log/:entry/withdrawal` | `reason`. The entry stays, but no longer counts |
 | `admin` | `GET`, `POST /staff` | `name`, `password`, `role` |

@@ -7,8 +7,11 @@ import ./standing { Day, History }
 pub type Summary = Text
   where not it.is_blank() and it.char_count() <= 2_000, "must be 1 to 2,000 characters"
 
+pub type Severity = ordinary | major
+
 // An incident.
-pub data Event is Json { date: Day, summary: Summary }
+pub data Event { date: Day, summary: Summary, severity: Severity = :ordinary }
+pub Event is Json { omits_defaults = true }
 
 pub data Review {
   date: Day,

@@ -257,3 +257,19 @@ test "a review that names an incident as it's withdrawn is logged whole or not a
     }
   })
 }
+
+test "the log shows a major incident's severity, and either kind counts alike at its own firm" {
+  with_acme((pat, rita) => {
+    event = `"date":"2027-02-20","summary":"Down"`
+    for bad in [`"high"`, `"Major"`, `""`, "null"] {
+      expect rita.post("/firms/acme/incidents", "\{{event},\"severity\":{bad}}").status() == 400
+    }
+
+    (sent, shown) =
+      each(("", ""), (`,"severity":"ordinary"`, ""), (`,"severity":"major"`, `,"severity":"major"`))
+    expect rita.post("/firms/acme/incidents", "\{{event}{sent}}").status() == 201
+    expect pat.get("/firms/acme/log").json_at("items.0.fact")
+      == `{"kind":"incident",` + "{event}{shown}}"
+    expect acme_is_due(pat) == "incident 2027-03-06"
+  })
+}

@@ -113,7 +113,7 @@ fn signed_by(staff_id: Str, take fact: entries.Fact) -> Entry {
 }
 
 fn review_by(staff_id: Str, days_after_epoch: Int) -> Entry {
-  entries.Event { date, summary } = event(days_after_epoch)
+  entries.Event { date, summary, .. } = event(days_after_epoch)
   signed_by(staff_id, :review(entries.Review { date, summary, is_legacy: false }))
 }
 
@@ -127,7 +127,7 @@ fn incident_on(day: Int) -> Entry {
 }
 
 fn report_on(day: Int) -> Entry {
-  entries.Event { date, summary } = event(day)
+  entries.Event { date, summary, .. } = event(day)
   signed_by("ann", :audit_report(entries.Report { from: date, to: date, summary }))
 }
 

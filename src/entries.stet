@@ -54,6 +54,12 @@ pub data Withdrawal is Json { reason: Summary, logged: Stamp }
 // An entry that was a mistake is withdrawn. It then counts for nothing, but can still be read.
 pub data Entry { fact: Fact, logged: Stamp, withdrawn: Withdrawal? = none }
 
+// Returns the incident, if this is a major one that hasn't been withdrawn.
+pub fn Entry.major_incident(self) -> Event? {
+  :incident(incident) = @fact else return none
+  if incident.severity is :major and @withdrawn is none { incident } else { none }
+}
+
 // Whether a review covers an incident that comes before it in the log. One that comes to light late
 // still brings a review forward, since one that took place before then may not have looked at it.
 pub spec fn Review.answers(self, id: Text, incident: Event, logged_at: Moment) -> Bool {

@@ -1,10 +1,8 @@
 // What a firm's stored log means, for claims to use. Like register.stet, it shares no code with
 // what it judges.
-import server/store
 import ./entries { Entry, Fact }
 import ./standing { History }
-
-pub type LogTable = store.Table<(Text, Text), Entry>
+import ./state { LogTable }
 
 // The entry with this id, unless it has been withdrawn. Ids are in the order that they were logged.
 pub spec fn entry_at(log: LogTable, firm: Text, id: Text) -> Entry? {

@@ -13,6 +13,7 @@ import ./access { Role }
 import ./accounts
 import ./audit_gaps
 import ./deadlines
+import ./exposures
 import ./firms
 import ./links
 import ./risk_log
@@ -27,6 +28,7 @@ fn add_routes(edit router: http.Router<Text>) {
   links.add_routes(edit router)
   risk_log.add_routes(edit router)
   deadlines.add_routes(edit router)
+  exposures.add_routes(edit router)
   audit_gaps.add_routes(edit router)
   router.health("/healthz", () => true)
 }

@@ -68,6 +68,14 @@ pub fn log_event(officer: TestClient, path: Str, date: Str) -> Text {
   reply.text_at("id")
 }
 
+// Logs a major incident, and returns its id.
+pub fn log_major(officer: TestClient, firm: Str, date: Str) -> Text {
+  incident = json.object().put("date", date).put("summary", "Down").put("severity", "major")
+  reply = officer.post("/firms/{firm}/incidents", incident.finish())
+  expect reply.status() == 201
+  reply.text_at("id")
+}
+
 // Restarts the server on the data that another release would have left, if its policy on sharing
 // gave the firm this tier and this count of services.
 pub fn restart_after_other_policy(firm: Str, tier: Tier, service_count: Size) {

@@ -7,10 +7,12 @@ import server/saved_state { Tx }
 import ./consistency {
   follows_the_log, has_every_firm, has_no_stray_log, has_traced, is_in_step, is_traced,
 }
+import ./follow_ups
 import ./logbook
 import ./network { Network, nothing_relies_on_a_stranger }
 import ./register { joins, Register }
 import ./rules
+import ./spreading
 import ./standing { Day, Standing }
 import ./state { database, is_unchanged, State }
 
@@ -21,6 +23,8 @@ pub spec fn is_edit_of(after: State, before: State) -> Bool {
     and after.suppliers.has_same_origin(before.suppliers)
     and after.subcontractors.has_same_origin(before.subcontractors)
     and after.log.has_same_origin(before.log)
+    and identical(after.exposures, before.exposures)
+    and identical(after.follow_ups, before.follow_ups)
     and identical(after.standings, before.standings)
     and identical(after.service_counts, before.service_counts)
 }
@@ -57,6 +61,8 @@ pub fn update(before: State, edit after: State, edit tx: Tx) {
   }
 
   follow_log(before, edit after)
+  spreading.update(before, edit after, today)
+  follow_ups.update(before, edit after)
 
   if after.repairs == before.repairs and not may_change_tiers(before, after) {
     prove if is_edit_of(edited, before) and is_in_step(before) { is_traced(after) } by {

@@ -5,6 +5,7 @@ import server/saved_state { Tx }
 import server/store
 import ./consistency { has_no_stray_log, is_in_step }
 import ./entries { Entry }
+import ./exposure { Exposure, FollowUp }
 import ./logbook
 import ./policy { Tier }
 import ./rules
@@ -66,6 +67,17 @@ pub LinkIndexes is store.Indexes<(Text, Text), Link> {
 
 pub type Links = store.Table<(Text, Text), Link, store.InMemory, LinkIndexes>
 
+// `major` has the id of each major incident, even a withdrawn one.
+pub data LogIndexes { major: store.Index<Text> }
+
+pub LogIndexes is store.Indexes<(Text, Text), Entry> {
+  fn add_keys(edit self, key: (Text, Text), entry: Entry) {
+    if entry.fact is :incident(incident) and incident.severity is :major { @major.add(key.1) }
+  }
+}
+
+pub type LogTable = store.Table<(Text, Text), Entry, store.InMemory, LogIndexes>
+
 pub data StandingIndexes { due_on: store.Index<Date> }
 
 pub StandingIndexes is store.Indexes<Text, Standing> {
@@ -81,7 +93,15 @@ pub type State {
   pub subcontractors: Links = store.Table(),
 
   // By firm, and then in the order that the entries were logged.
-  pub log: store.Table<(Text, Text), Entry> = store.Table(),
+  pub log: LogTable = store.Table(),
+
+  // By firm, and then by the incident's id. Only spreading.stet adds one, and it's kept for good.
+  pub exposures: store.Table<(Text, Text), Exposure> = store.Table(),
+
+  // By the incident's id, and then by firm. Only follow_ups.stet writes these, and there's one for
+  // each exposure until its incident is withdrawn. They're kept apart from the chains, since one
+  // entry can change thousands of them.
+  pub follow_ups: store.Table<(Text, Text), FollowUp> = store.Table(),
 
   // By firm. Only schedule.stet writes these two. The counts are kept apart from the chains, since
   // one new service can change every count, and a change saves the whole of each row that it edits.
@@ -150,6 +170,10 @@ pub fn State.standing_of(self, firm: Str) -> Standing {
   @standings.get(firm) else panic("every firm has a standing")
 }
 
+pub fn State.exposure_of(self, firm: Str, incident: Str) -> Exposure {
+  @exposures.get((firm, incident)) else panic("an exposure is never removed")
+}
+
 // Returns how many services rely on the firm.
 pub fn State.service_count(self, firm: Str) -> Size {
   @service_counts.get(firm) else panic("every firm has a count")
@@ -214,6 +238,8 @@ pub State is saved_state.Stored {
       suppliers: _,
       subcontractors: _,
       log: _,
+      exposures: _,
+      follow_ups: _,
       service_counts: _,
       standings: _,
       repairs: _,

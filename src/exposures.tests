@@ -1,0 +1,115 @@
+import json
+import server/scenarios { Reply, TestClient, day, kill, start }
+import ./scenes { add_firms, add_service, hire, link, log_event, log_major, with_server }
+
+with scenarios
+
+// Runs the scene on 2027-01-08 with a buyer and a risk officer. Acme is critical and wages medium,
+// and each firm was reviewed on 2026-12-01.
+fn with_bank(scene: fn(TestClient, TestClient)) {
+  with_server(() => {
+    scenarios.move_clock(-52 * day)
+    (pat, rita) = (hire("pat", "procurement"), hire("rita", "risk_officer"))
+    for id in ["acme", "cloud", "host", "power", "wages"] {
+      add_firms(pat, [id])
+      _ = log_event(rita, "/firms/{id}/reviews", "2026-12-01")
+    }
+
+    add_service(pat, "payments", "critical", ["acme"])
+    add_service(pat, "payroll", "medium", ["wages"])
+    link(pat, ["acme", "host", "cloud", "power"])
+    link(pat, ["wages", "cloud"])
+    scene(pat, rita)
+  })
+}
+
+fn log_outage(officer: TestClient) -> Text { log_major(officer, "cloud", "2027-01-04") }
+
+fn withdraw(officer: TestClient, firm: Str, id: Str) {
+  expect officer.post("/firms/{firm}/log/{id}/withdrawal", `{"reason":"Mistake"}`).status() == 200
+}
+
+fn chain_at(reply: Reply, path: Str) -> Text {
+  json.decode<List<Text>>(reply.json_at(path)).join(" ")
+}
+
+// Returns the chain of each exposure that's listed.
+fn chains(reader: TestClient, query: Str = "") -> List<Text> {
+  reply = reader.get("/exposures?{query}")
+  List.filled_by(reply.int_at("items.size"), at => chain_at(reply, "items.{at}.chain"))
+}
+
+test "a major incident exposes the firms above it, and that outlasts a restart" {
+  with_bank((pat, rita) => {
+    outage = log_outage(rita)
+    if each(false, true) {
+      kill()
+      start([])
+    }
+
+    expect chains(pat) == ["acme host cloud", "host cloud", "wages cloud"]
+    expect pat.get("/exposures").json_at("items.0")
+      == `{"firm":"acme","incident":"`
+        + outage
+        + `","incident_date":"2027-01-04",`
+        + `"chain":["acme","host","cloud"],"exposed_on":"2027-01-08","closed_by":null}`
+  })
+}
+
+test "an ordinary incident exposes nobody" {
+  with_bank((pat, rita) => {
+    event = `{"date":"2027-01-04","summary":"Down"` + each("}", `,"severity":"ordinary"}`)
+    expect rita.post("/firms/cloud/incidents", event).status() == 201
+    expect chains(pat) == []
+  })
+}
+
+test "a firm is exposed once, by its shortest chain, and never to its own incident" {
+  with_bank((pat, rita) => {
+    link(pat, ["acme", "cloud", "acme"])
+    _ = log_outage(rita)
+    expect chains(pat) == ["acme cloud", "host cloud", "wages cloud"]
+  })
+}
+
+test "an incident reaches up a chain of 20 firms, and no further" {
+  with_bank((pat, rita) => {
+    line = List.filled_by(21, n => "f{n + 1}")
+    add_firms(pat, line.map(id => id[..]))
+    link(pat, line.map(id => id[..]))
+    _ = log_major(rita, "f21", "2027-01-04")
+    expect chains(pat) == List.filled_by(19, n => line[n + 1..].join(" ")).sorted()
+  })
+}
+
+test "exposures are listed in the order of logging, and narrowed by firm and incident" {
+  with_bank((pat, rita) => {
+    (later, outage) = (log_major(rita, "host", "2027-01-06"), log_outage(rita))
+    expect chains(pat) == ["acme host", "acme host cloud", "host cloud", "wages cloud"]
+    expect chains(pat, "firm=&incident=") == chains(pat)
+    expect chains(pat, "firm=acme") == ["acme host", "acme host cloud"]
+    expect chains(pat, "incident={later}") == ["acme host"]
+    expect chains(pat, "firm=acme&incident={outage}") == ["acme host cloud"]
+    expect chains(pat, "firm=wages&incident={later}") == [] and chains(pat, "firm=power") == []
+
+    withdraw(rita, "cloud", outage)
+    expect chains(pat) == ["acme host"] and chains(pat, "firm=acme") == ["acme host"]
+    expect chains(pat, "incident={outage}") == []
+  })
+}
+
+test "a filter has to name a firm, or what was once a major incident" {
+  with_bank((pat, rita) => {
+    expect chains(pat, "incident={log_major(rita, "acme", "2027-01-04")}") == []
+    for id in [
+      "ghost",
+      "x".repeat(20_000),
+      log_event(rita, "/firms/cloud/incidents", "2027-01-04"),
+      log_event(rita, "/firms/cloud/reviews", "2027-01-04"),
+    ] {
+      for filter in ["firm", "incident", "firm=acme&incident"] {
+        expect pat.get("/exposures?{filter}={id}").status() == 404
+      }
+    }
+  })
+}

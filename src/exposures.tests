@@ -29,6 +29,10 @@ fn withdraw(officer: TestClient, firm: Str, id: Str) {
   expect officer.post("/firms/{firm}/log/{id}/withdrawal", `{"reason":"Mistake"}`).status() == 200
 }
 
+fn unlink(buyer: TestClient, user: Str, firm: Str) {
+  expect buyer.delete("/firms/{user}/subcontractors/{firm}").status() == 204
+}
+
 fn chain_at(reply: Reply, path: Str) -> Text {
   json.decode<List<Text>>(reply.json_at(path)).join(" ")
 }
@@ -111,5 +115,22 @@ test "a filter has to name a firm, or what was once a major incident" {
         expect pat.get("/exposures?{filter}={id}").status() == 404
       }
     }
+  })
+}
+
+test "a firm that was ever exposed can't be removed, and the older refusals come first" {
+  with_bank((pat, rita) => {
+    add_firms(pat, ["spare", "former"])
+    for id in ["spare", "former"] { link(pat, [id, "cloud"]) }
+    outage = log_outage(rita)
+    if each(false, true) { withdraw(rita, "cloud", outage) }
+    expect pat.delete("/firms/spare").text_at("error") == "linked"
+    for id in ["spare", "former"] { unlink(pat, id, "cloud") }
+    refusal = pat.delete("/firms/spare")
+    expect refusal.status() == 409 and refusal.text_at("error") == "was_exposed"
+
+    add_service(pat, "post", "low", ["former"])
+    expect pat.delete("/services/post").status() == 204
+    expect pat.delete("/firms/former").text_at("error") == "was_relied_on"
   })
 }

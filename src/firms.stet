@@ -132,6 +132,10 @@ fn remove(by: Procurement, request: Request, id: Str) -> Response {
       fail error.conflict("a service has relied on the firm", code: "was_relied_on")
     }
 
+    if state.exposures.count_under(id) > 0 {
+      fail error.conflict("the firm has been exposed to a major incident", code: "was_exposed")
+    }
+
     state.firms.remove(id)
     http.empty(204)
   })

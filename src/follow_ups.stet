@@ -9,6 +9,8 @@ pub fn update(before: State, edit after: State) {
 
 fn open_new(before: State, edit after: State) {
   for (firm, incident) in changed_keys(before.exposures, after.exposures) {
+    // If it isn't new, `State.rules` is about to refuse the change.
+    if before.exposures.has((firm, incident)) { continue }
     incident_date = after.exposure_of(firm, incident).incident_date
     after.follow_ups.insert((incident, firm), FollowUp { incident_date })
   }

@@ -77,6 +77,15 @@ pub fn guard_log(before: State, after: State, edit tx: Tx) {
   tx.guard_rule("an entry is signed, and is about a known firm's past", is_true)
 }
 
+pub fn guard_exposures(before: State, after: State, edit tx: Tx) {
+  are_kept = after.exposures.all_old_rows(before.exposures, _ => false)
+  tx.guard_rule("an exposure is never rewritten or removed", are_kept)
+
+  has_firms = changed_keys(before.firms, after.firms)
+    .all(id => after.firms.has(id) or after.exposures.count_under(id) == 0)
+  tx.guard_rule("a firm that was exposed is kept", has_firms)
+}
+
 pub fn guard_overdue_reviews(before: State, after: State, edit tx: Tx) {
   today = standing.day_of(tx.now)
   stays_due = after.standings.all_changes(before.standings, (id, earlier, later) => {

@@ -1,6 +1,7 @@
 // These tests break each rule on purpose. The routes never do, so nothing else would notice if a
 // rule were weakened or removed.
 import ./entries
+import ./exposure { Exposure }
 import ./schedule
 import ./state { Firm, Link, Service }
 
@@ -265,4 +266,27 @@ fn add_reviews(edit state: State, count: Int) {
 test "a firm has at most 10,000 entries" {
   expect is_allowed(:risk_officer, state => add_reviews(edit state, 10_000))
   expect not is_allowed(:risk_officer, state => add_reviews(edit state, 10_001))
+}
+
+// Returns whether the rules let this edit be made where acme, which has no links now, was exposed.
+fn is_allowed_once_exposed(make_edit: fn(edit State)) -> Bool {
+  var before = State {}
+  before.firms.insert("acme", Firm { name: "Acme" })
+  before.exposures.insert(("acme", "1"), exposure_on(0))
+  var after = copy before, tx = saved_state.fake_tx("ann", Moment.epoch(), Role.procurement.number)
+  make_edit(edit after)
+  saved_state.run_rules(before, after, edit tx)
+  tx.broken_rule is none
+}
+
+fn exposure_on(day: Int) -> Exposure {
+  date = event(day).date
+  Exposure { source: "cloud", incident_date: date, chain: ["acme", "cloud"], exposed_on: date }
+}
+
+test "an exposure and its firm are kept for good" {
+  expect is_allowed_once_exposed(state => state.exposures.put(("acme", "2"), exposure_on(1)))
+  expect not is_allowed_once_exposed(state => state.exposures.put(("acme", "1"), exposure_on(1)))
+  expect not is_allowed_once_exposed(state => state.exposures.remove(("acme", "1")))
+  expect not is_allowed_once_exposed(state => state.firms.remove("acme"))
 }

@@ -264,6 +264,7 @@ pub State is saved_state.Stored {
     rules.guard_register(before, after, edit tx)
     rules.guard_names(before, after, edit tx)
     rules.guard_log(before, after, edit tx)
+    rules.guard_exposures(before, after, edit tx)
     rules.guard_overdue_reviews(before, after, edit tx)
     rules.guard_quotas(before, after, edit tx)
   }

@@ -1,5 +1,5 @@
 import json
-import server/scenarios { Reply, TestClient, day, kill, start }
+import server/scenarios { Reply, TestClient, day, kill, start, wait }
 import ./scenes { add_firms, add_service, hire, link, log_event, log_major, with_server }
 
 with scenarios
@@ -132,5 +132,70 @@ test "a firm that was ever exposed can't be removed, and the older refusals come
     add_service(pat, "post", "low", ["former"])
     expect pat.delete("/services/post").status() == 204
     expect pat.delete("/firms/former").text_at("error") == "was_relied_on"
+  })
+}
+
+test "removing a link ends no exposure, and restoring it makes no second one" {
+  with_bank((pat, rita) => {
+    _ = log_outage(rita)
+    listed = pat.get("/exposures").body
+    unlink(pat, "host", "cloud")
+    expect pat.get("/exposures").body == listed
+    wait(day)
+    link(pat, ["acme", "cloud"])
+    link(pat, ["host", "cloud"])
+    expect pat.get("/exposures").body == listed
+  })
+}
+
+test "a link exposes the firms above it until the 30th day after the logging" {
+  with_bank((pat, rita) => {
+    _ = log_outage(rita)
+    add_firms(pat, ["mail", "print"])
+    link(pat, ["print", "mail"])
+    days = each(30, 31)
+    wait(days * day)
+    buyer = scenes.signed_in("pat")
+    link(buyer, ["mail", "host"])
+    if days == 30 {
+      expect chains(buyer, "firm=mail") == ["mail host cloud"]
+      expect chains(buyer, "firm=print") == ["print mail host cloud"]
+      expect buyer.get("/exposures?firm=mail").text_at("items.0.exposed_on") == "2027-02-07"
+    } else {
+      expect chains(buyer) == ["acme host cloud", "host cloud", "wages cloud"]
+    }
+  })
+}
+
+test "a new link exposes nobody to a withdrawn incident, or by a link that has been removed" {
+  with_bank((pat, rita) => {
+    outage = log_outage(rita)
+    if each(false, true) { withdraw(rita, "cloud", outage) } else { unlink(pat, "host", "cloud") }
+    add_firms(pat, ["mail"])
+    link(pat, ["mail", "host"])
+    unlink(pat, "mail", "host")
+    expect pat.delete("/firms/mail").status() == 204
+  })
+}
+
+test "a link that joins two chains exposes only the firms that are within 20" {
+  with_bank((pat, rita) => {
+    line = List.filled_by(21, n => "f{n + 1}")
+    add_firms(pat, line.map(id => id[..]))
+    gap = each(1, 2, 10, 20)
+    link(pat, line[..gap].map(id => id[..]))
+    link(pat, line[gap..].map(id => id[..]))
+    _ = log_major(rita, "f21", "2027-01-04")
+    link(pat, [line[gap - 1], line[gap]])
+    expect chains(pat) == List.filled_by(19, n => line[n + 1..].join(" ")).sorted()
+  })
+}
+
+test "an exposure doesn't begin before its incident was logged, even if the clock is set back" {
+  with_bank((pat, rita) => {
+    _ = log_outage(rita)
+    scenarios.move_clock(-2 * day)
+    link(pat, ["power", "cloud"])
+    expect pat.get("/exposures?firm=power").text_at("items.0.exposed_on") == "2027-01-08"
   })
 }

@@ -61,7 +61,11 @@ pub fn update(before: State, edit after: State, edit tx: Tx) {
   }
 
   follow_log(before, edit after)
-  spreading.update(before, edit after, today)
+  spreading.update(before, edit after, today) catch _ {
+    tx.guard_rule("exposure quota", false, message: "The limit is 20,000 exposures in one write.")
+    return
+  }
+
   follow_ups.update(before, edit after)
 
   if after.repairs == before.repairs and not may_change_tiers(before, after) {

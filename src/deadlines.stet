@@ -8,7 +8,7 @@ import ./paging { Page, PageSize }
 import ./policy { Tier }
 import ./queries
 import ./standing { Deadline, Reliance, Trigger }
-import ./state { database }
+import ./state { database, State }
 
 pub fn add_routes(edit router: http.Router<Text>) { router.read("GET /deadlines", list) }
 
@@ -33,6 +33,9 @@ pub fn reliance_view(reliance: Reliance) -> RelianceView {
   }
 }
 
+// `chain` runs from the exposed firm to the incident's.
+pub data ExposedBy is Json { incident: Text, chain: List<Text> }
+
 pub data DeadlineView {
   firm: Text,
   due_on: Date,
@@ -41,11 +44,12 @@ pub data DeadlineView {
   counted_from: Date,
   because: RelianceView,
   tier_lowered_on: Date?,
+  exposure: ExposedBy?,
 }
 
 pub DeadlineView is Json { writes_null = true }
 
-pub fn view(firm: Str, deadline: Deadline, today: Date) -> DeadlineView {
+pub fn view(state: State, firm: Str, deadline: Deadline, today: Date) -> DeadlineView {
   DeadlineView {
     firm,
     due_on: deadline.due.on,
@@ -54,6 +58,10 @@ pub fn view(firm: Str, deadline: Deadline, today: Date) -> DeadlineView {
     counted_from: deadline.due.counted_from,
     because: reliance_view(deadline.reliance),
     tier_lowered_on: deadline.lowered_on,
+    exposure: deadline.due.exposed_to.map(incident => ExposedBy {
+      incident,
+      chain: state.exposure_of(firm, incident).chain,
+    }),
   }
 }
 
@@ -77,7 +85,8 @@ fn list(_: SignedIn<Text>, request: Request, wanted: Wanted) -> Page<DeadlineVie
     }
 
     paging.of(rows.page(wanted.cursor, wanted.limit, (id, firm) => {
-      view(id, firm.deadline() else panic("only a firm with a deadline is in the index"), today)
+      deadline = firm.deadline() else panic("only a firm with a deadline is in the index")
+      view(state, id, deadline, today)
     }))
   })
 }

@@ -43,6 +43,14 @@ fn chains(reader: TestClient, query: Str = "") -> List<Text> {
   List.filled_by(reply.int_at("items.size"), at => chain_at(reply, "items.{at}.chain"))
 }
 
+// Returns when the firm is due and why, with the chain if that's an exposure.
+fn due(reader: TestClient, firm: Str) -> Text {
+  reply = reader.get("/firms/{firm}")
+  summary = "{reply.text_at("deadline.due_on")} {reply.text_at("deadline.trigger")}"
+  if reply.json_at("deadline.exposure") == "null" { return summary }
+  "{summary}: {chain_at(reply, "deadline.exposure.chain")}"
+}
+
 test "a major incident exposes the firms above it, and that outlasts a restart" {
   with_bank((pat, rita) => {
     outage = log_outage(rita)
@@ -65,6 +73,8 @@ test "an ordinary incident exposes nobody" {
     event = `{"date":"2027-01-04","summary":"Down"` + each("}", `,"severity":"ordinary"}`)
     expect rita.post("/firms/cloud/incidents", event).status() == 201
     expect chains(pat) == []
+    expect due(pat, "cloud") == "2027-01-18 incident"
+    expect pat.get("/deadlines?due_by=2027-05-31").int_at("items.size") == 1
   })
 }
 
@@ -141,6 +151,7 @@ test "removing a link ends no exposure, and restoring it makes no second one" {
     listed = pat.get("/exposures").body
     unlink(pat, "host", "cloud")
     expect pat.get("/exposures").body == listed
+    expect due(pat, "acme") == "2027-01-18 subcontractor_incident: acme host cloud"
     wait(day)
     link(pat, ["acme", "cloud"])
     link(pat, ["host", "cloud"])
@@ -197,5 +208,93 @@ test "an exposure doesn't begin before its incident was logged, even if the cloc
     scenarios.move_clock(-2 * day)
     link(pat, ["power", "cloud"])
     expect pat.get("/exposures?firm=power").text_at("items.0.exposed_on") == "2027-01-08"
+  })
+}
+
+test "an exposure counts as an incident, by the exposed firm's own tier" {
+  with_bank((pat, rita) => {
+    outage = log_outage(rita)
+    if each(false, true) {
+      kill()
+      start([])
+    }
+
+    expect due(pat, "cloud") == "2027-01-18 incident"
+    expect due(pat, "host") == "2027-01-18 subcontractor_incident: host cloud"
+    expect due(pat, "acme") == "2027-01-18 subcontractor_incident: acme host cloud"
+    expect due(pat, "wages") == "2027-03-05 subcontractor_incident: wages cloud"
+    expect due(pat, "power") == "2027-06-01 periodic_review"
+    for firm in ["host", "acme", "wages"] {
+      expect pat.get("/firms/{firm}").text_at("deadline.counted_from") == "2027-01-04"
+    }
+
+    first = pat.get("/deadlines")
+    expect first.text_at("items.0.exposure.incident") == outage
+    expect chain_at(first, "items.0.because.chain") == "acme"
+  })
+}
+
+test "in a tie, a firm's own triggers come first, and then the incident that was logged first" {
+  with_bank((pat, rita) => {
+    link(pat, ["acme", "cloud", "acme"])
+    _ = log_outage(rita)
+    _ = log_major(rita, "host", "2027-01-04")
+    expect due(pat, "acme") == "2027-01-18 subcontractor_incident: acme cloud"
+    _ = log_event(rita, "/firms/acme/incidents", "2027-01-04")
+    expect due(pat, "acme") == "2027-01-18 incident"
+
+    add_firms(pat, ["mail", "print"])
+    link(pat, ["acme", "mail", "print"])
+    _ = log_major(rita, "print", "2027-01-08")
+    expect due(pat, "mail") == "2027-01-22 first_review"
+  })
+}
+
+test "withdrawing an incident ends its exposures, even overdue ones, and the next one counts" {
+  with_bank((pat, rita) => {
+    _ = log_major(rita, "host", "2027-01-06")
+    old_outage = log_major(rita, "cloud", "2026-12-20")
+    expect due(pat, "acme") == "2027-01-03 subcontractor_incident: acme host cloud"
+    withdraw(rita, "cloud", old_outage)
+    expect due(pat, "acme") == "2027-01-20 subcontractor_incident: acme host"
+    expect due(pat, "wages") == "2028-12-01 periodic_review"
+  })
+}
+
+fn lower_payments(buyer: TestClient) {
+  expect buyer.patch("/services/payments", `{"criticality":"low"}`).status() == 200
+}
+
+test "lowering a tier relaxes an exposure that isn't overdue" {
+  with_bank((pat, rita) => {
+    _ = log_outage(rita)
+    lower_payments(pat)
+    expect due(pat, "acme") == "2027-04-04 subcontractor_incident: acme host cloud"
+  })
+}
+
+test "an overdue exposure outlasts a lowering, even if its incident is logged afterward" {
+  with_bank((pat, rita) => {
+    is_logged_late = each(false, true)
+    if is_logged_late { lower_payments(pat) }
+    _ = log_major(rita, "cloud", "2026-12-20")
+    if not is_logged_late { lower_payments(pat) }
+    expect due(pat, "acme") == "2027-01-03 subcontractor_incident: acme host cloud"
+    acme = pat.get("/firms/acme")
+    expect acme.json_at("deadline.overdue") == "true"
+    expect acme.text_at("deadline.tier_lowered_on") == "2027-01-08"
+  })
+}
+
+test "a firm that no service relies on is exposed, and is due as soon as one does" {
+  with_bank((pat, rita) => {
+    add_firms(pat, ["spare"])
+    link(pat, ["spare", "cloud"])
+    _ = log_outage(rita)
+    expect chains(pat, "firm=spare") == ["spare cloud"]
+    expect pat.get("/firms/spare").json_at("deadline") == "null"
+    unlink(pat, "spare", "cloud")
+    expect pat.put("/services/payments/suppliers/spare", "").status() == 204
+    expect due(pat, "spare") == "2027-01-18 subcontractor_incident: spare cloud"
   })
 }

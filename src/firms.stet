@@ -45,7 +45,7 @@ fn view(state: State, id: Str, today: Date) -> FirmView {
     last_review: firm.history.last_review,
     service_count: state.service_count(id),
     reliance: firm.reliance.map(reliance => deadlines.reliance_view(reliance)),
-    deadline: firm.deadline().map(deadline => deadlines.view(id, deadline, today)),
+    deadline: firm.deadline().map(deadline => deadlines.view(state, id, deadline, today)),
   }
 }
 

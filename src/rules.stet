@@ -92,8 +92,10 @@ pub fn guard_overdue_reviews(before: State, after: State, edit tx: Tx) {
     owed = earlier?.deadline() else return true
     if not owed.due.is_overdue(today) { return true }
     if later?.deadline() is some(kept) and kept.due.on <= owed.due.on { return true }
-    not after.log.all_changes(before.log, ((firm, _), _, changed) => {
-      not (firm == id and changed is some(entry) and can_postpone(entry, owed.due))
+    not after.log.all_changes(before.log, ((firm, entry_id), _, changed) => {
+      entry = changed else return true
+      is_cause_withdrawn = owed.due.exposed_to == entry_id and entry.withdrawn is not none
+      not (is_cause_withdrawn or (firm == id and can_postpone(entry, owed.due)))
     })
   })
 
@@ -109,7 +111,9 @@ fn can_postpone(entry: Entry, due: Due) -> Bool {
     (:review(review), :periodic_review) => review.date == due.counted_from
     (:review(review), :incident) => is_new and review.date >= due.counted_from
     (:incident(incident), :incident) => not is_new and incident.date == due.counted_from
-    (:incident(_), :first_review | :periodic_review) | (:audit_report(_), _) => false
+    (:review(_), :subcontractor_incident) => false
+    (:incident(_), :first_review | :periodic_review | :subcontractor_incident)
+      | (:audit_report(_), _) => false
   }
 }
 

@@ -271,9 +271,13 @@ test "a firm has at most 10,000 entries" {
 // Returns whether the rules let this edit be made where acme, which has no links now, was exposed.
 fn is_allowed_once_exposed(make_edit: fn(edit State)) -> Bool {
   var before = State {}
+  empty = copy before
   before.firms.insert("acme", Firm { name: "Acme" })
   before.exposures.insert(("acme", "1"), exposure_on(0))
-  var after = copy before, tx = saved_state.fake_tx("ann", Moment.epoch(), Role.procurement.number)
+  var tx = saved_state.fake_tx("ann", Moment.epoch(), Role.procurement.number)
+  schedule.update(empty, edit before, edit tx)
+
+  var after = copy before
   make_edit(edit after)
   saved_state.run_rules(before, after, edit tx)
   tx.broken_rule is none

@@ -13,7 +13,7 @@ import ./network { Network, nothing_relies_on_a_stranger }
 import ./register { joins, Register }
 import ./rules
 import ./spreading
-import ./standing { Day, Standing }
+import ./standing { Day, History, Standing }
 import ./state { database, is_unchanged, State }
 
 // Whether `after` is `before` with a route's edits, which leave this module's tables alone.
@@ -67,6 +67,7 @@ pub fn update(before: State, edit after: State, edit tx: Tx) {
   }
 
   follow_ups.update(before, edit after)
+  follow_exposures(before, edit after)
 
   if after.repairs == before.repairs and not may_change_tiers(before, after) {
     prove if is_edit_of(edited, before) and is_in_step(before) { is_traced(after) } by {
@@ -179,7 +180,8 @@ fn follow_log(before: State, edit after: State) {
 
     // If there's no such firm, `State.rules` is about to refuse the change.
     var firm = after.standings.get(id) else continue
-    firm.history = after.history_of(id, firm.history.recorded_on)
+    history = after.history_of(id, firm.history.recorded_on)
+    firm.history = History { ..history, open_exposure: firm.history.open_exposure }
     after.standings.put(id, firm)
   }
 
@@ -193,6 +195,17 @@ fn follow_log(before: State, edit after: State) {
     if after.standings.row(id) is some(firm) {
       logbook.the_same_facts_sum_up_alike(before.log, after.log, id, firm.history)
     }
+  }
+}
+
+// This reads no logs, since one incident can reach every firm.
+fn follow_exposures(before: State, edit after: State) {
+  for id in Set.of(state.changed_keys(before.follow_ups, after.follow_ups).map(key => key.1)) {
+    var firm = after.standing_of(id)
+    first = after.first_open_exposure(id)
+    if firm.history.open_exposure == first { continue }
+    firm.history.open_exposure = first
+    after.standings.put(id, firm)
   }
 }
 

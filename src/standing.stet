@@ -15,14 +15,24 @@ pub fn day_of(now: Moment) -> Day {
   Day.of(time.date(now)) else panic("the clock is thousands of years fast")
 }
 
-// The days that deadlines count from. `open_incident` is that of the earliest incident that no
-// review has covered.
-pub data History { recorded_on: Day, last_review: Day? = none, open_incident: Day? = none }
+// Another firm's major incident, by its date and its entry's id.
+pub data OpenExposure { date: Day, incident: Text }
 
-pub type Trigger = first_review | periodic_review | incident
+// The days that deadlines count from. `open_incident` is that of the earliest incident that no
+// review has covered. `open_exposure` is the earliest too, and in a tie the one that was logged
+// first.
+pub data History {
+  recorded_on: Day,
+  last_review: Day? = none,
+  open_incident: Day? = none,
+  open_exposure: OpenExposure? = none,
+}
+
+pub type Trigger = first_review | periodic_review | incident | subcontractor_incident
 pub Trigger is Json
 
-pub data Due { on: Date, trigger: Trigger, counted_from: Date }
+// `exposed_to` is the incident's id, if the trigger is a subcontractor's.
+pub data Due { on: Date, trigger: Trigger, counted_from: Date, exposed_to: Text? = none }
 
 // A review can still be done on the day that it's due.
 pub fn Due.is_overdue(self, today: Date) -> Bool {
@@ -44,13 +54,25 @@ pub fn due_at(tier: Tier, history: History) -> Due {
     or history.open_incident is some(day)
       and day.plus_days(tier.notice_days) is some(end)
       and result.on <= end
+  claim history.open_exposure is none
+    or history.open_exposure is some(open)
+      and open.date.plus_days(tier.notice_days) is some(end)
+      and result.on <= end
 
   // It's no earlier than it has to be, and says which of those set it.
   claim match result.trigger {
     :first_review => history.last_review is none and result.counted_from == history.recorded_on
     :periodic_review => history.last_review == result.counted_from
     :incident => history.open_incident == result.counted_from
+    :subcontractor_incident => history.open_exposure?.date == result.counted_from
   }
+
+  claim result.exposed_to
+    == if result.trigger is :subcontractor_incident {
+      history.open_exposure?.incident
+    } else {
+      none
+    }
 
   claim result.on
     == if result.trigger is :periodic_review {
@@ -59,20 +81,29 @@ pub fn due_at(tier: Tier, history: History) -> Due {
       result.counted_from.plus_days(tier.notice_days)
     }
 
-  routine = if history.last_review is some(day) {
+  var due = if history.last_review is some(day) {
     due_after(day, :periodic_review, tier)
   } else {
     due_after(history.recorded_on, :first_review, tier)
   }
 
-  urgent = due_after(history.open_incident else return routine, :incident, tier)
-  if urgent.on < routine.on { urgent } else { routine }
+  if history.open_incident is some(day) {
+    urgent = due_after(day, :incident, tier)
+    if urgent.on < due.on { due = urgent }
+  }
+
+  if history.open_exposure is some(open) {
+    urgent = due_after(open.date, :subcontractor_incident, tier)
+    if urgent.on < due.on { due = Due { ..urgent, exposed_to: open.incident } }
+  }
+
+  due
 }
 
 fn due_after(day: Day, trigger: Trigger, tier: Tier) -> Due {
   on = match trigger {
     :periodic_review => day.plus_months(tier.months)
-    :first_review | :incident => day.plus_days(tier.notice_days)
+    :first_review | :incident | :subcontractor_incident => day.plus_days(tier.notice_days)
   }
 
   Due { on: on else panic("a Day leaves room for a deadline"), trigger, counted_from: day }
@@ -97,7 +128,8 @@ pub type Standing {
 pub Standing is store.Row
 
 pub fn Standing.new(recorded_on: Day) -> Standing {
-  claim result.history == History { recorded_on, last_review: none, open_incident: none }
+  claim result.history
+    == History { recorded_on, last_review: none, open_incident: none, open_exposure: none }
   claim result.reliance is none and result.lowerings.is_empty()
 
   Standing { history: History { recorded_on } }

@@ -10,7 +10,7 @@ import ./logbook
 import ./policy { Tier }
 import ./rules
 import ./schedule
-import ./standing { Day, History, Standing }
+import ./standing { Day, History, OpenExposure, Standing }
 
 // Staff choose each id, so that a chain of them can be read as it is.
 pub type Id = Text
@@ -80,6 +80,17 @@ pub LogIndexes is store.Indexes<(Text, Text), Entry> {
 
 pub type LogTable = store.Table<(Text, Text), Entry, store.InMemory, LogIndexes>
 
+// Each firm's open exposures, by the incident's date.
+pub data FollowUpIndexes { open: store.Index<(Text, Date)> }
+
+pub FollowUpIndexes is store.Indexes<(Text, Text), FollowUp> {
+  fn add_keys(edit self, key: (Text, Text), follow_up: FollowUp) {
+    if follow_up.closed_by is none { @open.add((key.1, follow_up.incident_date)) }
+  }
+}
+
+pub type FollowUps = store.Table<(Text, Text), FollowUp, store.InMemory, FollowUpIndexes>
+
 pub data StandingIndexes { due_on: store.Index<Date> }
 
 pub StandingIndexes is store.Indexes<Text, Standing> {
@@ -103,7 +114,7 @@ pub type State {
   // By the incident's id, and then by firm. Only follow_ups.stet writes these, and there's one for
   // each exposure until its incident is withdrawn. They're kept apart from the chains, since one
   // entry can change thousands of them.
-  pub follow_ups: store.Table<(Text, Text), FollowUp> = store.Table(),
+  pub follow_ups: FollowUps = store.Table(),
 
   // By firm. Only schedule.stet writes these two. The counts are kept apart from the chains, since
   // one new service can change every count, and a change saves the whole of each row that it edits.
@@ -166,6 +177,12 @@ pub fn State.history_of(self, firm: Str, recorded_on: Day) -> History {
   history = entries.history_of(recorded_on, kept)
   proof logbook.facts_sum_up(@log, firm, kept, history)
   history
+}
+
+// Returns the open exposure whose incident is earliest, or in a tie the one that was logged first.
+pub fn State.first_open_exposure(self, firm: Str) -> OpenExposure? {
+  row = try @follow_ups.all_by(it => it.open).under(firm).first()
+  OpenExposure { date: row.value().incident_date, incident: row.key().0 }
 }
 
 pub fn State.standing_of(self, firm: Str) -> Standing {

@@ -26,6 +26,10 @@ def expect_same_lists(server, reader, release):
 
     for path, items in timeless((release / "replies.json").read_text()).items():
         sent = json.dumps(server.call(reader, "GET", path)["items"])
+        for item in items:
+            deadline = item if path == "/deadlines" else item.get("deadline")
+            if deadline:
+                deadline["exposure"] = None  # Those releases didn't send this.
         assert timeless(sent) == items, (path, sent)
 
 
@@ -33,6 +37,13 @@ restore(before_exposures)
 with Server() as server:
     pat, rita = server.log_in("pat"), server.log_in("rita")
     expect_same_lists(server, rita, before_exposures)
+
+    # The stored incidents are ordinary, so they expose nobody. A new major one follows stored links.
+    server.call(pat, "PUT", "/firms/wages/subcontractors/cloud", status=204)
+    assert server.call(rita, "GET", "/exposures")["items"] == []
+    outage = {"date": "2027-01-04", "summary": "Down", "severity": "major"}
+    server.call(rita, "POST", "/firms/cloud/incidents", outage, 201)
+    assert server.call(rita, "GET", "/firms/acme")["deadline"]["due_on"] == "2027-01-18"
 
 restore(earlier)
 with Server() as server:

@@ -298,3 +298,95 @@ test "a firm that no service relies on is exposed, and is due as soon as one doe
     expect due(pat, "spare") == "2027-01-18 subcontractor_incident: spare cloud"
   })
 }
+
+fn review_naming(officer: TestClient, firm: Str, date: Str, incident: Text) -> Reply {
+  review = json.object().put("date", date).put("summary", "Fine").put("covers", [incident])
+  officer.post("/firms/{firm}/reviews", review.finish())
+}
+
+fn closed_by(reader: TestClient, firm: Str) -> Text? {
+  json.decode<Text?>(reader.get("/exposures?firm={firm}").json_at("items.0.closed_by"))
+}
+
+test "a firm's own review closes an exposure if it's recent enough, or names the incident" {
+  with_bank((pat, rita) => {
+    outage = log_outage(rita)
+    _ = log_event(rita, "/firms/cloud/reviews", "2027-01-08")
+    expect due(pat, "cloud") == "2027-07-08 periodic_review" and chains(pat, "open=true").size == 3
+
+    _ = log_event(rita, "/firms/host/reviews", "2027-01-06")
+    expect due(pat, "host") == "2027-01-18 subcontractor_incident: host cloud"
+    naming = review_naming(rita, "host", "2027-01-06", outage).text_at("id")
+    expect due(pat, "host") == "2027-07-06 periodic_review"
+    _ = log_event(rita, "/firms/wages/reviews", "2027-01-08")
+    expect due(pat, "wages") == "2029-01-08 periodic_review"
+
+    expect chains(pat, "open=true") == ["acme host cloud"]
+    expect chains(pat, "open=false&incident={outage}") == ["host cloud", "wages cloud"]
+    expect chains(pat, "firm=host&open=false") == ["host cloud"]
+      and closed_by(pat, "host") == naming
+    expect chains(pat, "firm=host&open=true") == []
+    for bad in ["", "maybe"] {
+      expect pat.get("/exposures?open={bad}").text_at("field") == "open"
+    }
+  })
+}
+
+test "a review that was logged before an exposure began doesn't close it, even on the same day" {
+  with_bank((pat, rita) => {
+    _ = log_outage(rita)
+    _ = log_event(rita, "/firms/power/reviews", "2027-01-08")
+    link(pat, ["power", "cloud"])
+    _ = log_event(rita, "/firms/power/reviews", "2027-01-07")
+    expect due(pat, "power") == "2027-01-18 subcontractor_incident: power cloud"
+  })
+}
+
+test "a firm that's exposed late is overdue at once, and a review from the day before is too old" {
+  with_bank((pat, rita) => {
+    _ = log_outage(rita)
+    add_firms(pat, ["mail"])
+    expect pat.put("/services/payments/suppliers/mail", "").status() == 204
+    _ = log_event(rita, "/firms/mail/reviews", "2026-12-01")
+    wait(30 * day)
+    (buyer, officer) = (scenes.signed_in("pat"), scenes.signed_in("rita"))
+    link(buyer, ["mail", "host"])
+    _ = log_event(officer, "/firms/mail/reviews", "2027-02-06")
+    expect due(buyer, "mail") == "2027-01-18 subcontractor_incident: mail host cloud"
+    expect buyer.get("/firms/mail").json_at("deadline.overdue") == "true"
+    _ = log_event(officer, "/firms/mail/reviews", "2027-02-07")
+    expect due(buyer, "mail") == "2027-08-07 periodic_review"
+  })
+}
+
+test "withdrawing a closing review reopens the exposure, unless another closes it" {
+  with_bank((pat, rita) => {
+    outage = log_outage(rita)
+    first = review_naming(rita, "acme", "2027-01-04", outage).text_at("id")
+    second = log_event(rita, "/firms/acme/reviews", "2027-01-08")
+    expect closed_by(pat, "acme") == first
+    withdraw(rita, "acme", first)
+    expect closed_by(pat, "acme") == second
+    withdraw(rita, "acme", second)
+    expect closed_by(pat, "acme") is none
+    expect due(pat, "acme") == "2027-01-18 subcontractor_incident: acme host cloud"
+  })
+}
+
+test "a review can't name another firm's incident unless it stands, and reached the firm by then" {
+  with_bank((pat, rita) => {
+    (outage, mistake) = (log_outage(rita), log_outage(rita))
+    withdraw(rita, "cloud", mistake)
+    ordinary = log_event(rita, "/firms/cloud/incidents", "2027-01-04")
+    for refusal in [
+      review_naming(rita, "power", "2027-01-08", outage),
+      review_naming(rita, "acme", "2027-01-03", outage),
+      review_naming(rita, "acme", "2027-01-08", mistake),
+      review_naming(rita, "acme", "2027-01-08", ordinary),
+    ] {
+      expect refusal.status() == 400 and refusal.text_at("error") == "cannot_cover"
+    }
+
+    expect pat.get("/firms/acme/log").int_at("items.size") == 1
+  })
+}

@@ -330,7 +330,7 @@ test "a filter that's misspelt, or meant for another route, is refused" {
 // The query parameters that README.md gives each route.
 table parameters_of(pattern: Str) -> Str {
   "/deadlines"                                => "due_by overdue cursor limit"
-  "/exposures"                                => "firm incident cursor limit"
+  "/exposures"                                => "firm incident open cursor limit"
   "/audit-gaps"                               => "from to cursor limit"
   "/firms/:id/audit-gaps"                     => "from to"
   "/firms" or "/services"                     => "cursor limit"
@@ -344,7 +344,7 @@ test "every GET that needs sign-in takes its own query parameters, and refuses a
     add_firms(pat, ["acme"])
     add_service(pat, "acme", "low", ["acme"])
     queries = "cursor= limit=1 due_by=2027-01-01 overdue=false from=2027-01-01 to=2027-01-01 "
-      + "firm=acme incident= id=acme LIMIT=1 due-by=2027-01-01 empty= bare"
+      + "firm=acme incident= open=true id=acme LIMIT=1 due-by=2027-01-01 empty= bare"
 
     reads = scenarios.served_routes().filter(route => route.0 == "GET" and route.1 != "/healthz")
     expect reads.size >= 10

@@ -8,8 +8,8 @@ import ./access { RiskOfficer }
 import ./entries { Entry, Event, Fact, Report, Review, Stamp, Summary, Withdrawal }
 import ./paging { Page, Wanted }
 import ./queries
-import ./standing
-import ./state { database }
+import ./standing { Day }
+import ./state { database, State }
 
 pub fn add_routes(edit router: http.Router<Text>) {
   router.read("GET /firms/:id/log", list)
@@ -40,7 +40,7 @@ fn list(_: SignedIn<Text>, request: Request, id: Str, wanted: Wanted) -> Page<En
 
 type EntryIds = List<Text> where it.size <= 200
 
-data NewReview is Json { date: standing.Day, summary: Summary, covers: EntryIds = [] }
+data NewReview is Json { date: Day, summary: Summary, covers: EntryIds = [] }
 
 fn add_review(by: RiskOfficer, request: Request, id: Str, new: NewReview) -> Response {
   ids = Set.of(new.covers).keys()
@@ -68,8 +68,8 @@ fn add(by: RiskOfficer, request: Request, firm: Str, fact: Fact) -> Response {
 
     if fact is :review(review) and review.covers is some(ids) {
       error.check(
-        ids.all(named => can_cover(review, state.log.get((firm, named)))),
-        "a review can only name its firm's incidents that aren't withdrawn or dated after it",
+        ids.all(named => can_cover(state, firm, named, review.date)),
+        "a review names only its firm's incidents or exposures, not withdrawn or dated after it",
         code: "cannot_cover",
       )
     }
@@ -80,9 +80,14 @@ fn add(by: RiskOfficer, request: Request, firm: Str, fact: Fact) -> Response {
   })
 }
 
-fn can_cover(review: Review, named: Entry?) -> Bool {
-  entry = named else return false
-  entry.withdrawn is none and entry.fact is :incident(incident) and incident.date <= review.date
+fn can_cover(state: State, firm: Str, id: Str, date: Day) -> Bool {
+  entry = state.log.get((firm, id)) else return is_exposed(state, firm, id, date)
+  entry.withdrawn is none and entry.fact is :incident(incident) and incident.date <= date
+}
+
+// Whether the firm has been exposed to this incident, which isn't withdrawn or after the date.
+fn is_exposed(state: State, firm: Str, incident: Str, date: Day) -> Bool {
+  state.follow_ups.get((incident, firm)) is some(follow_up) and follow_up.incident_date <= date
 }
 
 data Mistake is Json { reason: Summary }

@@ -109,9 +109,9 @@ fn can_postpone(entry: Entry, due: Due) -> Bool {
     (:review(_), :first_review) => is_new
     (:review(review), :periodic_review) if is_new => review.date > due.counted_from
     (:review(review), :periodic_review) => review.date == due.counted_from
-    (:review(review), :incident) => is_new and review.date >= due.counted_from
+    (:review(review), :incident | :subcontractor_incident) =>
+      is_new and review.date >= due.counted_from
     (:incident(incident), :incident) => not is_new and incident.date == due.counted_from
-    (:review(_), :subcontractor_incident) => false
     (:incident(_), :first_review | :periodic_review | :subcontractor_incident)
       | (:audit_report(_), _) => false
   }

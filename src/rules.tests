@@ -285,7 +285,8 @@ fn is_allowed_once_exposed(make_edit: fn(edit State)) -> Bool {
 
 fn exposure_on(day: Int) -> Exposure {
   date = event(day).date
-  Exposure { source: "cloud", incident_date: date, chain: ["acme", "cloud"], exposed_on: date }
+  chain: List<Text> = ["acme", "cloud"]
+  Exposure { source: "cloud", incident_date: date, chain, exposed_on: date, began: "1" }
 }
 
 test "an exposure and its firm are kept for good" {

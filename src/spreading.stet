@@ -1,5 +1,6 @@
 // Exposes the firms that use the firm of a major incident.
 import time { Date }
+import server/saved_state { Tx }
 import ./exposure { Exposure }
 import ./paths { Paths }
 import ./standing { Day }
@@ -13,22 +14,22 @@ const most_at_once = 20_000
 pub data TooManyExposures {}
 
 // Adds the exposures that a change calls for. It never edits or removes one.
-pub fn update(before: State, edit after: State, today: Day) {
+pub fn update(before: State, edit after: State, edit tx: Tx) {
   most = before.exposures.size() + most_at_once
   for (source, id) in changed_keys(before.log, after.log) {
     if after.log.get((source, id))?.major_incident() is none { continue }
-    users = paths.from(after.subcontractors, source, :up)
-    expose(edit after, source, id, users, [], today, most)
+    expose(edit after, source, id, paths.from(after.subcontractors, source, :up), [], most, edit tx)
   }
 
   for (user, used) in changed_keys(before.subcontractors, after.subcontractors) {
-    if after.subcontractors.has((user, used)) { follow_link(edit after, user, used, today, most) }
+    if after.subcontractors.has((user, used)) { follow_link(edit after, user, used, most, edit tx) }
   }
 }
 
 // A firm that had a chain before this link is already exposed. So the others' chains all go through
 // it, and the shortest is a shortest path to its user, and then one from the firm that's used.
-fn follow_link(edit state: State, user: Text, used: Text, today: Day, most: Int) {
+fn follow_link(edit state: State, user: Text, used: Text, most: Int, edit tx: Tx) {
+  today = standing.day_of(tx.now)
   recent = state.log.all_by(it => it.spreading).from(first_spreading_day(today)).keys()
   if recent.is_empty() { return }
 
@@ -37,7 +38,9 @@ fn follow_link(edit state: State, user: Text, used: Text, today: Day, most: Int)
 
   users = paths.from(state.subcontractors, user, :up)
   for (source, id) in recent {
-    if below.get(source) is some(rest) { expose(edit state, source, id, users, rest, today, most) }
+    if below.get(source) is some(rest) {
+      expose(edit state, source, id, users, rest, most, edit tx)
+    }
   }
 }
 
@@ -55,24 +58,25 @@ fn expose(
   id: Text,
   users: Paths,
   rest: [Text],
-  today: Day,
   most: Int,
+  edit tx: Tx,
 ) {
   entry = state.log.get((source, id)) else panic("the incident was just found")
   incident = entry.major_incident() else panic("the incident was just found")
 
   // If the clock was set back, a review from before the logging still mustn't close these unasked.
-  exposed_on = max(today, standing.day_of(entry.logged.at))
+  exposed_on = standing.day_of(max(tx.now, entry.logged.at))
+  began = tx.new_id()
   for firm, path in users {
     if firm == source or path.size + rest.size > paths.longest { continue }
     if state.exposures.has((firm, id)) { continue }
     if state.exposures.size() >= most { fail TooManyExposures {} }
-    chain = path.reversed() + rest
     state.exposures.insert((firm, id), Exposure {
       source,
       incident_date: incident.date,
-      chain,
+      chain: path.reversed() + rest,
       exposed_on,
+      began,
     })
   }
 }

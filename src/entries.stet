@@ -34,7 +34,10 @@ pub spec fn Review.names(self, id: Text) -> Bool { @covers is some(ids) and ids.
 pub data Report is Json { from: Day, to: Day, summary: Summary }
   where from <= to, "`from` can't be after `to`"
 
-pub type Fact = review(Review) | incident(Event) | audit_report(Report)
+// A finding that the firm wasn't affected by the major incident with this id, which is another's.
+pub data Assessment is Json { date: Day, summary: Summary, incident: Text }
+
+pub type Fact = review(Review) | incident(Event) | audit_report(Report) | assessment(Assessment)
 pub Fact is Json { tag = :member("kind") }
 
 // The latest day that it says anything about.
@@ -43,6 +46,7 @@ pub fn Fact.last_day(self) -> Day {
     :review(review) => review.date
     :incident(incident) => incident.date
     :audit_report(report) => report.to
+    :assessment(assessment) => assessment.date
   }
 }
 
@@ -103,7 +107,7 @@ pub fn history_of(recorded_on: Day, log: [(Text, Entry)]) -> History {
           history.open_incident = min(history.open_incident else date, date)
         }
       }
-      :audit_report(_) => {}
+      :audit_report(_) | :assessment(_) => {}
     }
   }
 

@@ -22,6 +22,7 @@ fn Exposure.is_closed_by(self, incident: Text, id: Text, entry: Entry) -> Bool {
       is_named = review.covers is some(ids) and ids.has(incident)
       review.date >= @incident_date and (review.date >= @exposed_on or is_named)
     }
+    :assessment(assessment) => assessment.incident == incident and assessment.date >= @incident_date
     :incident(_) | :audit_report(_) => false
   }
 }
@@ -40,6 +41,8 @@ pub fn Closers.new(take log: List<(Text, Entry)>) -> Closers {
   for at, (_, entry) in log {
     if entry.fact is :review(review) and review.covers is some(ids) {
       note_named(edit first_naming, ids.value, at)
+    } else if entry.fact is :assessment(assessment) {
+      note_named(edit first_naming, [assessment.incident], at)
     }
   }
 

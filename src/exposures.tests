@@ -1,6 +1,7 @@
 import json
+import tasks
 import server/scenarios { Reply, TestClient, day, kill, start, wait }
-import ./scenes { add_firms, add_service, hire, link, log_event, log_major, with_server }
+import ./scenes { add_firms, add_service, assess, hire, link, log_event, log_major, with_server }
 
 with scenarios
 
@@ -388,5 +389,112 @@ test "a review can't name another firm's incident unless it stands, and reached 
     }
 
     expect pat.get("/firms/acme/log").int_at("items.size") == 1
+  })
+}
+
+test "an assessment closes just its own exposure, and isn't a review" {
+  with_bank((pat, rita) => {
+    (outage, later) = (log_outage(rita), log_major(rita, "host", "2027-01-06"))
+    first = assess(rita, "acme", "2027-01-08", outage)
+    expect first.json_at("fact")
+      == `{"kind":"assessment","date":"2027-01-08","summary":"Unaffected","incident":"`
+        + "{outage}\"}"
+    expect due(pat, "acme") == "2027-01-20 subcontractor_incident: acme host"
+    expect assess(rita, "acme", "2027-01-08", later).status() == 201
+    expect due(pat, "acme") == "2027-06-01 periodic_review"
+    expect pat.get("/firms/acme").text_at("last_review") == "2026-12-01"
+
+    withdraw(rita, "acme", first.text_at("id"))
+    expect due(pat, "acme") == "2027-01-18 subcontractor_incident: acme host cloud"
+    withdraw(rita, "cloud", outage)
+    expect due(pat, "acme") == "2027-06-01 periodic_review"
+    expect due(pat, "host") == "2027-01-20 incident"
+    expect due(pat, "cloud") == "2027-06-01 periodic_review"
+    expect due(pat, "wages") == "2028-12-01 periodic_review"
+    expect chains(pat, "incident={outage}") == []
+  })
+}
+
+test "an assessment needs an exposure to an incident that stands, and isn't dated after it" {
+  with_bank((pat, rita) => {
+    (outage, mistake) = (log_outage(rita), log_outage(rita))
+    withdraw(rita, "cloud", mistake)
+    ordinary = log_event(rita, "/firms/cloud/incidents", "2027-01-04")
+    logs = ["acme", "cloud", "power"].map(firm => pat.get("/firms/{firm}/log").body)
+    for refusal in [
+      assess(rita, "cloud", "2027-01-08", outage),
+      assess(rita, "power", "2027-01-08", outage),
+      assess(rita, "acme", "2027-01-03", outage),
+      assess(rita, "acme", "2027-01-08", ordinary),
+      assess(rita, "acme", "2027-01-08", mistake),
+      assess(rita, "acme", "2027-01-08", ""),
+      assess(rita, "acme", "2027-01-08", "x".repeat(40_000)),
+    ] {
+      expect refusal.status() == 400 and refusal.text_at("error") == "not_exposed"
+    }
+
+    for id in [outage, ordinary] {
+      expect assess(rita, "acme", "2027-01-09", id).text_at("error") == "in_the_future"
+    }
+
+    expect assess(pat, "acme", "2027-01-08", outage).status() == 403
+    expect assess(rita, "ghost", "2027-01-08", outage).status() == 404
+    expect ["acme", "cloud", "power"].map(firm => pat.get("/firms/{firm}/log").body) == logs
+  })
+}
+
+test "a closed exposure stays closed when its link is restored, and may be assessed again" {
+  with_bank((pat, rita) => {
+    outage = log_outage(rita)
+    unlink(pat, "host", "cloud")
+    first = assess(rita, "acme", "2027-01-04", outage).text_at("id")
+    link(pat, ["host", "cloud"])
+    expect assess(rita, "acme", "2027-01-08", outage).status() == 201
+    expect chains(pat, "firm=acme") == ["acme host cloud"] and closed_by(pat, "acme") == first
+  })
+}
+
+test "an assessment closes an exposure that was overdue when the tier was lowered" {
+  with_bank((pat, rita) => {
+    outage = log_major(rita, "cloud", "2026-12-20")
+    lower_payments(pat)
+    expect assess(rita, "acme", "2027-01-08", outage).status() == 201
+    expect due(pat, "acme") == "2029-12-01 periodic_review"
+  })
+}
+
+test "staff who link, log, assess and withdraw at once leave each firm exposed just once" {
+  with_bank((pat, rita) => {
+    (paul, ravi) = (hire("paul", "procurement"), hire("ravi", "risk_officer"))
+    mistake = log_major(rita, "cloud", "2026-12-20")
+    add_firms(pat, ["mail"])
+    replies = simulate(only: [], () => tasks.map_index(4, i => match i {
+      0 => pat.put("/firms/mail/subcontractors/host", "")
+      1 => paul.put("/firms/mail/subcontractors/wages", "")
+      2 => {
+        _ = log_outage(rita)
+        assess(rita, "acme", "2027-01-08", mistake)
+      }
+      else => ravi.post("/firms/cloud/log/{mistake}/withdrawal", `{"reason":"Wrong date"}`)
+    }))
+
+    expect replies[0].status() == 204 and replies[1].status() == 204 and replies[3].status() == 200
+    expect replies[2].status() == 201 or replies[2].text_at("error") == "not_exposed"
+    expect chains(pat, "open=true").map(chain => copy chain.cut(' ').0)
+      == ["acme", "host", "mail", "wages"]
+    expect due(pat, "acme") == "2027-01-18 subcontractor_incident: acme host cloud"
+  })
+}
+
+// This runs many times, with a crash, a power loss or a disk fault at each write and sync in turn.
+test "whatever fails, an incident is saved with all of its exposures and deadlines, or none" {
+  with_bank((pat, rita) => {
+    outage = `{"date":"2027-01-04","summary":"Down","severity":"major"}`
+    reply = simulate(() => rita.post("/firms/cloud/incidents", outage))
+    is_logged = pat.get("/firms/cloud/log").int_at("items.size") == 2
+    if reply.end is :status(201) { expect is_logged }
+    expect chains(pat).size == if is_logged { 3 } else { 0 }
+    expect pat.get("/deadlines?due_by=2027-03-05").int_at("items.size")
+      == if is_logged { 4 } else { 0 }
   })
 }

@@ -381,6 +381,8 @@ fn set_up_bank(name: Str) -> Customer {
   review = json.object().put("date", "2027-02-02").put("summary", "Fine").put("covers", [incident])
   _ = rita.post("/firms/{acme}/reviews", review.finish())
   _ = rita.post("/firms/{acme}/log/{incident}/withdrawal", `{"reason":"Mistake"}`)
+  outage = scenes.log_major(rita, cloud, "2027-02-01")
+  _ = scenes.assess(rita, acme, "2027-02-02", outage)
   _ = rita.post(
     "/firms/{acme}/audit-reports",
     `{"from":"2026-01-01","to":"2026-12-31","summary":"SOC 2"}`,

@@ -5,7 +5,7 @@ import server/http { Created, Reply, Request, Response, SignedIn }
 import server/saved_state { Tx }
 import server/verbs { Verbs }
 import ./access { RiskOfficer }
-import ./entries { Entry, Event, Fact, Report, Review, Stamp, Summary, Withdrawal }
+import ./entries { Assessment, Entry, Event, Fact, Report, Review, Stamp, Summary, Withdrawal }
 import ./paging { Page, Wanted }
 import ./queries
 import ./standing { Day }
@@ -16,6 +16,7 @@ pub fn add_routes(edit router: http.Router<Text>) {
   router.write("POST /firms/:id/reviews", add_review)
   router.write("POST /firms/:id/incidents", add_incident)
   router.write("POST /firms/:id/audit-reports", add_report)
+  router.write("POST /firms/:id/assessments", add_assessment)
   router.write("POST /firms/:id/log/:entry/withdrawal", withdraw)
 }
 
@@ -57,6 +58,10 @@ fn add_report(by: RiskOfficer, request: Request, id: Str, report: Report) -> Res
   add(by, request, id, :audit_report(report))
 }
 
+fn add_assessment(by: RiskOfficer, request: Request, id: Str, assessment: Assessment) -> Response {
+  add(by, request, id, :assessment(assessment))
+}
+
 fn add(by: RiskOfficer, request: Request, firm: Str, fact: Fact) -> Response {
   proved require if fact is :review(review) { not review.is_legacy }
 
@@ -71,6 +76,14 @@ fn add(by: RiskOfficer, request: Request, firm: Str, fact: Fact) -> Response {
         ids.all(named => can_cover(state, firm, named, review.date)),
         "a review names only its firm's incidents or exposures, not withdrawn or dated after it",
         code: "cannot_cover",
+      )
+    }
+
+    if fact is :assessment(assessment) {
+      error.check(
+        is_exposed(state, firm, assessment.incident, assessment.date),
+        "the firm has to have been exposed to the incident, which can't be withdrawn or dated later",
+        code: "not_exposed",
       )
     }
 

@@ -99,7 +99,7 @@ pub fn guard_overdue_reviews(before: State, after: State, edit tx: Tx) {
     })
   })
 
-  tx.guard_rule("only a newer review, or withdrawing its cause, moves an overdue review", stays_due)
+  tx.guard_rule("only answering or withdrawing its cause moves an overdue review", stays_due)
 }
 
 // Whether this entry, which has just been logged or withdrawn, is a reason to put off that review.
@@ -111,6 +111,7 @@ fn can_postpone(entry: Entry, due: Due) -> Bool {
     (:review(review), :periodic_review) => review.date == due.counted_from
     (:review(review), :incident | :subcontractor_incident) =>
       is_new and review.date >= due.counted_from
+    (:assessment(found), _) => is_new and found.incident == due.exposed_to
     (:incident(incident), :incident) => not is_new and incident.date == due.counted_from
     (:incident(_), :first_review | :periodic_review | :subcontractor_incident)
       | (:audit_report(_), _) => false

@@ -76,6 +76,11 @@ pub fn log_major(officer: TestClient, firm: Str, date: Str) -> Text {
   reply.text_at("id")
 }
 
+pub fn assess(officer: TestClient, firm: Str, date: Str, incident: Str) -> Reply {
+  body = json.object().put("date", date).put("summary", "Unaffected").put("incident", incident)
+  officer.post("/firms/{firm}/assessments", body.finish())
+}
+
 // Restarts the server on the data that another release would have left, if its policy on sharing
 // gave the firm this tier and this count of services.
 pub fn restart_after_other_policy(firm: Str, tier: Tier, service_count: Size) {

@@ -3,7 +3,7 @@
 import json { Json }
 import time { Date }
 import server/scenarios { TestClient }
-import ./model { Bank, Reason, later_by, months, tier_names }
+import ./model { Bank, Exposed, Reason, later_by, months, tier_names }
 
 // These don't share the server's types, so they also notice a field that's renamed or left out.
 data Because is Json {
@@ -15,6 +15,8 @@ data Because is Json {
   raised_by_sharing: Bool,
 }
 
+data Cause is Json { incident: Text, chain: List<Text> }
+
 data Deadline is Json {
   firm: Text,
   due_on: Date,
@@ -23,6 +25,16 @@ data Deadline is Json {
   counted_from: Date,
   because: Because,
   tier_lowered_on: Date?,
+  exposure: Cause?,
+}
+
+data Exposure is Json {
+  firm: Text,
+  incident: Text,
+  incident_date: Date,
+  chain: List<Text>,
+  exposed_on: Date,
+  closed_by: Text?,
 }
 
 data Firm is Json {
@@ -67,6 +79,12 @@ fn expect_reason(sent: Because, reason: Reason) {
   }
 }
 
+// Returns the chain that was sent, which has to be one that the exposure may have.
+fn chain_of(exposure: Exposed, sent: [Text]) -> List<Text> {
+  expect exposure.chains.any(chain => firm_ids(chain) == sent)
+  sent
+}
+
 fn expect_deadline(sent: Deadline?, bank: Bank, firm: Int) {
   expect (sent is none) == (bank.owed(firm) is none)
   (some(deadline), some(owed)) = (sent, bank.owed(firm)) else return
@@ -79,6 +97,10 @@ fn expect_deadline(sent: Deadline?, bank: Bank, firm: Int) {
     counted_from: owed.counted_from,
     because: deadline.because,
     tier_lowered_on: owed.until,
+    exposure: owed.exposure.map(exposure => Cause {
+      incident: bank.log[exposure.incident].id,
+      chain: chain_of(exposure, deadline.exposure?.chain else []),
+    }),
   }
 }
 
@@ -114,6 +136,49 @@ fn expect_deadlines(reader: TestClient, bank: Bank, query: Str, is_wanted: fn(Da
 pub fn expect_overdue(reader: TestClient, bank: Bank) {
   expect_deadlines(reader, bank, "overdue=true&", on => on < bank.today)
   expect_deadlines(reader, bank, "overdue=false&", on => on >= bank.today)
+}
+
+fn expect_listed(reader: TestClient, bank: Bank, query: Str, is_wanted: fn(Exposed) -> Bool) {
+  wanted = bank.live_exposures().filter(exposure => is_wanted(exposure))
+  sent = read_pages<Exposure>(reader, "/exposures?{query}")
+  expect sent.size == wanted.size
+  for at, exposure in wanted {
+    expect sent[at] == Exposure {
+      firm: "f{exposure.firm}",
+      incident: bank.log[exposure.incident].id,
+      incident_date: bank.log[exposure.incident].date,
+      chain: chain_of(exposure, sent[at].chain),
+      exposed_on: exposure.on,
+      closed_by: bank.closed_by(exposure),
+    }
+  }
+}
+
+pub fn expect_exposures(reader: TestClient, bank: Bank) {
+  expect_listed(reader, bank, "", _ => true)
+}
+
+// Tries each filter alone, and all three together.
+fn expect_exposure_filters(reader: TestClient, bank: Bank) {
+  for firm in bank.firms() {
+    expect_listed(reader, bank, "firm=f{firm}&", it => it.firm == firm)
+  }
+
+  for at, entry in bank.log {
+    if entry.kind is :incident(true) {
+      expect_listed(reader, bank, "incident={entry.id}&", it => it.incident == at)
+    }
+  }
+
+  for is_open in [true, false] {
+    expect_listed(reader, bank, "open={is_open}&", it => (bank.closed_by(it) is none) == is_open)
+    for exposure in bank.exposures {
+      all = "open={is_open}&firm=f{exposure.firm}&incident={bank.log[exposure.incident].id}&"
+      expect_listed(reader, bank, all, it => {
+        it == exposure and (bank.closed_by(it) is none) == is_open
+      })
+    }
+  }
 }
 
 fn expect_dependents(reader: TestClient, bank: Bank, firm: Int) {
@@ -161,6 +226,7 @@ pub fn expect_lists(reader: TestClient, bank: Bank) {
     }
   }
 
+  expect_exposure_filters(reader, bank)
   expect_gaps(reader, bank, later_by(bank.today, -500), later_by(bank.today, 1))
   expect_gaps(reader, bank, later_by(bank.today, -5), later_by(bank.today, -2))
 }

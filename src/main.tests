@@ -5,7 +5,7 @@ import time { Date }
 import server/access_test { Customer }
 import server/request_search
 import server/scenarios { Reply, TestClient, day, kill, start, wait }
-import ./comparison { expect_firms, expect_lists, expect_overdue }
+import ./comparison { expect_exposures, expect_firms, expect_lists, expect_overdue }
 import ./model { Bank, Kind, Logged, PastTier, Reason, later_by, tier_names }
 import ./policy { Tier }
 import ./scenes { add_firms, add_service, hire, link, log_event, signed_in, with_server }
@@ -26,6 +26,8 @@ type Step =
   | review(firm: FirmNumber, days_ago: Days)
   | review_naming(firm: FirmNumber, days_ago: Days, nth: Number, other: Number)
   | incident(firm: FirmNumber, days_ago: Days)
+  | major_incident(firm: FirmNumber, days_ago: Days)
+  | assessment(firm: FirmNumber, days_ago: Days, nth: Number)
   | report(firm: FirmNumber, days_ago: Days, longer_by: Days)
   | withdraw(nth: Number)
   | pass(Days)
@@ -56,7 +58,9 @@ fn log(officer: TestClient, edit bank: Bank, firm: Int, kind: Kind, days_ago: In
   date = later_by(bank.today, -days_ago)
   (route, body) = match kind {
     :review(covers) => ("reviews", json.object().put("date", date).put("covers", covers))
-    :incident => ("incidents", json.object().put("date", date))
+    :incident(false) => ("incidents", json.object().put("date", date))
+    :incident(true) => ("incidents", json.object().put("date", date).put("severity", "major"))
+    :assessment(id) => ("assessments", json.object().put("date", date).put("incident", id))
     :report(from) => ("audit-reports", json.object().put("from", from).put("to", date))
   }
 
@@ -65,6 +69,8 @@ fn log(officer: TestClient, edit bank: Bank, firm: Int, kind: Kind, days_ago: In
     expect reply.status() == 404
   } else if kind is :review(covers) and not covers.all(id => bank.may_name(firm, date, id)) {
     expect reply.text_at("error") == "cannot_cover"
+  } else if kind is :assessment(id) and not bank.may_assess(firm, date, id) {
+    expect reply.text_at("error") == "not_exposed"
   } else {
     expect reply.status() == 201
     bank.log.push(Logged { id: reply.text_at("id"), firm, kind, date, logged_on: bank.today })
@@ -101,7 +107,11 @@ fn take_step(pat: TestClient, rita: TestClient, edit bank: Bank, step: Step) {
       covers = [nth, other].filter_map(at => bank.log.get(at)?.id)
       log(rita, edit bank, firm, :review(covers), days_ago)
     }
-    :incident(firm, days_ago) => log(rita, edit bank, firm, :incident, days_ago)
+    :incident(firm, days_ago) => log(rita, edit bank, firm, :incident(false), days_ago)
+    :major_incident(firm, days_ago) => log(rita, edit bank, firm, :incident(true), days_ago)
+    :assessment(firm, days_ago, nth) => if bank.log.get(nth)?.id is some(id) {
+      log(rita, edit bank, firm, :assessment(id), days_ago)
+    }
     :report(firm, days_ago, longer_by) => {
       log(rita, edit bank, firm, :report(later_by(bank.today, -days_ago - longer_by)), days_ago)
     }
@@ -161,6 +171,7 @@ fn expect_agreement(steps: [Step]) {
       bank.note_the_past(before)
       expect_firms(rita, bank)
       expect_overdue(rita, bank)
+      expect_exposures(rita, bank)
     }
 
     expect_lists(rita, bank)
@@ -193,6 +204,40 @@ test "the server agrees with the model on which incidents a review covers" (step
     :withdraw(nth) => Step.withdraw(nth)
     :pass => Step.pass(1)
   }))
+}
+
+// These steps follow two major incidents of f3, which f0, f1 and f2 use, and f4 doesn't yet.
+type Recorded = Int where 0 <= it < 5
+
+type ExposureStep =
+  | toggle_link(user: Recorded, firm: Recorded)
+  | major_incident(firm: Recorded, days_ago: FewDays)
+  | review(firm: Recorded, days_ago: FewDays)
+  | review_naming(firm: Recorded, days_ago: FewDays, nth: Number)
+  | assessment(firm: Recorded, days_ago: FewDays, nth: Number)
+  | withdraw(nth: Number)
+  | set_criticality(tier: Number)
+  | pass_a_day
+  | pass_30_days
+
+type ExposureSteps = List<ExposureStep> where it.size <= 12
+
+test "the server agrees with the model on exposures" (steps: ExposureSteps) {
+  set_time_limit(5m)
+  outages: List<Step> = [:major_incident(3, 1), :major_incident(3, 40)]
+  expect_agreement(
+    outages + steps.map(step => match step {
+      :toggle_link(user, firm) => Step.toggle_subcontractor(user, firm)
+      :major_incident(firm, days_ago) => Step.major_incident(firm, days_ago)
+      :review(firm, days_ago) => Step.review(firm, days_ago)
+      :review_naming(firm, days_ago, nth) => Step.review_naming(firm, days_ago, nth, nth)
+      :assessment(firm, days_ago, nth) => Step.assessment(firm, days_ago, nth)
+      :withdraw(nth) => Step.withdraw(nth)
+      :set_criticality(tier) => Step.set_criticality(0, tier)
+      :pass_a_day => Step.pass(1)
+      :pass_30_days => Step.pass(30)
+    })
+  )
 }
 
 // Random steps seldom get as far as these.

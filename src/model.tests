@@ -1,5 +1,5 @@
-// A plain model of the whole service, written from SPEC.md and NOTES.md. It calls nothing of the
-// server's. Tiers are numbers here, from 0 for low to 3 for critical.
+// A plain model of the whole service, written from SPEC.md, NOTES.md and the tickets. It calls
+// nothing of the server's. Tiers are numbers here, from 0 for low to 3 for critical.
 import time { Date }
 
 pub const tier_names: List<Text> = ["low", "medium", "high", "critical"]
@@ -7,7 +7,11 @@ pub const months = [36, 24, 12, 6]
 const notice_days = [90, 60, 30, 14]
 
 // An audit report covers the days from this one to its entry's `date`.
-pub type Kind = review(covers: List<Text>) | incident | report(from: Date)
+pub type Kind =
+  | review(covers: List<Text>)
+  | incident(is_major: Bool)
+  | report(from: Date)
+  | assessment(incident: Text)
 
 pub data Logged {
   id: Text,
@@ -31,7 +35,18 @@ pub data Reason { tier: Int, service: Int, criticality: Int, chains: List<List<I
 // A firm had this tier until this day.
 pub data PastTier { firm: Int, reason: Reason, until: Date }
 
-pub data Owed { on: Date, trigger: Text, counted_from: Date, reason: Reason, until: Date? = none }
+// `incident` is a position in the bank's log, which had `log_size` entries when this began. The
+// server may give any one of `chains`.
+pub data Exposed { firm: Int, incident: Int, chains: List<List<Int>>, on: Date, log_size: Int }
+
+pub data Owed {
+  on: Date,
+  trigger: Text,
+  counted_from: Date,
+  reason: Reason,
+  until: Date? = none,
+  exposure: Exposed? = none,
+}
 
 pub data Bank {
   today: Date,
@@ -42,6 +57,7 @@ pub data Bank {
   log: List<Logged> = [],
   past_tiers: List<PastTier> = [],
   ever_relied_on: Set<Int> = Set(),
+  exposures: List<Exposed> = [],
 }
 
 pub fn later_by(date: Date, days: Int) -> Date { date.plus_days(days) else panic("it's in range") }
@@ -55,6 +71,12 @@ pub fn Bank.chains(self, service: Int, firm: Int) -> List<List<Int>> {
     if user == service { chains.push([supplier]) }
   }
 
+  @extended_to(chains, firm)
+}
+
+// Makes these chains longer until some reach the firm, and returns those.
+fn Bank.extended_to(self, starts: [List<Int>], firm: Int) -> List<List<Int>> {
+  var chains = copy starts
   while not chains.is_empty() and not chains.any(chain => chain.last() == firm) {
     var longer = List<List<Int>>()
     for chain in chains {
@@ -88,7 +110,48 @@ pub fn Bank.note_the_past(edit self, before: Bank) {
     if before.reason(firm) is some(reason) and @reason(firm)?.tier != reason.tier {
       @past_tiers.push(PastTier { firm, reason, until: @today })
     }
+
+    @note_exposures(firm)
   }
+}
+
+fn Bank.note_exposures(edit self, firm: Int) {
+  for incident, entry in copy @log {
+    if entry.kind is not :incident(true) or entry.is_withdrawn or entry.firm == firm { continue }
+    if @today > later_by(entry.logged_on, 30) { continue }
+    if @exposures.any(it => it.firm == firm and it.incident == incident) { continue }
+    chains = @extended_to([[firm]], entry.firm).filter(chain => chain.size <= 20)
+    if chains.is_empty() { continue }
+    @exposures.push(Exposed { firm, incident, chains, on: @today, log_size: @log.size })
+  }
+}
+
+// Returns the exposures to incidents that aren't withdrawn, in the order that they're listed.
+pub fn Bank.live_exposures(self) -> List<Exposed> {
+  @exposures
+    .filter(it => not @log[it.incident].is_withdrawn)
+    .sorted_by(it => (it.incident, it.firm))
+}
+
+pub fn Bank.closed_by(self, exposure: Exposed) -> Text? {
+  incident = @log[exposure.incident]
+  for entry in @log[exposure.log_size..] {
+    if entry.firm != exposure.firm or entry.is_withdrawn or entry.date < incident.date { continue }
+    if entry.kind is :review(named) and (entry.date >= exposure.on or named.has(incident.id)) {
+      return entry.id
+    }
+
+    if entry.kind == :assessment(incident.id) { return entry.id }
+  }
+
+  none
+}
+
+// Whether an assessment of the firm on this date may be of that entry.
+pub fn Bank.may_assess(self, firm: Int, date: Date, id: Str) -> Bool {
+  @live_exposures().any(it => {
+    it.firm == firm and @log[it.incident].id == id and @log[it.incident].date <= date
+  })
 }
 
 fn Bank.log_of(self, firm: Int) -> List<Logged> {
@@ -97,7 +160,8 @@ fn Bank.log_of(self, firm: Int) -> List<Logged> {
 
 // Whether a review of the firm on this date may name that entry.
 pub fn Bank.may_name(self, firm: Int, date: Date, id: Str) -> Bool {
-  @log_of(firm).any(entry => entry.id == id and entry.kind is :incident and entry.date <= date)
+  @log_of(firm).any(entry => entry.id == id and entry.kind is :incident(_) and entry.date <= date)
+    or @may_assess(firm, date, id)
 }
 
 pub fn Bank.last_review(self, firm: Int) -> Date? {
@@ -122,8 +186,16 @@ fn Bank.owed_for(self, firm: Int, reason: Reason) -> Owed {
   for at, entry in log {
     on = later_by(entry.date, notice)
     is_covered = log[at..].any(later => later.covers(entry))
-    if entry.kind is :incident and not is_covered and on < owed.on {
+    if entry.kind is :incident(_) and not is_covered and on < owed.on {
       owed = Owed { on, trigger: "incident", counted_from: entry.date, reason }
+    }
+  }
+
+  for exposure in @live_exposures() {
+    counted_from = @log[exposure.incident].date
+    on = later_by(counted_from, notice)
+    if exposure.firm == firm and @closed_by(exposure) is none and on < owed.on {
+      owed = Owed { on, trigger: "subcontractor_incident", counted_from, reason, exposure }
     }
   }
 
@@ -166,5 +238,6 @@ pub fn Bank.why_kept(self, firm: Int) -> Text? {
   if @log.any(entry => entry.firm == firm) { return "has_log" }
   if @owed(firm) is some(owed) and owed.on < @today { return "review_overdue" }
   if @ever_relied_on.has(firm) { return "was_relied_on" }
+  if @exposures.any(it => it.firm == firm) { return "was_exposed" }
   none
 }

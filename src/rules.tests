@@ -147,6 +147,7 @@ test "no audit report or incident clears an overdue review, and nor does another
   expect may_clear(log, ("cloud", "new"), review_on(30))
   expect not may_clear(log, ("cloud", "new"), report_on(30))
   expect not may_clear(log, ("cloud", "new"), incident_on(30))
+  expect not may_clear(log, ("cloud", "new"), assessment_of("1"))
   expect not may_clear(log, ("acme", "new"), review_on(30))
 }
 
@@ -294,4 +295,37 @@ test "an exposure and its firm are kept for good" {
   expect not is_allowed_once_exposed(state => state.exposures.put(("acme", "1"), exposure_on(1)))
   expect not is_allowed_once_exposed(state => state.exposures.remove(("acme", "1")))
   expect not is_allowed_once_exposed(state => state.firms.remove("acme"))
+}
+
+// Cloud has a major incident, which is entry 1, and that makes acme's review overdue on day 30.
+// Returns whether a change that puts this entry in a log may also clear that review.
+fn may_clear_exposure(key: (Text, Text), entry: Entry) -> Bool {
+  log = [incident_on(-10), major_on(-10), major_on(-9)]
+  expect is_allowed_with_log(log, :risk_officer, state => state.log.put(key, entry))
+  is_allowed_with_log(log, :risk_officer, state => {
+    expect state.standing_of("acme").deadline()?.due.exposed_to == "1"
+    state.log.put(key, entry)
+    state.standings.put("acme", standing.Standing(event(0).date))
+  })
+}
+
+fn major_on(day: Int) -> Entry {
+  signed_by("ann", :incident(entries.Event { ..event(day), severity: :major }))
+}
+
+fn assessment_of(incident: Str) -> Entry {
+  signed_by("ann", :assessment(entries.Assessment { date: event(0).date, summary: "No", incident }))
+}
+
+test "an overdue exposure is cleared only by its firm's own answer, or by withdrawing its incident" {
+  key: (Text, Text) = ("acme", "new")
+  expect may_clear_exposure(key, review_on(-10)) and not may_clear_exposure(key, review_on(-11))
+  expect may_clear_exposure(key, assessment_of("1"))
+  expect not may_clear_exposure(key, assessment_of("2"))
+  expect not may_clear_exposure(key, report_on(30)) and not may_clear_exposure(key, incident_on(30))
+  expect not may_clear_exposure(("cloud", "new"), review_on(30))
+  expect not may_clear_exposure(("cloud", "new"), assessment_of("1"))
+  expect may_clear_exposure(("cloud", "1"), withdrawn_by("ann", major_on(-10)))
+  expect not may_clear_exposure(("cloud", "2"), withdrawn_by("ann", major_on(-9)))
+  expect not may_clear_exposure(("cloud", "0"), withdrawn_by("ann", incident_on(-10)))
 }

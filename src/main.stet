@@ -25,8 +25,13 @@ fn add_routes(edit router: http.Router<Text>) {
   accounts.add_routes(edit router)
   services.add_routes(edit router)
   firms.add_routes(edit router)
-  links.add_routes(edit router)
-  risk_log.add_routes(edit router)
+
+  // One link or entry can make, close or look through a great many exposures, all in one change.
+  router.with(http.Options { cpu: 10s }, group => {
+    links.add_routes(edit group)
+    risk_log.add_routes(edit group)
+  })
+
   deadlines.add_routes(edit router)
   exposures.add_routes(edit router)
   audit_gaps.add_routes(edit router)
@@ -50,9 +55,12 @@ pub fn main() {
     logged_params: ["id", "firm", "entry"],
   }
 
+  // One link can make 20,000 exposures and move every deadline, which writes up to about 70 MB.
+  store_options = saved_state.Options { max_change_bytes: 96 << 20 }
+
   // Check the settings first, since opening the data may upgrade it, and that can't be undone.
   http_config.validate(host)
-  with saved_state.Store = database.open() {
+  with saved_state.Store = database.open(store_options) {
     members.add_admin_from_env("ADMIN_NAME", "ADMIN_PASSWORD", database, Role.admin.number)
     schedule.catch_up()
     cores.each(config.core_count(port), _ => {

@@ -9,7 +9,7 @@ import ./state { changed_keys, State }
 // A new link exposes firms for this many days after the day that an incident was logged.
 const spreading_days = 30
 
-// One change has to fit in the store's 64 MiB, and other writers wait for it.
+// This bounds what one change writes, and how long other writers wait for it.
 const most_at_once = 20_000
 pub data TooManyExposures {}
 

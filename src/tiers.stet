@@ -10,7 +10,7 @@ pub data Service { criticality: Tier, suppliers: List<Size> }
 pub data Rating { tier: Tier, service_count: Size, service: Size, chain: List<Size> }
 
 // Each firm's chains are stored, and one change may rewrite those of every firm. This keeps that
-// within the store's 64 MiB.
+// within the store's limit on one change.
 pub const longest_chain = 20
 pub data ChainTooLong {}
 

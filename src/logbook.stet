@@ -1,6 +1,7 @@
 // What a firm's stored log means, for claims to use. Like register.stet, it shares no code with
 // what it judges.
 import ./entries { Entry, Fact }
+import ./exposure { Exposure }
 import ./standing { History }
 import ./state { LogTable }
 
@@ -78,6 +79,44 @@ pub proof fn the_same_facts_sum_up_alike(
 pub proof fn a_log_has_one_sum(log: LogTable, firm: Text, one: History, other: History) {
   require sums_up(log, firm, one), sums_up(log, firm, other)
   claim one.last_review == other.last_review and one.open_incident == other.open_incident
+}
+
+// Whether an entry in the exposed firm's log closes this exposure to that incident.
+pub spec fn closes(id: Text, entry: Entry, incident: Text, exposure: Exposure) -> Bool {
+  if id <= exposure.began { return false }
+  match entry.fact {
+    :review(review) if review.date >= exposure.incident_date => {
+      review.date >= exposure.exposed_on or review.names(incident)
+    }
+    :assessment(found) if found.date >= exposure.incident_date => found.incident == incident
+    else => false
+  }
+}
+
+pub spec fn closes_at(
+  log: LogTable,
+  firm: Text,
+  id: Text,
+  incident: Text,
+  exposure: Exposure,
+) -> Bool {
+  entry_at(log, firm, id) is some(entry) and closes(id, entry, incident, exposure)
+}
+
+// Whether `closer` is the first of the firm's entries that closes the exposure, or none if none
+// does.
+pub spec fn is_first_closer(
+  log: LogTable,
+  firm: Text,
+  incident: Text,
+  exposure: Exposure,
+  closer: Text?,
+) -> Bool {
+  opaque
+  (closer is none or closer is some(first) and closes_at(log, firm, first, incident, exposure))
+    and every id: Text {
+      if closes_at(log, firm, id, incident, exposure) { closer is some(first) and first <= id }
+    }
 }
 
 // Whether one of the firm's own audit reports covers the day with this number.

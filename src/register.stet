@@ -26,6 +26,14 @@ pub spec fn Register.has_chain(self, service: Text, chain: [Text], firm: Text) -
     and every i in 1..chain.size { joins(@subcontractors, chain[i - 1], chain[i]) }
 }
 
+// Whether each firm in the chain uses the next, from `user` down to `firm`.
+pub spec fn leads(links: Links, chain: [Text], user: Text, firm: Text) -> Bool {
+  chain.size > 0
+    and chain[0] == user
+    and chain[chain.size - 1] == firm
+    and every i in 1..chain.size { joins(links, chain[i - 1], chain[i]) }
+}
+
 pub spec data Chain { firms: List<Text> }
 
 // Whether the service relies on the firm, by any path at all.

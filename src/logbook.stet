@@ -81,6 +81,12 @@ pub proof fn a_log_has_one_sum(log: LogTable, firm: Text, one: History, other: H
   claim one.last_review == other.last_review and one.open_incident == other.open_incident
 }
 
+// The entry, if it's a major incident that hasn't been withdrawn.
+pub spec fn major_at(log: LogTable, firm: Text, id: Text) -> Entry? {
+  entry = try entry_at(log, firm, id)
+  if entry.fact is :incident(incident) and incident.severity is :major { entry } else { none }
+}
+
 // Whether an entry in the exposed firm's log closes this exposure to that incident.
 pub spec fn closes(id: Text, entry: Entry, incident: Text, exposure: Exposure) -> Bool {
   if id <= exposure.began { return false }

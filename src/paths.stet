@@ -29,7 +29,13 @@ pub spec fn is_path(
     and every i in 1..path.size { is_step(links, direction, path[i - 1], path[i]) }
 }
 
-spec fn are_real(found: Paths, links: Links, start: Text, direction: Direction, most: Int) -> Bool {
+pub spec fn are_real(
+  found: Paths,
+  links: Links,
+  start: Text,
+  direction: Direction,
+  most: Int,
+) -> Bool {
   every firm: Text {
     if found.get(firm) is some(path) {
       path.size <= most and is_path(links, direction, path, start, firm)

@@ -61,7 +61,7 @@ pub fn update(before: State, edit after: State, edit tx: Tx) {
   }
 
   follow_log(before, edit after)
-  spreading.update(before, edit after, edit tx) catch _ {
+  spreading.update(before, edit after, today, edit tx) catch _ {
     tx.guard_rule("exposure quota", false, message: "The limit is 20,000 exposures in one write.")
     return
   }

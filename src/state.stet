@@ -67,14 +67,16 @@ pub LinkIndexes is store.Indexes<(Text, Text), Link> {
 
 pub type Links = store.Table<(Text, Text), Link, store.InMemory, LinkIndexes>
 
-// `major` has the id of each major incident, even a withdrawn one. `spreading` has the day that
-// each was logged, until it's withdrawn.
-pub data LogIndexes { major: store.Index<Text>, spreading: store.Index<Date> }
+// `major` has the id of each major incident, even a withdrawn one. `spreading` has the number of
+// the day that each was logged, until it's withdrawn.
+pub data LogIndexes { major: store.Index<Text>, spreading: store.Index<Int> }
 
 pub LogIndexes is store.Indexes<(Text, Text), Entry> {
   fn add_keys(edit self, key: (Text, Text), entry: Entry) {
     if entry.fact is :incident(incident) and incident.severity is :major { @major.add(key.1) }
-    if entry.major_incident() is not none { @spreading.add(time.date(entry.logged.at)) }
+    if entry.major_incident() is not none {
+      @spreading.add(time.date(entry.logged.at).day_number())
+    }
   }
 }
 

@@ -2,9 +2,10 @@
 // when they're right. `State.rules` has the proof that they always are.
 import time
 import ./entries
+import ./fallout
 import ./logbook
 import ./register { Register }
-import ./standing { Day, is_due_by, Standing }
+import ./standing { Day, Due, is_due_by, Standing }
 import ./state { State }
 
 // Whether what users read is right for the stored services, links and logs.
@@ -101,16 +102,25 @@ pub spec fn keeps_firms_relied_on(before: State, after: State) -> Bool {
   }
 }
 
-// Whether each review that was overdue is still due, and no later, unless that firm's log changed.
+// Whether each review that was overdue is still due, and no later, unless that firm's log changed,
+// or the subcontractor's incident that made it due was withdrawn.
 pub spec fn keeps_overdue_reviews(before: State, after: State, today: Day) -> Bool {
   opaque
   every id: Text {
     if before.standings.row(id)?.deadline() is some(owed)
         and owed.due.on < today
-        and has_same_log(before, after, id) {
+        and has_same_log(before, after, id)
+        and not withdraws_its_cause(before, after, id, owed.due) {
       is_due_by(after.standings.row(id)?.deadline(), owed.due.on)
     }
   }
+}
+
+spec fn withdraws_its_cause(before: State, after: State, firm: Text, due: Due) -> Bool {
+  firm.size <= Size.max_items()
+    and due.exposed_to is some(id)
+    and before.exposures.row((firm, id)) is some(exposure)
+    and after.log.row((exposure.source, id))?.withdrawn is not none
 }
 
 spec fn has_same_log(before: State, after: State, firm: Text) -> Bool {
@@ -185,6 +195,8 @@ pub proof fn no_change_erases_an_overdue_review(before: State, after: State, tod
 
   require is_in_step(before), is_in_step(after)
   require keeps_the_past(before, after, today), removes_no_deadline(before, after)
+  require fallout.is_tracked(before), fallout.is_tracked(after)
+  require fallout.exposes_no_others(before, after, today)
 
   claim keeps_overdue_reviews(before, after, today)
 
@@ -192,7 +204,9 @@ pub proof fn no_change_erases_an_overdue_review(before: State, after: State, tod
     if before.standings.row(id) is some(was)
         and after.standings.row(id) is some(now)
         and has_same_log(before, after, id) {
-      if was.deadline() is some(owed) and owed.due.on < today {
+      if was.deadline() is some(owed)
+          and owed.due.on < today
+          and not withdraws_its_cause(before, after, id, owed.due) {
         is_due_by(now.deadline(), owed.due.on)
       }
     }
@@ -200,9 +214,30 @@ pub proof fn no_change_erases_an_overdue_review(before: State, after: State, tod
     if before.standings.row(id) is some(was) and after.standings.row(id) is some(now) {
       logbook.the_same_facts_sum_up_alike(before.log, after.log, id, was.history)
       logbook.a_log_has_one_sum(after.log, id, was.history, now.history)
-      prove was.history == now.history
-      standing.a_late_entry_finds_what_was_overdue(was, now, today, was.history)
+      if was.deadline() is some(owed)
+          and owed.due.on < today
+          and not withdraws_its_cause(before, after, id, owed.due) {
+        if owed.due.exposed_to is some(incident) {
+          an_exposure_stays_open(before, after, today, id, incident)
+        }
+
+        standing.an_overdue_review_lasts_as_long_as_its_cause(was, now, today, owed)
+      }
     }
+  }
+}
+
+proof fn an_exposure_stays_open(before: State, after: State, today: Day, firm: Text, id: Text) {
+  require fallout.is_followed_up(before), fallout.is_followed_up(after)
+  require fallout.exposes_no_others(before, after, today), has_same_log(before, after, firm)
+  require fallout.open_since(before.follow_ups, firm, id) is not none
+  claim before.exposures.row((firm, id)) is some(exposure)
+    and (after.log.row((exposure.source, id))?.withdrawn is not none
+      or fallout.open_since(after.follow_ups, firm, id)
+        == fallout.open_since(before.follow_ups, firm, id))
+
+  if before.exposures.row((firm, id)) is some(exposure) {
+    logbook.the_same_entries_close_alike(before.log, after.log, firm, id, exposure, none)
   }
 }
 

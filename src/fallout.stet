@@ -1,11 +1,12 @@
-// Which exposures a change has to make, and which it may, for claims to use. Like register.stet, it
-// shares no code with what it judges.
+// Which exposures there have to be, and where each stands, for claims to use. Like register.stet,
+// it shares no code with what it judges.
 import time
-import ./exposure { Exposure }
-import ./logbook { major_at }
+import ./exposure { Exposure, FollowUp }
+import ./logbook { entry_at, is_first_closer, major_at }
+import ./policy { Tier }
 import ./register { leads }
-import ./standing { Day }
-import ./state { State }
+import ./standing { Day, OpenExposure }
+import ./state { FollowUps, State }
 
 // Whether this is a major incident that stands, and was logged no more than 30 days ago.
 pub spec fn is_recent(state: State, source: Text, id: Text, today: Day) -> Bool {
@@ -55,6 +56,76 @@ pub spec fn exposes_every_user(before: State, after: State, today: Day) -> Bool 
         and is_near(after, chain, firm, source)
         and (before.log.row((source, id)) is none or not is_near(before, chain, firm, source)) {
       after.exposures.row((firm, id)) is not none
+    }
+  }
+}
+
+// Whether each exposure has a follow-up until its incident is withdrawn, which names the first
+// entry that closes it.
+pub spec fn is_followed_up(state: State) -> Bool {
+  opaque
+  every firm: Text, id: Text {
+    follow_up = state.follow_ups.row((id, firm))
+    if state.exposures.row((firm, id)) is some(exposure) {
+      state.log.row((exposure.source, id)) is some(incident)
+        and if incident.withdrawn is none {
+          follow_up is some(found)
+            and found.incident_date == exposure.incident_date
+            and is_first_closer(state.log, firm, id, exposure, found.closed_by)
+        } else {
+          follow_up is none
+        }
+    } else {
+      follow_up is none
+    }
+  }
+}
+
+// Whether this is an open exposure of the firm, and none has an earlier incident.
+pub spec fn is_first_open(follow_ups: FollowUps, firm: Text, first: OpenExposure?) -> Bool {
+  every id: Text {
+    if open_since(follow_ups, firm, id) is some(date) { first is some(open) and open.date <= date }
+  }
+    and (first is none
+      or first is some(open) and open_since(follow_ups, firm, open.incident) == open.date)
+}
+
+// The incident's date, if the firm has an open exposure to it.
+pub spec fn open_since(follow_ups: FollowUps, firm: Text, id: Text) -> Day? {
+  if max(firm.size, id.size) > Size.max_items() { return none }
+  follow_up = try follow_ups.row((id, firm))
+  if follow_up.closed_by is none { follow_up.incident_date } else { none }
+}
+
+// Whether each firm's deadlines count from its earliest open exposure.
+pub spec fn counts_exposures(state: State) -> Bool {
+  opaque
+  every firm: Text {
+    is_first_open(state.follow_ups, firm, state.standings.row(firm)?.history.open_exposure)
+  }
+}
+
+pub spec fn is_tracked(state: State) -> Bool { is_followed_up(state) and counts_exposures(state) }
+
+pub proof fn a_new_server_is_tracked() { claim is_tracked(State {}) }
+
+// An exposure whose incident stands, and that nothing in its firm's log closes, makes that firm due
+// no later than an incident of its own would, in any tier.
+pub proof fn an_open_exposure_counts(state: State, firm: Text, id: Text, exposure: Exposure) {
+  require is_tracked(state), max(firm.size, id.size) <= Size.max_items()
+  require state.exposures.row((firm, id)) == exposure
+  require entry_at(state.log, exposure.source, id) is not none
+  require every other: Text { not logbook.closes_at(state.log, firm, other, id, exposure) }
+  claim state.standings.row(firm) is some(found) and every tier: Tier {
+    standing.due_at(tier, found.history).on.day_number()
+      <= exposure.incident_date.day_number() + tier.notice_days
+  }
+}
+
+pub spec fn removes_no_exposed_firm(before: State, after: State) -> Bool {
+  every firm: Text, id: Text {
+    if before.firms.row(firm) is not none and after.firms.row(firm) is none {
+      before.exposures.row((firm, id)) is none
     }
   }
 }

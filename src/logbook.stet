@@ -12,6 +12,16 @@ pub spec fn entry_at(log: LogTable, firm: Text, id: Text) -> Entry? {
   if entry.withdrawn is none { some(entry) } else { none }
 }
 
+// Whether no entry has been removed, and no withdrawal undone.
+pub spec fn only_grows(was: LogTable, now: LogTable) -> Bool {
+  every firm: Text, id: Text {
+    if was.row((firm, id)) is some(earlier) {
+      now.row((firm, id)) is some(later)
+        and (earlier.withdrawn is none or later.withdrawn is not none)
+    }
+  }
+}
+
 pub spec fn fact_at(log: LogTable, firm: Text, id: Text) -> Fact? { entry_at(log, firm, id)?.fact }
 
 // Whether these are the firm's entries that stand, in order, each with its id.
@@ -123,6 +133,19 @@ pub spec fn is_first_closer(
     and every id: Text {
       if closes_at(log, firm, id, incident, exposure) { closer is some(first) and first <= id }
     }
+}
+
+pub proof fn the_same_entries_close_alike(
+  was: LogTable,
+  now: LogTable,
+  firm: Text,
+  incident: Text,
+  exposure: Exposure,
+  closer: Text?,
+) {
+  require every id: Text { entry_at(was, firm, id) == entry_at(now, firm, id) }
+  require is_first_closer(was, firm, incident, exposure, closer)
+  claim is_first_closer(now, firm, incident, exposure, closer)
 }
 
 // Whether one of the firm's own audit reports covers the day with this number.

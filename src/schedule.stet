@@ -7,6 +7,7 @@ import server/saved_state { Tx }
 import ./consistency {
   follows_the_log, has_every_firm, has_no_stray_log, has_traced, is_in_step, is_traced,
 }
+import ./fallout { counts_exposures, is_followed_up }
 import ./follow_ups
 import ./logbook
 import ./network { Network, nothing_relies_on_a_stranger }
@@ -45,6 +46,72 @@ pub fn update(before: State, edit after: State, edit tx: Tx) {
     is_traced(after)
   }
 
+  claim if is_edit_of(old after, before) and tx.broken_rule is none {
+    today = standing.day_of(tx.now)
+    fallout.exposes_no_others(before, after, today)
+      and fallout.exposes_every_user(before, after, today)
+  }
+
+  claim if is_edit_of(old after, before)
+      and is_in_step(before)
+      and fallout.is_tracked(before)
+      and logbook.only_grows(before.log, after.log)
+      and fallout.removes_no_exposed_firm(before, after)
+      and tx.broken_rule is none {
+    fallout.is_tracked(after)
+  }
+
+  spec is_edit = is_edit_of(after, before)
+  follow_register_and_log(before, edit after, edit tx)
+  if tx.broken_rule is not none { return }
+
+  today = standing.day_of(tx.now)
+  spec traced = after
+  spreading.update(before, edit after, today, edit tx) catch _ {
+    tx.guard_rule("exposure quota", false, message: "The limit is 20,000 exposures in one write.")
+    return
+  }
+
+  spec spread = after
+  follow_ups.update(before, edit after)
+  prove if is_edit
+      and has_every_firm(before)
+      and fallout.is_tracked(before)
+      and fallout.removes_no_exposed_firm(before, after) {
+    counts_exposures(State { ..after, follow_ups: before.follow_ups })
+  }
+
+  follow_exposures(before, edit after)
+  proof exposures_change_nothing_else(before, traced, after, today)
+}
+
+// Does all of an update that isn't about exposures.
+fn follow_register_and_log(before: State, edit after: State, edit tx: Tx) {
+  claim identical(after, State {
+    ..old after,
+    standings: after.standings,
+    service_counts: after.service_counts,
+  })
+
+  claim tx.now == old tx.now
+  claim if is_edit_of(old after, before)
+      and is_in_step(before)
+      and has_no_stray_log(before)
+      and tx.broken_rule is none {
+    is_in_step(after) and consistency.keeps_the_past(before, after, standing.day_of(tx.now))
+  }
+
+  claim if is_edit_of(old after, before)
+      and has_every_firm(before)
+      and after.repairs != before.repairs
+      and tx.broken_rule is none {
+    is_traced(after)
+  }
+
+  claim if is_edit_of(old after, before) and has_every_firm(before) and tx.broken_rule is none {
+    keeps_open_exposures(before, after)
+  }
+
   // A link with a missing end can't be traced, and nothing is about to be saved.
   rules.guard_links(before, after, edit tx)
   if tx.broken_rule is not none { return }
@@ -61,13 +128,6 @@ pub fn update(before: State, edit after: State, edit tx: Tx) {
   }
 
   follow_log(before, edit after)
-  spreading.update(before, edit after, today, edit tx) catch _ {
-    tx.guard_rule("exposure quota", false, message: "The limit is 20,000 exposures in one write.")
-    return
-  }
-
-  follow_ups.update(before, edit after)
-  follow_exposures(before, edit after)
 
   if after.repairs == before.repairs and not may_change_tiers(before, after) {
     prove if is_edit_of(edited, before) and is_in_step(before) { is_traced(after) } by {
@@ -200,13 +260,50 @@ fn follow_log(before: State, edit after: State) {
 
 // This reads no logs, since one incident can reach every firm.
 fn follow_exposures(before: State, edit after: State) {
-  for id in Set.of(state.changed_keys(before.follow_ups, after.follow_ups).map(key => key.1)) {
+  claim identical(after, State { ..old after, standings: after.standings })
+  claim every id: Text {
+    differs_in_exposure((old after).standings.row(id), after.standings.row(id))
+  }
+
+  claim if after.follow_ups.has_same_origin(before.follow_ups)
+      and counts_exposures(State { ..old after, follow_ups: before.follow_ups }) {
+    counts_exposures(after)
+  }
+
+  followed = firms_followed_up(before, after)
+  for id in followed {
+    invariant every other: Text {
+      differs_in_exposure((old after).standings.row(other), after.standings.row(other))
+    }
+
+    invariant every other: Text {
+      if followed.has(other) and not _rest.has(other) {
+        fallout.is_first_open(
+          after.follow_ups,
+          other,
+          after.standings.row(other)?.history.open_exposure,
+        )
+      } else {
+        identical(after.standings.row(other), (old after).standings.row(other))
+      }
+    }
+
     var firm = after.standing_of(id)
     first = after.first_open_exposure(id)
     if firm.history.open_exposure == first { continue }
     firm.history.open_exposure = first
     after.standings.put(id, firm)
   }
+}
+
+fn firms_followed_up(before: State, after: State) -> Set<Text> {
+  claim every firm: Text, id: Text {
+    if after.follow_ups.has_same_origin(before.follow_ups) and not result.has(firm) {
+      before.follow_ups.row((id, firm)) == after.follow_ups.row((id, firm))
+    }
+  }
+
+  Set.of(state.changed_keys(before.follow_ups, after.follow_ups).map(key => key.1))
 }
 
 // Traces the whole register again, and saves only the rows that differ.

@@ -237,3 +237,23 @@ pub proof fn a_late_entry_finds_what_was_overdue(
     is_due_by(Standing { ..now, history }.deadline(), owed.due.on)
   }
 }
+
+// Nor does a change of exposures, so long as the one that made the review due, if any, still
+// counts.
+pub proof fn an_overdue_review_lasts_as_long_as_its_cause(
+  was: Standing,
+  now: Standing,
+  today: Date,
+  owed: Deadline,
+) {
+  require now.remembers(was, today), was.deadline() == owed, owed.due.on < today
+  require now.history == History { ..was.history, open_exposure: now.history.open_exposure }
+  require owed.due.exposed_to is none
+    or now.history.open_exposure is some(open) and open.date <= owed.due.counted_from
+  claim is_due_by(now.deadline(), owed.due.on)
+
+  prove due_at(owed.reliance.tier, now.history).on <= owed.due.on
+  prove is_due_by(Standing { ..was, history: now.history }.deadline(), owed.due.on)
+
+  a_late_entry_finds_what_was_overdue(was, now, today, now.history)
+}

@@ -6,6 +6,7 @@ import server/store
 import ./consistency { has_no_stray_log, is_in_step }
 import ./entries { Entry }
 import ./exposure { Exposure, FollowUp }
+import ./fallout
 import ./logbook
 import ./policy { Tier }
 import ./rules
@@ -172,6 +173,12 @@ pub fn State.entries_about(self, firm: Str) -> List<(Text, Entry)> {
   kept
 }
 
+pub fn State.has_entry_after(self, firm: Str, id: Str) -> Bool {
+  claim every other: Text { result or other <= id or @log.row((firm, other)) is none }
+
+  not @log.all().under(firm).after((firm, id)).keys().is_empty()
+}
+
 pub fn State.history_of(self, firm: Str, recorded_on: Day) -> History {
   claim result.recorded_on == recorded_on and logbook.sums_up(@log, firm, result)
 
@@ -183,8 +190,25 @@ pub fn State.history_of(self, firm: Str, recorded_on: Day) -> History {
 
 // Returns the open exposure whose incident is earliest, or in a tie the one that was logged first.
 pub fn State.first_open_exposure(self, firm: Str) -> OpenExposure? {
-  row = try @follow_ups.all_by(it => it.open).under(firm).first()
-  OpenExposure { date: row.value().incident_date, incident: row.key().0 }
+  claim fallout.is_first_open(@follow_ups, firm, result)
+
+  rows = @follow_ups.all_by(it => it.open).under(firm).limit(1).to_list()
+  prove every (key, follow_up) in rows {
+    key.1 == firm and @follow_ups.row(key) == follow_up and follow_up.closed_by is none
+  }
+
+  prove every id: Text {
+    if @follow_ups.row((id, firm)) is some(other) and other.closed_by is none { rows.size > 0 }
+  }
+
+  prove every id: Text {
+    if @follow_ups.row((id, firm)) is some(other) and other.closed_by is none {
+      rows.size > 0 and rows[0].1.incident_date <= other.incident_date
+    }
+  }
+
+  ((incident, _), follow_up) = try rows.first()
+  OpenExposure { date: follow_up.incident_date, incident }
 }
 
 pub fn State.standing_of(self, firm: Str) -> Standing {
@@ -272,13 +296,23 @@ pub State is saved_state.Stored {
       proved require consistency.removes_no_deadline(before, after)
       proved require consistency.removes_no_firm_relied_on(before, after)
       proved require consistency.logs_no_legacy_review(before, after)
+      proved require logbook.only_grows(before.log, after.log)
+      proved require fallout.removes_no_exposed_firm(before, after)
+      proved require if tx.broken_rule is none {
+        today = standing.day_of(tx.now)
+        fallout.exposes_no_others(before, after, today)
+          and fallout.exposes_every_user(before, after, today)
+      }
+
       proved require if tx.broken_rule is none and is_in_step(before) and has_no_stray_log(before) {
         today = standing.day_of(tx.now)
         is_in_step(after)
           and consistency.keeps_the_past(before, after, today)
           and consistency.keeps_firms_relied_on(before, after)
-          and consistency.keeps_overdue_reviews(before, after, today)
           and consistency.keeps_unseen_incidents(before, after)
+          and if fallout.is_tracked(before) {
+            fallout.is_tracked(after) and consistency.keeps_overdue_reviews(before, after, today)
+          }
       }
     }
 

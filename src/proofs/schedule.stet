@@ -15,8 +15,50 @@ spec fn differs_in_history(was: Standing?, now: Standing?) -> Bool {
   earlier = was else return now is none
   now is some(later)
     and later.history.recorded_on == earlier.history.recorded_on
+    and later.history.open_exposure == earlier.history.open_exposure
     and later.reliance == earlier.reliance
     and later.lowerings == earlier.lowerings
+}
+
+// Whether these differ at most in their open exposure.
+spec fn differs_in_exposure(was: Standing?, now: Standing?) -> Bool {
+  earlier = was else return now is none
+  now is some(later)
+    and later.history == History { ..earlier.history, open_exposure: later.history.open_exposure }
+    and later.reliance == earlier.reliance
+    and later.lowerings == earlier.lowerings
+}
+
+// Whether each firm that's still recorded has the open exposure that it had, and a new one has
+// none.
+spec fn keeps_open_exposures(before: State, after: State) -> Bool {
+  every id: Text {
+    after.standings.row(id)?.history.open_exposure
+      == if after.firms.row(id) is none {
+        none
+      } else {
+        before.standings.row(id)?.history.open_exposure
+      }
+  }
+}
+
+proof fn exposures_change_nothing_else(before: State, was: State, now: State, today: Day) {
+  require identical(now, State {
+    ..was,
+    exposures: now.exposures,
+    follow_ups: now.follow_ups,
+    standings: now.standings,
+  })
+
+  require every id: Text {
+    differs_in_exposure(was.standings.row(id), now.standings.row(id))
+  }
+
+  claim if is_traced(was) { is_traced(now) }
+  claim if is_in_step(was) { is_in_step(now) }
+  claim if consistency.keeps_the_past(before, was, today) {
+    consistency.keeps_the_past(before, now, today)
+  }
 }
 
 // Whether this standing is `was` with another reliance, or the same one.

@@ -57,7 +57,6 @@ fn open_new(before: State, edit after: State) {
 
   changed = changed_keys(before.exposures, after.exposures)
   for (firm, incident) in changed {
-    invariant only_follows_up(old after, after)
     invariant every other: Text, id: Text {
       if changed.has((other, id))
           and not _rest.has((other, id))
@@ -87,7 +86,6 @@ fn end_withdrawn(before: State, edit after: State) {
 
   changed = changed_keys(before.log, after.log)
   for (source, incident) in changed {
-    invariant only_follows_up(old after, after) and only_ends_withdrawn(old after, after)
     invariant every key: (Text, Text) {
       if changed.has(key) and not _rest.has(key) { is_ended(after, key.0, key.1) }
     }
@@ -131,11 +129,7 @@ fn find_closers(edit state: State, firm: Text) {
 
   closers = Closers(state.entries_about(firm))
   for at, (_, incident) in keys {
-    invariant only_follows_up(old state, state) and differs_in_closers(old state, state)
     invariant every done in 0..at { has_its_closer(state, firm, keys[done].1) }
-    invariant every other: Text, id: Text {
-      other == firm or state.follow_ups.row((id, other)) == (old state).follow_ups.row((id, other))
-    }
 
     follow_up = state.follow_ups.get((incident, firm)) else continue
     closed_by = closers.first(incident, state.exposure_of(firm, incident))

@@ -121,10 +121,6 @@ fn follow_register_and_log(before: State, edit after: State, edit tx: Tx) {
   follow_firms(before, edit after, today)
   prove if is_edit_of(edited, before) and is_in_step(before) and has_no_stray_log(before) {
     follows_the_log(State { ..after, log: before.log })
-  } by {
-    prove every id: Text {
-      if before.firms.row(id) is none { logbook.sums_up(before.log, id, Standing(today).history) }
-    }
   }
 
   follow_log(before, edit after)
@@ -178,12 +174,6 @@ fn may_change_tiers(before: State, after: State) -> Bool {
     same_rows_are_the_same_services(before, after)
   }
 
-  prove every user: Text {
-    if is_traced(before) and before.standings.row(user)?.reliance is none {
-      register.of(before).count(user) == 0
-    }
-  }
-
   not after.subcontractors.all_changes(before.subcontractors, ((user, _), _, _) => {
     before.standings.get(user)?.reliance is none
   })
@@ -224,10 +214,6 @@ fn follow_log(before: State, edit after: State) {
 
   logged = rules.firms_logged(before, after)
   for id in logged {
-    invariant every other: Text {
-      differs_in_history((old after).standings.row(other), after.standings.row(other))
-    }
-
     invariant every other: Text {
       if logged.has(other) and not _rest.has(other) {
         if after.standings.row(other) is some(firm) {

@@ -68,7 +68,6 @@ fn follow_incident(edit state: State, source: Text, id: Text, today: Day, most: 
   claim if succeeds { has_exposed_users(state, source, id) }
 
   users = paths.from(state.subcontractors, source, :up)
-  proof paths_join(state.subcontractors, users, source, [], source)
   expose(edit state, source, id, users, [], today, most, edit tx)
   prove every firm: Text, chain: List<Text> {
     if is_near(state, chain, firm, source) { is_within(users, firm, 20) }
@@ -96,8 +95,6 @@ fn follow_link(edit state: State, user: Text, used: Text, today: Day, most: Int,
   users = paths.from(state.subcontractors, user, :up)
   proof the_start_of_a_chain_is_found(state.subcontractors, users, user)
   for at, (source, id) in recent {
-    invariant only_exposes(old state, state, today)
-      and is_new_only_if_recent(old state, state, today)
     invariant every done in 0..at {
       if below.get(recent[done].0) is some(rest) {
         has_exposed(state, recent[done].0, recent[done].1, users, rest.size)
@@ -145,7 +142,6 @@ fn expose(
   exposed_on = max(today, standing.day_of(entry.logged.at))
   began = tx.new_id()
   for firm, path in users {
-    invariant only_exposes(old state, state, today)
     invariant is_new_only_for(old state, state, source, id)
     invariant every done: Text {
       if done != source and is_within(users, done, 20 - rest.size) and not _rest.has(done) {

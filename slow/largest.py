@@ -77,6 +77,9 @@ with Server() as server:
         assert seen == size, (path, seen)
     assert len(timed("its gaps", rita, "GET", f"{last}/audit-gaps?from=1970-01-01")["gaps"]) == ENTRIES - 1
 
+    outage = {"date": "2024-01-01", "summary": "Down", "severity": "major"}
+    timed("a major incident", rita, "POST", f"/firms/{firm(FIRMS - 2)}/incidents", outage, 201)
+    assert len(timed("/exposures", rita, "GET", "/exposures?limit=200")["items"]) == 200
     timed("raise a service", pat, "PATCH", "/services/s0000", {"criticality": "critical"})
     timed("cut the line", pat, "DELETE", f"/firms/{firm(0)}/subcontractors/{firm(1)}", status=204)
     assert server.call(rita, "GET", last)["deadline"]["due_on"] == "2020-07-01"

@@ -38,6 +38,12 @@ with Server() as server:
     assert timed("the log", rita, "GET", "/firms/acme/log?limit=200")["items"][0]["fact"]["covers"] == covers
     timed("the gaps", rita, "GET", "/audit-gaps")
     timed("withdraw", rita, "POST", f"/firms/acme/log/{covers[0]}/withdrawal", {"reason": "Mistake"})
+
+    server.call(pat, "POST", "/firms", {"id": "cloud", "name": "Cloud"}, 201)
+    server.call(pat, "PUT", "/firms/acme/subcontractors/cloud", status=204)
+    outage = {"date": "2024-01-01", "summary": "Down", "severity": "major"}
+    timed("expose it", rita, "POST", "/firms/cloud/incidents", outage, 201)
+    timed("withdraw another", rita, "POST", f"/firms/acme/log/{covers[1]}/withdrawal", {"reason": "Mistake"})
     status = pathlib.Path(f"/proc/{server.process.pid}/status").read_text()
     print(*[line for line in status.splitlines() if line.startswith("VmHWM")])
 

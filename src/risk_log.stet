@@ -82,7 +82,7 @@ fn add(by: RiskOfficer, request: Request, firm: Str, fact: Fact) -> Response {
     if fact is :assessment(assessment) {
       error.check(
         is_exposed(state, firm, assessment.incident, assessment.date),
-        "the firm has to have been exposed to the incident, which can't be withdrawn or dated later",
+        "the firm must have been exposed to the incident, which can't be withdrawn or dated later",
         code: "not_exposed",
       )
     }

@@ -72,7 +72,6 @@ pub fn update(before: State, edit after: State, edit tx: Tx) {
     return
   }
 
-  spec spread = after
   follow_ups.update(before, edit after)
   prove if is_edit
       and has_every_firm(before)

@@ -1,7 +1,9 @@
 # Notes
 
 ## Open questions for the owner
-None.
+- A link that would make over 20,000 exposures is refused, as the ticket asks. It can be recorded
+  once enough of those incidents are over 30 days old, but then it exposes nobody to them, and until
+  then it raises no tier. Is that acceptable, or should such a link be saved in several writes?
 
 ## What must always hold
 1. A supplier or subcontractor, however far down the chain, is reviewed at least as often as the
@@ -16,16 +18,17 @@ None.
    names that incident.
 9. A firm that a service has ever relied on stays in the register, with the day that it was
    recorded.
-10. Every firm that uses the firm of a major incident, by a chain of up to 20 firms, when it's logged
-    or by the 30th day after, is exposed to it exactly once, by a chain that was real. No other firm
-    is.
+10. Every firm that uses the firm of a major incident, by a chain of up to 20 firms, when it's
+    logged or by the 30th day after, is exposed to it exactly once, by a chain that was real. No
+    other firm is.
 11. An exposure counts toward its firm's deadline until a risk officer closes it or withdraws the
     incident.
 12. Data that an earlier release saved opens with every entry and deadline as it was.
 
 ## Other rules
 - Services of any criticality count toward the three that raise a firm's tier.
-- An ordinary incident affects only the firm that it's logged against. A `severity` of null gets 400.
+- An ordinary incident affects only the firm that it's logged against. A `severity` of null gets
+  400.
 - A major incident that's withdrawn and logged again is a new one. It exposes by that day's links,
   and nothing that closed the old exposures closes the new ones.
 - A firm's day of exposure is never before the day of logging, even if the clock is set back.
@@ -38,7 +41,8 @@ None.
 - A day ends at midnight UTC.
 - A release's intervals apply to every deadline, so a longer one puts off overdue reviews too.
 - A firm that no service relies on has no tier, and owes no review unless one was already overdue.
-- A review is overdue from the day after it's due. Six months after 31 August is the end of February.
+- A review is overdue from the day after it's due. Six months after 31 August is the end of
+  February.
 - A first review counts from the day that the firm was recorded, so relinking a firm can't restart
   its clock. Linking a firm, or raising its tier, can therefore make its review overdue at once.
 - An overdue review is kept however the tier fell, even by undoing a link that was a mistake.

@@ -55,7 +55,7 @@ same explanation, and `tier_lowered_on` would say when.
  "counted_from":"2026-03-01",
  "because":{"tier":"critical","review_every_months":6,"service":"payments","criticality":"critical",
             "chain":["acme","cloud"],"raised_by_sharing":false},
- "tier_lowered_on":null}
+ "tier_lowered_on":null,"exposure":null}
 ```
 
 ## Routes
@@ -65,6 +65,7 @@ same explanation, and `tier_lowered_on` would say when.
 | Anyone | `POST /login` | `name`, `password`. Returns a bearer `token` |
 | | `GET /healthz` | Whether the server is ready |
 | All staff | `GET /deadlines` | Earliest first. Narrow it by `due_by=DATE`, and `overdue=true` or `false` |
+| | `GET /exposures` | Narrow it by `firm`, `incident`, and `open=true` or `false` |
 | | `GET /firms`, `/firms/:id` | With `service_count`, today's `reliance` and the `deadline` |
 | | `GET /firms/:id/dependents` | Each service that relies on it, with a shortest chain |
 | | `GET /firms/:id/log` | Newest first |
@@ -81,6 +82,7 @@ same explanation, and `tier_lowered_on` would say when.
 | | `PUT`, `DELETE /firms/:id/subcontractors/:firm` | |
 | `risk_officer` | `POST /firms/:id/reviews` | `date`, `summary`, and optionally `covers` |
 | | `POST /firms/:id/incidents` | `date`, `summary`, and optionally `severity`: `ordinary` or `major` |
+| | `POST /firms/:id/assessments` | `date`, `summary`, `incident` |
 | | `POST /firms/:id/audit-reports` | `from`, `to`, `summary` |
 | | `POST /firms/:id/log/:entry/withdrawal` | `reason`. The entry stays, but no longer counts |
 | `admin` | `GET`, `POST /staff` | `name`, `password`, `role` |
@@ -94,10 +96,10 @@ and names it in `field`.
 
 A review covers an incident that was logged before it and isn't dated after it, if the incident was
 logged on or before the review's date, or the review names it in `covers`. That's a list of up to
-200 entry ids, and is how old records are loaded. Each must be an incident of that firm, neither
-withdrawn nor dated after the review, or the review gets 400 `cannot_cover`. Within one day, only
-the order of logging decides: a review that's dated today covers an incident that was logged earlier
-today.
+200 entry ids, and is how old records are loaded. Each must be an incident that the firm had or was
+exposed to, neither withdrawn nor dated after the review, or the review gets 400 `cannot_cover`.
+Within one day, only the order of logging decides: a review that's dated today covers an incident
+that was logged earlier today.
 
 A firm that any service has ever relied on, through any chain, can't be removed (409
 `was_relied_on`). Recording it again under another id and name can't be detected.
@@ -115,21 +117,63 @@ server used about 210 MB (slow/largest.py). Logs are kept in memory too, and hav
 300,000 entries of 2,000 letters each took about 750 MB, and one firm's full log of reviews that
 each name 200 incidents took about 330 MB (slow/most_named.py).
 
+## Major incidents
+Logging a major incident exposes every other firm that uses its firm, by a chain of up to 20 firms,
+counting both ends. No service need rely on them. A firm that gains such a chain by the 30th day
+after the day of logging is exposed then. Links that were removed before the logging aren't known,
+so they expose nobody, even if they were in place on the incident's date.
+
+A firm is exposed once to each incident, and keeps that day and a chain that was shortest then.
+Removing links never ends an exposure, and a firm that was ever exposed can't be removed (409
+`was_exposed`). Exposures change no tier, count or audit gap.
+
+An open exposure counts as an open incident of the exposed firm, by its own tier and from the
+incident's date. The deadline's `trigger` is then `subcontractor_incident`, and its `exposure` has
+the `incident` and the `chain` down to that firm. Within a tier, the other triggers win a tie, and
+then the incident that was logged first.
+
+Either of these in the exposed firm's own log closes an exposure, if it was logged after the
+exposure began and isn't dated before the incident.
+- A review that's dated on or after the day of exposure, or that names the incident in `covers`.
+- An assessment of that incident, which records that the firm wasn't affected, and isn't a review.
+  It gets 400 `not_exposed` unless the firm has been exposed to the incident, which is neither
+  withdrawn nor dated after it.
+
+Withdrawing that entry reopens the exposure, unless another closes it. Withdrawing the incident ends
+all of its exposures.
+
+`GET /exposures` lists those whose incidents aren't withdrawn, in the order that the incidents were
+logged, and then by firm. Each has `firm`, `incident`, `incident_date`, `chain`, `exposed_on` and
+`closed_by`, which is the first logged entry that closes it, or null. An unknown `firm`, or an
+`incident` that was never a major one, gets 404.
+
+A write that would make over 20,000 exposures gets 409. They have no limit in total, and are kept in
+memory. A link that made 19,960 with the longest chains took about 1 s. A million exposures took
+about 600 MB, and restoring a link that they all used took 1.2 s (slow/most_exposed.py). Other
+writers wait meanwhile, and a write that takes 10 s is refused.
+
 ## What's proved
 These are proved of the stored data, for every route. A new server starts out with them, and no
-change that's saved can break them (src/consistency.stet, and `State.rules` in src/state.stet).
+change that's saved can break them (src/consistency.stet, src/fallout.stet, and `State.rules` in
+src/state.stet).
 - A firm's tier is that of the most critical service with any chain of stored links to it, and one
   higher if there are three or more. Its count is of those services, each once. Its chain is real,
   and starts at a most critical one. A firm that has no such chain has no tier.
 - A firm's deadline is no later than any service that relies on it requires.
-- Deadlines count from the day that the firm was recorded, its latest review and its earliest open
-  incident. Withdrawn entries are left out.
+- Deadlines count from the day that the firm was recorded, its latest review, its earliest open
+  incident and its earliest open exposure. Withdrawn entries are left out.
 - A newly logged review never clears an incident that was logged after the review's date, unless it
   names that incident.
+- Every other firm that uses the firm of a major incident, by a chain of up to 20, is exposed to it
+  as it's logged, or on gaining a chain by the 30th day after. No other firm is. Each is exposed
+  once, by a chain that was real then, and the exposure never changes.
+- An exposure is open exactly while its incident isn't withdrawn and no entry in its firm's log
+  closes it. Its `closed_by` is the first entry that does.
 - A deadline is exactly what the tier that it names allows. The firm has that tier now, or really
   had it, by that chain, and lost it on the day that's given, when the review was already overdue.
-- No change erases or postpones an overdue review unless it changes that firm's log. Nor does a
-  lowering hide one that a late entry or a withdrawal shows afterward to have been overdue.
+- No change erases or postpones an overdue review unless it changes that firm's log, or withdraws
+  the subcontractor's incident that made it due. Nor does a lowering hide one that a late entry or a
+  withdrawal shows afterward to have been overdue.
 - A firm that a service has ever relied on stays in the register, with the day that it was recorded.
 
 These are proved of the functions that work out an answer from the stored rows.
@@ -146,33 +190,39 @@ The proofs stop at these points.
 - They hold for data that was right before the change. A new release may have another policy on
   sharing, so each start checks the stored tiers and counts, and repairs them before it serves. A
   repair is proved to leave them right. That a start notices when one is needed is only tested.
-  Nothing checks the stored days of each firm's latest review and open incident against its log.
+  Nothing checks the stored days of each firm's latest review and open incident against its log, nor
+  which exposures are stored as open.
+- They go by ids to tell which entries were logged after an exposure began. That later entries get
+  later ids is only tested.
 - They use this release's intervals. One that lengthens them puts off overdue reviews too.
 - They know nothing of a firm that an earlier release removed.
 
 ## What's checked on every write
 A change is refused unless it follows src/rules.stet. Only procurement changes the register, and
 only risk officers write the log. An entry can be withdrawn once, but never rewritten or removed. No
-link has a missing end. No firm or service is given a name that another has. An overdue review is
-only put off by a review that's new enough to count, or by withdrawing the entry that made it due,
-and so never by an audit report or a new incident.
+link has a missing end. No firm or service is given a name that another has. An exposure and its
+firm are never removed. An overdue review is only put off by a review that's new enough to count, by
+an assessment of the exposure that made it due, or by withdrawing the entry that did, and so never
+by an audit report or a new incident.
 
-The proofs rely on two checks that run in each change: the one on links, and that the list of rows
-that it touched is complete (`changed_keys`).
+The proofs rely on three checks that run in each change: the one on links, that the list of rows
+that it touched is complete (`changed_keys`), and that no entry's id is later than a new exposure's.
 
 ## What's only tested
 These are tested against a plain model (src/model.tests), over HTTP, and by examples.
 - That fair requests are accepted, and save what was asked for.
-- Which entries a review may name in `covers`.
-- Turning stored rows into replies, with their order, their pages, `due_by` and `overdue`.
+- Which entries a review may name in `covers`, and which an assessment may be of.
+- Turning stored rows into replies, with their order, their pages and their filters.
+- That an exposure's chain is a shortest one.
 - Which of several equally critical services explains a tier, and that its chain is a shortest one.
-- Which tier or trigger explains a deadline in a tie.
+- Which tier, trigger or exposure explains a deadline in a tie.
 
 These are tested by examples or by simulation: the policy's numbers of months and days, which day it
-is, reading an audit window from a query, that the ids of log entries keep their order when the clock
-is set back, that only a chain of over 20 firms is refused as too long, sign-in, staff who act at
-once, and that an acknowledged write survives a crash or a disk fault.
+is, reading an audit window from a query, that the ids of log entries keep their order when the
+clock is set back, that only a chain of over 20 firms is refused as too long, the limit of 20,000
+exposures, sign-in, staff who act at once, and that an acknowledged write survives a crash or a disk
+fault.
 
 Which names count as the same is tested on drawn spellings, and query parameters on every GET route.
 That an earlier release's data opens with every name, entry and deadline as it was, and that its
-reviews go on covering what they did, is tested on one saved sample (test/upgrade.py).
+reviews go on covering what they did, is tested on two saved samples (test/upgrade.py).

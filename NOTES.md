@@ -1,10 +1,5 @@
 # Notes
 
-## Open questions for the owner
-- A link that would make over 20,000 exposures is refused, as the ticket asks. It can be recorded
-  once enough of those incidents are over 30 days old, but then it exposes nobody to them, and until
-  then it raises no tier. Is that acceptable, or should such a link be saved in several writes?
-
 ## What must always hold
 1. A supplier or subcontractor, however far down the chain, is reviewed at least as often as the
    most critical service that relies on it requires.

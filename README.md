@@ -147,10 +147,15 @@ logged, and then by firm. Each has `firm`, `incident`, `incident_date`, `chain`,
 `closed_by`, which is the first logged entry that closes it, or null. An unknown `firm`, or an
 `incident` that was never a major one, gets 404.
 
-A write that would make over 20,000 exposures gets 409. They have no limit in total, and are kept in
-memory. A link that made 19,960 with the longest chains took about 1 s. A million exposures took
-about 600 MB, and restoring a link that they all used took 1.2 s (slow/most_exposed.py). Other
-writers wait meanwhile, and a write that takes 10 s is refused.
+A write that would make over 20,000 exposures gets 409, and saves nothing. A link that's refused for
+this is on no chain, so it raises no tier or count, gives no deadline and exposes nobody. Staff have
+to track that dependence by hand, and send the link again once enough of those incidents have been
+withdrawn, or were logged over 30 days ago. It then exposes nobody to those, but only to the rest.
+
+Exposures have no limit in total, and are kept in memory. A link that made 19,960 with the longest
+chains took about 1 s. A million exposures took about 600 MB, and restoring a link that they all
+used took 1.2 s (slow/most_exposed.py). Other writers wait meanwhile, and a write that takes 10 s is
+refused.
 
 ## What's proved
 These are proved of the stored data, for every route. A new server starts out with them, and no

@@ -1,5 +1,17 @@
 # Notes
 
+## Open questions for the owner
+- The ticket puts a contract's interval in place of the tier's months, but one that's longer than
+  the most critical service allows would break rule 1. Such an interval is saved and shown, but the
+  tier's months apply: a critical firm with 12 is still due after 6. Should a contract ever outrank
+  rule 1?
+- An interval that rule 1 allows does replace the months of a tier that sharing raised. A firm that
+  three medium services share is due after 12 months, but after 24 if its contract says so, and
+  after 12 again if it says 25. Should a contract only ever shorten the tier's months?
+- By the ticket, lengthening or clearing an interval would put off an overdue review, which
+  procurement has never been able to do. So the change is saved, but that review stays due (rule
+  13), even if the interval was a typing mistake. Should someone be able to undo such a mistake?
+
 ## What must always hold
 1. A supplier or subcontractor, however far down the chain, is reviewed at least as often as the
    most critical service that relies on it requires.
@@ -19,6 +31,8 @@
 11. An exposure counts toward its firm's deadline until a risk officer closes it or withdraws the
     incident.
 12. Data that an earlier release saved opens with every entry and deadline as it was.
+13. Changing a contract interval never erases or postpones a review that's already overdue.
+14. A firm's contract interval changes no tier, count or exposure, and no other firm's deadline.
 
 ## Other rules
 - Services of any criticality count toward the three that raise a firm's tier.
@@ -46,6 +60,13 @@
   Nobody can just cancel it.
 - Entries that are logged late or withdrawn are judged the same way. If they show that a review was
   overdue when a tier was lowered, it's overdue now.
+- A lost tier is judged with the contract interval that the firm had then, and not with a later one.
+- A periodic review that's overdue when its interval is lengthened is cleared by a review that's
+  recent enough for the old interval, as of that day, or by withdrawing the review that it counts
+  from, if there's no older one. If that happens twice, the earlier deadline is the one that's kept.
+- If no review was overdue then, the old interval is forgotten, whatever is logged or withdrawn
+  later.
+- A PATCH with a `name` of null gets 400, even if it has `contract_months`.
 - A release with another policy on sharing applies it as it starts. A tier that falls then counts as
   lowered on that day.
 - A review that was stored before `covers` existed covers every incident that was logged before it
@@ -54,8 +75,9 @@
   is withdrawn, and has no `covers` for a review that named nothing.
 - An incident never postpones a review.
 - A chain starts at the most critical service. In a tie that's the nearest, then the first by id.
-- If today's tier and a lost one give the same deadline, today's explains it. If a tier was lost
-  twice, the later time does. An incident is the trigger only if it makes the deadline earlier.
+- If today's tier and a lost one give the same deadline, today's explains it. Of two lost ones, the
+  later does, and an old interval comes last. An incident is the trigger only if it makes the
+  deadline earlier.
 - Firms may subcontract to each other in a loop, but not to themselves.
 - A link that would make a chain of 21 firms is refused, so the firms beyond it get no deadline.
 - Removing a link is refused if it would leave a firm whose shortest chain has over 20 firms.

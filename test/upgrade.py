@@ -2,7 +2,7 @@
 """Checks that the built server opens earlier releases' data, with everything as it was.
 
 earlier-release/ has a data folder that the build of commit f8a5394 saved, and the lists that it sent.
-before-exposures/ has the same for commit 6a52b44.
+before-exposures/ has the same for commit 6a52b44, and before-contracts/ for commit 70395d8.
 """
 import json
 import pathlib
@@ -12,6 +12,7 @@ from support.server import Server
 
 here = pathlib.Path(__file__).resolve().parent
 earlier, before_exposures = here / "earlier-release", here / "before-exposures"
+before_contracts = here / "before-contracts"
 
 
 def restore(release):
@@ -29,9 +30,14 @@ def expect_same_lists(server, reader, release):
         for item in items:
             deadline = item if path == "/deadlines" else item.get("deadline")
             if deadline:
-                deadline["exposure"] = None  # Those releases didn't send this.
+                deadline.setdefault("exposure", None)  # The first two releases didn't send this.
         assert timeless(sent) == items, (path, sent)
 
+
+restore(before_contracts)
+with Server() as server:
+    pat, rita = server.log_in("pat"), server.log_in("rita")
+    expect_same_lists(server, rita, before_contracts)
 
 restore(before_exposures)
 with Server() as server:

@@ -8,7 +8,7 @@ import ./access { Procurement }
 import ./deadlines { DeadlineView, RelianceView }
 import ./network { Network }
 import ./paging { Page, Wanted }
-import ./policy { Tier }
+import ./policy { ContractMonths, Tier }
 import ./queries
 import ./standing
 import ./state { database, Firm, Id, name_key, State, TypedName }
@@ -18,7 +18,7 @@ pub fn add_routes(edit router: http.Router<Text>) {
   router.read("GET /firms/:id", show)
   router.read("GET /firms/:id/dependents", list_dependents)
   router.write("POST /firms", create)
-  router.write("PATCH /firms/:id", rename)
+  router.write("PATCH /firms/:id", change)
   router.write("DELETE /firms/:id", remove)
 }
 
@@ -26,6 +26,7 @@ pub fn add_routes(edit router: http.Router<Text>) {
 data FirmView {
   id: Text,
   name: Text,
+  contract_months: ContractMonths?,
   subcontractors: List<Text>,
   last_review: Date?,
   service_count: Int,
@@ -36,11 +37,12 @@ data FirmView {
 FirmView is Json { writes_null = true }
 
 fn view(state: State, id: Str, today: Date) -> FirmView {
-  name = error.found(state.firms.get(id)).name
+  Firm { name, contract_months } = error.found(state.firms.get(id))
   firm = state.standing_of(id)
   FirmView {
     id,
     name,
+    contract_months,
     subcontractors: state.subcontractors_of(id),
     last_review: firm.history.last_review,
     service_count: state.service_count(id),
@@ -94,23 +96,34 @@ fn save(edit state: State, id: Str, take firm: Firm) {
   state.firms.put(id, firm)
 }
 
-data NamedFirm is Json { id: Id, name: TypedName }
+data NewFirm is Json { id: Id, name: TypedName, contract_months: ContractMonths? }
 
-fn create(by: Procurement, request: Request, new: NamedFirm) -> Response {
+data SavedFirm { id: Text, name: Text, contract_months: ContractMonths? }
+SavedFirm is Json { writes_null = true }
+
+fn create(by: Procurement, request: Request, new: NewFirm) -> Response {
   database.write(request, by.caller, (state, _) => {
     if state.firms.has(new.id) { fail error.conflict("a firm has that id", code: "id_taken") }
-    save(edit state, new.id, Firm { name: new.name })
-    Created(new).respond()
+    NewFirm { id, name, contract_months } = new
+    save(edit state, id, Firm { name, contract_months })
+    Created(SavedFirm { id, name, contract_months }).respond()
   })
 }
 
-data NewName is Json { name: TypedName }
+data FirmChange { name: TypedName?, contract_months: ContractMonths?? }
+FirmChange is Json { null_is_none = false }
 
-fn rename(by: Procurement, request: Request, id: Str, new: NewName) -> Response {
+fn change(by: Procurement, request: Request, id: Str, wanted: FirmChange) -> Response {
+  if wanted.contract_months is none {
+    _ = error.check_field("name", wanted.name, "is needed, unless contract_months is sent")
+  }
+
   database.write(request, by.caller, (state, _) => {
-    firm = error.found(state.firms.get(id))
-    save(edit state, id, Firm { ..firm, name: new.name })
-    http.json_of(200, NamedFirm { id, name: new.name })
+    var firm = error.found(state.firms.get(id))
+    if wanted.name is some(name) { firm.name = name }
+    if wanted.contract_months is some(months) { firm.contract_months = months }
+    save(edit state, id, firm)
+    http.json_of(200, SavedFirm { id, name: firm.name, contract_months: firm.contract_months })
   })
 }
 

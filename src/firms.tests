@@ -29,6 +29,63 @@ test "a firm is renamed, but not to another's name" {
   })
 }
 
+test "a firm is recorded with or without a contract interval" {
+  with_server(() => {
+    pat = hire("pat", "procurement")
+    months = each("1", "36", "null")
+    mail = `{"id":"mail","name":"Mail","contract_months":` + months + "}"
+    created = pat.post("/firms", mail)
+    expect created.status() == 201 and created.body == mail
+    expect pat.post("/firms", `{"id":"post","name":"Post"}`).json_at("contract_months") == "null"
+    kill()
+    start([])
+    expect pat.get("/firms/mail").json_at("contract_months") == months
+    expect pat.get("/firms").json_at("items.0.contract_months") == months
+    expect pat.get("/firms").json_at("items.1.contract_months") == "null"
+  })
+}
+
+test "a PATCH keeps what it leaves out" {
+  with_server(() => {
+    pat = hire("pat", "procurement")
+    scenes.add_firms(pat, ["acme"])
+    for (body, name, months) in [
+      (`{"contract_months":3}`, "acme", "3"),
+      (`{"name":"Acme"}`, "Acme", "3"),
+      (`{"name":"Acme Ltd","contract_months":36}`, "Acme Ltd", "36"),
+      (`{"contract_months":null}`, "Acme Ltd", "null"),
+    ] {
+      for reply in [pat.patch("/firms/acme", body), pat.get("/firms/acme")] {
+        expect reply.status() == 200 and reply.text_at("id") == "acme"
+        expect reply.text_at("name") == name and reply.json_at("contract_months") == months
+      }
+    }
+  })
+}
+
+test "a request with a contract interval saves nothing if it's refused" {
+  with_server(() => {
+    (pat, rita) = (hire("pat", "procurement"), hire("rita", "risk_officer"))
+    scenes.add_firms(pat, ["acme", "host"])
+    before = pat.get("/firms").body
+    for months in ["0", "37", "-1", "2.5", `"3"`, "true", "[3]"] {
+      field = `"contract_months":` + months + "}"
+      expect pat.post("/firms", `{"id":"mail","name":"Mail",` + field).status() == 400
+      expect pat.patch("/firms/acme", `{"name":"Acme",` + field).status() == 400
+    }
+
+    for body in [`{}`, `{"name":null}`, `{"name":null,"contract_months":3}`] {
+      refusal = pat.patch("/firms/acme", body)
+      expect refusal.status() == 400 and refusal.text_at("field") == "name"
+    }
+
+    expect rita.patch("/firms/acme", `{"contract_months":3}`).status() == 403
+    expect pat.patch("/firms/ghost", `{"contract_months":3}`).status() == 404
+    expect outcome(pat.patch("/firms/acme", `{"name":"host","contract_months":3}`)) == "name_taken"
+    expect pat.get("/firms").body == before
+  })
+}
+
 test "no firm or service is given a name that's only zero-width spaces" {
   with_server(() => {
     pat = hire("pat", "procurement")

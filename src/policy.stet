@@ -19,6 +19,9 @@ claim every lower: Tier, higher: Tier {
   }
 }
 
+// The time between reviews that a firm's contract gives.
+pub type ContractMonths = Int where 1 <= it <= 36
+
 const many_services = 3
 
 // Returns a firm's tier, given the highest criticality of the services that rely on it, and their

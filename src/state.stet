@@ -8,7 +8,7 @@ import ./entries { Entry }
 import ./exposure { Exposure, FollowUp }
 import ./fallout
 import ./logbook
-import ./policy { Tier }
+import ./policy { ContractMonths, Tier }
 import ./rules
 import ./schedule
 import ./standing { Day, History, OpenExposure, Standing }
@@ -49,7 +49,7 @@ pub ServiceIndexes is store.Indexes<Text, Service> {
 }
 
 // A firm may be a supplier, a subcontractor or both. That depends only on its links.
-pub data Firm { name: Name }
+pub data Firm { name: Name, contract_months: ContractMonths? = none }
 
 // A firm that was recorded twice would hide how many services share it.
 pub data FirmIndexes { name: store.Index<Text> }

@@ -28,6 +28,8 @@ def expect_same_lists(server, reader, release):
     for path, items in timeless((release / "replies.json").read_text()).items():
         sent = json.dumps(server.call(reader, "GET", path)["items"])
         for item in items:
+            if path == "/firms":
+                item["contract_months"] = None
             deadline = item if path == "/deadlines" else item.get("deadline")
             if deadline:
                 deadline.setdefault("exposure", None)  # The first two releases didn't send this.
@@ -77,6 +79,8 @@ with Server() as server:
         server.call(pat, "PUT", f"/services/{service}/suppliers/cloud-2", status=204)
     server.call(pat, "PATCH", "/services/cards-2", {"name": "Card  Issuing", "criticality": "low"})
     server.call(pat, "PATCH", "/firms/cloud", {"name": "Cloud Hosting"})
+    for firm in server.call(pat, "GET", "/firms")["items"]:
+        assert server.call(pat, "PATCH", f"/firms/{firm['id']}", {"contract_months": 3})["name"] == firm["name"]
 
 # A name stays taken until both of those that share it have been renamed, in either order.
 for suffixes in [["", "-2"], ["-2", ""]]:

@@ -5,7 +5,7 @@ import time { Date }
 import server/http { Request, SignedIn }
 import server/verbs { Verbs }
 import ./paging { Page, PageSize }
-import ./policy { Tier }
+import ./policy { ContractMonths, Tier }
 import ./queries
 import ./standing { Deadline, Reliance, Trigger }
 import ./state { database, State }
@@ -45,6 +45,7 @@ pub data DeadlineView {
   because: RelianceView,
   tier_lowered_on: Date?,
   exposure: ExposedBy?,
+  contract_months: ContractMonths?,
 }
 
 pub DeadlineView is Json { writes_null = true }
@@ -62,6 +63,7 @@ pub fn view(state: State, firm: Str, deadline: Deadline, today: Date) -> Deadlin
       incident,
       chain: state.exposure_of(firm, incident).chain,
     }),
+    contract_months: deadline.due.contract_months,
   }
 }
 

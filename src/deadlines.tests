@@ -16,7 +16,8 @@ test "a deadline comes with the chain that explains it" {
       == `{"firm":"power","due_on":"2027-03-15","overdue":false,"trigger":"first_review",`
         + `"counted_from":"2027-03-01","because":{"tier":"critical","review_every_months":6,`
         + `"service":"payments","criticality":"critical","chain":["acme","cloud","power"],`
-        + `"raised_by_sharing":false},"tier_lowered_on":null,"exposure":null}`
+        + `"raised_by_sharing":false},"tier_lowered_on":null,"exposure":null,`
+        + `"contract_months":null}`
   })
 }
 

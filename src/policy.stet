@@ -44,3 +44,13 @@ pub fn tier_for(criticality: Tier, service_count: Int) -> Tier {
 expect tier_for(:medium, 2) == :medium
 expect tier_for(:medium, 3) == :high
 expect tier_for(:critical, 3) == :critical
+
+// Returns a contract's interval if it takes the place of the tier's months, given the highest
+// criticality of the services that rely on the firm. No contract outranks what a service requires.
+pub fn allowed_interval(criticality: Tier, contract_months: ContractMonths?) -> ContractMonths? {
+  months = try contract_months
+  if months <= criticality.months { months } else { none }
+}
+
+expect allowed_interval(:critical, 6) == 6
+expect allowed_interval(:critical, 7) is none

@@ -190,13 +190,21 @@ fn follow_firms(before: State, edit after: State, today: Day) {
   }
 
   for id in state.changed_keys(before.firms, after.firms) {
-    if not after.firms.has(id) {
+    recorded = after.firms.get(id) else {
       after.standings.remove(id)
       after.service_counts.remove(id)
-    } else if not before.firms.has(id) {
+      continue
+    }
+
+    if not before.firms.has(id) {
       after.standings.insert(id, Standing(today))
       after.service_counts.insert(id, 0)
     }
+
+    var firm = after.standing_of(id)
+    if firm.contract_months == recorded.contract_months { continue }
+    firm.set_contract_months(recorded.contract_months, today)
+    after.standings.put(id, firm)
   }
 }
 

@@ -2,7 +2,7 @@
 import json { Json }
 import time { Date }
 import server/store
-import ./policy { Tier }
+import ./policy { ContractMonths, Tier }
 
 // Why a firm has its tier. `service` is the most critical of those that rely on it, and `chain` has
 // the firms from that service's supplier down to this one.
@@ -31,8 +31,15 @@ pub data History {
 pub type Trigger = first_review | periodic_review | incident | subcontractor_incident
 pub Trigger is Json
 
-// `exposed_to` is the incident's id, if the trigger is a subcontractor's.
-pub data Due { on: Date, trigger: Trigger, counted_from: Date, exposed_to: Text? = none }
+// `exposed_to` is the incident's id, if the trigger is a subcontractor's. `contract_months` is the
+// contract's interval, if that set the date.
+pub data Due {
+  on: Date,
+  trigger: Trigger,
+  counted_from: Date,
+  exposed_to: Text? = none,
+  contract_months: ContractMonths? = none,
+}
 
 // A review can still be done on the day that it's due.
 pub fn Due.is_overdue(self, today: Date) -> Bool {
@@ -41,12 +48,13 @@ pub fn Due.is_overdue(self, today: Date) -> Bool {
   @on < today
 }
 
-// Returns when a firm with this history is due for review, if it's in this tier.
-pub fn due_at(tier: Tier, history: History) -> Due {
+// Returns when a firm with this history is due for review, if it's in this tier. An `interval`
+// takes the place of the tier's months.
+pub fn due_at(tier: Tier, history: History, interval: ContractMonths? = none) -> Due {
   claim never panics
   claim history.last_review is none
     or history.last_review is some(day)
-      and day.plus_months(tier.months) is some(end)
+      and day.plus_months(interval else tier.months) is some(end)
       and result.on <= end
   claim history.last_review is not none
     or history.recorded_on.plus_days(tier.notice_days) is some(end) and result.on <= end
@@ -74,15 +82,16 @@ pub fn due_at(tier: Tier, history: History) -> Due {
       none
     }
 
+  claim result.contract_months == if result.trigger is :periodic_review { interval } else { none }
   claim result.on
     == if result.trigger is :periodic_review {
-      result.counted_from.plus_months(tier.months)
+      result.counted_from.plus_months(interval else tier.months)
     } else {
       result.counted_from.plus_days(tier.notice_days)
     }
 
   var due = if history.last_review is some(day) {
-    due_after(day, :periodic_review, tier)
+    periodic_review(day, tier, interval)
   } else {
     due_after(history.recorded_on, :first_review, tier)
   }
@@ -100,13 +109,26 @@ pub fn due_at(tier: Tier, history: History) -> Due {
   due
 }
 
-fn due_after(day: Day, trigger: Trigger, tier: Tier) -> Due {
-  on = match trigger {
-    :periodic_review => day.plus_months(tier.months)
-    :first_review | :incident | :subcontractor_incident => day.plus_days(tier.notice_days)
-  }
+fn periodic_review(reviewed: Day, tier: Tier, interval: ContractMonths?) -> Due {
+  months = interval else tier.months
+  on = reviewed.plus_months(months) else panic("a Day leaves room for a deadline")
+  Due { on, trigger: :periodic_review, counted_from: reviewed, contract_months: interval }
+}
 
-  Due { on: on else panic("a Day leaves room for a deadline"), trigger, counted_from: day }
+// For each of the other triggers.
+fn due_after(day: Day, trigger: Trigger, tier: Tier) -> Due {
+  on = day.plus_days(tier.notice_days) else panic("a Day leaves room for a deadline")
+  Due { on, trigger, counted_from: day }
+}
+
+// Returns when a firm that's relied on like this is due for review, under that contract.
+pub fn Reliance.due(self, history: History, contract_months: ContractMonths?) -> Due {
+  due_at(@tier, history, policy.allowed_interval(@criticality, contract_months))
+}
+
+// Returns the months between such a firm's periodic reviews.
+fn Reliance.months(self, contract_months: ContractMonths?) -> Int {
+  policy.allowed_interval(@criticality, contract_months) else @tier.months
 }
 
 pub proof fn a_higher_tier_is_never_due_later(lower: Tier, higher: Tier, history: History) {
@@ -114,8 +136,26 @@ pub proof fn a_higher_tier_is_never_due_later(lower: Tier, higher: Tier, history
   claim due_at(higher, history).on <= due_at(lower, history).on
 }
 
-// A tier that the firm lost, and the day that it did.
-pub data Lowering { from: Reliance, on: Date }
+// A tier that the firm lost, the day that it did, and its contract's interval then.
+pub data Lowering { from: Reliance, on: Date, contract_months: ContractMonths? = none }
+
+// Whether this is from the same tier, and holds every review that the other does.
+fn Lowering.replaces(self, other: Lowering) -> Bool {
+  @from.tier == other.from.tier
+    and @on >= other.on
+    and @from.months(@contract_months) <= other.from.months(other.contract_months)
+}
+
+// The interval and the reliance that a firm had until this day, when a change to its contract
+// lengthened the time between its reviews.
+pub data Lengthening { from: ContractMonths?, reliance: Reliance, on: Date }
+
+// Returns the periodic review that was overdue by then, if one was.
+fn Lengthening.missed(self, history: History) -> Deadline? {
+  interval = policy.allowed_interval(@reliance.criticality, @from)
+  due = periodic_review(try history.last_review, @reliance.tier, interval)
+  if due.is_overdue(@on) { Deadline { due, reliance: @reliance } } else { none }
+}
 
 // No deadline is stored. It's worked out from these facts, so it comes out right even when a review
 // or an incident is logged late. `reliance` is none while no service relies on the firm.
@@ -123,6 +163,8 @@ pub type Standing {
   pub history: History,
   pub readonly reliance: Reliance? = none,
   pub readonly lowerings: List<Lowering> = [],
+  pub readonly contract_months: ContractMonths? = none,
+  pub readonly lengthening: Lengthening? = none,
 }
 
 pub Standing is store.Row
@@ -131,6 +173,7 @@ pub fn Standing.new(recorded_on: Day) -> Standing {
   claim result.history
     == History { recorded_on, last_review: none, open_incident: none, open_exposure: none }
   claim result.reliance is none and result.lowerings.is_empty()
+  claim result.contract_months is none and result.lengthening is none
 
   Standing { history: History { recorded_on } }
 }
@@ -148,49 +191,77 @@ pub spec fn is_due_by(deadline: Deadline?, day: Date) -> Bool {
   deadline is some(found) and found.due.on <= day
 }
 
-// Whether the firm really has or had the tier that this deadline names, and owes a review for it.
+// Whether the review that was owed, if any, is still due, and no later.
+spec fn keeps(deadline: Deadline?, owed: Deadline?) -> Bool {
+  if owed is some(review) { is_due_by(deadline, review.due.on) }
+}
+
+// Whether the firm really has or had the tier and the interval that this deadline names, and owes a
+// review for them.
 spec fn Standing.explains(self, deadline: Deadline) -> Bool {
-  deadline.due == due_at(deadline.reliance.tier, @history)
-    and if deadline.lowered_on is some(on) {
-      deadline.due.on < on and @lowerings.has(Lowering { from: deadline.reliance, on })
-    } else {
-      @reliance == deadline.reliance
+  Deadline { due, reliance, lowered_on } = deadline
+  if lowered_on is some(on) {
+    return due.on < on and any lost in @lowerings {
+      lost.from == reliance
+        and lost.on == on
+        and due == reliance.due(@history, lost.contract_months)
     }
+  }
+
+  if @lengthening is some(past) and past.reliance == reliance and due.on < past.on {
+    reviews_only = History { ..@history, open_incident: none, open_exposure: none }
+    if due.trigger is :periodic_review and due == reliance.due(reviews_only, past.from) {
+      return true
+    }
+  }
+
+  @reliance == reliance and due == reliance.due(@history, @contract_months)
 }
 
 // Returns the earliest review that the firm owes, or none if it owes none.
 pub fn Standing.deadline(self) -> Deadline? {
   claim never panics
-  claim if @reliance is some(current) { is_due_by(result, due_at(current.tier, @history).on) }
+  claim if @reliance is some(current) {
+    is_due_by(result, current.due(@history, @contract_months).on)
+  }
+
   claim every lowering in @lowerings {
-    missed = due_at(lowering.from.tier, @history).on
+    missed = lowering.from.due(@history, lowering.contract_months).on
     missed >= lowering.on or is_due_by(result, missed)
   }
 
+  claim keeps(result, @lengthening?.missed(@history))
   claim if result is some(deadline) { @explains(deadline) }
 
   var earliest =
-    @reliance.map(reliance => Deadline { due: due_at(reliance.tier, @history), reliance })
+    @reliance.map(reliance => Deadline { due: reliance.due(@history, @contract_months), reliance })
   for lowering in @lowerings {
-    due = due_at(lowering.from.tier, @history)
+    due = lowering.from.due(@history, lowering.contract_months)
     if not due.is_overdue(lowering.on) { continue }
-    if earliest is some(found) and found.due.on <= due.on { continue }
+    if earliest is some(found) {
+      wins_a_tie = found.lowered_on is some(on) and on <= lowering.on
+      if found.due.on < due.on or (found.due.on == due.on and not wins_a_tie) { continue }
+    }
+
     earliest = Deadline { due, reliance: lowering.from, lowered_on: lowering.on }
   }
 
-  earliest
+  missed = @lengthening?.missed(@history) else return earliest
+  if earliest is some(found) and found.due.on <= missed.due.on { earliest } else { missed }
 }
 
 // Whether a change from this reliance to that one lowers a firm's tier, or leaves it with none.
-spec fn is_lower(from: Reliance, to: Reliance?) -> Bool {
-  to is none or to is some(next) and next.tier.months > from.tier.months
+// It also counts if a lower criticality in the same tier lets a longer interval apply.
+spec fn is_lower(from: Reliance, to: Reliance?, contract_months: ContractMonths?) -> Bool {
+  next = to else return true
+  next.tier.months > from.tier.months or next.months(contract_months) > from.months(contract_months)
 }
 
 // Whether this remembers all that `was` did, and just what has happened since: at most one change
 // of reliance, made today.
 pub spec fn Standing.remembers(self, was: Standing, today: Date) -> Bool {
-  lost = if was.reliance is some(from) and is_lower(from, @reliance) {
-    some(Lowering { from, on: today })
+  lost = if was.reliance is some(from) and is_lower(from, @reliance, @contract_months) {
+    some(Lowering { from, on: today, contract_months: @contract_months })
   } else {
     none
   }
@@ -199,7 +270,9 @@ pub spec fn Standing.remembers(self, was: Standing, today: Date) -> Bool {
   invents_none = every lowering in @lowerings { was.lowerings.has(lowering) or lost == lowering }
   forgets_none = every earlier in was.lowerings {
     any kept in @lowerings {
-      kept.from.tier == earlier.from.tier and kept.on >= earlier.on
+      kept.from.tier == earlier.from.tier
+        and kept.on >= earlier.on
+        and kept.from.months(kept.contract_months) <= earlier.from.months(earlier.contract_months)
     }
   }
 
@@ -208,6 +281,7 @@ pub spec fn Standing.remembers(self, was: Standing, today: Date) -> Bool {
 
 pub fn Standing.set_reliance(edit self, take reliance: Reliance?, today: Date) {
   claim @reliance == old reliance and @history == old @history
+  claim @contract_months == old @contract_months
   claim @remembers(old self, today)
 
   // A review that's overdue stays due, and no later than it was.
@@ -215,13 +289,29 @@ pub fn Standing.set_reliance(edit self, take reliance: Reliance?, today: Date) {
     is_due_by(@deadline(), owed.due.on)
   }
 
-  if @reliance is some(from) and (reliance?.tier.rank else 0) < from.tier.rank {
-    // This lowering holds whatever an earlier one from the same tier did, so the list stays short.
-    @lowerings.retain(earlier => earlier.from.tier != from.tier or earlier.on > today)
-    @lowerings.push(Lowering { from, on: today })
+  if @reliance is some(from) {
+    is_as_strict = reliance is some(next)
+      and next.tier.rank >= from.tier.rank
+      and next.months(@contract_months) <= from.months(@contract_months)
+    if not is_as_strict {
+      lowering = Lowering { from, on: today, contract_months: @contract_months }
+      @lowerings.retain(earlier => not lowering.replaces(earlier))  // This keeps the list short.
+      @lowerings.push(lowering)
+    }
   }
 
   @reliance = reliance
+}
+
+pub fn Standing.set_contract_months(edit self, months: ContractMonths?, today: Date) {
+  from = replace(edit @contract_months, months)
+  reliance = @reliance else return
+  if reliance.months(months) <= reliance.months(from) { return }
+
+  lengthening = Lengthening { from, reliance, on: today }
+  missed = lengthening.missed(@history) else return
+  if @lengthening?.missed(@history) is some(kept) and kept.due.on < missed.due.on { return }
+  @lengthening = lengthening
 }
 
 // No change of reliance hides an overdue review, even one that only comes to light afterward, when

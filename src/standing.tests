@@ -87,3 +87,38 @@ test "a late incident is judged by each tier that was lost, as of the day that i
   expect standing.due_on() == due_on and standing.deadline()?.reliance == relied_on_at(tier)
   expect standing.deadline()?.lowered_on == day(lowered_on)
 }
+
+test "clearing an interval relaxes a review until the day that it's due, and not after" {
+  var standing = reviewed_in_august()
+  standing.set_contract_months(1, day("2026-09-01"))
+  (cleared_on, due_on) = each(("2026-09-30", "2027-02-28"), ("2026-10-01", "2026-09-30"))
+  standing.set_contract_months(none, day(cleared_on))
+  expect standing.due_on() == due_on
+}
+
+test "a review has to be recent enough for the old interval, as of the day that it ended" {
+  var standing = reviewed_in_august()
+  standing.set_contract_months(1, day("2026-09-01"))
+  standing.set_contract_months(none, day("2026-12-15"))
+  standing.history.last_review = day("2026-11-14")
+  expect standing.due_on() == "2026-12-14"
+  standing.history.last_review = day("2026-11-15")
+  expect standing.due_on() == "2027-05-15"
+}
+
+test "an overdue periodic review is kept, even if an incident's was due before it" {
+  var standing = reviewed_in_august()
+  standing.set_contract_months(1, day("2026-09-01"))
+  standing.history.open_incident = day("2026-09-01")
+  standing.set_contract_months(none, day("2026-12-15"))
+  expect standing.due_on() == "2026-09-15"
+  standing.history.open_incident = none
+  expect standing.due_on() == "2026-09-30"
+}
+
+test "a first interval doesn't put off a review that sharing made overdue" {
+  var standing = reviewed_in_august()
+  standing.set_reliance(Reliance { ..relied_on_at(:high), tier: :critical }, day("2026-09-01"))
+  standing.set_contract_months(12, day("2027-03-01"))
+  expect standing.due_on() == "2027-02-28" and standing.deadline()?.due.contract_months is none
+}

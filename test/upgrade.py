@@ -32,6 +32,7 @@ def expect_same_lists(server, reader, release):
                 item["contract_months"] = None
             deadline = item if path == "/deadlines" else item.get("deadline")
             if deadline:
+                deadline["contract_months"] = None
                 deadline.setdefault("exposure", None)  # The first two releases didn't send this.
         assert timeless(sent) == items, (path, sent)
 
@@ -40,6 +41,12 @@ restore(before_contracts)
 with Server() as server:
     pat, rita = server.log_in("pat"), server.log_in("rita")
     expect_same_lists(server, rita, before_contracts)
+
+    # An interval counts from a stored review, but doesn't apply to a tier that was already lost.
+    for firm in ["former", "host"]:
+        server.call(pat, "PATCH", f"/firms/{firm}", {"contract_months": 1})
+    listed = [(item["firm"], item["due_on"]) for item in server.call(rita, "GET", "/deadlines")["items"]]
+    assert listed == [("wages", "2026-06-01"), ("acme", "2027-01-18"), ("host", "2027-02-08")], listed
 
 restore(before_exposures)
 with Server() as server:

@@ -1,0 +1,228 @@
+// How the interval in a firm's contract sets its deadline.
+import json
+import server/scenarios { TestClient, day, kill, start, wait }
+import ./scenes { add_firms, add_service, hire, link, log_event, log_major, with_server }
+
+with scenarios
+
+// Runs the scene on 2027-01-08 with a buyer and a risk officer. Acme and host are critical and
+// wages is medium, and each was reviewed on 2026-12-01.
+fn with_bank(scene: fn(TestClient, TestClient)) {
+  with_server(() => {
+    scenarios.move_clock(-52 * day)
+    (pat, rita) = (hire("pat", "procurement"), hire("rita", "risk_officer"))
+    for id in ["acme", "host", "wages"] {
+      add_firms(pat, [id])
+      review(rita, id, "2026-12-01")
+    }
+
+    add_service(pat, "payments", "critical", ["acme"])
+    add_service(pat, "payroll", "medium", ["wages"])
+    link(pat, ["acme", "host"])
+    scene(pat, rita)
+  })
+}
+
+fn review(officer: TestClient, firm: Str, date: Str) {
+  _ = log_event(officer, "/firms/{firm}/reviews", date)
+}
+
+fn give(buyer: TestClient, firm: Str, months: Int?) {
+  expect buyer.patch("/firms/{firm}", "\{\"contract_months\":{json.encode(months)}}").status()
+    == 200
+}
+
+fn set_criticality(buyer: TestClient, service: Str, criticality: Str) {
+  change = json.object().put("criticality", criticality).finish()
+  expect buyer.patch("/services/{service}", change).status() == 200
+}
+
+// Returns the deadline's date, its trigger and its `contract_months`.
+fn due(reader: TestClient, firm: Str) -> Text {
+  reply = reader.get("/firms/{firm}")
+  if reply.json_at("deadline") == "null" { return "never" }
+  months = reply.json_at("deadline.contract_months")
+  "{reply.text_at("deadline.due_on")} {reply.text_at("deadline.trigger")} {months}"
+}
+
+fn listed(reader: TestClient, query: Str) -> List<Text> {
+  reply = reader.get("/deadlines?{query}")
+  List.filled_by(reply.int_at("items.size"), at => reply.text_at("items.{at}.firm"))
+}
+
+test "an interval sets its own firm's deadline, and that outlasts a restart" {
+  with_bank((pat, _) => {
+    give(pat, "acme", 3)
+    if each(false, true) {
+      kill()
+      start([])
+    }
+
+    expect due(pat, "acme") == "2027-03-01 periodic_review 3"
+    acme = pat.get("/firms/acme")
+    expect acme.text_at("deadline.counted_from") == "2026-12-01"
+    for path in ["deadline.because", "reliance"] {
+      expect acme.text_at("{path}.tier") == "critical"
+      expect acme.int_at("{path}.review_every_months") == 6
+    }
+
+    expect due(pat, "host") == "2027-06-01 periodic_review null"
+    expect listed(pat, "due_by=2027-03-31") == ["acme"]
+  })
+}
+
+test "an interval counts from the latest review, until it's cleared" {
+  with_bank((pat, rita) => {
+    give(pat, "wages", 12)
+    expect due(pat, "wages") == "2027-12-01 periodic_review 12"
+    expect pat.patch("/firms/wages", `{"name":"Wages Ltd"}`).status() == 200
+    expect due(pat, "wages") == "2027-12-01 periodic_review 12"
+    review(rita, "wages", "2027-01-08")
+    expect due(pat, "wages") == "2028-01-08 periodic_review 12"
+    give(pat, "wages", none)
+    expect due(pat, "wages") == "2029-01-08 periodic_review null"
+    expect pat.get("/firms/wages").json_at("contract_months") == "null"
+  })
+}
+
+test "an interval that's the same as the tier's sets the date, and outlasts the tier" {
+  with_bank((pat, _) => {
+    give(pat, "acme", 6)
+    expect due(pat, "acme") == "2027-06-01 periodic_review 6"
+    set_criticality(pat, "payments", "low")
+    expect due(pat, "acme") == "2027-06-01 periodic_review 6"
+    expect pat.get("/firms/acme").json_at("deadline.tier_lowered_on") == "null"
+    expect due(pat, "host") == "2029-12-01 periodic_review null"
+  })
+}
+
+test "an exposure still brings a review forward" {
+  with_bank((pat, rita) => {
+    give(pat, "acme", 3)
+    _ = log_major(rita, "host", "2027-01-04")
+    expect due(pat, "acme") == "2027-01-18 subcontractor_incident null"
+    expect pat.get("/firms/acme").int_at("contract_months") == 3
+    review(rita, "acme", "2027-01-08")
+    expect due(pat, "acme") == "2027-04-08 periodic_review 3"
+  })
+}
+
+test "an incident is the trigger only if it's earlier than the interval" {
+  with_bank((pat, rita) => {
+    give(pat, "wages", 3)
+    _ = log_event(rita, "/firms/wages/incidents", "2026-12-31")
+    expect due(pat, "wages") == "2027-03-01 periodic_review 3"
+    _ = log_event(rita, "/firms/wages/incidents", "2026-12-30")
+    expect due(pat, "wages") == "2027-02-28 incident null"
+  })
+}
+
+test "a new firm's interval waits for a service and a first review" {
+  with_bank((pat, rita) => {
+    expect pat.post("/firms", `{"id":"mail","name":"Mail","contract_months":3}`).status() == 201
+    expect due(pat, "mail") == "never"
+    expect pat.put("/services/payments/suppliers/mail", "").status() == 204
+    expect due(pat, "mail") == "2027-01-22 first_review null"
+    review(rita, "mail", "2026-11-30")
+    expect due(pat, "mail") == "2027-02-28 periodic_review 3"
+  })
+}
+
+test "an interval can make a firm overdue at once" {
+  with_bank((pat, rita) => {
+    give(pat, "wages", 1)
+    expect due(pat, "wages") == "2027-01-01 periodic_review 1"
+    expect listed(pat, "overdue=true") == ["wages"]
+    review(rita, "wages", "2027-01-08")
+    expect due(pat, "wages") == "2027-02-08 periodic_review 1"
+  })
+}
+
+test "an interval applies only while every service that relies on the firm allows it" {
+  with_bank((pat, _) => {
+    give(pat, "host", 7)
+    expect pat.get("/firms/host").int_at("contract_months") == 7
+    expect due(pat, "host") == "2027-06-01 periodic_review null"
+    set_criticality(pat, "payments", "high")
+    expect due(pat, "host") == "2027-07-01 periodic_review 7"
+    set_criticality(pat, "payments", "critical")
+    expect due(pat, "host") == "2027-06-01 periodic_review null"
+  })
+}
+
+test "an interval may be longer than a tier that sharing raised, if the services allow it" {
+  with_bank((pat, _) => {
+    for id in ["bonuses", "pensions"] { add_service(pat, id, "medium", ["wages"]) }
+    give(pat, "wages", 24)
+    expect due(pat, "wages") == "2028-12-01 periodic_review 24"
+    give(pat, "wages", 25)
+    expect due(pat, "wages") == "2027-12-01 periodic_review null"
+  })
+}
+
+test "an interval gives no deadline to a firm that's no longer relied on" {
+  with_bank((pat, _) => {
+    expect pat.delete("/services/payroll").status() == 204
+    give(pat, "wages", 1)
+    expect due(pat, "wages") == "never"
+  })
+}
+
+test "a review that's overdue by its contract outlasts each tier, and the last one explains it" {
+  with_bank((pat, _) => {
+    give(pat, "acme", 1)
+    set_criticality(pat, "payments", "low")
+    expect pat.get("/firms/acme").json_at("deadline.tier_lowered_on") == "null"
+    wait(day)
+    expect pat.delete("/services/payments").status() == 204
+    give(pat, "acme", each<Int?>(1, 36, none))
+    expect due(pat, "acme") == "2027-01-01 periodic_review 1"
+    expect pat.get("/firms/acme").text_at("deadline.because.tier") == "low"
+    expect pat.get("/firms/acme").text_at("deadline.tier_lowered_on") == "2027-01-09"
+  })
+}
+
+test "losing a tier again, with no interval, keeps what was overdue the first time" {
+  with_bank((pat, _) => {
+    give(pat, "wages", 1)
+    expect pat.delete("/services/payroll/suppliers/wages").status() == 204
+    give(pat, "wages", none)
+    for method in ["PUT", "DELETE"] {
+      expect pat.call(method, "/services/payroll/suppliers/wages", "").status() == 204
+      expect due(pat, "wages") == "2027-01-01 periodic_review 1"
+    }
+  })
+}
+
+test "no change of interval puts off an overdue review" {
+  with_bank((pat, rita) => {
+    (months, next) = each<(Int?, Str)>(
+      (12, "2028-01-08 periodic_review 12"),
+      (36, "2029-01-08 periodic_review null"),
+      (none, "2029-01-08 periodic_review null"),
+    )
+
+    give(pat, "wages", 1)
+    give(pat, "wages", months)
+    kill()
+    start([])
+    expect due(pat, "wages") == "2027-01-01 periodic_review 1"
+    expect listed(pat, "overdue=true") == ["wages"]
+    expect pat.get("/firms/wages").json_at("contract_months") == json.encode(months)
+    expect pat.get("/firms/wages").json_at("deadline.tier_lowered_on") == "null"
+    review(rita, "wages", "2027-01-08")
+    expect due(pat, "wages") == next
+  })
+}
+
+test "an overdue review outlasts two longer intervals, and then its tier" {
+  with_bank((pat, rita) => {
+    add_firms(pat, ["mail"])
+    review(rita, "mail", "2026-01-01")
+    link(pat, ["acme", "mail"])
+    for months in [2, 4, 6] { give(pat, "mail", months) }
+    expect due(pat, "mail") == "2026-03-01 periodic_review 2"
+    expect pat.delete("/services/payments").status() == 204
+    expect due(pat, "mail") == "2026-03-01 periodic_review 2"
+  })
+}

@@ -26,6 +26,7 @@ data Deadline is Json {
   because: Because,
   tier_lowered_on: Date?,
   exposure: Cause?,
+  contract_months: Int?,
 }
 
 data Exposure is Json {
@@ -39,6 +40,7 @@ data Exposure is Json {
 
 data Firm is Json {
   id: Text,
+  contract_months: Int?,
   subcontractors: List<Text>,
   last_review: Date?,
   service_count: Int,
@@ -101,11 +103,13 @@ fn expect_deadline(sent: Deadline?, bank: Bank, firm: Int) {
       incident: bank.log[exposure.incident].id,
       chain: chain_of(exposure, deadline.exposure?.chain else []),
     }),
+    contract_months: owed.contract,
   }
 }
 
 fn expect_firm(sent: Firm, bank: Bank, firm: Int) {
   expect sent.id == "f{firm}" and sent.last_review == bank.last_review(firm)
+  expect sent.contract_months == bank.contracts.get(firm)
   expect sent.subcontractors
     == firm_ids(bank.firms().filter(used => bank.subcontractors.has((firm, used))))
   expect sent.service_count == bank.dependents(firm).size

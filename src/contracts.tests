@@ -1,7 +1,9 @@
 // How the interval in a firm's contract sets its deadline.
 import json
 import server/scenarios { TestClient, day, kill, start, wait }
-import ./scenes { add_firms, add_service, hire, link, log_event, log_major, with_server }
+import ./scenes {
+  add_firms, add_service, give_interval, hire, link, log_event, log_major, with_server,
+}
 
 with scenarios
 
@@ -27,11 +29,6 @@ fn review(officer: TestClient, firm: Str, date: Str) {
   _ = log_event(officer, "/firms/{firm}/reviews", date)
 }
 
-fn give(buyer: TestClient, firm: Str, months: Int?) {
-  expect buyer.patch("/firms/{firm}", "\{\"contract_months\":{json.encode(months)}}").status()
-    == 200
-}
-
 fn set_criticality(buyer: TestClient, service: Str, criticality: Str) {
   change = json.object().put("criticality", criticality).finish()
   expect buyer.patch("/services/{service}", change).status() == 200
@@ -52,7 +49,7 @@ fn listed(reader: TestClient, query: Str) -> List<Text> {
 
 test "an interval sets its own firm's deadline, and that outlasts a restart" {
   with_bank((pat, _) => {
-    give(pat, "acme", 3)
+    give_interval(pat, "acme", 3)
     if each(false, true) {
       kill()
       start([])
@@ -73,13 +70,13 @@ test "an interval sets its own firm's deadline, and that outlasts a restart" {
 
 test "an interval counts from the latest review, until it's cleared" {
   with_bank((pat, rita) => {
-    give(pat, "wages", 12)
+    give_interval(pat, "wages", 12)
     expect due(pat, "wages") == "2027-12-01 periodic_review 12"
     expect pat.patch("/firms/wages", `{"name":"Wages Ltd"}`).status() == 200
     expect due(pat, "wages") == "2027-12-01 periodic_review 12"
     review(rita, "wages", "2027-01-08")
     expect due(pat, "wages") == "2028-01-08 periodic_review 12"
-    give(pat, "wages", none)
+    give_interval(pat, "wages", none)
     expect due(pat, "wages") == "2029-01-08 periodic_review null"
     expect pat.get("/firms/wages").json_at("contract_months") == "null"
   })
@@ -87,7 +84,7 @@ test "an interval counts from the latest review, until it's cleared" {
 
 test "an interval that's the same as the tier's sets the date, and outlasts the tier" {
   with_bank((pat, _) => {
-    give(pat, "acme", 6)
+    give_interval(pat, "acme", 6)
     expect due(pat, "acme") == "2027-06-01 periodic_review 6"
     set_criticality(pat, "payments", "low")
     expect due(pat, "acme") == "2027-06-01 periodic_review 6"
@@ -98,7 +95,7 @@ test "an interval that's the same as the tier's sets the date, and outlasts the 
 
 test "an exposure still brings a review forward" {
   with_bank((pat, rita) => {
-    give(pat, "acme", 3)
+    give_interval(pat, "acme", 3)
     _ = log_major(rita, "host", "2027-01-04")
     expect due(pat, "acme") == "2027-01-18 subcontractor_incident null"
     expect pat.get("/firms/acme").int_at("contract_months") == 3
@@ -109,7 +106,7 @@ test "an exposure still brings a review forward" {
 
 test "an incident is the trigger only if it's earlier than the interval" {
   with_bank((pat, rita) => {
-    give(pat, "wages", 3)
+    give_interval(pat, "wages", 3)
     _ = log_event(rita, "/firms/wages/incidents", "2026-12-31")
     expect due(pat, "wages") == "2027-03-01 periodic_review 3"
     _ = log_event(rita, "/firms/wages/incidents", "2026-12-30")
@@ -130,7 +127,7 @@ test "a new firm's interval waits for a service and a first review" {
 
 test "an interval can make a firm overdue at once" {
   with_bank((pat, rita) => {
-    give(pat, "wages", 1)
+    give_interval(pat, "wages", 1)
     expect due(pat, "wages") == "2027-01-01 periodic_review 1"
     expect listed(pat, "overdue=true") == ["wages"]
     review(rita, "wages", "2027-01-08")
@@ -140,7 +137,7 @@ test "an interval can make a firm overdue at once" {
 
 test "an interval applies only while every service that relies on the firm allows it" {
   with_bank((pat, _) => {
-    give(pat, "host", 7)
+    give_interval(pat, "host", 7)
     expect pat.get("/firms/host").int_at("contract_months") == 7
     expect due(pat, "host") == "2027-06-01 periodic_review null"
     set_criticality(pat, "payments", "high")
@@ -153,9 +150,9 @@ test "an interval applies only while every service that relies on the firm allow
 test "an interval may be longer than a tier that sharing raised, if the services allow it" {
   with_bank((pat, _) => {
     for id in ["bonuses", "pensions"] { add_service(pat, id, "medium", ["wages"]) }
-    give(pat, "wages", 24)
+    give_interval(pat, "wages", 24)
     expect due(pat, "wages") == "2028-12-01 periodic_review 24"
-    give(pat, "wages", 25)
+    give_interval(pat, "wages", 25)
     expect due(pat, "wages") == "2027-12-01 periodic_review null"
   })
 }
@@ -163,19 +160,19 @@ test "an interval may be longer than a tier that sharing raised, if the services
 test "an interval gives no deadline to a firm that's no longer relied on" {
   with_bank((pat, _) => {
     expect pat.delete("/services/payroll").status() == 204
-    give(pat, "wages", 1)
+    give_interval(pat, "wages", 1)
     expect due(pat, "wages") == "never"
   })
 }
 
 test "a review that's overdue by its contract outlasts each tier, and the last one explains it" {
   with_bank((pat, _) => {
-    give(pat, "acme", 1)
+    give_interval(pat, "acme", 1)
     set_criticality(pat, "payments", "low")
     expect pat.get("/firms/acme").json_at("deadline.tier_lowered_on") == "null"
     wait(day)
     expect pat.delete("/services/payments").status() == 204
-    give(pat, "acme", each<Int?>(1, 36, none))
+    give_interval(pat, "acme", each<Int?>(1, 36, none))
     expect due(pat, "acme") == "2027-01-01 periodic_review 1"
     expect pat.get("/firms/acme").text_at("deadline.because.tier") == "low"
     expect pat.get("/firms/acme").text_at("deadline.tier_lowered_on") == "2027-01-09"
@@ -184,9 +181,9 @@ test "a review that's overdue by its contract outlasts each tier, and the last o
 
 test "losing a tier again, with no interval, keeps what was overdue the first time" {
   with_bank((pat, _) => {
-    give(pat, "wages", 1)
+    give_interval(pat, "wages", 1)
     expect pat.delete("/services/payroll/suppliers/wages").status() == 204
-    give(pat, "wages", none)
+    give_interval(pat, "wages", none)
     for method in ["PUT", "DELETE"] {
       expect pat.call(method, "/services/payroll/suppliers/wages", "").status() == 204
       expect due(pat, "wages") == "2027-01-01 periodic_review 1"
@@ -202,8 +199,8 @@ test "no change of interval puts off an overdue review" {
       (none, "2029-01-08 periodic_review null"),
     )
 
-    give(pat, "wages", 1)
-    give(pat, "wages", months)
+    give_interval(pat, "wages", 1)
+    give_interval(pat, "wages", months)
     kill()
     start([])
     expect due(pat, "wages") == "2027-01-01 periodic_review 1"
@@ -220,7 +217,7 @@ test "an overdue review outlasts two longer intervals, and then its tier" {
     add_firms(pat, ["mail"])
     review(rita, "mail", "2026-01-01")
     link(pat, ["acme", "mail"])
-    for months in [2, 4, 6] { give(pat, "mail", months) }
+    for months in [2, 4, 6] { give_interval(pat, "mail", months) }
     expect due(pat, "mail") == "2026-03-01 periodic_review 2"
     expect pat.delete("/services/payments").status() == 204
     expect due(pat, "mail") == "2026-03-01 periodic_review 2"

@@ -6,7 +6,7 @@ import server/access_test { Customer }
 import server/request_search
 import server/scenarios { Reply, TestClient, day, kill, start, wait }
 import ./comparison { expect_exposures, expect_firms, expect_lists, expect_overdue }
-import ./model { Bank, Kind, Logged, PastTier, Reason, later_by, tier_names }
+import ./model { Bank, Kind, Logged, Reason, later_by, tier_names }
 import ./policy { Tier }
 import ./scenes { add_firms, add_service, hire, link, log_event, signed_in, with_server }
 
@@ -16,11 +16,13 @@ with scenarios
 type Number = Int where 0 <= it < 4
 type FirmNumber = Int where 0 <= it < 6
 type Days = Int where 0 <= it <= 400
+type Months = Int where 1 <= it <= 36
 
 type Step =
   | set_criticality(service: Number, tier: Number)
   | retire(service: Number)
   | toggle_firm(FirmNumber)
+  | set_contract(firm: FirmNumber, months: Months?)
   | toggle_supplier(service: Number, firm: FirmNumber)
   | toggle_subcontractor(user: FirmNumber, firm: FirmNumber)
   | review(firm: FirmNumber, days_ago: Days)
@@ -51,6 +53,7 @@ fn toggle_firm(buyer: TestClient, edit bank: Bank, firm: Int) {
   } else {
     expect buyer.delete("/firms/f{firm}").status() == 204
     _ = bank.recorded_on.swap_remove(firm)
+    _ = bank.contracts.swap_remove(firm)
   }
 }
 
@@ -94,6 +97,10 @@ fn take_step(pat: TestClient, rita: TestClient, edit bank: Bank, step: Step) {
       bank.suppliers.retain(pair => pair.0 != service)
     }
     :toggle_firm(firm) => toggle_firm(pat, edit bank, firm)
+    :set_contract(firm, months) => if bank.recorded_on.has(firm) {
+      scenes.give_interval(pat, "f{firm}", months)
+      bank.set_contract(firm, months)
+    }
     :toggle_supplier(service, firm) => {
       if not (bank.criticalities.has(service) and bank.recorded_on.has(firm)) { return }
       toggle(pat, edit bank.suppliers, (service, firm), "/services/s{service}/suppliers/f{firm}")
@@ -132,8 +139,11 @@ fn take_step(pat: TestClient, rita: TestClient, edit bank: Bank, step: Step) {
     // The firm really had that tier, so a review that it made overdue stays due.
     :other_policy(firm, tier, service_count) => if bank.reason(firm) is some(reason) {
       scenes.restart_after_other_policy("f{firm}", Tier.all[tier], service_count)
-      bank.past_tiers.push(PastTier { firm, reason, until: bank.today })
-      bank.past_tiers.push(PastTier { firm, reason: Reason { ..reason, tier }, until: bank.today })
+      if tier == reason.tier { return }
+      bank.past_tiers.push(bank.ending_today(firm, Reason {
+        ..reason,
+        tier: max(tier, reason.tier),
+      }))
     }
   }
 }
@@ -240,6 +250,40 @@ test "the server agrees with the model on exposures" (steps: ExposureSteps) {
   )
 }
 
+// These steps are about f3, which three services share, and which was reviewed 200 days ago.
+type ContractStep =
+  | set_contract(Months)
+  | set_short_contract(Number)
+  | clear_contract
+  | set_criticality(service: Number, tier: Number)
+  | retire(service: Number)
+  | toggle_supplier(service: Number)
+  | review(days_ago: Days)
+  | incident(days_ago: Days)
+  | withdraw(nth: Number)
+  | pass(Days)
+
+type ContractSteps = List<ContractStep> where it.size <= 16
+
+test "the server agrees with the model on contract intervals" (steps: ContractSteps) {
+  set_time_limit(5m)
+  reviewed: List<Step> = [:review(3, 200)]
+  expect_agreement(
+    reviewed + steps.map(step => match step {
+      :set_contract(months) => Step.set_contract(3, months)
+      :set_short_contract(months) => Step.set_contract(3, months + 1)
+      :clear_contract => Step.set_contract(3, none)
+      :set_criticality(service, tier) => Step.set_criticality(service, tier)
+      :retire(service) => Step.retire(service)
+      :toggle_supplier(service) => Step.toggle_supplier(service, 3)
+      :review(days_ago) => Step.review(3, days_ago)
+      :incident(days_ago) => Step.incident(3, days_ago)
+      :withdraw(nth) => Step.withdraw(nth)
+      :pass(days) => Step.pass(days)
+    })
+  )
+}
+
 // Random steps seldom get as far as these.
 test "the server agrees with the model on firms that leave and come back" {
   expect_agreement([
@@ -328,6 +372,26 @@ test "staff who act at once leave every tier right, and an overdue review in pla
     cloud = pat.get("/firms/cloud")
     expect cloud.text_at("reliance.tier") == "medium" and cloud.int_at("service_count") == 3
     expect cloud.text_at("deadline.due_on") == "2027-03-15"
+  })
+}
+
+test "staff who change one firm at once lose neither change, nor its overdue review" {
+  with_server(() => {
+    (pat, paul) = (hire("pat", "procurement"), hire("paul", "procurement"))
+    add_firms(pat, ["acme"])
+    add_service(pat, "payments", "critical", ["acme"])
+    _ = log_event(hire("rita", "risk_officer"), "/firms/acme/reviews", "2026-12-01")
+    scenes.give_interval(pat, "acme", 1)
+    calls = [
+      pat.new_request("PATCH", "/firms/acme", `{"contract_months":12}`),
+      paul.new_request("PATCH", "/firms/acme", `{"name":"Acme Ltd"}`),
+      paul.new_request("PATCH", "/services/payments", `{"criticality":"low"}`),
+    ]
+    statuses = simulate(only: [], () => tasks.map_index(3, i => calls[i].send().status()))
+    expect statuses == [200, 200, 200]
+    acme = pat.get("/firms/acme")
+    expect acme.text_at("name") == "Acme Ltd" and acme.int_at("contract_months") == 12
+    expect acme.text_at("deadline.due_on") == "2027-01-01"
   })
 }
 

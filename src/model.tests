@@ -32,8 +32,8 @@ fn Logged.covers(self, incident: Logged) -> Bool {
 // Why a firm has its tier. The server may give any one of `chains`.
 pub data Reason { tier: Int, service: Int, criticality: Int, chains: List<List<Int>> }
 
-// A firm had this tier until this day.
-pub data PastTier { firm: Int, reason: Reason, until: Date }
+// A firm had this tier, and this interval in its contract, until this day.
+pub data PastTier { firm: Int, reason: Reason, contract: Int?, until: Date }
 
 // `incident` is a position in the bank's log, which had `log_size` entries when this began. The
 // server may give any one of `chains`.
@@ -46,16 +46,19 @@ pub data Owed {
   reason: Reason,
   until: Date? = none,
   exposure: Exposed? = none,
+  contract: Int? = none,
 }
 
 pub data Bank {
   today: Date,
   recorded_on: Map<Int, Date> = Map(),
+  contracts: Map<Int, Int> = Map(),
   criticalities: Map<Int, Int> = Map(),
   suppliers: Set<(Int, Int)> = Set(),
   subcontractors: Set<(Int, Int)> = Set(),
   log: List<Logged> = [],
   past_tiers: List<PastTier> = [],
+  past_contracts: Map<Int, PastTier> = Map(),
   ever_relied_on: Set<Int> = Set(),
   exposures: List<Exposed> = [],
 }
@@ -107,12 +110,30 @@ pub fn Bank.reason(self, firm: Int) -> Reason? {
 pub fn Bank.note_the_past(edit self, before: Bank) {
   for firm in @firms() {
     if not @dependents(firm).is_empty() { _ = @ever_relied_on.add(firm) }
-    if before.reason(firm) is some(reason) and @reason(firm)?.tier != reason.tier {
-      @past_tiers.push(PastTier { firm, reason, until: @today })
+    if before.reason(firm) is some(reason) and (@reason(firm)?.tier else -1) < reason.tier {
+      @past_tiers.push(@ending_today(firm, reason))
     }
 
     @note_exposures(firm)
   }
+}
+
+pub fn Bank.ending_today(self, firm: Int, reason: Reason) -> PastTier {
+  PastTier { firm, reason, contract: @contracts.get(firm), until: @today }
+}
+
+// If this would put off an overdue periodic review, the contract that made it due is remembered.
+pub fn Bank.set_contract(edit self, firm: Int, contract: Int?) {
+  if @reason(firm) is some(reason)
+      and @periodic(firm, reason, @contracts.get(firm)) is some(was)
+      and @periodic(firm, reason, contract) is some(now)
+      and was.on < min(now.on, @today)
+      and was.on <= (@owed_by_past_contract(firm)?.on else was.on) {
+    @past_contracts[firm] = @ending_today(firm, reason)
+  }
+
+  _ = @contracts.swap_remove(firm)
+  if contract is some(interval) { @contracts[firm] = interval }
 }
 
 fn Bank.note_exposures(edit self, firm: Int) {
@@ -168,18 +189,26 @@ pub fn Bank.last_review(self, firm: Int) -> Date? {
   @log_of(firm).filter(entry => entry.kind is :review(_)).map(entry => entry.date).max()
 }
 
-fn Bank.owed_for(self, firm: Int, reason: Reason) -> Owed {
+fn Bank.periodic(self, firm: Int, reason: Reason, contract: Int?) -> Owed? {
+  counted_from = try @last_review(firm)
+  used = if (contract else 0) > months[reason.criticality] { none } else { contract }
+  on = counted_from.plus_months(used else months[reason.tier]) else panic("it's in range")
+  Owed { on, trigger: "periodic_review", counted_from, reason, contract: used }
+}
+
+fn Bank.owed_by_past_contract(self, firm: Int) -> Owed? {
+  past = try @past_contracts.get(firm)
+  owed = try @periodic(firm, past.reason, past.contract)
+  if owed.on < past.until { owed } else { none }
+}
+
+fn Bank.owed_for(self, firm: Int, reason: Reason, contract: Int?) -> Owed {
   (recorded, notice) = (@recorded_on[firm], notice_days[reason.tier])
-  var owed = Owed {
+  var owed = @periodic(firm, reason, contract) else Owed {
     on: later_by(recorded, notice),
     trigger: "first_review",
     counted_from: recorded,
     reason,
-  }
-
-  if @last_review(firm) is some(reviewed) {
-    on = reviewed.plus_months(months[reason.tier]) else panic("it's in range")
-    owed = Owed { on, trigger: "periodic_review", counted_from: reviewed, reason }
   }
 
   log = @log_of(firm)
@@ -202,15 +231,17 @@ fn Bank.owed_for(self, firm: Int, reason: Reason) -> Owed {
   owed
 }
 
-// In a tie, today's tier explains a deadline, and then the one that was lost last.
+// In a tie, today's tier explains a deadline, then the one that was lost last, and then an old
+// contract.
 pub fn Bank.owed(self, firm: Int) -> Owed? {
   var reviews = List<Owed>()
-  if @reason(firm) is some(reason) { reviews.push(@owed_for(firm, reason)) }
+  if @reason(firm) is some(reason) { reviews.push(@owed_for(firm, reason, @contracts.get(firm))) }
   for past in @past_tiers.filter(it => it.firm == firm).reversed() {
-    owed = Owed { ..@owed_for(firm, past.reason), until: past.until }
+    owed = Owed { ..@owed_for(firm, past.reason, past.contract), until: past.until }
     if owed.on < past.until { reviews.push(owed) }
   }
 
+  if @owed_by_past_contract(firm) is some(owed) { reviews.push(owed) }
   reviews.min_by(owed => owed.on)
 }
 

@@ -46,6 +46,11 @@ pub fn add_firms(buyer: TestClient, ids: [Str]) {
   }
 }
 
+pub fn give_interval(buyer: TestClient, firm: Str, months: Int?) {
+  change = `{"contract_months":` + json.encode(months) + "}"
+  expect buyer.patch("/firms/{firm}", change).status() == 200
+}
+
 pub fn add_service(buyer: TestClient, id: Str, criticality: Str, suppliers: [Str]) {
   service = json.object().put("id", id).put("name", id).put("criticality", criticality)
   expect buyer.post("/services", service.finish()).status() == 201

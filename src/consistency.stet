@@ -11,7 +11,10 @@ import ./state { State }
 // Whether what users read is right for the stored services, links and logs.
 pub spec fn is_in_step(state: State) -> Bool {
   opaque
-  has_every_firm(state) and is_traced(state) and follows_the_log(state)
+  has_every_firm(state)
+    and is_traced(state)
+    and follows_the_log(state)
+    and follows_the_contracts(state)
 }
 
 pub proof fn a_new_server_is_in_step() { claim is_in_step(State {}) and has_no_stray_log(State {}) }
@@ -27,7 +30,19 @@ pub proof fn no_firm_is_reviewed_too_seldom(state: State, service: Text, firm: T
   if state.services.row(service) is some(user)
       and state.standings.row(firm) is some(found)
       and found.reliance is some(reliance) {
-    standing.a_higher_tier_is_never_due_later(user.criticality, reliance.tier, found.history)
+    standing.no_contract_outranks_a_service(reliance, found.history, found.contract_months)
+    standing.a_higher_tier_is_never_due_later(user.criticality, reliance.criticality, found.history)
+  }
+}
+
+// Nor is such a firm due later than its contract says, once it has been reviewed.
+pub proof fn no_firm_is_due_after_its_contract(state: State, service: Text, firm: Text) {
+  require is_in_step(state), state.services.row(service) is not none
+  require register.of(state).relies(service, firm)
+  claim if state.firms.row(firm)?.contract_months is some(months)
+      and state.standings.row(firm) is some(found)
+      and found.history.last_review is some(reviewed) {
+    reviewed.plus_months(months) is some(end) and is_due_by(found.deadline(), end)
   }
 }
 
@@ -57,6 +72,13 @@ pub spec fn follows_the_log(state: State) -> Bool {
   }
 }
 
+// Whether each firm's deadlines go by the interval that's recorded for it.
+pub spec fn follows_the_contracts(state: State) -> Bool {
+  every id: Text {
+    state.standings.row(id)?.contract_months == state.firms.row(id)?.contract_months
+  }
+}
+
 // Whether every entry is about a firm that's recorded, so that a new firm starts with none.
 pub spec fn has_no_stray_log(state: State) -> Bool {
   every firm: Text, id: Text {
@@ -65,7 +87,8 @@ pub spec fn has_no_stray_log(state: State) -> Bool {
 }
 
 // Whether a change has kept the day that each firm was recorded, and has noted each tier that fell
-// today and no other. The tiers that a firm has lost are therefore ones that it really had.
+// today and no other. The tiers that a firm has lost are therefore ones that it really had, and so
+// is an old interval that it remembers.
 pub spec fn keeps_the_past(before: State, after: State, today: Day) -> Bool {
   opaque
   every id: Text {

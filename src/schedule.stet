@@ -123,6 +123,9 @@ fn follow_register_and_log(before: State, edit after: State, edit tx: Tx) {
   }
 
   follow_log(before, edit after)
+  prove if is_edit_of(edited, before) and is_in_step(before) {
+    consistency.keeps_the_past(before, after, today)
+  }
 
   if after.repairs == before.repairs and not may_change_tiers(before, after) {
     prove if is_edit_of(edited, before) and is_in_step(before) { is_traced(after) } by {
@@ -132,8 +135,15 @@ fn follow_register_and_log(before: State, edit after: State, edit tx: Tx) {
     return
   }
 
+  spec untraced = after
   retrace(edit after, today) catch _ {
     tx.guard_rule("chain quota", false, message: "The limit is 20 firms in one chain.")
+  }
+
+  prove if is_edit_of(edited, before) and is_in_step(before) {
+    consistency.keeps_the_past(before, after, today)
+  } by {
+    a_retracing_keeps_the_past(before, untraced, after, today)
   }
 }
 
@@ -189,7 +199,19 @@ fn follow_firms(before: State, edit after: State, today: Day) {
     every id: Text { follows_firm(before, after, id, today) }
   }
 
-  for id in state.changed_keys(before.firms, after.firms) {
+  changed = state.changed_keys(before.firms, after.firms)
+  for id in changed {
+    invariant if is_edit_of(old after, before) and has_every_firm(before) {
+      every other: Text {
+        if changed.has(other) and not _rest.has(other) {
+          follows_firm(before, after, other, today)
+        } else {
+          identical(after.standings.row(other), before.standings.row(other))
+            and after.service_counts.row(other) == before.service_counts.row(other)
+        }
+      }
+    }
+
     recorded = after.firms.get(id) else {
       after.standings.remove(id)
       after.service_counts.remove(id)

@@ -136,6 +136,15 @@ pub proof fn a_higher_tier_is_never_due_later(lower: Tier, higher: Tier, history
   claim due_at(higher, history).on <= due_at(lower, history).on
 }
 
+pub proof fn no_contract_outranks_a_service(
+  reliance: Reliance,
+  history: History,
+  contract_months: ContractMonths?,
+) {
+  require reliance.criticality.rank <= reliance.tier.rank
+  claim reliance.due(history, contract_months).on <= due_at(reliance.criticality, history).on
+}
+
 // A tier that the firm lost, the day that it did, and its contract's interval then.
 pub data Lowering { from: Reliance, on: Date, contract_months: ContractMonths? = none }
 
@@ -235,7 +244,13 @@ pub fn Standing.deadline(self) -> Deadline? {
 
   var earliest =
     @reliance.map(reliance => Deadline { due: reliance.due(@history, @contract_months), reliance })
-  for lowering in @lowerings {
+  for at, lowering in @lowerings {
+    invariant every done in 0..at {
+      lost = @lowerings[done]
+      missed = lost.from.due(@history, lost.contract_months).on
+      missed >= lost.on or is_due_by(earliest, missed)
+    }
+
     due = lowering.from.due(@history, lowering.contract_months)
     if not due.is_overdue(lowering.on) { continue }
     if earliest is some(found) {
@@ -258,7 +273,7 @@ spec fn is_lower(from: Reliance, to: Reliance?, contract_months: ContractMonths?
 }
 
 // Whether this remembers all that `was` did, and just what has happened since: at most one change
-// of reliance, made today.
+// of interval and then one of reliance, made today.
 pub spec fn Standing.remembers(self, was: Standing, today: Date) -> Bool {
   lost = if was.reliance is some(from) and is_lower(from, @reliance, @contract_months) {
     some(Lowering { from, on: today, contract_months: @contract_months })
@@ -276,7 +291,22 @@ pub spec fn Standing.remembers(self, was: Standing, today: Date) -> Bool {
     }
   }
 
-  records_the_loss and invents_none and forgets_none
+  records_the_loss and invents_none and forgets_none and @remembers_interval(was, today)
+}
+
+// Whether this keeps each periodic review that was overdue by an old interval, and has noted only
+// an interval that really ended today with one overdue.
+spec fn Standing.remembers_interval(self, was: Standing, today: Date) -> Bool {
+  reliance = was.reliance else return @lengthening == was.lengthening
+  if reliance.months(@contract_months) <= reliance.months(was.contract_months) {
+    return @lengthening == was.lengthening
+  }
+
+  ended = Lengthening { from: was.contract_months, reliance, on: today }
+  kept = @lengthening?.missed(was.history)
+  (@lengthening == was.lengthening or (@lengthening == ended and kept is not none))
+    and keeps(kept, was.lengthening?.missed(was.history))
+    and keeps(kept, ended.missed(was.history))
 }
 
 pub fn Standing.set_reliance(edit self, take reliance: Reliance?, today: Date) {
@@ -304,6 +334,17 @@ pub fn Standing.set_reliance(edit self, take reliance: Reliance?, today: Date) {
 }
 
 pub fn Standing.set_contract_months(edit self, months: ContractMonths?, today: Date) {
+  claim self == Standing { ..old self, contract_months: months, lengthening: @lengthening }
+  claim @remembers(old self, today)
+
+  // A review that's overdue stays due, and no later than it was.
+  claim if (old self).deadline() is some(owed) and owed.due.on < today {
+    is_due_by(@deadline(), owed.due.on)
+  }
+
+  // A firm that no service relies on gains no deadline.
+  claim if @reliance is none and (old self).deadline() is none { @deadline() is none }
+
   from = replace(edit @contract_months, months)
   reliance = @reliance else return
   if reliance.months(months) <= reliance.months(from) { return }
@@ -322,7 +363,7 @@ pub proof fn a_late_entry_finds_what_was_overdue(
   today: Date,
   history: History,
 ) {
-  require now.remembers(was, today)
+  require now.remembers(was, today), now.contract_months == was.contract_months
   claim if Standing { ..was, history }.deadline() is some(owed) and owed.due.on < today {
     is_due_by(Standing { ..now, history }.deadline(), owed.due.on)
   }
@@ -342,8 +383,16 @@ pub proof fn an_overdue_review_lasts_as_long_as_its_cause(
     or now.history.open_exposure is some(open) and open.date <= owed.due.counted_from
   claim is_due_by(now.deadline(), owed.due.on)
 
-  prove due_at(owed.reliance.tier, now.history).on <= owed.due.on
-  prove is_due_by(Standing { ..was, history: now.history }.deadline(), owed.due.on)
+  // This is the firm after its change of interval, and before that of its reliance.
+  spec between = Standing {
+    ..was,
+    history: now.history,
+    contract_months: now.contract_months,
+    lengthening: now.lengthening,
+  }
 
-  a_late_entry_finds_what_was_overdue(was, now, today, now.history)
+  prove is_due_by(Standing { ..was, history: now.history }.deadline(), owed.due.on)
+  prove is_due_by(between.deadline(), owed.due.on)
+
+  a_late_entry_finds_what_was_overdue(between, now, today, now.history)
 }

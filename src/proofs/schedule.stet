@@ -2,12 +2,20 @@
 // tracing.
 part of schedule
 
-// Whether this firm's rows have been added or removed along with it, or else left alone.
+// Whether this firm's rows have been added or removed along with it, and differ only by its
+// interval.
 spec fn follows_firm(before: State, after: State, id: Text, today: Day) -> Bool {
   (firm, count) = (after.standings.row(id), after.service_counts.row(id))
-  if after.firms.row(id) is none { return firm is none and count is none }
-  if before.firms.row(id) is none { return firm == Standing(today) and count == 0 }
-  firm == before.standings.row(id) and count == before.service_counts.row(id)
+  recorded = after.firms.row(id) else return firm is none and count is none
+  was = before.standings.row(id) else Standing(today)
+  count == (before.service_counts.row(id) else 0)
+    and firm is some(now)
+    and now.history == was.history
+    and now.reliance == was.reliance
+    and now.lowerings == was.lowerings
+    and (now.contract_months == recorded.contract_months
+      or (before.firms.row(id) == recorded and now == was))
+    and now.remembers(was, today)
 }
 
 // Whether these differ at most in their last review and their open incident.
@@ -18,6 +26,8 @@ spec fn differs_in_history(was: Standing?, now: Standing?) -> Bool {
     and later.history.open_exposure == earlier.history.open_exposure
     and later.reliance == earlier.reliance
     and later.lowerings == earlier.lowerings
+    and later.contract_months == earlier.contract_months
+    and later.lengthening == earlier.lengthening
 }
 
 // Whether these differ at most in their open exposure.
@@ -27,6 +37,8 @@ spec fn differs_in_exposure(was: Standing?, now: Standing?) -> Bool {
     and later.history == History { ..earlier.history, open_exposure: later.history.open_exposure }
     and later.reliance == earlier.reliance
     and later.lowerings == earlier.lowerings
+    and later.contract_months == earlier.contract_months
+    and later.lengthening == earlier.lengthening
 }
 
 // Whether each firm that's still recorded has the open exposure that it had, and a new one has
@@ -64,7 +76,26 @@ proof fn exposures_change_nothing_else(before: State, was: State, now: State, to
 // Whether this standing is `was` with another reliance, or the same one.
 spec fn is_retraced(was: Standing?, now: Standing?, today: Day) -> Bool {
   earlier = was else return now is none
-  now is some(later) and later.history == earlier.history and later.remembers(earlier, today)
+  now is some(later)
+    and later.history == earlier.history
+    and later.contract_months == earlier.contract_months
+    and later.remembers(earlier, today)
+}
+
+proof fn a_retracing_keeps_the_past(before: State, was: State, now: State, today: Day) {
+  require consistency.keeps_the_past(before, was, today)
+  require every id: Text {
+    if was.standings.row(id) is some(firm) {
+      first = before.standings.row(id) else Standing(today)
+      firm.reliance == first.reliance and firm.lowerings == first.lowerings
+    }
+  }
+
+  require every id: Text {
+    is_retraced(was.standings.row(id), now.standings.row(id), today)
+  }
+
+  claim consistency.keeps_the_past(before, now, today)
 }
 
 // Whether the only links that differ are from firms that no service relied on.

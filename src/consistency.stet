@@ -99,6 +99,30 @@ pub spec fn keeps_the_past(before: State, after: State, today: Day) -> Bool {
   }
 }
 
+// Whether a change to a firm's interval has left every tier, count and exposure as it was, and all
+// that any other firm's deadline is worked out from.
+pub spec fn confines_intervals(before: State, after: State) -> Bool {
+  every id: Text {
+    if before.firms.row(id)?.contract_months != after.firms.row(id)?.contract_months {
+      moves_only_edited_firms(before, after) and every other: Text {
+        other == id or before.firms.row(other) == after.firms.row(other)
+      }
+    }
+  }
+}
+
+pub spec fn moves_only_edited_firms(before: State, after: State) -> Bool {
+  opaque
+  identical(after.exposures, before.exposures)
+    and identical(after.follow_ups, before.follow_ups)
+    and every id: Text {
+      (was, now) = (before.standings.row(id), after.standings.row(id))
+      now?.reliance == was?.reliance
+        and (after.service_counts.row(id) else 0) == (before.service_counts.row(id) else 0)
+        and (now == was or before.firms.row(id) != after.firms.row(id))
+    }
+}
+
 // Whether the firm has a tier, or has lost one.
 spec fn has_had_a_tier(state: State, id: Text) -> Bool {
   state.standings.row(id) is some(firm) and (firm.reliance is not none or firm.lowerings.size > 0)

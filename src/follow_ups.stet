@@ -10,6 +10,9 @@ import ./state { changed_keys, State }
 pub fn update(before: State, edit after: State) {
   claim only_follows_up(old after, after)
   claim if is_followed_up(before) and is_later_than(old after, before) { is_followed_up(after) }
+  claim if identical(after.log, before.log) and identical(after.exposures, before.exposures) {
+    identical(after, old after)
+  }
 
   open_new(before, edit after)
   end_withdrawn(before, edit after)

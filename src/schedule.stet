@@ -30,6 +30,10 @@ pub spec fn is_edit_of(after: State, before: State) -> Bool {
     and identical(after.service_counts, before.service_counts)
 }
 
+spec fn edits_only_firms(after: State, before: State) -> Bool {
+  is_edit_of(after, before) and identical(after, State { ..before, firms: after.firms })
+}
+
 pub fn update(before: State, edit after: State, edit tx: Tx) {
   claim if is_edit_of(old after, before)
       and is_in_step(before)
@@ -59,6 +63,13 @@ pub fn update(before: State, edit after: State, edit tx: Tx) {
       and fallout.removes_no_exposed_firm(before, after)
       and tx.broken_rule is none {
     fallout.is_tracked(after)
+  }
+
+  claim if edits_only_firms(old after, before)
+      and is_in_step(before)
+      and consistency.removes_no_firm_relied_on(before, after)
+      and tx.broken_rule is none {
+    consistency.moves_only_edited_firms(before, after)
   }
 
   spec is_edit = is_edit_of(after, before)
@@ -109,6 +120,13 @@ fn follow_register_and_log(before: State, edit after: State, edit tx: Tx) {
 
   claim if is_edit_of(old after, before) and has_every_firm(before) and tx.broken_rule is none {
     keeps_open_exposures(before, after)
+  }
+
+  claim if edits_only_firms(old after, before)
+      and is_in_step(before)
+      and consistency.removes_no_firm_relied_on(before, after)
+      and tx.broken_rule is none {
+    consistency.moves_only_edited_firms(before, after)
   }
 
   // A link with a missing end can't be traced, and nothing is about to be saved.
@@ -284,6 +302,8 @@ fn follow_exposures(before: State, edit after: State) {
       and counts_exposures(State { ..old after, follow_ups: before.follow_ups }) {
     counts_exposures(after)
   }
+
+  claim if identical(after.follow_ups, before.follow_ups) { identical(after, old after) }
 
   followed = firms_followed_up(before, after)
   for id in followed {

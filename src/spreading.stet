@@ -27,6 +27,11 @@ pub fn update(before: State, edit after: State, today: Day, edit tx: Tx) {
       and fallout.exposes_every_user(before, after, today)
   }
 
+  claim if identical((old after).log, before.log)
+      and identical((old after).subcontractors, before.subcontractors) {
+    identical(after, old after)
+  }
+
   spec is_edit = has_same_origin(after, before)
   most = before.exposures.size() + most_at_once
   entries = changed_keys(before.log, after.log)

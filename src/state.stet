@@ -243,7 +243,10 @@ pub fn changed_keys<K: store.SavedKey, V: Copy + Owned + Equal, By: store.Indexe
     if after.has_same_origin(before) and before.row(key) != after.row(key) { result.has(key) }
   }
 
+  claim if identical(before, after) { result.is_empty() }
+
   var keys = Set<K>()
+  if is_unchanged(before, after) { return keys }
   _ = after.all_changes(before, (key, _, _) => {
     _ = keys.add(key)
     true
@@ -261,6 +264,8 @@ pub fn is_unchanged<K: store.SavedKey, V: Copy + Owned + Equal, By: store.Indexe
   claim if result and after.has_same_origin(before) {
     every key: K { before.row(key) == after.row(key) }
   }
+
+  claim if identical(before, after) { result }
 
   after.all_changes(before, (_, _, _) => false)
 }
@@ -308,6 +313,7 @@ pub State is saved_state.Stored {
         today = standing.day_of(tx.now)
         is_in_step(after)
           and consistency.keeps_the_past(before, after, today)
+          and consistency.confines_intervals(before, after)
           and consistency.keeps_firms_relied_on(before, after)
           and consistency.keeps_unseen_incidents(before, after)
           and if fallout.is_tracked(before) {

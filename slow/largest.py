@@ -84,6 +84,13 @@ with Server() as server:
     timed("cut the line", pat, "DELETE", f"/firms/{firm(0)}/subcontractors/{firm(1)}", status=204)
     assert server.call(rita, "GET", last)["deadline"]["due_on"] == "2020-07-01"
     timed("mend it", pat, "PUT", f"/firms/{firm(0)}/subcontractors/{firm(1)}", status=204)
+    timed("set an interval", pat, "PATCH", last, {"contract_months": 1})
+    timed("clear it", pat, "PATCH", last, {"contract_months": None})
+    assert server.call(rita, "GET", last)["deadline"]["due_on"] == "2020-02-01"
+    for n in range(FIRMS):
+        server.call(pat, "PATCH", f"/firms/{firm(n)}", {"contract_months": 1 + n % 36})
+    timed("cut it, with intervals", pat, "DELETE", f"/firms/{firm(0)}/subcontractors/{firm(1)}", status=204)
+    timed("mend it again", pat, "PUT", f"/firms/{firm(0)}/subcontractors/{firm(1)}", status=204)
     timed("retire a service", pat, "DELETE", "/services/s0000", status=204)
     timed("withdraw", rita, "POST", f"{last}/log/{entry['id']}/withdrawal", {"reason": "Mistake"})
     status = pathlib.Path(f"/proc/{server.process.pid}/status").read_text()

@@ -64,8 +64,8 @@
 - A periodic review that's overdue when its interval is lengthened is cleared by a review that's
   recent enough for the old interval, as of that day, or by withdrawing the review that it counts
   from, if there's no older one. If that happens twice, the earlier deadline is the one that's kept.
-- If no review was overdue then, the old interval is forgotten, whatever is logged or withdrawn
-  later.
+- If no periodic review was overdue when an interval was lengthened, the old one is forgotten,
+  whatever is logged or withdrawn later. Only a tier that was lost under it still goes by it.
 - A PATCH with a `name` of null gets 400, even if it has `contract_months`.
 - A release with another policy on sharing applies it as it starts. A tier that falls then counts as
   lowered on that day.

@@ -55,7 +55,7 @@ same explanation, and `tier_lowered_on` would say when.
  "counted_from":"2026-03-01",
  "because":{"tier":"critical","review_every_months":6,"service":"payments","criticality":"critical",
             "chain":["acme","cloud"],"raised_by_sharing":false},
- "tier_lowered_on":null,"exposure":null}
+ "tier_lowered_on":null,"exposure":null,"contract_months":null}
 ```
 
 ## Routes
@@ -76,8 +76,8 @@ same explanation, and `tier_lowered_on` would say when.
 | | `POST /logout` | |
 | `procurement` | `POST /services` | `id`, `name`, `criticality` |
 | | `PATCH`, `DELETE /services/:id` | `name`, `criticality` or both |
-| | `POST /firms` | `id`, `name` |
-| | `PATCH`, `DELETE /firms/:id` | `name` |
+| | `POST /firms` | `id`, `name`, and optionally `contract_months` |
+| | `PATCH`, `DELETE /firms/:id` | `name`, `contract_months` or both |
 | | `PUT`, `DELETE /services/:id/suppliers/:firm` | |
 | | `PUT`, `DELETE /firms/:id/subcontractors/:firm` | |
 | `risk_officer` | `POST /firms/:id/reviews` | `date`, `summary`, and optionally `covers` |
@@ -113,9 +113,29 @@ already stored are kept, even if they clash.
 It holds up to 1,000 services, 10,000 firms, 50,000 links and 10,000 log entries for each firm. The
 shortest chain from a service to a firm may have 20 firms. Past those, a write gets 409. With the
 register full and every service relying on every firm, the slowest write took about 0.3 s, and the
-server used about 210 MB (slow/largest.py). Logs are kept in memory too, and have no limit in total:
+server used about 220 MB (slow/largest.py). Logs are kept in memory too, and have no limit in total:
 300,000 entries of 2,000 letters each took about 750 MB, and one firm's full log of reviews that
 each name 200 incidents took about 330 MB (slow/most_named.py).
+
+## Contract intervals
+A firm's `contract_months` is a whole number from 1 to 36, or null for none. Its periodic review is
+due that many months after its latest review, in place of its tier's months, so setting one can make
+it overdue at once. A deadline's own `contract_months` is the interval if that set the date, and
+otherwise null. `because` and `reliance` still describe the tier. An interval doesn't change the
+days for a first review, an incident or an exposure, and gives no deadline to a firm that no service
+relies on.
+
+There are two things that an interval can't do.
+- **Outrank a service.** While it's longer than the months for the most critical service that relies
+  on the firm, it's kept and shown, but the tier's months apply. That limit goes by the service's
+  own criticality, even if sharing has raised the firm's tier.
+- **Put off an overdue review.** A longer interval, or null, is saved, but a review that's already
+  overdue stays due. Its deadline keeps the `contract_months` and `because` that it had then, with
+  `tier_lowered_on` null.
+
+A firm keeps one more chain each time that it loses the same tier under a longer interval. After
+that had happened 11 times to all 10,000 firms, with the longest chains and ids, a link that changed
+all of their tiers was too large for one write, and got 413.
 
 ## Major incidents
 Logging a major incident exposes every other firm that uses its firm, by a chain of up to 20 firms,
@@ -164,7 +184,9 @@ src/state.stet).
 - A firm's tier is that of the most critical service with any chain of stored links to it, and one
   higher if there are three or more. Its count is of those services, each once. Its chain is real,
   and starts at a most critical one. A firm that has no such chain has no tier.
-- A firm's deadline is no later than any service that relies on it requires.
+- A firm's deadline is no later than any service that relies on it requires, whatever its contract
+  says. If it's relied on and has been reviewed, it's no later than its contract says either.
+- Changing a firm's interval changes no tier, count or exposure, and no other firm's deadline.
 - Deadlines count from the day that the firm was recorded, its latest review, its earliest open
   incident and its earliest open exposure. Withdrawn entries are left out.
 - A newly logged review never clears an incident that was logged after the review's date, unless it
@@ -174,11 +196,12 @@ src/state.stet).
   once, by a chain that was real then, and the exposure never changes.
 - An exposure is open exactly while its incident isn't withdrawn and no entry in its firm's log
   closes it. Its `closed_by` is the first entry that does.
-- A deadline is exactly what the tier that it names allows. The firm has that tier now, or really
-  had it, by that chain, and lost it on the day that's given, when the review was already overdue.
+- A deadline is exactly what the tier that it names allows, with the firm's interval where that
+  applies. The firm has both now, or really had them, by that chain, and the review was already
+  overdue when the tier was lost, on the day that's given, or when the interval changed.
 - No change erases or postpones an overdue review unless it changes that firm's log, or withdraws
-  the subcontractor's incident that made it due. Nor does a lowering hide one that a late entry or a
-  withdrawal shows afterward to have been overdue.
+  the subcontractor's incident that made it due. So no change of interval does. Nor does a lowering
+  hide one that a late entry or a withdrawal shows afterward to have been overdue.
 - A firm that a service has ever relied on stays in the register, with the day that it was recorded.
 
 These are proved of the functions that work out an answer from the stored rows.
@@ -220,7 +243,8 @@ These are tested against a plain model (src/model.tests), over HTTP, and by exam
 - Turning stored rows into replies, with their order, their pages and their filters.
 - That an exposure's chain is a shortest one.
 - Which of several equally critical services explains a tier, and that its chain is a shortest one.
-- Which tier, trigger or exposure explains a deadline in a tie.
+- Which tier, interval, trigger or exposure explains a deadline in a tie.
+- That an interval applies whenever the services allow it, even if it's no shorter than the tier's.
 
 These are tested by examples or by simulation: the policy's numbers of months and days, which day it
 is, reading an audit window from a query, that the ids of log entries keep their order when the
@@ -230,4 +254,4 @@ fault.
 
 Which names count as the same is tested on drawn spellings, and query parameters on every GET route.
 That an earlier release's data opens with every name, entry and deadline as it was, and that its
-reviews go on covering what they did, is tested on two saved samples (test/upgrade.py).
+reviews go on covering what they did, is tested on three saved samples (test/upgrade.py).

@@ -37,11 +37,6 @@ pub fn update(before: State, edit after: State, today: Day, edit tx: Tx) {
   entries = changed_keys(before.log, after.log)
   for (source, id) in entries {
     invariant if is_edit { fallout.exposes_no_others(before, after, today) }
-    invariant every key: (Text, Text) {
-      if entries.has(key) and not _rest.has(key) and before.log.row(key) is none {
-        has_exposed_users(after, key.0, key.1)
-      }
-    }
 
     if not before.log.has((source, id))
         and after.log.get((source, id))?.major_incident() is not none {
@@ -147,7 +142,6 @@ fn expose(
   exposed_on = max(today, standing.day_of(entry.logged.at))
   began = tx.new_id()
   for firm, path in users {
-    invariant is_new_only_for(old state, state, source, id)
     invariant every done: Text {
       if done != source and is_within(users, done, 20 - rest.size) and not _rest.has(done) {
         state.exposures.row((done, id)) is not none

@@ -3,7 +3,7 @@
 import time
 import ./exposure { Exposure, FollowUp }
 import ./logbook { entry_at, is_first_closer, major_at }
-import ./policy { Tier }
+import ./policy { ContractMonths, Tier }
 import ./register { leads }
 import ./standing { Day, OpenExposure }
 import ./state { FollowUps, State }
@@ -110,14 +110,14 @@ pub spec fn is_tracked(state: State) -> Bool { is_followed_up(state) and counts_
 pub proof fn a_new_server_is_tracked() { claim is_tracked(State {}) }
 
 // An exposure whose incident stands, and that nothing in its firm's log closes, makes that firm due
-// no later than an incident of its own would, in any tier.
+// no later than an incident of its own would, in any tier and under any contract.
 pub proof fn an_open_exposure_counts(state: State, firm: Text, id: Text, exposure: Exposure) {
   require is_tracked(state), max(firm.size, id.size) <= Size.max_items()
   require state.exposures.row((firm, id)) == exposure
   require entry_at(state.log, exposure.source, id) is not none
   require every other: Text { not logbook.closes_at(state.log, firm, other, id, exposure) }
-  claim state.standings.row(firm) is some(found) and every tier: Tier {
-    standing.due_at(tier, found.history).on.day_number()
+  claim state.standings.row(firm) is some(found) and every tier: Tier, interval: ContractMonths? {
+    standing.due_at(tier, found.history, interval).on.day_number()
       <= exposure.incident_date.day_number() + tier.notice_days
   }
 }

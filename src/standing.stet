@@ -192,7 +192,8 @@ pub fn Standing.was_ever_relied_on(self) -> Bool {
   @reliance is not none or not @lowerings.is_empty()
 }
 
-// `lowered_on` is set if `reliance` has ended, and the review was already overdue by then.
+// `lowered_on` is set if the review is kept because it was overdue when `reliance` ended. It isn't
+// for one that's kept from before a longer interval.
 pub data Deadline { due: Due, reliance: Reliance, lowered_on: Date? = none }
 
 // Whether there's a deadline on or before this day.

@@ -181,9 +181,10 @@ refused.
 These are proved of the stored data, for every route. A new server starts out with them, and no
 change that's saved can break them (src/consistency.stet, src/fallout.stet, and `State.rules` in
 src/state.stet).
-- A firm's tier is that of the most critical service with any chain of stored links to it, and one
-  higher if there are three or more. Its count is of those services, each once. Its chain is real,
-  and starts at a most critical one. A firm that has no such chain has no tier.
+- A firm has the tier of the most critical service that relies on it, by any chain of stored links,
+  and one tier higher if three or more services do. Each service counts once. The chain that
+  explains the tier is real, and starts at a most critical service. A firm that no service relies on
+  has no tier.
 - A firm's deadline is no later than any service that relies on it requires, whatever its contract
   says. If it's relied on and has been reviewed, it's no later than its contract says either.
 - Changing a firm's interval changes no tier, count or exposure, and no other firm's deadline.
@@ -191,30 +192,33 @@ src/state.stet).
   incident and its earliest open exposure. Withdrawn entries are left out.
 - A newly logged review never clears an incident that was logged after the review's date, unless it
   names that incident.
-- Every other firm that uses the firm of a major incident, by a chain of up to 20, is exposed to it
-  as it's logged, or on gaining a chain by the 30th day after. No other firm is. Each is exposed
-  once, by a chain that was real then, and the exposure never changes.
+- A major incident exposes exactly the other firms that use its firm, by a chain of up to 20 firms,
+  when it's logged or by the 30th day after that. Each is exposed once, by a chain that was real
+  then, and keeps that day and chain.
 - An exposure is open exactly while its incident isn't withdrawn and no entry in its firm's log
   closes it. Its `closed_by` is the first entry that does.
-- A deadline is exactly what the tier that it names allows, with the firm's interval where that
-  applies. The firm has both now, or really had them, by that chain, and the review was already
-  overdue when the tier was lost, on the day that's given, or when the interval changed.
-- No change erases or postpones an overdue review unless it changes that firm's log, or withdraws
-  the subcontractor's incident that made it due. So no change of interval does. Nor does a lowering
-  hide one that a late entry or a withdrawal shows afterward to have been overdue.
+- A deadline's date is exactly what the tier or interval that it names allows. That tier, its chain
+  and the interval are the firm's now, or were really its own until some day after the deadline.
+- An overdue deadline is never erased or put off, except by a change to that firm's log, or by
+  withdrawing the subcontractor's incident that set it.
+- Lowering a tier never erases or puts off an overdue review, even one that only comes to light
+  afterward, through a late entry or a withdrawal.
+- Changing an interval never erases or puts off an overdue review. This is proved only of the
+  deadline that the firm shows at the time. A longer interval can still lose an overdue review that
+  would have come to light afterward, through a late entry or a withdrawal (see REVIEWS.md).
 - A firm that a service has ever relied on stays in the register, with the day that it was recorded.
 
 These are proved of the functions that work out an answer from the stored rows.
-- A service has a chain among a firm's dependents exactly when it relies on the firm, and that chain
-  is a shortest one (src/network.stet).
+- A firm's dependents are exactly the services that rely on it, each with a shortest chain
+  (src/network.stet).
 - The gaps are exactly the days in the window that none of the firm's audit reports covers, leaving
   out withdrawn ones. The 12 months that end on a day are the days that aren't a year old by then
   (src/audit_gaps.stet).
 
 The proofs stop at these points.
-- They take the store's word for what its tables do, and they cover the calls that return. A panic
-  fails its request, and saves nothing.
-- They say that a saved change is right, and not that a fair one is accepted.
+- They assume that the store's tables work as documented.
+- They say that a saved change is right, and not that a fair request is accepted. Nor do they rule
+  out a panic, which fails its request and saves nothing.
 - They hold for data that was right before the change. A new release may have another policy on
   sharing, so each start checks the stored tiers and counts, and repairs them before it serves. A
   repair is proved to leave them right. That a start notices when one is needed is only tested.
@@ -229,12 +233,16 @@ The proofs stop at these points.
 A change is refused unless it follows src/rules.stet. Only procurement changes the register, and
 only risk officers write the log. An entry can be withdrawn once, but never rewritten or removed. No
 link has a missing end. No firm or service is given a name that another has. An exposure and its
-firm are never removed. An overdue review is only put off by a review that's new enough to count, by
-an assessment of the exposure that made it due, or by withdrawing the entry that did, and so never
-by an audit report or a new incident.
+firm are never removed.
 
-The proofs rely on three checks that run in each change: the one on links, that the list of rows
-that it touched is complete (`changed_keys`), and that no entry's id is later than a new exposure's.
+An overdue deadline is only put off by a new review, by an assessment of the exposure that set it,
+or by withdrawing the entry that set it. The review must be dated after the last one, or no earlier
+than the incident, whichever the deadline counts from. This check doesn't ask whether it's recent
+enough for an old interval, or how far the deadline moves.
+
+The proofs rely on three checks that run in each change: that no link has a missing end, that the
+list of changed rows is complete (`changed_keys`), and that no entry's id is later than a new
+exposure's.
 
 ## What's only tested
 These are tested against a plain model (src/model.tests), over HTTP, and by examples.

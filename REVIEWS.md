@@ -52,5 +52,5 @@ README.md or NOTES.md allows each of these. I saw them all, and each could hurt 
    withdrawal, so it stayed overdue.
 8. **An admin can act in both other roles,** by adding accounts and using their first passwords. One
    can be named `rita` with a Cyrillic i beside the real `rita`, so only their ids tell them apart.
-9. **Remembered tiers can block a link.** After 10,000 firms with the longest chains and ids had each
-   lost a tier 11 times, under ever longer intervals, linking a service to them got 413.
+9. **Remembered tiers can block a link.** After 10,000 firms with the longest chains and ids had
+   each lost a tier 11 times, under ever longer intervals, linking a service to them got 413.

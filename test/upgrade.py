@@ -2,7 +2,8 @@
 """Checks that the built server opens earlier releases' data, with everything as it was.
 
 earlier-release/ has a data folder that the build of commit f8a5394 saved, and the lists that it sent.
-before-exposures/ has the same for commit 6a52b44, and before-contracts/ for commit 70395d8.
+before-exposures/ has the same for commit 6a52b44, before-contracts/ for commit 70395d8, and
+with-longer-contracts/ for commit 41b1a21.
 """
 import json
 import pathlib
@@ -12,7 +13,7 @@ from support.server import Server
 
 here = pathlib.Path(__file__).resolve().parent
 earlier, before_exposures = here / "earlier-release", here / "before-exposures"
-before_contracts = here / "before-contracts"
+before_contracts, with_longer_contracts = here / "before-contracts", here / "with-longer-contracts"
 
 
 def restore(release):
@@ -29,13 +30,39 @@ def expect_same_lists(server, reader, release):
         sent = json.dumps(server.call(reader, "GET", path)["items"])
         for item in items:
             if path == "/firms":
-                item["contract_months"] = None
+                item.setdefault("contract_months", None)
             deadline = item if path == "/deadlines" else item.get("deadline")
             if deadline:
-                deadline["contract_months"] = None
+                deadline.setdefault("contract_months", None)
                 deadline.setdefault("exposure", None)  # The first two releases didn't send this.
         assert timeless(sent) == items, (path, sent)
 
+
+restore(with_longer_contracts)
+with Server() as server:
+    pat, rita = server.log_in("pat"), server.log_in("rita")
+    expect_same_lists(server, rita, with_longer_contracts)
+
+    def due(firm):
+        deadline = server.call(rita, "GET", f"/firms/{firm}")["deadline"]
+        return deadline["due_on"], deadline["contract_months"], deadline["tier_lowered_on"]
+
+    def withdraw_newest(firm):
+        entry = server.call(rita, "GET", f"/firms/{firm}/log")["items"][0]
+        server.call(rita, "POST", f"/firms/{firm}/log/{entry['id']}/withdrawal", {"reason": "Typo"})
+
+    # Both had an interval of 3 cleared. That release remembered it only for wages, which was overdue.
+    withdraw_newest("print")
+    assert due("print") == ("2028-06-01", None, None)
+    for months in [6, None]:
+        server.call(pat, "PATCH", "/firms/wages", {"contract_months": months})
+    assert due("wages") == ("2026-09-01", 3, None)
+
+    # A stored report of 2,000 years counts until it's withdrawn.
+    in_2026 = "/firms/blank/audit-gaps?from=2026-01-01&to=2026-12-31"
+    assert server.call(rita, "GET", in_2026)["gaps"] == []
+    withdraw_newest("blank")
+    assert [gap["days"] for gap in server.call(rita, "GET", in_2026)["gaps"]] == [365]
 
 restore(before_contracts)
 with Server() as server:

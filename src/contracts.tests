@@ -147,13 +147,28 @@ test "an interval applies only while every service that relies on the firm allow
   })
 }
 
-test "an interval may be longer than a tier that sharing raised, if the services allow it" {
-  with_bank((pat, _) => {
-    for id in ["bonuses", "pensions"] { add_service(pat, id, "medium", ["wages"]) }
-    give_interval(pat, "wages", 24)
-    expect due(pat, "wages") == "2028-12-01 periodic_review 24"
-    give_interval(pat, "wages", 25)
-    expect due(pat, "wages") == "2027-12-01 periodic_review null"
+test "an interval applies only while it's no longer than the months of a tier that sharing raised" {
+  with_bank((pat, rita) => {
+    add_firms(pat, ["cloud"])
+    review(rita, "cloud", "2026-12-01")
+    for id in ["cards", "loans", "post"] { add_service(pat, id, "high", ["cloud"]) }
+    for months in [7, 12, 13] {
+      give_interval(pat, "cloud", months)
+      expect pat.get("/firms/cloud").int_at("contract_months") == months
+      expect due(pat, "cloud") == "2027-06-01 periodic_review null"
+    }
+
+    give_interval(pat, "cloud", 6)
+    expect due(pat, "cloud") == "2027-06-01 periodic_review 6"
+    give_interval(pat, "cloud", 3)
+    expect due(pat, "cloud") == "2027-03-01 periodic_review 3"
+
+    give_interval(pat, "cloud", 9)
+    expect pat.delete("/services/post/suppliers/cloud").status() == 204
+    expect pat.get("/firms/cloud").text_at("reliance.tier") == "high"
+    expect due(pat, "cloud") == "2027-09-01 periodic_review 9"
+    expect pat.put("/services/post/suppliers/cloud", "").status() == 204
+    expect due(pat, "cloud") == "2027-06-01 periodic_review null"
   })
 }
 

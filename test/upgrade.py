@@ -5,6 +5,7 @@ earlier-release/ has a data folder that the build of commit f8a5394 saved, and t
 before-exposures/ has the same for commit 6a52b44, before-contracts/ for commit 70395d8, and
 with-longer-contracts/ for commit 41b1a21.
 """
+import datetime
 import json
 import pathlib
 import shutil
@@ -21,7 +22,13 @@ def restore(release):
     shutil.unpack_archive(release / "data.tar.gz")
 
 
-def expect_same_lists(server, reader, release):
+def today():
+    return str(datetime.datetime.now(datetime.timezone.utc).date())
+
+
+def expect_same_lists(server, reader, release, **moved):
+    """`moved` has the fields that differ now, for each firm whose deadline does."""
+
     # This runs on the real clock, so each deadline will pass one day.
     def timeless(text):
         return json.loads(text.replace('"overdue": true', '"overdue": false'))
@@ -35,13 +42,22 @@ def expect_same_lists(server, reader, release):
             if deadline:
                 deadline.setdefault("contract_months", None)
                 deadline.setdefault("exposure", None)  # The first two releases didn't send this.
+                deadline.update(moved.get(deadline["firm"], {}))
         assert timeless(sent) == items, (path, sent)
 
 
 restore(with_longer_contracts)
 with Server() as server:
     pat, rita = server.log_in("pat"), server.log_in("rita")
-    expect_same_lists(server, rita, with_longer_contracts)
+
+    # Both have an interval of 24. Three medium services share mail, and used to share former.
+    shared = {"tier": "high", "review_every_months": 12, "service": "cards", "criticality": "medium",
+              "chain": ["former"], "raised_by_sharing": True}
+    former = {"due_on": "2026-11-01", "contract_months": None, "because": shared, "tier_lowered_on": "2027-01-08"}
+    mail = {"due_on": "2026-12-01", "contract_months": None}
+    expect_same_lists(server, rita, with_longer_contracts, former=former, mail=mail)
+    overdue = server.call(rita, "GET", "/deadlines?overdue=true&due_by=2027-01-07")["items"]
+    assert [item["firm"] for item in overdue] == ["wages", "former", "mail"], overdue
 
     def due(firm):
         deadline = server.call(rita, "GET", f"/firms/{firm}")["deadline"]
@@ -50,6 +66,10 @@ with Server() as server:
     def withdraw_newest(firm):
         entry = server.call(rita, "GET", f"/firms/{firm}/log")["items"][0]
         server.call(rita, "POST", f"/firms/{firm}/log/{entry['id']}/withdrawal", {"reason": "Typo"})
+
+    began = today()
+    server.call(pat, "DELETE", "/services/cards-2/suppliers/mail", status=204)
+    assert due("mail") in [("2026-12-01", None, day) for day in [began, today()]]
 
     # Both had an interval of 3 cleared. That release remembered it only for wages, which was overdue.
     withdraw_newest("print")

@@ -4,6 +4,7 @@ import time
 import ./entries
 import ./fallout
 import ./logbook
+import ./policy { Tier }
 import ./register { Register }
 import ./standing { Day, Due, is_due_by, Standing }
 import ./state { State }
@@ -19,19 +20,22 @@ pub spec fn is_in_step(state: State) -> Bool {
 
 pub proof fn a_new_server_is_in_step() { claim is_in_step(State {}) and has_no_stray_log(State {}) }
 
-// No service relies on a firm that's due for review later than that service requires.
-pub proof fn no_firm_is_reviewed_too_seldom(state: State, service: Text, firm: Text) {
+// No service relies on a firm that's due for review later than that service requires, or than the
+// next tier up does if three or more services share the firm.
+pub proof fn no_firm_is_reviewed_too_seldom(state: State, service: Text, firm: Text, tier: Tier) {
   require is_in_step(state), register.of(state).relies(service, firm)
-  claim if state.services.row(service) is some(user) {
+  claim if state.services.row(service) is some(user)
+      and (tier == user.criticality
+        or (tier.rank == user.criticality.rank + 1 and register.of(state).count(firm) >= 3)) {
     state.standings.row(firm) is some(found)
-      and is_due_by(found.deadline(), standing.due_at(user.criticality, found.history).on)
+      and is_due_by(found.deadline(), standing.due_at(tier, found.history).on)
   }
 
-  if state.services.row(service) is some(user)
-      and state.standings.row(firm) is some(found)
-      and found.reliance is some(reliance) {
-    standing.no_contract_outranks_a_service(reliance, found.history, found.contract_months)
-    standing.a_higher_tier_is_never_due_later(user.criticality, reliance.criticality, found.history)
+  if state.standings.row(firm) is some(found) and found.reliance is some(reliance) {
+    standing.no_contract_outranks_the_tier(reliance, found.history, found.contract_months)
+    if tier.rank <= reliance.tier.rank {
+      standing.a_higher_tier_is_never_due_later(tier, reliance.tier, found.history)
+    }
   }
 }
 

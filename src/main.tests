@@ -250,7 +250,8 @@ test "the server agrees with the model on exposures" (steps: ExposureSteps) {
   )
 }
 
-// These steps are about f3, which three services share, and which was reviewed 200 days ago.
+// These steps are about f3, which three services share. Its periodic review starts out overdue, or
+// not yet due.
 type ContractStep =
   | set_contract(Months)
   | set_short_contract(Number)
@@ -267,7 +268,7 @@ type ContractSteps = List<ContractStep> where it.size <= 16
 
 test "the server agrees with the model on contract intervals" (steps: ContractSteps) {
   set_time_limit(5m)
-  reviewed: List<Step> = [:review(3, 200)]
+  reviewed: List<Step> = [:review(3, each(200, 100))]
   expect_agreement(
     reviewed + steps.map(step => match step {
       :set_contract(months) => Step.set_contract(3, months)

@@ -191,7 +191,7 @@ pub fn Bank.last_review(self, firm: Int) -> Date? {
 
 fn Bank.periodic(self, firm: Int, reason: Reason, contract: Int?) -> Owed? {
   counted_from = try @last_review(firm)
-  used = if (contract else 0) > months[reason.criticality] { none } else { contract }
+  used = if (contract else 0) > months[reason.tier] { none } else { contract }
   on = counted_from.plus_months(used else months[reason.tier]) else panic("it's in range")
   Owed { on, trigger: "periodic_review", counted_from, reason, contract: used }
 }

@@ -136,13 +136,12 @@ pub proof fn a_higher_tier_is_never_due_later(lower: Tier, higher: Tier, history
   claim due_at(higher, history).on <= due_at(lower, history).on
 }
 
-pub proof fn no_contract_outranks_a_service(
+pub proof fn no_contract_outranks_the_tier(
   reliance: Reliance,
   history: History,
   contract_months: ContractMonths?,
 ) {
-  require reliance.criticality.rank <= reliance.tier.rank
-  claim reliance.due(history, contract_months).on <= due_at(reliance.criticality, history).on
+  claim reliance.due(history, contract_months).on <= due_at(reliance.tier, history).on
 }
 
 // A tier that the firm lost, the day that it did, and its contract's interval then.

@@ -1,13 +1,6 @@
 # Notes
 
 ## Open questions for the owner
-- The ticket puts a contract's interval in place of the tier's months, but one that's longer than
-  the most critical service allows would break rule 1. Such an interval is saved and shown, but the
-  tier's months apply: a critical firm with 12 is still due after 6. Should a contract ever outrank
-  rule 1?
-- An interval that rule 1 allows does replace the months of a tier that sharing raised. A firm that
-  three medium services share is due after 12 months, but after 24 if its contract says so, and
-  after 12 again if it says 25. Should a contract only ever shorten the tier's months?
 - By the ticket, lengthening or clearing an interval would put off an overdue review, which
   procurement has never been able to do. So the change is saved, but that review stays due (rule
   13), even if the interval was a typing mistake. Should someone be able to undo such a mistake?
@@ -30,9 +23,11 @@
     other firm is.
 11. An exposure counts toward its firm's deadline until a risk officer closes it or withdraws the
     incident.
-12. Data that an earlier release saved opens with every entry and deadline as it was.
+12. Data that an earlier release saved opens with every name and entry as it was, and every deadline
+    too, except where rule 15 corrects it. None becomes later.
 13. Changing a contract interval never erases or postpones a review that's already overdue.
 14. A firm's contract interval changes no tier, count or exposure, and no other firm's deadline.
+15. No firm's deadline is later than its tier requires, sharing included, whatever its contract says.
 
 ## Other rules
 - Services of any criticality count toward the three that raise a firm's tier.

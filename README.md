@@ -126,9 +126,8 @@ days for a first review, an incident or an exposure, and gives no deadline to a 
 relies on.
 
 There are two things that an interval can't do.
-- **Outrank a service.** While it's longer than the months for the most critical service that relies
-  on the firm, it's kept and shown, but the tier's months apply. That limit goes by the service's
-  own criticality, even if sharing has raised the firm's tier.
+- **Outrank the tier.** While it's longer than the months of the firm's tier, sharing included, it's
+  kept and shown, but the tier's months apply. The same goes for a tier that the firm has lost.
 - **Put off an overdue review.** A longer interval, or null, is saved, but a review that's already
   overdue stays due. Its deadline keeps the `contract_months` and `because` that it had then, with
   `tier_lowered_on` null.
@@ -185,8 +184,9 @@ src/state.stet).
   and one tier higher if three or more services do. Each service counts once. The chain that
   explains the tier is real, and starts at a most critical service. A firm that no service relies on
   has no tier.
-- A firm's deadline is no later than any service that relies on it requires, whatever its contract
-  says. If it's relied on and has been reviewed, it's no later than its contract says either.
+- A firm's deadline is no later than any service that relies on it requires, nor than the next tier
+  up does if three or more share it, whatever its contract says. If it's relied on and has been
+  reviewed, it's no later than its contract says either.
 - Changing a firm's interval changes no tier, count or exposure, and no other firm's deadline.
 - Deadlines count from the day that the firm was recorded, its latest review, its earliest open
   incident and its earliest open exposure. Withdrawn entries are left out.

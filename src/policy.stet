@@ -45,11 +45,11 @@ expect tier_for(:medium, 2) == :medium
 expect tier_for(:medium, 3) == :high
 expect tier_for(:critical, 3) == :critical
 
-// Returns a contract's interval if it takes the place of the tier's months, given the highest
-// criticality of the services that rely on the firm. No contract outranks what a service requires.
-pub fn allowed_interval(criticality: Tier, contract_months: ContractMonths?) -> ContractMonths? {
+// Returns a contract's interval if it takes the place of the tier's months, which it never
+// lengthens.
+pub fn allowed_interval(tier: Tier, contract_months: ContractMonths?) -> ContractMonths? {
   months = try contract_months
-  if months <= criticality.months { months } else { none }
+  if months <= tier.months { months } else { none }
 }
 
 expect allowed_interval(:critical, 6) == 6

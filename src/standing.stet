@@ -123,12 +123,12 @@ fn due_after(day: Day, trigger: Trigger, tier: Tier) -> Due {
 
 // Returns when a firm that's relied on like this is due for review, under that contract.
 pub fn Reliance.due(self, history: History, contract_months: ContractMonths?) -> Due {
-  due_at(@tier, history, policy.allowed_interval(@criticality, contract_months))
+  due_at(@tier, history, policy.allowed_interval(@tier, contract_months))
 }
 
 // Returns the months between such a firm's periodic reviews.
 fn Reliance.months(self, contract_months: ContractMonths?) -> Int {
-  policy.allowed_interval(@criticality, contract_months) else @tier.months
+  policy.allowed_interval(@tier, contract_months) else @tier.months
 }
 
 pub proof fn a_higher_tier_is_never_due_later(lower: Tier, higher: Tier, history: History) {
@@ -160,7 +160,7 @@ pub data Lengthening { from: ContractMonths?, reliance: Reliance, on: Date }
 
 // Returns the periodic review that was overdue by then, if one was.
 fn Lengthening.missed(self, history: History) -> Deadline? {
-  interval = policy.allowed_interval(@reliance.criticality, @from)
+  interval = policy.allowed_interval(@reliance.tier, @from)
   due = periodic_review(try history.last_review, @reliance.tier, interval)
   if due.is_overdue(@on) { Deadline { due, reliance: @reliance } } else { none }
 }
@@ -266,16 +266,15 @@ pub fn Standing.deadline(self) -> Deadline? {
 }
 
 // Whether a change from this reliance to that one lowers a firm's tier, or leaves it with none.
-// It also counts if a lower criticality in the same tier lets a longer interval apply.
-spec fn is_lower(from: Reliance, to: Reliance?, contract_months: ContractMonths?) -> Bool {
+spec fn is_lower(from: Reliance, to: Reliance?) -> Bool {
   next = to else return true
-  next.tier.months > from.tier.months or next.months(contract_months) > from.months(contract_months)
+  next.tier.months > from.tier.months
 }
 
 // Whether this remembers all that `was` did, and just what has happened since: at most one change
 // of interval and then one of reliance, made today.
 pub spec fn Standing.remembers(self, was: Standing, today: Date) -> Bool {
-  lost = if was.reliance is some(from) and is_lower(from, @reliance, @contract_months) {
+  lost = if was.reliance is some(from) and is_lower(from, @reliance) {
     some(Lowering { from, on: today, contract_months: @contract_months })
   } else {
     none
@@ -319,15 +318,10 @@ pub fn Standing.set_reliance(edit self, take reliance: Reliance?, today: Date) {
     is_due_by(@deadline(), owed.due.on)
   }
 
-  if @reliance is some(from) {
-    is_as_strict = reliance is some(next)
-      and next.tier.rank >= from.tier.rank
-      and next.months(@contract_months) <= from.months(@contract_months)
-    if not is_as_strict {
-      lowering = Lowering { from, on: today, contract_months: @contract_months }
-      @lowerings.retain(earlier => not lowering.replaces(earlier))  // This keeps the list short.
-      @lowerings.push(lowering)
-    }
+  if @reliance is some(from) and (reliance?.tier.rank else 0) < from.tier.rank {
+    lowering = Lowering { from, on: today, contract_months: @contract_months }
+    @lowerings.retain(earlier => not lowering.replaces(earlier))  // This keeps the list short.
+    @lowerings.push(lowering)
   }
 
   @reliance = reliance

@@ -238,3 +238,50 @@ test "an overdue review outlasts two longer intervals, and then its tier" {
     expect due(pat, "mail") == "2026-03-01 periodic_review 2"
   })
 }
+
+// Gives payroll another supplier, whose only review is on this day.
+fn add_mail(buyer: TestClient, officer: TestClient, reviewed: Str) {
+  add_firms(buyer, ["mail"])
+  expect buyer.put("/services/payroll/suppliers/mail", "").status() == 204
+  review(officer, "mail", reviewed)
+}
+
+test "a withdrawal brings back a review that was overdue when the interval was cleared" {
+  with_bank((pat, rita) => {
+    add_mail(pat, rita, "2026-06-01")
+    give_interval(pat, "mail", 3)
+    expect due(pat, "mail") == "2026-09-01 periodic_review 3"
+    mistake = log_event(rita, "/firms/mail/reviews", "2026-12-01")
+    give_interval(pat, "mail", none)
+    expect due(pat, "mail") == "2028-12-01 periodic_review null"
+
+    kill()
+    start([])
+    expect rita.post("/firms/mail/log/{mistake}/withdrawal", `{"reason":"Typo"}`).status() == 200
+    expect due(pat, "mail") == "2026-09-01 periodic_review 3"
+    expect pat.get("/firms/mail").json_at("deadline.tier_lowered_on") == "null"
+
+    review(rita, "mail", "2026-10-07")
+    expect due(pat, "mail") == "2027-01-07 periodic_review 3"
+    expect listed(pat, "overdue=true") == ["mail"]
+    review(rita, "mail", "2026-10-08")
+    expect due(pat, "mail") == "2028-10-08 periodic_review null"
+  })
+}
+
+test "a late review is judged by each interval that was lengthened, as of the day that it was" {
+  with_bank((pat, rita) => {
+    add_mail(pat, rita, "2026-09-01")
+    for months in [3, 6] { give_interval(pat, "mail", months) }
+    expect due(pat, "mail") == "2026-12-01 periodic_review 3"
+
+    wait(144 * day)  // It's now 2027-06-01.
+    (buyer, officer) = (scenes.signed_in("pat"), scenes.signed_in("rita"))
+    give_interval(buyer, "mail", none)
+    review(officer, "mail", "2026-11-01")
+    expect due(buyer, "mail") == "2027-05-01 periodic_review 6"
+    expect listed(buyer, "overdue=true") == ["mail"]
+    review(officer, "mail", "2026-12-01")
+    expect due(buyer, "mail") == "2028-12-01 periodic_review null"
+  })
+}

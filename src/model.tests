@@ -58,7 +58,7 @@ pub data Bank {
   subcontractors: Set<(Int, Int)> = Set(),
   log: List<Logged> = [],
   past_tiers: List<PastTier> = [],
-  past_contracts: Map<Int, PastTier> = Map(),
+  past_contracts: List<PastTier> = [],
   ever_relied_on: Set<Int> = Set(),
   exposures: List<Exposed> = [],
 }
@@ -122,14 +122,12 @@ pub fn Bank.ending_today(self, firm: Int, reason: Reason) -> PastTier {
   PastTier { firm, reason, contract: @contracts.get(firm), until: @today }
 }
 
-// If this would put off an overdue periodic review, the contract that made it due is remembered.
+// Every interval that's lengthened or cleared is remembered, for good.
 pub fn Bank.set_contract(edit self, firm: Int, contract: Int?) {
   if @reason(firm) is some(reason)
-      and @periodic(firm, reason, @contracts.get(firm)) is some(was)
-      and @periodic(firm, reason, contract) is some(now)
-      and was.on < min(now.on, @today)
-      and was.on <= (@owed_by_past_contract(firm)?.on else was.on) {
-    @past_contracts[firm] = @ending_today(firm, reason)
+      and @contracts.get(firm) is some(was)
+      and (contract is none or contract is some(now) and now > was) {
+    @past_contracts.push(@ending_today(firm, reason))
   }
 
   _ = @contracts.swap_remove(firm)
@@ -196,12 +194,6 @@ fn Bank.periodic(self, firm: Int, reason: Reason, contract: Int?) -> Owed? {
   Owed { on, trigger: "periodic_review", counted_from, reason, contract: used }
 }
 
-fn Bank.owed_by_past_contract(self, firm: Int) -> Owed? {
-  past = try @past_contracts.get(firm)
-  owed = try @periodic(firm, past.reason, past.contract)
-  if owed.on < past.until { owed } else { none }
-}
-
 fn Bank.owed_for(self, firm: Int, reason: Reason, contract: Int?) -> Owed {
   (recorded, notice) = (@recorded_on[firm], notice_days[reason.tier])
   var owed = @periodic(firm, reason, contract) else Owed {
@@ -231,8 +223,8 @@ fn Bank.owed_for(self, firm: Int, reason: Reason, contract: Int?) -> Owed {
   owed
 }
 
-// In a tie, today's tier explains a deadline, then the one that was lost last, and then an old
-// contract.
+// In a tie, today's tier explains a deadline, then the one that was lost last, and then the
+// interval that ended last.
 pub fn Bank.owed(self, firm: Int) -> Owed? {
   var reviews = List<Owed>()
   if @reason(firm) is some(reason) { reviews.push(@owed_for(firm, reason, @contracts.get(firm))) }
@@ -241,7 +233,12 @@ pub fn Bank.owed(self, firm: Int) -> Owed? {
     if owed.on < past.until { reviews.push(owed) }
   }
 
-  if @owed_by_past_contract(firm) is some(owed) { reviews.push(owed) }
+  for past in @past_contracts.filter(it => it.firm == firm).reversed() {
+    if @periodic(firm, past.reason, past.contract) is some(owed) and owed.on < past.until {
+      reviews.push(owed)
+    }
+  }
+
   reviews.min_by(owed => owed.on)
 }
 

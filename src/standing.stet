@@ -349,15 +349,15 @@ pub fn Standing.set_contract_months(edit self, months: ContractMonths?, today: D
   @lengthening = lengthening
 }
 
-// No change of reliance hides an overdue review, even one that only comes to light afterward, when
-// a late entry or a withdrawal gives the firm another history.
+// No change of interval or reliance hides an overdue review, even one that only comes to light
+// afterward, when a late entry or a withdrawal gives the firm another history.
 pub proof fn a_late_entry_finds_what_was_overdue(
   was: Standing,
   now: Standing,
   today: Date,
   history: History,
 ) {
-  require now.remembers(was, today), now.contract_months == was.contract_months
+  require now.remembers(was, today)
   claim if Standing { ..was, history }.deadline() is some(owed) and owed.due.on < today {
     is_due_by(Standing { ..now, history }.deadline(), owed.due.on)
   }

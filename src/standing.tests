@@ -122,3 +122,38 @@ test "a first interval doesn't put off a review that sharing made overdue" {
   standing.set_contract_months(12, day("2027-03-01"))
   expect standing.due_on() == "2027-02-28" and standing.deadline()?.due.contract_months is none
 }
+
+type FewMonths = Int where 1 <= it <= 8
+type Days = Int where 0 <= it <= 400
+type Change = interval(FewMonths?) | long_interval(ContractMonths) | tier(Tier?) | pass(FewMonths)
+
+test "whenever the last review turns out to have been, one that was ever overdue still is" (
+  changes: List<Change>,
+  reviewed_after: Days,
+) {
+  var standing = reviewed_in_august(), today: Date = day("2026-09-01")
+
+  // Each day of a change, and the months between reviews until then.
+  var past = List<(Date, Int)>()
+  for change in changes {
+    if standing.reliance is some(Reliance { tier, .. }) {
+      past.push((today, min(tier.months, standing.contract_months else tier.months)))
+    }
+
+    match change {
+      :interval(months) => standing.set_contract_months(months, today)
+      :long_interval(months) => standing.set_contract_months(months, today)
+      :tier(tier) => standing.set_reliance(tier.map(it => relied_on_at(it)), today)
+      :pass(months) => today = today.plus_months(months) else panic("it's in range")
+    }
+  }
+
+  reviewed = day("2026-06-01").plus_days(reviewed_after) else panic("it's in range")
+  standing.history.last_review = Day.of(reviewed)
+  for (then, months) in past {
+    due = reviewed.plus_months(months) else panic("it's in range")
+    if due < then {
+      expect standing.deadline() is some(kept) and kept.due.on <= due
+    }
+  }
+}

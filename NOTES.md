@@ -1,15 +1,11 @@
 # Notes
 
-## Open questions for the owner
-- By the ticket, lengthening or clearing an interval would put off an overdue review, which
-  procurement has never been able to do. So the change is saved, but that review stays due (rule
-  13), even if the interval was a typing mistake. Should someone be able to undo such a mistake?
-
 ## What must always hold
 1. A supplier or subcontractor, however far down the chain, is reviewed at least as often as the
    most critical service that relies on it requires.
 2. A service counts once toward a firm's tier, however many paths lead from it to the firm.
-3. Lowering a tier never erases or postpones a review that's already overdue.
+3. Lowering a tier never erases or postpones a review that's already overdue, even one that comes to
+   light only afterward, through a late entry or a withdrawal.
 4. Every deadline comes with the real chain of dependence that set it.
 5. A day is reported as a gap exactly when no audit report covers it.
 6. Only procurement staff change who relies on whom, and only risk officers write the log.
@@ -25,7 +21,8 @@
     incident.
 12. Data that an earlier release saved opens with every name and entry as it was, and every deadline
     too, except where rule 15 corrects it. None becomes later.
-13. Changing a contract interval never erases or postpones a review that's already overdue.
+13. Changing a contract interval never erases or postpones a review that's already overdue, even one
+    that comes to light only afterward.
 14. A firm's contract interval changes no tier, count or exposure, and no other firm's deadline.
 15. No firm's deadline is later than its tier requires, sharing included, whatever its contract says.
 
@@ -54,13 +51,14 @@
   or by a risk officer withdrawing the entry that made it due, or closing the exposure that did.
   Nobody can just cancel it.
 - Entries that are logged late or withdrawn are judged the same way. If they show that a review was
-  overdue when a tier was lowered, it's overdue now.
+  overdue when a tier was lowered, or any interval was lengthened or cleared, it's overdue now.
 - A lost tier is judged with the contract interval that the firm had then, and not with a later one.
 - A periodic review that's overdue when its interval is lengthened is cleared by a review that's
   recent enough for the old interval, as of that day, or by withdrawing the review that it counts
-  from, if there's no older one. If that happens twice, the earlier deadline is the one that's kept.
-- If no periodic review was overdue when an interval was lengthened, the old one is forgotten,
-  whatever is logged or withdrawn later. Only a tier that was lost under it still goes by it.
+  from, if there's no older one. It stays due even if the interval was a typing mistake. Of several
+  such deadlines, the earliest is shown.
+- An interval that an earlier release forgot stays forgotten. Only a tier that was lost under it
+  still goes by it.
 - A PATCH with a `name` of null gets 400, even if it has `contract_months`.
 - A release with another policy on sharing applies it as it starts. A tier that falls then counts as
   lowered on that day.
@@ -71,8 +69,8 @@
 - An incident never postpones a review.
 - A chain starts at the most critical service. In a tie that's the nearest, then the first by id.
 - If today's tier and a lost one give the same deadline, today's explains it. Of two lost ones, the
-  later does, and an old interval comes last. An incident is the trigger only if it makes the
-  deadline earlier.
+  later does. Old intervals come last, and the latest of them first. An incident is the trigger only
+  if it makes the deadline earlier.
 - Firms may subcontract to each other in a loop, but not to themselves.
 - A link that would make a chain of 21 firms is refused, so the firms beyond it get no deadline.
 - Removing a link is refused if it would leave a firm whose shortest chain has over 20 firms.

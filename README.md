@@ -129,8 +129,8 @@ There are two things that an interval can't do.
 - **Outrank the tier.** While it's longer than the months of the firm's tier, sharing included, it's
   kept and shown, but the tier's months apply. The same goes for a tier that the firm has lost.
 - **Put off an overdue review.** A longer interval, or null, is saved, but a review that's already
-  overdue stays due. Its deadline keeps the `contract_months` and `because` that it had then, with
-  `tier_lowered_on` null.
+  overdue stays due, even if that's only shown later, by a late entry or a withdrawal. Its deadline
+  keeps the `contract_months` and `because` that it had then, with `tier_lowered_on` null.
 
 A firm keeps one more chain each time that it loses the same tier under a longer interval. After
 that had happened 11 times to all 10,000 firms, with the longest chains and ids, a link that changed
@@ -201,11 +201,8 @@ src/state.stet).
   and the interval are the firm's now, or were really its own until some day after the deadline.
 - An overdue deadline is never erased or put off, except by a change to that firm's log, or by
   withdrawing the subcontractor's incident that set it.
-- Lowering a tier never erases or puts off an overdue review, even one that only comes to light
-  afterward, through a late entry or a withdrawal.
-- Changing an interval never erases or puts off an overdue review. This is proved only of the
-  deadline that the firm shows at the time. A longer interval can still lose an overdue review that
-  would have come to light afterward, through a late entry or a withdrawal (see REVIEWS.md).
+- No change of tier or interval erases or puts off an overdue review, even one that only comes to
+  light afterward, through a late entry or a withdrawal.
 - A firm that a service has ever relied on stays in the register, with the day that it was recorded.
 
 These are proved of the functions that work out an answer from the stored rows.
@@ -227,7 +224,7 @@ The proofs stop at these points.
 - They go by ids to tell which entries were logged after an exposure began. That later entries get
   later ids is only tested.
 - They use this release's intervals. One that lengthens them puts off overdue reviews too.
-- They know nothing of a firm that an earlier release removed.
+- They know nothing of a firm that an earlier release removed, or an interval that it forgot.
 
 ## What's checked on every write
 A change is refused unless it follows src/rules.stet. Only procurement changes the register, and

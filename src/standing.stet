@@ -158,6 +158,11 @@ fn Lowering.replaces(self, other: Lowering) -> Bool {
 // lengthened the time between its reviews.
 pub data Lengthening { from: ContractMonths?, reliance: Reliance, on: Date }
 
+// Whether this holds every review that the other does.
+fn Lengthening.replaces(self, other: Lengthening) -> Bool {
+  @on >= other.on and @reliance.months(@from) <= other.reliance.months(other.from)
+}
+
 // Returns the periodic review that was overdue by then, if one was.
 fn Lengthening.missed(self, history: History) -> Deadline? {
   interval = policy.allowed_interval(@reliance.tier, @from)
@@ -172,16 +177,39 @@ pub type Standing {
   pub readonly reliance: Reliance? = none,
   pub readonly lowerings: List<Lowering> = [],
   pub readonly contract_months: ContractMonths? = none,
-  pub readonly lengthening: Lengthening? = none,
+  pub readonly lengthenings: List<Lengthening> = [],
 }
 
-pub Standing is store.Row
+pub Standing is store.Row {
+  version = 2
+
+  fn upgrade(take old: StandingV1) -> Standing {
+    Standing {
+      history: old.history,
+      reliance: old.reliance,
+      lowerings: old.lowerings,
+      contract_months: old.contract_months,
+      lengthenings: if old.lengthening is some(kept) { [kept] } else { [] },
+    }
+  }
+}
+
+// A standing as earlier releases saved it.
+data StandingV1 {
+  history: History,
+  reliance: Reliance? = none,
+  lowerings: List<Lowering> = [],
+  contract_months: ContractMonths? = none,
+  lengthening: Lengthening? = none,
+}
+
+pub StandingV1 is store.Row
 
 pub fn Standing.new(recorded_on: Day) -> Standing {
   claim result.history
     == History { recorded_on, last_review: none, open_incident: none, open_exposure: none }
   claim result.reliance is none and result.lowerings.is_empty()
-  claim result.contract_months is none and result.lengthening is none
+  claim result.contract_months is none and result.lengthenings.is_empty()
 
   Standing { history: History { recorded_on } }
 }
@@ -217,14 +245,37 @@ spec fn Standing.explains(self, deadline: Deadline) -> Bool {
     }
   }
 
-  if @lengthening is some(past) and past.reliance == reliance and due.on < past.on {
-    reviews_only = History { ..@history, open_incident: none, open_exposure: none }
-    if due.trigger is :periodic_review and due == reliance.due(reviews_only, past.from) {
-      return true
-    }
+  (@reliance == reliance and due == reliance.due(@history, @contract_months))
+    or any past in @lengthenings { past.explains(deadline, @history) }
+}
+
+// Whether the deadline is a periodic review that was overdue by this interval when it ended.
+spec fn Lengthening.explains(self, deadline: Deadline, history: History) -> Bool {
+  reviews_only = History { ..history, open_incident: none, open_exposure: none }
+  deadline == Deadline { due: @reliance.due(reviews_only, @from), reliance: @reliance }
+    and deadline.due.trigger is :periodic_review
+    and deadline.due.on < @on
+}
+
+// Returns the earliest review that was overdue when one of these intervals ended. In a tie, the
+// last of them explains it.
+fn first_missed(lengthenings: [Lengthening], history: History) -> Deadline? {
+  claim never panics
+  claim every past in lengthenings { keeps(result, past.missed(history)) }
+  claim if result is some(deadline) {
+    any past in lengthenings { past.explains(deadline, history) }
   }
 
-  @reliance == reliance and due == reliance.due(@history, @contract_months)
+  var earliest: Deadline? = none
+  for at, past in lengthenings {
+    invariant every done in 0..at { keeps(earliest, lengthenings[done].missed(history)) }
+
+    missed = past.missed(history) else continue
+    if earliest is some(found) and found.due.on < missed.due.on { continue }
+    earliest = missed
+  }
+
+  earliest
 }
 
 // Returns the earliest review that the firm owes, or none if it owes none.
@@ -239,7 +290,7 @@ pub fn Standing.deadline(self) -> Deadline? {
     missed >= lowering.on or is_due_by(result, missed)
   }
 
-  claim keeps(result, @lengthening?.missed(@history))
+  claim every past in @lengthenings { keeps(result, past.missed(@history)) }
   claim if result is some(deadline) { @explains(deadline) }
 
   var earliest =
@@ -261,7 +312,7 @@ pub fn Standing.deadline(self) -> Deadline? {
     earliest = Deadline { due, reliance: lowering.from, lowered_on: lowering.on }
   }
 
-  missed = @lengthening?.missed(@history) else return earliest
+  missed = first_missed(@lengthenings, @history) else return earliest
   if earliest is some(found) and found.due.on <= missed.due.on { earliest } else { missed }
 }
 
@@ -290,22 +341,25 @@ pub spec fn Standing.remembers(self, was: Standing, today: Date) -> Bool {
     }
   }
 
-  records_the_loss and invents_none and forgets_none and @remembers_interval(was, today)
+  records_the_loss and invents_none and forgets_none and @remembers_intervals(was, today)
 }
 
-// Whether this keeps each periodic review that was overdue by an old interval, and has noted only
-// an interval that really ended today with one overdue.
-spec fn Standing.remembers_interval(self, was: Standing, today: Date) -> Bool {
-  reliance = was.reliance else return @lengthening == was.lengthening
+// The same for old intervals. It doesn't go by the history, which a late entry may change.
+spec fn Standing.remembers_intervals(self, was: Standing, today: Date) -> Bool {
+  reliance = was.reliance else return @lengthenings == was.lengthenings
   if reliance.months(@contract_months) <= reliance.months(was.contract_months) {
-    return @lengthening == was.lengthening
+    return @lengthenings == was.lengthenings
   }
 
   ended = Lengthening { from: was.contract_months, reliance, on: today }
-  kept = @lengthening?.missed(was.history)
-  (@lengthening == was.lengthening or (@lengthening == ended and kept is not none))
-    and keeps(kept, was.lengthening?.missed(was.history))
-    and keeps(kept, ended.missed(was.history))
+  invents_none = every past in @lengthenings { was.lengthenings.has(past) or past == ended }
+  forgets_none = every earlier in was.lengthenings {
+    @lengthenings.has(earlier)
+      or (today >= earlier.on
+        and reliance.months(was.contract_months) <= earlier.reliance.months(earlier.from))
+  }
+
+  @lengthenings.has(ended) and invents_none and forgets_none
 }
 
 pub fn Standing.set_reliance(edit self, take reliance: Reliance?, today: Date) {
@@ -328,7 +382,7 @@ pub fn Standing.set_reliance(edit self, take reliance: Reliance?, today: Date) {
 }
 
 pub fn Standing.set_contract_months(edit self, months: ContractMonths?, today: Date) {
-  claim self == Standing { ..old self, contract_months: months, lengthening: @lengthening }
+  claim self == Standing { ..old self, contract_months: months, lengthenings: @lengthenings }
   claim @remembers(old self, today)
 
   // A review that's overdue stays due, and no later than it was.
@@ -343,10 +397,10 @@ pub fn Standing.set_contract_months(edit self, months: ContractMonths?, today: D
   reliance = @reliance else return
   if reliance.months(months) <= reliance.months(from) { return }
 
+  // Even if no review looks overdue today, a late entry or a withdrawal may show that one was.
   lengthening = Lengthening { from, reliance, on: today }
-  missed = lengthening.missed(@history) else return
-  if @lengthening?.missed(@history) is some(kept) and kept.due.on < missed.due.on { return }
-  @lengthening = lengthening
+  @lengthenings.retain(earlier => not lengthening.replaces(earlier))
+  @lengthenings.push(lengthening)
 }
 
 // No change of interval or reliance hides an overdue review, even one that only comes to light
@@ -377,16 +431,7 @@ pub proof fn an_overdue_review_lasts_as_long_as_its_cause(
     or now.history.open_exposure is some(open) and open.date <= owed.due.counted_from
   claim is_due_by(now.deadline(), owed.due.on)
 
-  // This is the firm after its change of interval, and before that of its reliance.
-  spec between = Standing {
-    ..was,
-    history: now.history,
-    contract_months: now.contract_months,
-    lengthening: now.lengthening,
-  }
-
   prove is_due_by(Standing { ..was, history: now.history }.deadline(), owed.due.on)
-  prove is_due_by(between.deadline(), owed.due.on)
 
-  a_late_entry_finds_what_was_overdue(between, now, today, now.history)
+  a_late_entry_finds_what_was_overdue(was, now, today, now.history)
 }

@@ -123,6 +123,27 @@ test "a first interval doesn't put off a review that sharing made overdue" {
   expect standing.due_on() == "2027-02-28" and standing.deadline()?.due.contract_months is none
 }
 
+test "an interval that goes up and down is remembered once" {
+  var standing = reviewed_in_august()
+  for months in [2, 3, 1, 3, 1, 3] { standing.set_contract_months(months, day("2027-01-01")) }
+  expect standing.lengthenings.size == 1
+}
+
+test "of two old intervals that tie, the last explains the deadline, even if the clock is set back" {
+  var standing = reviewed_in_august()
+  standing.set_contract_months(1, day("2026-09-01"))
+  standing.set_reliance(relied_on_at(:low), day("2026-09-01"))
+  standing.set_contract_months(none, day("2026-12-15"))
+
+  today = day(each("2026-11-01", "2026-12-20"))
+  standing.set_reliance(relied_on_at(:high), today)
+  standing.set_contract_months(1, today)
+  standing.set_contract_months(none, today)
+  expect standing.due_on() == "2026-09-30" and standing.deadline()?.reliance == relied_on_at(:high)
+  standing.history.last_review = day("2026-11-14")
+  expect standing.due_on() == "2026-12-14"
+}
+
 type FewMonths = Int where 1 <= it <= 8
 type Days = Int where 0 <= it <= 400
 type Change = interval(FewMonths?) | long_interval(ContractMonths) | tier(Tier?) | pass(FewMonths)

@@ -27,7 +27,7 @@ spec fn differs_in_history(was: Standing?, now: Standing?) -> Bool {
     and later.reliance == earlier.reliance
     and later.lowerings == earlier.lowerings
     and later.contract_months == earlier.contract_months
-    and later.lengthening == earlier.lengthening
+    and later.lengthenings == earlier.lengthenings
 }
 
 // Whether these differ at most in their open exposure.
@@ -38,7 +38,7 @@ spec fn differs_in_exposure(was: Standing?, now: Standing?) -> Bool {
     and later.reliance == earlier.reliance
     and later.lowerings == earlier.lowerings
     and later.contract_months == earlier.contract_months
-    and later.lengthening == earlier.lengthening
+    and later.lengthenings == earlier.lengthenings
 }
 
 // Whether each firm that's still recorded has the open exposure that it had, and a new one has

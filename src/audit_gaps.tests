@@ -76,3 +76,21 @@ test "a period can't run backwards, and a report can't cover the future" {
     expect rita.get("/firms/ghost/audit-gaps").status() == 404
   })
 }
+
+test "a report of over 1,096 days is refused, if nothing else is wrong with it" {
+  scenes.with_server_in_january(() => {
+    scenarios.wait(scenarios.day)
+    (pat, rita) = (hire("pat", "procurement"), hire("rita", "risk_officer"))
+    add_firms(pat, ["acme"])
+    for from in ["0026-10-01", "2023-12-31"] {
+      refusal = add_report(rita, "acme", from, "2026-12-31")
+      expect refusal.status() == 400 and refusal.text_at("error") == "period_too_long"
+    }
+
+    expect add_report(rita, "acme", "0026-10-01", "2027-01-09").text_at("error") == "in_the_future"
+    expect add_report(rita, "ghost", "0026-10-01", "2026-12-31").status() == 404
+    expect add_report(pat, "acme", "0026-10-01", "2026-12-31").status() == 403
+    expect rita.get("/firms/acme/log").int_at("items.size") == 0
+    expect add_report(rita, "acme", "2024-01-01", "2026-12-31").status() == 201
+  })
+}

@@ -1,4 +1,5 @@
 import server/scenarios { Reply, TestClient }
+import ./model { later_by }
 import ./scenes { add_firms, add_service, hire, link, with_server }
 
 with scenarios
@@ -92,5 +93,29 @@ test "a report of over 1,096 days is refused, if nothing else is wrong with it" 
     expect add_report(pat, "acme", "0026-10-01", "2026-12-31").status() == 403
     expect rita.get("/firms/acme/log").int_at("items.size") == 0
     expect add_report(rita, "acme", "2024-01-01", "2026-12-31").status() == 201
+  })
+}
+
+type DaysAgo = Int where 0 <= it <= 1_500
+type Years = Int where 0 <= it <= 2_000
+
+test "a new report closes the gap for all of its days if that's up to 1,096, or else for none" (
+  ended: DaysAgo,
+  years_too_early: Years,
+) {
+  with_server(() => {
+    (pat, rita) = (hire("pat", "procurement"), hire("rita", "risk_officer"))
+    to = later_by(standing.day_of(Clock.now()), -ended)
+    for at, days in [1_096, 1_097, 92 + 365 * years_too_early] {
+      add_firms(pat, ["f{at}"])
+      from = later_by(to, 1 - days)
+      status = add_report(rita, "f{at}", "{from}", "{to}").status()
+      found = rita.get("/firms/f{at}/audit-gaps?from={from}&to={to}")
+      if days <= 1_096 {
+        expect status == 201 and found.json_at("gaps") == "[]"
+      } else {
+        expect status == 400 and found.int_at("gaps.0.days") == days
+      }
+    }
   })
 }

@@ -101,6 +101,10 @@ exposed to, neither withdrawn nor dated after the review, or the review gets 400
 Within one day, only the order of logging decides: a review that's dated today covers an incident
 that was logged earlier today.
 
+A new audit report may cover up to 1,096 days. A longer one gets 400 `period_too_long`, unless it's
+refused for another reason. Longer ones that are already stored count until they're withdrawn, so
+look through old reports for mistyped years.
+
 A firm that any service has ever relied on, through any chain, can't be removed (409
 `was_relied_on`). Recording it again under another id and name can't be detected.
 

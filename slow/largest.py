@@ -61,6 +61,8 @@ with Server() as server:
     entry = timed("log the last entry", rita, "POST", f"{last}/reviews", review, 201)
 
     server.call(rita, "POST", f"{last}/reviews", review, 409)
+    too_long = {"from": "0026-10-01", "to": "2020-01-01", "summary": "SOC 2"}
+    server.call(rita, "POST", f"{last}/audit-reports", too_long, 409)
     server.call(pat, "POST", "/firms", {"id": "more", "name": "More"}, 409)
     timed("one service too many", pat, "POST", "/services", {"id": "more", "name": "More", "criticality": "low"}, 409)
     timed("one link too many", pat, "PUT", f"/services/s0000/suppliers/{firm(1)}", status=409)

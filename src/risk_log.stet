@@ -8,6 +8,7 @@ import ./access { RiskOfficer }
 import ./entries { Assessment, Entry, Event, Fact, Report, Review, Stamp, Summary, Withdrawal }
 import ./paging { Page, Wanted }
 import ./queries
+import ./rules
 import ./standing { Day }
 import ./state { database, State }
 
@@ -84,6 +85,15 @@ fn add(by: RiskOfficer, request: Request, firm: Str, fact: Fact) -> Response {
         is_exposed(state, firm, assessment.incident, assessment.date),
         "the firm must have been exposed to the incident, which can't be withdrawn or dated later",
         code: "not_exposed",
+      )
+    }
+
+    // A mistyped year would hide gaps. If the log is full, its quota refuses the report instead.
+    if fact is :audit_report(report) and state.log.count_under(firm) < rules.max_entries {
+      error.check(
+        report.to.day_number() - report.from.day_number() + 1 <= 1_096,
+        "a report can cover at most 1,096 days",
+        code: "period_too_long",
       )
     }
 

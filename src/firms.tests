@@ -149,6 +149,23 @@ test "a name that only looks like another's is taken" {
   })
 }
 
+test "a name is taken whichever of I, i, ı and İ it's written with" {
+  with_cloud_hosting(pat => {
+    for at, (name, others) in [
+      ("Yapı Kredi", "YAPI KREDI,YAPI KREDİ"),
+      ("İpek", "ipek,i\u{307}pek"),
+      ("Kart Basım", "KART BASIM"),
+      ("Straße", "STRASSE"),
+      ("Société", "SOCİÉTÉ"),
+    ] {
+      expect record_both(pat, "n{at}", name) == ["201", "201"]
+      for other in others.split(',') { expect_refused(pat, other, "name_taken") }
+    }
+
+    expect record_both(pat, "new", "Societe") == ["201", "201"]
+  })
+}
+
 const invisibles = "\u{ad}\u{200b}\u{200c}\u{200d}\u{2060}\u{feff}"
 
 // This is all of Unicode's white space, other than control characters.

@@ -35,7 +35,23 @@ pub fn name_key(name: Str) -> Text {
     }
   }
 
-  unicode.name_key(unicode.words(visible).join(" "))
+  with_one_i(unicode.name_key(unicode.words(visible).join(" ")))
+}
+
+// Unicode's default key keeps ı apart from i, and has İ as an i with a dot above. This has them all
+// as i.
+fn with_one_i(key: Str) -> Text {
+  dot_above = '\u{307}'
+  var merged = "", is_on_i = false
+  for char in unicode.nfd(key.replace("ı", "i")).chars {
+    if is_on_i and char == dot_above { continue }
+    merged.push_char(char)
+
+    // An accent that sorts before the dot, as one below the letter does, may come between them.
+    is_on_i = char == 'i' or (is_on_i and unicode.nfd("{dot_above}{char}") == "{char}{dot_above}")
+  }
+
+  merged
 }
 
 pub data Service { name: Name, criticality: Tier }

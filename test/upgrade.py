@@ -84,6 +84,11 @@ with Server() as server:
     withdraw_newest("blank")
     assert [gap["days"] for gap in server.call(rita, "GET", in_2026)["gaps"]] == [365]
 
+    # Names that only clash now can be sent back as they are, and in no other spelling.
+    for path, name in [("/firms/yk", "Yapı Kredi"), ("/firms/yk-2", "YAPI KREDI"), ("/services/cards", "Kart Basım")]:
+        server.call(pat, "PATCH", path, {"name": name})
+        assert server.call(pat, "PATCH", path, {"name": name.lower()}, 409)["error"] == "name_taken"
+
 restore(before_contracts)
 with Server() as server:
     pat, rita = server.log_in("pat"), server.log_in("rita")

@@ -212,6 +212,33 @@ test "an invisible character doesn't part a letter from its accent" {
   })
 }
 
+// Sends the text as each kind of summary and as a withdrawal's reason, and returns the statuses.
+fn log_everywhere(buyer: TestClient, text: Str) -> List<Int> {
+  rita = hire("rita", "risk_officer")
+  scenes.link(buyer, ["other", "cloud"])
+  outage = scenes.log_major(rita, "cloud", "2027-03-01")
+  (date, sent) = (json.quote("2027-03-01"), json.quote(text))
+  [
+    ("other/assessments", `{"date":DATE,"incident":"ENTRY","summary":TEXT}`),
+    ("other/reviews", `{"date":DATE,"summary":TEXT}`),
+    ("other/incidents", `{"date":DATE,"summary":TEXT}`),
+    ("other/audit-reports", `{"from":DATE,"to":DATE,"summary":TEXT}`),
+    ("cloud/log/ENTRY/withdrawal", `{"reason":TEXT}`),
+  ].map(((path, form)) => {
+    body = form.replace("DATE", date).replace("ENTRY", outage).replace("TEXT", sent)
+    rita.post("/firms/{path}".replace("ENTRY", outage), body).status()
+  })
+}
+
+test "a soft hyphen alone is no name, summary or reason" {
+  with_cloud_hosting(pat => {
+    text = each("\u{ad}", " \u{ad} ")
+    expect_refused(pat, text, "400")
+    expect log_everywhere(pat, text) == [400, 400, 400, 400, 400]
+    expect record_both(pat, "acme", "Ac\u{ad}me") == ["201", "201"]
+  })
+}
+
 test "no name may have a control character" {
   with_cloud_hosting(pat => {
     for byte in 0..=0x9f {

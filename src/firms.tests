@@ -239,6 +239,19 @@ test "a soft hyphen alone is no name, summary or reason" {
   })
 }
 
+test "a name, a summary or a reason is refused exactly when none of it shows" (_seed: sim.Seed) {
+  with_cloud_hosting(pat => {
+    (start, end) = (some_of(invisibles) + some_of(spaces), some_of(invisibles))
+    if each(false, true) {
+      expect record_both(pat, "new", "{start}x{end}") == ["201", "201"]
+      expect log_everywhere(pat, "{start}x\n{end}") == [201, 201, 201, 201, 200]
+    } else {
+      expect_refused(pat, "{start}{end}", "400")
+      expect log_everywhere(pat, "{start}\n{end}") == [400, 400, 400, 400, 400]
+    }
+  })
+}
+
 test "no name may have a control character" {
   with_cloud_hosting(pat => {
     for byte in 0..=0x9f {

@@ -81,7 +81,7 @@
 - The 12 months that end on a month's last day are whole months. Those that end on 28 February in a
   leap year begin on 1 March.
 - A firm or service whose stored name clashes with another's may be sent that exact name in a PATCH.
-  Any other spelling of it gets `name_taken`.
+  Any other spelling of it gets `name_taken`. A stored name that looks blank gets 400 if it's sent.
 - Control characters are U+0000 to U+001F and U+007F to U+009F, so a name can't have a tab.
 - Removing a firm is refused with the first of these that applies: `linked`, `has_log`,
   `review_overdue`, `was_relied_on` and `was_exposed`. The last applies even if the incident was

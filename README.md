@@ -112,7 +112,8 @@ A firm can't be given another firm's name, nor a service another service's (409 
 are shown as typed, but compared without case, U+00AD, U+200B to U+200D, U+2060 or U+FEFF, and with
 each run of white space as one space, and none at either end. I, i, ı and İ are one letter. Other
 look-alikes, such as a Cyrillic letter for a Latin one, aren't caught. A name with a control
-character gets 400. Names that are already stored are kept, even if they clash.
+character gets 400. So does a name, a summary or a withdrawal's reason that has only white space and
+those ignored characters. What's already stored is kept, even if it clashes or looks blank.
 
 It holds up to 1,000 services, 10,000 firms, 50,000 links and 10,000 log entries for each firm. The
 shortest chain from a service to a firm may have 20 firms. Past those, a write gets 409. With the

@@ -5,12 +5,14 @@ import server/http { Created, Reply, Request, Response, SignedIn }
 import server/saved_state { Tx }
 import server/verbs { Verbs }
 import ./access { RiskOfficer }
-import ./entries { Assessment, Entry, Event, Fact, Report, Review, Stamp, Summary, Withdrawal }
+import ./entries {
+  Assessment, Entry, Event, Fact, Report, Review, Severity, Stamp, Summary, Withdrawal,
+}
 import ./paging { Page, Wanted }
 import ./queries
 import ./rules
 import ./standing { Day }
-import ./state { database, State }
+import ./state { database, looks_blank, State }
 
 pub fn add_routes(edit router: http.Router<Text>) {
   router.read("GET /firms/:id/log", list)
@@ -40,9 +42,12 @@ fn list(_: SignedIn<Text>, request: Request, id: Str, wanted: Wanted) -> Page<En
   })
 }
 
+// A summary in a request. `Summary` is looser, since it has to admit every one that was ever saved.
+type TypedSummary = Summary where not looks_blank(it), "must be 1 to 2,000 characters"
+
 type EntryIds = List<Text> where it.size <= 200
 
-data NewReview is Json { date: Day, summary: Summary, covers: EntryIds = [] }
+data NewReview is Json { date: Day, summary: TypedSummary, covers: EntryIds = [] }
 
 fn add_review(by: RiskOfficer, request: Request, id: Str, new: NewReview) -> Response {
   ids = Set.of(new.covers).keys()
@@ -51,16 +56,26 @@ fn add_review(by: RiskOfficer, request: Request, id: Str, new: NewReview) -> Res
   add(by, request, id, :review(review))
 }
 
-fn add_incident(by: RiskOfficer, request: Request, id: Str, incident: Event) -> Response {
-  add(by, request, id, :incident(incident))
+data NewIncident is Json { date: Day, summary: TypedSummary, severity: Severity = :ordinary }
+
+fn add_incident(by: RiskOfficer, request: Request, id: Str, new: NewIncident) -> Response {
+  NewIncident { date, summary, severity } = new
+  add(by, request, id, :incident(Event { date, summary, severity }))
 }
 
-fn add_report(by: RiskOfficer, request: Request, id: Str, report: Report) -> Response {
-  add(by, request, id, :audit_report(report))
+data NewReport is Json { from: Day, to: Day, summary: TypedSummary }
+  where from <= to, "`from` can't be after `to`"
+
+fn add_report(by: RiskOfficer, request: Request, id: Str, new: NewReport) -> Response {
+  NewReport { from, to, summary } = new
+  add(by, request, id, :audit_report(Report { from, to, summary }))
 }
 
-fn add_assessment(by: RiskOfficer, request: Request, id: Str, assessment: Assessment) -> Response {
-  add(by, request, id, :assessment(assessment))
+data NewAssessment is Json { date: Day, summary: TypedSummary, incident: Text }
+
+fn add_assessment(by: RiskOfficer, request: Request, id: Str, new: NewAssessment) -> Response {
+  NewAssessment { date, summary, incident } = new
+  add(by, request, id, :assessment(Assessment { date, summary, incident }))
 }
 
 fn add(by: RiskOfficer, request: Request, firm: Str, fact: Fact) -> Response {
@@ -113,7 +128,7 @@ fn is_exposed(state: State, firm: Str, incident: Str, date: Day) -> Bool {
   state.follow_ups.get((incident, firm)) is some(follow_up) and follow_up.incident_date <= date
 }
 
-data Mistake is Json { reason: Summary }
+data Mistake is Json { reason: TypedSummary }
 
 fn withdraw(by: RiskOfficer, request: Request, id: Str, entry: Str, mistake: Mistake) -> Response {
   database.write(request, by.caller, (state, tx) => {

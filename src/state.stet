@@ -23,16 +23,22 @@ pub type Name = Text
 
 // A name in a request. `Name` is looser, since it has to admit every name that was ever saved.
 pub type TypedName = Name
-  where not it.is_blank(), "must be 1 to 200 characters",
+  where not looks_blank(it), "must be 1 to 200 characters",
     not it.chars.any(char => unicode.category(char) is :control), "can't have a control character"
+
+fn is_invisible(char: Char) -> Bool {
+  char is '\u{ad}' | '\u{200b}'..='\u{200d}' | '\u{2060}' | '\u{feff}'
+}
+
+pub fn looks_blank(text: Str) -> Bool {
+  text.chars.all(char => char.is_space() or is_invisible(char))
+}
 
 // Names with the same key are the same name.
 pub fn name_key(name: Str) -> Text {
   var visible = ""
   for char in name.chars {
-    if char is not '\u{ad}' | '\u{200b}'..='\u{200d}' | '\u{2060}' | '\u{feff}' {
-      visible.push_char(char)
-    }
+    if not is_invisible(char) { visible.push_char(char) }
   }
 
   with_one_i(unicode.name_key(unicode.words(visible).join(" ")))

@@ -84,6 +84,10 @@ with Server() as server:
     withdraw_newest("blank")
     assert [gap["days"] for gap in server.call(rita, "GET", in_2026)["gaps"]] == [365]
 
+    # A stored name that looks blank doesn't stop other changes.
+    assert server.call(pat, "PATCH", "/firms/blank", {"contract_months": 3})["name"] == "\N{SOFT HYPHEN}"
+    assert server.call(pat, "PATCH", "/services/payroll", {"criticality": "low"})["name"] == "\N{SOFT HYPHEN}"
+
     # Names that only clash now can be sent back as they are, and in no other spelling.
     for path, name in [("/firms/yk", "Yapı Kredi"), ("/firms/yk-2", "YAPI KREDI"), ("/services/cards", "Kart Basım")]:
         server.call(pat, "PATCH", path, {"name": name})

@@ -1,4 +1,6 @@
 """Runs the built server, which PROGRAM names, on PORT, with its data in the current folder."""
+import contextlib
+import copy
 import http.client
 import json
 import os
@@ -18,6 +20,14 @@ class Server:
     def __exit__(self, *_):
         self.process.kill()
         self.process.wait()
+
+    @contextlib.contextmanager
+    def another_caller(self):
+        """Gives the same server, over a connection of its own."""
+        caller = copy.copy(self)
+        caller.connection = http.client.HTTPConnection(self.connection.host, self.connection.port)
+        with contextlib.closing(caller.connection):
+            yield caller
 
     def call(self, token, method, path, body=None, status=200):
         headers = {"Content-Type": "application/json"}

@@ -117,10 +117,25 @@ those ignored characters. What's already stored is kept, even if it clashes or l
 
 It holds up to 1,000 services, 10,000 firms, 50,000 links and 10,000 log entries for each firm. The
 shortest chain from a service to a firm may have 20 firms. Past those, a write gets 409. With the
-register full and every service relying on every firm, the slowest write took about 0.3 s, and the
+register full and every service relying on every firm, the slowest write took about 0.5 s, and the
 server used about 220 MB (slow/largest.py). Logs are kept in memory too, and have no limit in total:
 300,000 entries of 2,000 letters each took about 750 MB, and one firm's full log of reviews that
 each name 200 incidents took about 330 MB (slow/most_named.py).
+
+Those costs grow with the firms' pasts. Besides today's chain, a firm keeps up to one for each
+interval that was lengthened, and one for each tier that it lost under each interval. These are for
+a full register with the longest chains and ids.
+
+| Chains that every firm keeps | Slowest write | Memory | Measured by |
+|-|-|-|-|
+| 15 | About 1.2 s | 950 MB | test/many_large_writes.py |
+| 50 | About 6 s, and 9 s in a similar run | 3.5 GB | slow/most_remembered.py |
+
+Even a small write can take that long, if it's left to rewrite the journal, and the second run
+needed about 11 GB of disk. Other writers wait meanwhile. One write may save 512 MiB, which has room
+for those 50 chains. With more, one that changes all 10,000 firms' tiers or deadlines may get 413,
+and save nothing. A write that needs over 20 s of processor time gets 422, or 500 if it may have
+been saved.
 
 ## Contract intervals
 A firm's `contract_months` is a whole number from 1 to 36, or null for none. Its periodic review is
@@ -136,10 +151,6 @@ There are two things that an interval can't do.
 - **Put off an overdue review.** A longer interval, or null, is saved, but a review that's already
   overdue stays due, even if that's only shown later, by a late entry or a withdrawal. Its deadline
   keeps the `contract_months` and `because` that it had then, with `tier_lowered_on` null.
-
-A firm keeps one more chain each time that it loses the same tier under a longer interval. After
-that had happened 11 times to all 10,000 firms, with the longest chains and ids, a link that changed
-all of their tiers was too large for one write, and got 413.
 
 ## Major incidents
 Logging a major incident exposes every other firm that uses its firm, by a chain of up to 20 firms,
@@ -178,8 +189,7 @@ withdrawn, or were logged over 30 days ago. It then exposes nobody to those, but
 
 Exposures have no limit in total, and are kept in memory. A link that made 19,960 with the longest
 chains took about 1 s. A million exposures took about 600 MB, and restoring a link that they all
-used took 1.2 s (slow/most_exposed.py). Other writers wait meanwhile, and a write that takes 10 s is
-refused.
+used took 1.2 s (slow/most_exposed.py).
 
 ## What's proved
 These are proved of the stored data, for every route. A new server starts out with them, and no

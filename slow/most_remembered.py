@@ -2,7 +2,7 @@
 """Makes every kind of write on a full register, until each firm keeps the 50 chains that README.md allows.
 
 Any write may be left to rewrite the journal after a large one, so the small ones come in every round.
-It takes several minutes, and about 10 GB of disk. Run it in an empty folder, with PROGRAM and PORT set.
+It takes several minutes, and about 11 GB of disk. Run it in an empty folder, with PROGRAM and PORT set.
 """
 import pathlib
 import sys

@@ -21,13 +21,17 @@ import ./schedule
 import ./services
 import ./state { database }
 
+// Saving one chain for every firm takes up to 9 MB. This has room for the 50 each that README.md
+// allows, along with 20,000 new exposures.
+const max_change_bytes = 512 << 20
+
 fn add_routes(edit router: http.Router<Text>) {
   accounts.add_routes(edit router)
-  services.add_routes(edit router)
   firms.add_routes(edit router)
 
-  // One link or entry can make, close or look through a great many exposures, all in one change.
-  router.with(http.Options { cpu: 10s }, group => {
+  // One service, link or entry can rewrite every firm's standing, all in one change.
+  router.with(http.Options { memory: 4 * max_change_bytes }, group => {
+    services.add_routes(edit group)
     links.add_routes(edit group)
     risk_log.add_routes(edit group)
   })
@@ -53,10 +57,12 @@ pub fn main() {
     max_body: 65_536,
     staff_role: Role.admin.number,
     logged_params: ["id", "firm", "entry"],
+
+    // Any write, even a login, may be left to rewrite much of the journal after a large one.
+    cpu: 20s,
   }
 
-  // One link can make 20,000 exposures and move every deadline, which writes up to about 70 MB.
-  store_options = saved_state.Options { max_change_bytes: 96 << 20 }
+  store_options = saved_state.Options { max_change_bytes }
 
   // Check the settings first, since opening the data may upgrade it, and that can't be undone.
   http_config.validate(host)

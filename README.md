@@ -191,6 +191,24 @@ Exposures have no limit in total, and are kept in memory. A link that made 19,96
 chains took about 1 s. A million exposures took about 600 MB, and restoring a link that they all
 used took 1.2 s (slow/most_exposed.py).
 
+## What to watch for
+- Only an overdue review is kept. Lowering a tier or lengthening an interval still puts a review off
+  on the very day that it's due.
+- Renaming a firm frees its name, so it can be recorded again with a new clock and an empty log. A
+  firm that's renamed as another company keeps its reviews.
+- Withdrawing a major incident and logging it again, even to mend a typo, can erase the overdue
+  review of a firm that has since lost its link. Firms that were assessed are exposed again.
+- A link that's refused for a chain of 21 firms gives no deadline to any of them, even the first.
+- A firm that's no longer relied on leaves `/audit-gaps`, even for the days when it was. Its own
+  `/firms/:id/audit-gaps` still has them.
+- A mistyped year in a report still hides gaps, if the period is within 1,096 days.
+- Paging through `/deadlines` misses a firm whose deadline moves ahead of the cursor meanwhile.
+- A kept deadline names its service by id. If that service is removed and the id is used again,
+  `because.service` leads to the new one.
+- An admin can act in either other role by adding an account, and its name may look like a
+  colleague's. Only `staff_id` tells their entries apart.
+- `/healthz` stays at 200 while nothing can be saved, so watch for writes that get 503 or 507.
+
 ## What's proved
 These are proved of the stored data, for every route. A new server starts out with them, and no
 change that's saved can break them (src/consistency.stet, src/fallout.stet, and `State.rules` in
@@ -264,14 +282,15 @@ These are tested against a plain model (src/model.tests), over HTTP, and by exam
 - That an exposure's chain is a shortest one.
 - Which of several equally critical services explains a tier, and that its chain is a shortest one.
 - Which tier, interval, trigger or exposure explains a deadline in a tie.
-- That an interval applies whenever the services allow it, even if it's no shorter than the tier's.
+- That a deadline shows an interval that's the same as the tier's months, and not one that's longer.
 
 These are tested by examples or by simulation: the policy's numbers of months and days, which day it
 is, reading an audit window from a query, that the ids of log entries keep their order when the
 clock is set back, that only a chain of over 20 firms is refused as too long, the limit of 20,000
-exposures, sign-in, staff who act at once, and that an acknowledged write survives a crash or a disk
-fault.
+exposures, that of 1,096 days in a report, that a full register takes every write, sign-in, staff
+who act at once, and that an acknowledged write survives a crash or a disk fault.
 
-Which names count as the same is tested on drawn spellings, and query parameters on every GET route.
-That an earlier release's data opens with every name, entry and deadline as it was, and that its
-reviews go on covering what they did, is tested on three saved samples (test/upgrade.py).
+Which names count as the same, and which texts look blank, is tested on drawn spellings, and query
+parameters on every GET route. That an earlier release's data opens with every name, entry and
+deadline as it was, but for a deadline whose contract undid the raise for sharing, and that its
+reviews go on covering what they did, is tested on four saved samples (test/upgrade.py).

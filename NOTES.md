@@ -24,7 +24,8 @@
 13. Changing a contract interval never erases or postpones a review that's already overdue, even one
     that comes to light only afterward.
 14. A firm's contract interval changes no tier, count or exposure, and no other firm's deadline.
-15. No firm's deadline is later than its tier requires, sharing included, whatever its contract says.
+15. No firm's deadline is later than its tier requires, sharing included, whatever its contract
+    says.
 
 ## Other rules
 - Services of any criticality count toward the three that raise a firm's tier.

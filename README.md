@@ -129,11 +129,11 @@ a full register with the longest chains and ids.
 | Chains that every firm keeps | Slowest write | Memory | Measured by |
 |-|-|-|-|
 | 15 | About 1.2 s | 950 MB | test/many_large_writes.py |
-| 50 | About 6 s, and 9 s in a similar run | 3.5 GB | slow/most_remembered.py |
+| 50 | About 6 to 9 s | 3.5 GB | slow/most_remembered.py |
 
-Even a small write can take that long, if it's left to rewrite the journal, and the second run
-needed about 11 GB of disk. Other writers wait meanwhile. One write may save 512 MiB, which has room
-for those 50 chains. With more, one that changes all 10,000 firms' tiers or deadlines may get 413,
+Even a small write can take that long, if it's left to rewrite the journal, and other writers wait
+meanwhile. With 50 chains, the journal took up to 11 GB of disk. One write may save 512 MiB, which
+has room for those 50. With more, one that changes all 10,000 firms' tiers or deadlines may get 413,
 and save nothing. A write that needs over 20 s of processor time gets 422, or 500 if it may have
 been saved.
 

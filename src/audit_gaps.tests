@@ -80,7 +80,6 @@ test "a period can't run backwards, and a report can't cover the future" {
 
 test "a report of over 1,096 days is refused, if nothing else is wrong with it" {
   scenes.with_server_in_january(() => {
-    scenarios.wait(scenarios.day)
     (pat, rita) = (hire("pat", "procurement"), hire("rita", "risk_officer"))
     add_firms(pat, ["acme"])
     for from in ["0026-10-01", "2023-12-31"] {

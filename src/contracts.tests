@@ -2,49 +2,14 @@
 import json
 import server/scenarios { TestClient, day, kill, start, wait }
 import ./scenes {
-  add_firms, add_service, give_interval, hire, link, log_event, log_major, with_server,
+  add_firms, add_service, due, give_interval, link, listed, log_event, log_major, set_criticality,
+  with_bank, withdraw_entry,
 }
 
 with scenarios
 
-// Runs the scene on 2027-01-08 with a buyer and a risk officer. Acme and host are critical and
-// wages is medium, and each was reviewed on 2026-12-01.
-fn with_bank(scene: fn(TestClient, TestClient)) {
-  with_server(() => {
-    scenarios.move_clock(-52 * day)
-    (pat, rita) = (hire("pat", "procurement"), hire("rita", "risk_officer"))
-    for id in ["acme", "host", "wages"] {
-      add_firms(pat, [id])
-      review(rita, id, "2026-12-01")
-    }
-
-    add_service(pat, "payments", "critical", ["acme"])
-    add_service(pat, "payroll", "medium", ["wages"])
-    link(pat, ["acme", "host"])
-    scene(pat, rita)
-  })
-}
-
 fn review(officer: TestClient, firm: Str, date: Str) {
   _ = log_event(officer, "/firms/{firm}/reviews", date)
-}
-
-fn set_criticality(buyer: TestClient, service: Str, criticality: Str) {
-  change = json.object().put("criticality", criticality).finish()
-  expect buyer.patch("/services/{service}", change).status() == 200
-}
-
-// Returns the deadline's date, its trigger and its `contract_months`.
-fn due(reader: TestClient, firm: Str) -> Text {
-  reply = reader.get("/firms/{firm}")
-  if reply.json_at("deadline") == "null" { return "never" }
-  months = reply.json_at("deadline.contract_months")
-  "{reply.text_at("deadline.due_on")} {reply.text_at("deadline.trigger")} {months}"
-}
-
-fn listed(reader: TestClient, query: Str) -> List<Text> {
-  reply = reader.get("/deadlines?{query}")
-  List.filled_by(reply.int_at("items.size"), at => reply.text_at("items.{at}.firm"))
 }
 
 test "an interval sets its own firm's deadline, and that outlasts a restart" {
@@ -63,8 +28,8 @@ test "an interval sets its own firm's deadline, and that outlasts a restart" {
       expect acme.int_at("{path}.review_every_months") == 6
     }
 
-    expect due(pat, "host") == "2027-06-01 periodic_review null"
-    expect listed(pat, "due_by=2027-03-31") == ["acme"]
+    expect due(pat, "host") == "2027-06-01 periodic_review"
+    expect listed(pat.get("/deadlines?due_by=2027-03-31")) == ["acme 2027-03-01"]
   })
 }
 
@@ -77,7 +42,7 @@ test "an interval counts from the latest review, until it's cleared" {
     review(rita, "wages", "2027-01-08")
     expect due(pat, "wages") == "2028-01-08 periodic_review 12"
     give_interval(pat, "wages", none)
-    expect due(pat, "wages") == "2029-01-08 periodic_review null"
+    expect due(pat, "wages") == "2029-01-08 periodic_review"
     expect pat.get("/firms/wages").json_at("contract_months") == "null"
   })
 }
@@ -89,7 +54,7 @@ test "an interval that's the same as the tier's sets the date, and outlasts the 
     set_criticality(pat, "payments", "low")
     expect due(pat, "acme") == "2027-06-01 periodic_review 6"
     expect pat.get("/firms/acme").json_at("deadline.tier_lowered_on") == "null"
-    expect due(pat, "host") == "2029-12-01 periodic_review null"
+    expect due(pat, "host") == "2029-12-01 periodic_review"
   })
 }
 
@@ -97,7 +62,7 @@ test "an exposure still brings a review forward" {
   with_bank((pat, rita) => {
     give_interval(pat, "acme", 3)
     _ = log_major(rita, "host", "2027-01-04")
-    expect due(pat, "acme") == "2027-01-18 subcontractor_incident null"
+    expect due(pat, "acme") == "2027-01-18 subcontractor_incident: acme host"
     expect pat.get("/firms/acme").int_at("contract_months") == 3
     review(rita, "acme", "2027-01-08")
     expect due(pat, "acme") == "2027-04-08 periodic_review 3"
@@ -110,7 +75,7 @@ test "an incident is the trigger only if it's earlier than the interval" {
     _ = log_event(rita, "/firms/wages/incidents", "2026-12-31")
     expect due(pat, "wages") == "2027-03-01 periodic_review 3"
     _ = log_event(rita, "/firms/wages/incidents", "2026-12-30")
-    expect due(pat, "wages") == "2027-02-28 incident null"
+    expect due(pat, "wages") == "2027-02-28 incident"
   })
 }
 
@@ -119,7 +84,7 @@ test "a new firm's interval waits for a service and a first review" {
     expect pat.post("/firms", `{"id":"mail","name":"Mail","contract_months":3}`).status() == 201
     expect due(pat, "mail") == "never"
     expect pat.put("/services/payments/suppliers/mail", "").status() == 204
-    expect due(pat, "mail") == "2027-01-22 first_review null"
+    expect due(pat, "mail") == "2027-01-22 first_review"
     review(rita, "mail", "2026-11-30")
     expect due(pat, "mail") == "2027-02-28 periodic_review 3"
   })
@@ -129,7 +94,7 @@ test "an interval can make a firm overdue at once" {
   with_bank((pat, rita) => {
     give_interval(pat, "wages", 1)
     expect due(pat, "wages") == "2027-01-01 periodic_review 1"
-    expect listed(pat, "overdue=true") == ["wages"]
+    expect listed(pat.get("/deadlines?overdue=true")) == ["wages 2027-01-01"]
     review(rita, "wages", "2027-01-08")
     expect due(pat, "wages") == "2027-02-08 periodic_review 1"
   })
@@ -139,36 +104,36 @@ test "an interval applies only while every service that relies on the firm allow
   with_bank((pat, _) => {
     give_interval(pat, "host", 7)
     expect pat.get("/firms/host").int_at("contract_months") == 7
-    expect due(pat, "host") == "2027-06-01 periodic_review null"
+    expect due(pat, "host") == "2027-06-01 periodic_review"
     set_criticality(pat, "payments", "high")
     expect due(pat, "host") == "2027-07-01 periodic_review 7"
     set_criticality(pat, "payments", "critical")
-    expect due(pat, "host") == "2027-06-01 periodic_review null"
+    expect due(pat, "host") == "2027-06-01 periodic_review"
   })
 }
 
 test "an interval applies only while it's no longer than the months of a tier that sharing raised" {
   with_bank((pat, rita) => {
-    add_firms(pat, ["cloud"])
-    review(rita, "cloud", "2026-12-01")
-    for id in ["cards", "loans", "post"] { add_service(pat, id, "high", ["cloud"]) }
+    add_firms(pat, ["mail"])
+    review(rita, "mail", "2026-12-01")
+    for id in ["cards", "loans", "post"] { add_service(pat, id, "high", ["mail"]) }
     for months in [7, 12, 13] {
-      give_interval(pat, "cloud", months)
-      expect pat.get("/firms/cloud").int_at("contract_months") == months
-      expect due(pat, "cloud") == "2027-06-01 periodic_review null"
+      give_interval(pat, "mail", months)
+      expect pat.get("/firms/mail").int_at("contract_months") == months
+      expect due(pat, "mail") == "2027-06-01 periodic_review"
     }
 
-    give_interval(pat, "cloud", 6)
-    expect due(pat, "cloud") == "2027-06-01 periodic_review 6"
-    give_interval(pat, "cloud", 3)
-    expect due(pat, "cloud") == "2027-03-01 periodic_review 3"
+    give_interval(pat, "mail", 6)
+    expect due(pat, "mail") == "2027-06-01 periodic_review 6"
+    give_interval(pat, "mail", 3)
+    expect due(pat, "mail") == "2027-03-01 periodic_review 3"
 
-    give_interval(pat, "cloud", 9)
-    expect pat.delete("/services/post/suppliers/cloud").status() == 204
-    expect pat.get("/firms/cloud").text_at("reliance.tier") == "high"
-    expect due(pat, "cloud") == "2027-09-01 periodic_review 9"
-    expect pat.put("/services/post/suppliers/cloud", "").status() == 204
-    expect due(pat, "cloud") == "2027-06-01 periodic_review null"
+    give_interval(pat, "mail", 9)
+    expect pat.delete("/services/post/suppliers/mail").status() == 204
+    expect pat.get("/firms/mail").text_at("reliance.tier") == "high"
+    expect due(pat, "mail") == "2027-09-01 periodic_review 9"
+    expect pat.put("/services/post/suppliers/mail", "").status() == 204
+    expect due(pat, "mail") == "2027-06-01 periodic_review"
   })
 }
 
@@ -210,8 +175,8 @@ test "no change of interval puts off an overdue review" {
   with_bank((pat, rita) => {
     (months, next) = each<(Int?, Str)>(
       (12, "2028-01-08 periodic_review 12"),
-      (36, "2029-01-08 periodic_review null"),
-      (none, "2029-01-08 periodic_review null"),
+      (36, "2029-01-08 periodic_review"),
+      (none, "2029-01-08 periodic_review"),
     )
 
     give_interval(pat, "wages", 1)
@@ -219,7 +184,7 @@ test "no change of interval puts off an overdue review" {
     kill()
     start([])
     expect due(pat, "wages") == "2027-01-01 periodic_review 1"
-    expect listed(pat, "overdue=true") == ["wages"]
+    expect listed(pat.get("/deadlines?overdue=true")) == ["wages 2027-01-01"]
     expect pat.get("/firms/wages").json_at("contract_months") == json.encode(months)
     expect pat.get("/firms/wages").json_at("deadline.tier_lowered_on") == "null"
     review(rita, "wages", "2027-01-08")
@@ -253,19 +218,19 @@ test "a withdrawal brings back a review that was overdue when the interval was c
     expect due(pat, "mail") == "2026-09-01 periodic_review 3"
     mistake = log_event(rita, "/firms/mail/reviews", "2026-12-01")
     give_interval(pat, "mail", none)
-    expect due(pat, "mail") == "2028-12-01 periodic_review null"
+    expect due(pat, "mail") == "2028-12-01 periodic_review"
 
     kill()
     start([])
-    expect rita.post("/firms/mail/log/{mistake}/withdrawal", `{"reason":"Typo"}`).status() == 200
+    withdraw_entry(rita, "mail", mistake)
     expect due(pat, "mail") == "2026-09-01 periodic_review 3"
     expect pat.get("/firms/mail").json_at("deadline.tier_lowered_on") == "null"
 
     review(rita, "mail", "2026-10-07")
     expect due(pat, "mail") == "2027-01-07 periodic_review 3"
-    expect listed(pat, "overdue=true") == ["mail"]
+    expect listed(pat.get("/deadlines?overdue=true")) == ["mail 2027-01-07"]
     review(rita, "mail", "2026-10-08")
-    expect due(pat, "mail") == "2028-10-08 periodic_review null"
+    expect due(pat, "mail") == "2028-10-08 periodic_review"
   })
 }
 
@@ -280,8 +245,8 @@ test "a late review is judged by each interval that was lengthened, as of the da
     give_interval(buyer, "mail", none)
     review(officer, "mail", "2026-11-01")
     expect due(buyer, "mail") == "2027-05-01 periodic_review 6"
-    expect listed(buyer, "overdue=true") == ["mail"]
+    expect listed(buyer.get("/deadlines?overdue=true")) == ["mail 2027-05-01"]
     review(officer, "mail", "2026-12-01")
-    expect due(buyer, "mail") == "2028-12-01 periodic_review null"
+    expect due(buyer, "mail") == "2028-12-01 periodic_review"
   })
 }

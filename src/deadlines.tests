@@ -1,5 +1,5 @@
 import server/scenarios { day, kill, start, wait }
-import ./scenes { add_firms, add_service, hire, link, with_server }
+import ./scenes { add_firms, add_service, hire, link, listed, with_server }
 
 with scenarios
 
@@ -95,28 +95,23 @@ test "a link can't be removed if that would leave only a chain of 21 firms" {
   })
 }
 
-// Each is a firm, and the day that it's due.
-fn listed(page: scenarios.Reply) -> List<Text> {
-  json.decode<List<DeadlineView>>(page.json_at("items")).map(item => "{item.firm} {item.due_on}")
-}
-
 test "overdue=false lists just the deadlines that haven't passed" {
   scenes.with_server_in_january(() => {
     (pat, rita) = (hire("pat", "procurement"), hire("rita", "risk_officer"))
     add_firms(pat, ["acme", "b", "c"])
     add_service(pat, "payments", "critical", ["acme", "b", "c"])
-    for (firm, date) in [("acme", "2026-07-06"), ("b", "2026-07-07"), ("c", "2026-12-01")] {
+    for (firm, date) in [("acme", "2026-07-07"), ("b", "2026-07-08"), ("c", "2026-12-01")] {
       _ = scenes.log_event(rita, "/firms/{firm}/reviews", date)
     }
 
-    expect listed(pat.get("/deadlines?overdue=false")) == ["b 2027-01-07", "c 2027-06-01"]
-    expect listed(pat.get("/deadlines?overdue=false&due_by=2027-01-07")) == ["b 2027-01-07"]
+    expect listed(pat.get("/deadlines?overdue=false")) == ["b 2027-01-08", "c 2027-06-01"]
+    expect listed(pat.get("/deadlines?overdue=false&due_by=2027-01-08")) == ["b 2027-01-08"]
     expect listed(pat.get("/deadlines?overdue=false&due_by=2020-01-01")) == []
     expect pat.get("/deadlines?overdue=").text_at("field") == "overdue"
 
     first = pat.get("/deadlines?overdue=false&limit=1")
     last = pat.get("/deadlines?overdue=false&limit=1&cursor={first.text_at("next")}")
-    expect listed(first) == ["b 2027-01-07"] and listed(last) == ["c 2027-06-01"]
+    expect listed(first) == ["b 2027-01-08"] and listed(last) == ["c 2027-06-01"]
     expect last.json_at("next") == "null"
   })
 }

@@ -1,55 +1,23 @@
 import json
 import tasks
-import server/scenarios { Reply, TestClient, day, kill, start, wait }
-import ./scenes { add_firms, add_service, assess, hire, link, log_event, log_major, with_server }
+import server/scenarios { TestClient, day, kill, start, wait }
+import ./scenes {
+  add_firms, add_service, assess, chain_at, due, hire, link, log_event, log_major, review_naming,
+  set_criticality, with_bank, withdraw_entry,
+}
 
 with scenarios
 
-// Runs the scene on 2027-01-08 with a buyer and a risk officer. Acme is critical and wages medium,
-// and each firm was reviewed on 2026-12-01.
-fn with_bank(scene: fn(TestClient, TestClient)) {
-  with_server(() => {
-    scenarios.move_clock(-52 * day)
-    (pat, rita) = (hire("pat", "procurement"), hire("rita", "risk_officer"))
-    for id in ["acme", "cloud", "host", "power", "wages"] {
-      add_firms(pat, [id])
-      _ = log_event(rita, "/firms/{id}/reviews", "2026-12-01")
-    }
-
-    add_service(pat, "payments", "critical", ["acme"])
-    add_service(pat, "payroll", "medium", ["wages"])
-    link(pat, ["acme", "host", "cloud", "power"])
-    link(pat, ["wages", "cloud"])
-    scene(pat, rita)
-  })
-}
-
 fn log_outage(officer: TestClient) -> Text { log_major(officer, "cloud", "2027-01-04") }
-
-fn withdraw(officer: TestClient, firm: Str, id: Str) {
-  expect officer.post("/firms/{firm}/log/{id}/withdrawal", `{"reason":"Mistake"}`).status() == 200
-}
 
 fn unlink(buyer: TestClient, user: Str, firm: Str) {
   expect buyer.delete("/firms/{user}/subcontractors/{firm}").status() == 204
-}
-
-fn chain_at(reply: Reply, path: Str) -> Text {
-  json.decode<List<Text>>(reply.json_at(path)).join(" ")
 }
 
 // Returns the chain of each exposure that's listed.
 fn chains(reader: TestClient, query: Str = "") -> List<Text> {
   reply = reader.get("/exposures?{query}")
   List.filled_by(reply.int_at("items.size"), at => chain_at(reply, "items.{at}.chain"))
-}
-
-// Returns when the firm is due and why, with the chain if that's an exposure.
-fn due(reader: TestClient, firm: Str) -> Text {
-  reply = reader.get("/firms/{firm}")
-  summary = "{reply.text_at("deadline.due_on")} {reply.text_at("deadline.trigger")}"
-  if reply.json_at("deadline.exposure") == "null" { return summary }
-  "{summary}: {chain_at(reply, "deadline.exposure.chain")}"
 }
 
 test "a major incident exposes the firms above it, and that outlasts a restart" {
@@ -107,7 +75,7 @@ test "exposures are listed in the order of logging, and narrowed by firm and inc
     expect chains(pat, "firm=acme&incident={outage}") == ["acme host cloud"]
     expect chains(pat, "firm=wages&incident={later}") == [] and chains(pat, "firm=power") == []
 
-    withdraw(rita, "cloud", outage)
+    withdraw_entry(rita, "cloud", outage)
     expect chains(pat) == ["acme host"] and chains(pat, "firm=acme") == ["acme host"]
     expect chains(pat, "incident={outage}") == []
   })
@@ -134,7 +102,7 @@ test "a firm that was ever exposed can't be removed, and the older refusals come
     add_firms(pat, ["spare", "former"])
     for id in ["spare", "former"] { link(pat, [id, "cloud"]) }
     outage = log_outage(rita)
-    if each(false, true) { withdraw(rita, "cloud", outage) }
+    if each(false, true) { withdraw_entry(rita, "cloud", outage) }
     expect pat.delete("/firms/spare").text_at("error") == "linked"
     for id in ["spare", "former"] { unlink(pat, id, "cloud") }
     refusal = pat.delete("/firms/spare")
@@ -182,7 +150,12 @@ test "a link exposes the firms above it until the 30th day after the logging" {
 test "a new link exposes nobody to a withdrawn incident, or by a link that has been removed" {
   with_bank((pat, rita) => {
     outage = log_outage(rita)
-    if each(false, true) { withdraw(rita, "cloud", outage) } else { unlink(pat, "host", "cloud") }
+    if each(false, true) {
+      withdraw_entry(rita, "cloud", outage)
+    } else {
+      unlink(pat, "host", "cloud")
+    }
+
     add_firms(pat, ["mail"])
     link(pat, ["mail", "host"])
     unlink(pat, "mail", "host")
@@ -256,20 +229,16 @@ test "withdrawing an incident ends its exposures, even overdue ones, and the nex
     _ = log_major(rita, "host", "2027-01-06")
     old_outage = log_major(rita, "cloud", "2026-12-20")
     expect due(pat, "acme") == "2027-01-03 subcontractor_incident: acme host cloud"
-    withdraw(rita, "cloud", old_outage)
+    withdraw_entry(rita, "cloud", old_outage)
     expect due(pat, "acme") == "2027-01-20 subcontractor_incident: acme host"
     expect due(pat, "wages") == "2028-12-01 periodic_review"
   })
 }
 
-fn lower_payments(buyer: TestClient) {
-  expect buyer.patch("/services/payments", `{"criticality":"low"}`).status() == 200
-}
-
 test "lowering a tier relaxes an exposure that isn't overdue" {
   with_bank((pat, rita) => {
     _ = log_outage(rita)
-    lower_payments(pat)
+    set_criticality(pat, "payments", "low")
     expect due(pat, "acme") == "2027-04-04 subcontractor_incident: acme host cloud"
   })
 }
@@ -277,9 +246,9 @@ test "lowering a tier relaxes an exposure that isn't overdue" {
 test "an overdue exposure outlasts a lowering, even if its incident is logged afterward" {
   with_bank((pat, rita) => {
     is_logged_late = each(false, true)
-    if is_logged_late { lower_payments(pat) }
+    if is_logged_late { set_criticality(pat, "payments", "low") }
     _ = log_major(rita, "cloud", "2026-12-20")
-    if not is_logged_late { lower_payments(pat) }
+    if not is_logged_late { set_criticality(pat, "payments", "low") }
     expect due(pat, "acme") == "2027-01-03 subcontractor_incident: acme host cloud"
     acme = pat.get("/firms/acme")
     expect acme.json_at("deadline.overdue") == "true"
@@ -300,11 +269,6 @@ test "a firm that no service relies on is exposed, and is due as soon as one doe
   })
 }
 
-fn review_naming(officer: TestClient, firm: Str, date: Str, incident: Text) -> Reply {
-  review = json.object().put("date", date).put("summary", "Fine").put("covers", [incident])
-  officer.post("/firms/{firm}/reviews", review.finish())
-}
-
 fn closed_by(reader: TestClient, firm: Str) -> Text? {
   json.decode<Text?>(reader.get("/exposures?firm={firm}").json_at("items.0.closed_by"))
 }
@@ -317,7 +281,7 @@ test "a firm's own review closes an exposure if it's recent enough, or names the
 
     _ = log_event(rita, "/firms/host/reviews", "2027-01-06")
     expect due(pat, "host") == "2027-01-18 subcontractor_incident: host cloud"
-    naming = review_naming(rita, "host", "2027-01-06", outage).text_at("id")
+    naming = review_naming(rita, "host", "2027-01-06", [outage]).text_at("id")
     expect due(pat, "host") == "2027-07-06 periodic_review"
     _ = log_event(rita, "/firms/wages/reviews", "2027-01-08")
     expect due(pat, "wages") == "2029-01-08 periodic_review"
@@ -363,12 +327,12 @@ test "a firm that's exposed late is overdue at once, and a review from the day b
 test "withdrawing a closing review reopens the exposure, unless another closes it" {
   with_bank((pat, rita) => {
     outage = log_outage(rita)
-    first = review_naming(rita, "acme", "2027-01-04", outage).text_at("id")
+    first = review_naming(rita, "acme", "2027-01-04", [outage]).text_at("id")
     second = log_event(rita, "/firms/acme/reviews", "2027-01-08")
     expect closed_by(pat, "acme") == first
-    withdraw(rita, "acme", first)
+    withdraw_entry(rita, "acme", first)
     expect closed_by(pat, "acme") == second
-    withdraw(rita, "acme", second)
+    withdraw_entry(rita, "acme", second)
     expect closed_by(pat, "acme") is none
     expect due(pat, "acme") == "2027-01-18 subcontractor_incident: acme host cloud"
   })
@@ -377,13 +341,13 @@ test "withdrawing a closing review reopens the exposure, unless another closes i
 test "a review can't name another firm's incident unless it stands, and reached the firm by then" {
   with_bank((pat, rita) => {
     (outage, mistake) = (log_outage(rita), log_outage(rita))
-    withdraw(rita, "cloud", mistake)
+    withdraw_entry(rita, "cloud", mistake)
     ordinary = log_event(rita, "/firms/cloud/incidents", "2027-01-04")
     for refusal in [
-      review_naming(rita, "power", "2027-01-08", outage),
-      review_naming(rita, "acme", "2027-01-03", outage),
-      review_naming(rita, "acme", "2027-01-08", mistake),
-      review_naming(rita, "acme", "2027-01-08", ordinary),
+      review_naming(rita, "power", "2027-01-08", [outage]),
+      review_naming(rita, "acme", "2027-01-03", [outage]),
+      review_naming(rita, "acme", "2027-01-08", [mistake]),
+      review_naming(rita, "acme", "2027-01-08", [ordinary]),
     ] {
       expect refusal.status() == 400 and refusal.text_at("error") == "cannot_cover"
     }
@@ -404,9 +368,9 @@ test "an assessment closes just its own exposure, and isn't a review" {
     expect due(pat, "acme") == "2027-06-01 periodic_review"
     expect pat.get("/firms/acme").text_at("last_review") == "2026-12-01"
 
-    withdraw(rita, "acme", first.text_at("id"))
+    withdraw_entry(rita, "acme", first.text_at("id"))
     expect due(pat, "acme") == "2027-01-18 subcontractor_incident: acme host cloud"
-    withdraw(rita, "cloud", outage)
+    withdraw_entry(rita, "cloud", outage)
     expect due(pat, "acme") == "2027-06-01 periodic_review"
     expect due(pat, "host") == "2027-01-20 incident"
     expect due(pat, "cloud") == "2027-06-01 periodic_review"
@@ -418,7 +382,7 @@ test "an assessment closes just its own exposure, and isn't a review" {
 test "an assessment needs an exposure to an incident that stands, and isn't dated after it" {
   with_bank((pat, rita) => {
     (outage, mistake) = (log_outage(rita), log_outage(rita))
-    withdraw(rita, "cloud", mistake)
+    withdraw_entry(rita, "cloud", mistake)
     ordinary = log_event(rita, "/firms/cloud/incidents", "2027-01-04")
     logs = ["acme", "cloud", "power"].map(firm => pat.get("/firms/{firm}/log").body)
     for refusal in [
@@ -457,7 +421,7 @@ test "a closed exposure stays closed when its link is restored, and may be asses
 test "an assessment closes an exposure that was overdue when the tier was lowered" {
   with_bank((pat, rita) => {
     outage = log_major(rita, "cloud", "2026-12-20")
-    lower_payments(pat)
+    set_criticality(pat, "payments", "low")
     expect assess(rita, "acme", "2027-01-08", outage).status() == 201
     expect due(pat, "acme") == "2029-12-01 periodic_review"
   })

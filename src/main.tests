@@ -84,8 +84,7 @@ fn take_step(pat: TestClient, rita: TestClient, edit bank: Bank, step: Step) {
   match step {
     :set_criticality(service, tier) => {
       if bank.criticalities.has(service) {
-        change = json.object().put("criticality", tier_names[tier]).finish()
-        expect pat.patch("/services/s{service}", change).status() == 200
+        scenes.set_criticality(pat, "s{service}", tier_names[tier])
       } else {
         add_service(pat, "s{service}", tier_names[tier], [])
       }

@@ -1,7 +1,10 @@
 import json
 import tasks
 import server/scenarios { TestClient, day, kill, move_clock, start, wait }
-import ./scenes { add_firms, add_service, hire, log_event, with_server }
+import ./scenes {
+  add_firms, add_service, due, hire, log_event, move_clock_to, review_naming, set_criticality,
+  with_server, withdraw_entry,
+}
 
 with scenarios
 
@@ -19,16 +22,11 @@ fn play_with_acme(scene: fn(TestClient, TestClient)) {
   scene(pat, rita)
 }
 
-fn acme_is_due(client: TestClient) -> Text {
-  firm = client.get("/firms/acme")
-  "{firm.text_at("deadline.trigger")} {firm.text_at("deadline.due_on")}"
-}
-
 test "the latest review sets the next, in whatever order they're logged" {
   with_acme((pat, rita) => {
     _ = log_event(rita, "/firms/acme/reviews", "2027-01-10")
     _ = log_event(rita, "/firms/acme/reviews", "2026-01-10")
-    expect acme_is_due(pat) == "periodic_review 2027-07-10"
+    expect due(pat, "acme") == "2027-07-10 periodic_review"
     log = pat.get("/firms/acme/log")
     expect log.text_at("items.0.fact.date") == "2026-01-10"
       and log.text_at("items.0.logged.name") == "rita"
@@ -43,11 +41,11 @@ test "an incident brings a review forward, until a review covers it" {
     _ = log_event(rita, "/firms/acme/incidents", "2027-02-20")
     wait(day)
     _ = log_event(rita, "/firms/acme/incidents", "2027-02-25")
-    expect acme_is_due(pat) == "incident 2027-03-06"
+    expect due(pat, "acme") == "2027-03-06 incident"
     _ = log_event(rita, "/firms/acme/reviews", "2027-03-01")
-    expect acme_is_due(pat) == "incident 2027-03-11"
+    expect due(pat, "acme") == "2027-03-11 incident"
     _ = log_event(rita, "/firms/acme/reviews", "2027-03-02")
-    expect acme_is_due(pat) == "periodic_review 2027-09-02"
+    expect due(pat, "acme") == "2027-09-02 periodic_review"
   })
 }
 
@@ -63,20 +61,20 @@ test "a review doesn't cover a later entry, even if the clock is set back betwee
     }
 
     _ = log_event(rita, "/firms/acme/incidents", "2027-02-20")
-    expect acme_is_due(pat) == "incident 2027-03-06"
+    expect due(pat, "acme") == "2027-03-06 incident"
   })
 }
 
 test "after a lowering, only a recent enough review clears one that's overdue" {
   with_acme((pat, rita) => {
     _ = log_event(rita, "/firms/acme/reviews", "2026-06-01")
-    expect pat.patch("/services/payments", `{"criticality":"low"}`).status() == 200
-    expect acme_is_due(pat) == "periodic_review 2026-12-01"
+    set_criticality(pat, "payments", "low")
+    expect due(pat, "acme") == "2026-12-01 periodic_review"
     _ = log_event(rita, "/firms/acme/reviews", "2026-07-01")
-    expect acme_is_due(pat) == "periodic_review 2027-01-01"
+    expect due(pat, "acme") == "2027-01-01 periodic_review"
     wait(day)
     _ = log_event(rita, "/firms/acme/reviews", "2027-03-02")
-    expect acme_is_due(pat) == "periodic_review 2030-03-02"
+    expect due(pat, "acme") == "2030-03-02 periodic_review"
   })
 }
 
@@ -115,7 +113,7 @@ test "withdrawing a review brings back what it hid, even if the tier was lowered
     path = "/firms/acme/log/{wrong}/withdrawal"
     expect pat.post(path, mistake).status() == 403
     expect rita.post(path, mistake).status() == 200
-    expect acme_is_due(pat) == "incident 2027-01-15"
+    expect due(pat, "acme") == "2027-01-15 incident"
     expect pat.get("/firms/acme/log").text_at("items.0.withdrawn.logged.name") == "rita"
     expect rita.post(path, mistake).text_at("error") == "already_withdrawn"
     expect rita.post("/firms/ghost/log/{wrong}/withdrawal", mistake).status() == 404
@@ -132,54 +130,45 @@ test "a withdrawn audit report covers nothing" {
   })
 }
 
-fn withdraw_entry(officer: TestClient, id: Str) {
-  expect officer.post("/firms/acme/log/{id}/withdrawal", mistake).status() == 200
-}
-
 test "logging an old review again doesn't clear an incident that has come to light since" {
   with_acme_in_january((pat, rita) => {
     misspelt = log_event(rita, "/firms/acme/reviews", "2026-12-01")
     _ = log_event(rita, "/firms/acme/incidents", "2026-11-20")
-    if each(true, false) { withdraw_entry(rita, misspelt) }
+    if each(true, false) { withdraw_entry(rita, "acme", misspelt) }
     _ = log_event(rita, "/firms/acme/reviews", each("2026-12-01", "2026-12-02"))
-    expect acme_is_due(pat) == "incident 2026-12-04"
+    expect due(pat, "acme") == "2026-12-04 incident"
     expect pat.get("/firms/acme").json_at("deadline.overdue") == "true"
   })
 }
 
 test "a review covers an incident that was logged on or before its date" {
   with_acme_in_january((pat, rita) => {
-    move_clock(-43 * day)
+    move_clock_to("2026-11-25")
     _ = log_event(scenes.signed_in("rita"), "/firms/acme/incidents", "2026-11-20")
-    move_clock(43 * day)
+    move_clock_to("2027-01-08")
     expect pat.get("/firms/acme/log").text_at("items.0.logged.at").starts_with("2026-11-25")
 
-    (date, due) =
-      each(("2026-11-25", "periodic_review 2027-05-25"), ("2026-11-24", "incident 2026-12-04"))
+    (date, expected) =
+      each(("2026-11-25", "2027-05-25 periodic_review"), ("2026-11-24", "2026-12-04 incident"))
     _ = log_event(rita, "/firms/acme/reviews", date)
-    expect acme_is_due(pat) == due
+    expect due(pat, "acme") == expected
   })
-}
-
-fn review_naming(officer: TestClient, covers: [Text]) -> scenarios.Reply {
-  review = json.object().put("date", "2026-12-01").put("summary", "Fine").put("covers", covers)
-  officer.post("/firms/acme/reviews", review.finish())
 }
 
 test "a review covers the incidents that it names, and no others that were logged late" {
   with_acme_in_january((pat, rita) => {
     outage = log_event(rita, "/firms/acme/incidents", "2026-11-20")
-    review = review_naming(rita, [outage]).text_at("id")
+    review = review_naming(rita, "acme", "2026-12-01", [outage]).text_at("id")
     kill()
     start([])
-    expect acme_is_due(pat) == "periodic_review 2027-06-01"
+    expect due(pat, "acme") == "2027-06-01 periodic_review"
     expect pat.get("/firms/acme/log").json_at("items.0.fact.covers") == json.encode([outage])
 
     _ = log_event(rita, "/firms/acme/incidents", "2026-11-25")
-    withdraw_entry(rita, review)
-    expect acme_is_due(pat) == "incident 2026-12-04"
-    expect review_naming(rita, [outage]).status() == 201
-    expect acme_is_due(pat) == "incident 2026-12-09"
+    withdraw_entry(rita, "acme", review)
+    expect due(pat, "acme") == "2026-12-04 incident"
+    expect review_naming(rita, "acme", "2026-12-01", [outage]).status() == 201
+    expect due(pat, "acme") == "2026-12-09 incident"
     expect pat.get("/firms/acme").text_at("deadline.counted_from") == "2026-11-25"
   })
 }
@@ -189,7 +178,7 @@ test "a review that names anything it can't cover isn't logged" {
     add_firms(pat, ["cloud"])
     good = log_event(rita, "/firms/acme/incidents", "2026-12-01")
     withdrawn = log_event(rita, "/firms/acme/incidents", "2026-11-20")
-    withdraw_entry(rita, withdrawn)
+    withdraw_entry(rita, "acme", withdrawn)
     report = `{"from":"2026-01-01","to":"2026-06-30","summary":"SOC 2"}`
     bad: List<Text> = [
       "unknown",
@@ -204,27 +193,29 @@ test "a review that names anything it can't cover isn't logged" {
 
     log = pat.get("/firms/acme/log").body
     for id in bad {
-      for reply in [review_naming(rita, [id]), review_naming(rita, [good, id])] {
+      choices: List<List<Text>> = [[id], [good, id]]
+      for covers in choices {
+        reply = review_naming(rita, "acme", "2026-12-01", covers)
         expect reply.status() == 400 and reply.text_at("error") == "cannot_cover"
       }
     }
 
     expect pat.get("/firms/acme/log").body == log
-    expect review_naming(rita, [good]).status() == 201
+    expect review_naming(rita, "acme", "2026-12-01", [good]).status() == 201
   })
 }
 
 test "a review names up to 200 ids, a repeat counts once, and what it names can be withdrawn" {
   with_acme_in_january((pat, rita) => {
     outage = log_event(rita, "/firms/acme/incidents", "2026-11-20")
-    expect review_naming(rita, []).json_at("fact")
+    expect review_naming(rita, "acme", "2026-12-01", []).json_at("fact")
       == `{"kind":"review","date":"2026-12-01","summary":"Fine"}`
-    expect review_naming(rita, List.filled(201, outage)).status() == 400
-    expect acme_is_due(pat) == "incident 2026-12-04"
-    expect review_naming(rita, List.filled(200, outage)).status() == 201
-    withdraw_entry(rita, outage)
+    expect review_naming(rita, "acme", "2026-12-01", List.filled(201, outage)).status() == 400
+    expect due(pat, "acme") == "2026-12-04 incident"
+    expect review_naming(rita, "acme", "2026-12-01", List.filled(200, outage)).status() == 201
+    withdraw_entry(rita, "acme", outage)
     expect pat.get("/firms/acme/log").json_at("items.0.fact.covers") == json.encode([outage])
-    expect acme_is_due(pat) == "periodic_review 2027-06-01"
+    expect due(pat, "acme") == "2027-06-01 periodic_review"
   })
 }
 
@@ -242,7 +233,7 @@ test "a review that names an incident as it's withdrawn is logged whole or not a
     outage = log_event(rita, "/firms/acme/incidents", "2026-11-20")
     replies = simulate(only: [], () => tasks.map_index(2, i => {
       if i == 0 {
-        review_naming(rita, [outage])
+        review_naming(rita, "acme", "2026-12-01", [outage])
       } else {
         ravi.post("/firms/acme/log/{outage}/withdrawal", mistake)
       }
@@ -250,10 +241,10 @@ test "a review that names an incident as it's withdrawn is logged whole or not a
 
     expect replies[1].status() == 200
     if replies[0].status() == 201 {
-      expect acme_is_due(pat) == "periodic_review 2027-06-01"
+      expect due(pat, "acme") == "2027-06-01 periodic_review"
     } else {
       expect replies[0].text_at("error") == "cannot_cover"
-      expect acme_is_due(pat) == "first_review 2027-03-15"
+      expect due(pat, "acme") == "2027-03-15 first_review"
     }
   })
 }
@@ -270,6 +261,6 @@ test "the log shows a major incident's severity, and either kind counts alike at
     expect rita.post("/firms/acme/incidents", "\{{event}{sent}}").status() == 201
     expect pat.get("/firms/acme/log").json_at("items.0.fact")
       == `{"kind":"incident",` + "{event}{shown}}"
-    expect acme_is_due(pat) == "incident 2027-03-06"
+    expect due(pat, "acme") == "2027-03-06 incident"
   })
 }

@@ -1,5 +1,5 @@
 import tasks
-import server/scenarios { anonymous }
+import server/scenarios { anonymous, kill, start }
 import ./scenes { add_person, hire, signed_in, try_log_in, with_server }
 
 with scenarios
@@ -27,6 +27,19 @@ test "someone who has left is shut out" {
     expect pat.post("/firms", `{"id":"acme","name":"Acme"}`).status() == 401
     expect try_log_in("pat", "pat password").status() == 403
     expect ada.delete("/staff/nobody").status() == 404
+  })
+}
+
+test "logging out ends just that session, and that outlasts a restart" {
+  with_server(() => {
+    (first, second) = (hire("pat", "procurement"), signed_in("pat"))
+    expect first.post("/logout", "").status() == 204
+    if each(false, true) {
+      kill()
+      start([])
+    }
+
+    expect first.get("/firms").status() == 401 and second.get("/firms").status() == 200
   })
 }
 

@@ -78,6 +78,18 @@ test "a period can't run backwards, and a report can't cover the future" {
   })
 }
 
+test "a backwards report is a bad request even for an unknown firm, and a window has its own code" {
+  scenes.with_bank((_, rita) => {
+    for firm in ["wages", "ghost"] {
+      refusal = add_report(rita, firm, "2026-01-02", "2026-01-01")
+      expect refusal.status() == 400 and refusal.text_at("error") == "bad_request"
+    }
+
+    refusal = rita.get("/firms/wages/audit-gaps?from=2026-01-02&to=2026-01-01")
+    expect refusal.status() == 400 and refusal.text_at("error") == "backwards"
+  })
+}
+
 test "a report of over 1,096 days is refused, if nothing else is wrong with it" {
   scenes.with_server_in_january(() => {
     (pat, rita) = (hire("pat", "procurement"), hire("rita", "risk_officer"))

@@ -250,3 +250,41 @@ test "a late review is judged by each interval that was lengthened, as of the da
     expect due(buyer, "mail") == "2028-12-01 periodic_review"
   })
 }
+
+// Returns the deadline's tier, and the day that it was lowered if it has been.
+fn explanation(reader: TestClient, firm: Str) -> Text {
+  reply = reader.get("/firms/{firm}")
+  tier = reply.text_at("deadline.because.tier")
+  lowered_on = json.decode<Text?>(reply.json_at("deadline.tier_lowered_on")) else return tier
+  "{tier} until {lowered_on}"
+}
+
+test "an old interval explains a deadline only until today's tier or a lost one ties with it" {
+  with_bank((pat, rita) => {
+    overdue = "2026-12-01 periodic_review 3"
+    add_mail(pat, rita, "2026-09-01")
+    give_interval(pat, "mail", 3)
+    give_interval(pat, "mail", none)
+    expect due(pat, "mail") == overdue and explanation(pat, "mail") == "medium"
+    set_criticality(pat, "payroll", "high")
+    expect due(pat, "mail") == overdue and explanation(pat, "mail") == "medium"
+    give_interval(pat, "mail", 3)
+    expect due(pat, "mail") == overdue and explanation(pat, "mail") == "high"
+
+    expect pat.delete("/services/payroll/suppliers/mail").status() == 204
+    kill()
+    start([])
+    expect due(pat, "mail") == overdue and explanation(pat, "mail") == "high until 2027-01-08"
+    expect listed(pat.get("/deadlines?overdue=true")) == ["mail 2026-12-01"]
+  })
+}
+
+test "an old interval has no part in the deadline of an incident that's logged late" {
+  with_bank((pat, rita) => {
+    give_interval(pat, "wages", 3)
+    give_interval(pat, "wages", none)
+    _ = log_event(rita, "/firms/wages/incidents", "2026-10-01")
+    expect due(pat, "wages") == "2026-11-30 incident" and explanation(pat, "wages") == "medium"
+    expect listed(pat.get("/deadlines?overdue=true")) == ["wages 2026-11-30"]
+  })
+}

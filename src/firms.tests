@@ -18,6 +18,16 @@ test "a firm is recorded once, however its name is typed" {
   })
 }
 
+test "a firm's id has up to 40 letters" {
+  with_server(() => {
+    pat = hire("pat", "procurement")
+    for (letters, status) in [(41, 400), (40, 201)] {
+      firm = json.object().put("id", "a".repeat(letters)).put("name", "Acme")
+      expect pat.post("/firms", firm.finish()).status() == status
+    }
+  })
+}
+
 test "a firm is renamed, but not to another's name" {
   with_server(() => {
     pat = hire("pat", "procurement")
@@ -114,13 +124,21 @@ fn with_cloud_hosting(scene: fn(TestClient)) {
 }
 
 fn outcome(reply: scenarios.Reply) -> Text {
-  if reply.status() == 409 { reply.text_at("error") } else { "{reply.status()}" }
+  match reply.status() {
+    400 => "bad {reply.text_at("field")}"
+    409 => reply.text_at("error")
+    else => "{reply.status()}"
+  }
+}
+
+fn post_both(buyer: TestClient, id: Str, name: Str) -> List<scenarios.Reply> {
+  firm = json.object().put("id", id).put("name", name).finish()
+  service = json.object().put("id", id).put("name", name).put("criticality", "low").finish()
+  [buyer.post("/firms", firm), buyer.post("/services", service)]
 }
 
 fn record_both(buyer: TestClient, id: Str, name: Str) -> List<Text> {
-  firm = json.object().put("id", id).put("name", name).finish()
-  service = json.object().put("id", id).put("name", name).put("criticality", "low").finish()
-  [outcome(buyer.post("/firms", firm)), outcome(buyer.post("/services", service))]
+  post_both(buyer, id, name).map(outcome)
 }
 
 fn rename_both(buyer: TestClient, id: Str, name: Str) -> List<Text> {
@@ -134,13 +152,32 @@ fn expect_refused(buyer: TestClient, name: Str, refusal: Str) {
   }
 }
 
+test "a name has up to 200 characters, however many bytes they take" {
+  with_cloud_hosting(pat => {
+    expect record_both(pat, "longest", "\u{e9}".repeat(200)) == ["201", "201"]
+
+    too_long = "\u{e9}".repeat(201)
+    expect_refused(pat, too_long, "bad name")
+    for refusal in post_both(pat, "new", too_long) {
+      expect refusal.text_at("message") == "name: must be 1 to 200 characters"
+    }
+  })
+}
+
+test "a firm may have a service's name, and a service a firm's" {
+  scenes.with_bank((pat, _) => {
+    expect pat.post("/services", `{"id":"new","name":"WAGES","criticality":"low"}`).status() == 201
+    expect pat.post("/firms", `{"id":"new","name":"payroll"}`).status() == 201
+  })
+}
+
 test "a name that only looks like another's is taken" {
   with_cloud_hosting(pat => {
     for name in ["Cloud  Hosting", "Cloud\u{a0}Hosting", "Cloud Hosting\u{200b}"] {
       expect_refused(pat, name, "name_taken")
     }
 
-    expect_refused(pat, "Cloud\nHosting", "400")
+    expect_refused(pat, "Cloud\nHosting", "bad name")
     expect record_both(pat, "new", "CloudHosting") == ["201", "201"]
     expect rename_both(pat, "cloud", "Cloud  Hosting") == ["200", "200"]
     for kind in ["firms", "services"] {
@@ -212,8 +249,8 @@ test "an invisible character doesn't part a letter from its accent" {
   })
 }
 
-// Sends the text as each kind of summary and as a withdrawal's reason, and returns the statuses.
-fn log_everywhere(buyer: TestClient, text: Str) -> List<Int> {
+// Sends the text as each kind of summary and as a withdrawal's reason, and returns the outcomes.
+fn log_everywhere(buyer: TestClient, text: Str) -> List<Text> {
   rita = hire("rita", "risk_officer")
   scenes.link(buyer, ["other", "cloud"])
   outage = scenes.log_major(rita, "cloud", "2027-03-01")
@@ -226,15 +263,28 @@ fn log_everywhere(buyer: TestClient, text: Str) -> List<Int> {
     ("cloud/log/ENTRY/withdrawal", `{"reason":TEXT}`),
   ].map(((path, form)) => {
     body = form.replace("DATE", date).replace("ENTRY", outage).replace("TEXT", sent)
-    rita.post("/firms/{path}".replace("ENTRY", outage), body).status()
+    outcome(rita.post("/firms/{path}".replace("ENTRY", outage), body))
+  })
+}
+
+const all_logged: List<Text> = ["201", "201", "201", "201", "200"]
+
+const all_refused: List<Text> = [
+  "bad summary", "bad summary", "bad summary", "bad summary", "bad reason",
+]
+
+test "a summary or a reason has up to 2,000 characters, however many bytes they take" {
+  with_cloud_hosting(pat => {
+    (size, outcomes) = each((2_000, all_logged), (2_001, all_refused))
+    expect log_everywhere(pat, "\u{e9}".repeat(size)) == outcomes
   })
 }
 
 test "a soft hyphen alone is no name, summary or reason" {
   with_cloud_hosting(pat => {
     text = each("\u{ad}", " \u{ad} ")
-    expect_refused(pat, text, "400")
-    expect log_everywhere(pat, text) == [400, 400, 400, 400, 400]
+    expect_refused(pat, text, "bad name")
+    expect log_everywhere(pat, text) == all_refused
     expect record_both(pat, "acme", "Ac\u{ad}me") == ["201", "201"]
   })
 }
@@ -244,10 +294,10 @@ test "a name, a summary or a reason is refused exactly when none of it shows" (_
     (start, end) = (some_of(invisibles) + some_of(spaces), some_of(invisibles))
     if each(false, true) {
       expect record_both(pat, "new", "{start}x{end}") == ["201", "201"]
-      expect log_everywhere(pat, "{start}x\n{end}") == [201, 201, 201, 201, 200]
+      expect log_everywhere(pat, "{start}x\n{end}") == all_logged
     } else {
-      expect_refused(pat, "{start}{end}", "400")
-      expect log_everywhere(pat, "{start}\n{end}") == [400, 400, 400, 400, 400]
+      expect_refused(pat, "{start}{end}", "bad name")
+      expect log_everywhere(pat, "{start}\n{end}") == all_refused
     }
   })
 }
@@ -255,7 +305,7 @@ test "a name, a summary or a reason is refused exactly when none of it shows" (_
 test "no name may have a control character" {
   with_cloud_hosting(pat => {
     for byte in 0..=0x9f {
-      if byte < 0x20 or byte >= 0x7f { expect_refused(pat, "Acme{Char(u8(byte))}", "400") }
+      if byte < 0x20 or byte >= 0x7f { expect_refused(pat, "Acme{Char(u8(byte))}", "bad name") }
     }
   })
 }

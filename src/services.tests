@@ -19,6 +19,21 @@ test "a service is recorded, changed and retired" {
   })
 }
 
+test "a PATCH of a service may be empty, but no PATCH has a null criticality or an unknown field" {
+  scenes.with_bank((pat, _) => {
+    before = pat.get("/services/payroll").body
+    expect pat.patch("/services/payroll", `{}`).status() == 200
+    cleared = pat.patch("/services/payroll", `{"name":"Pay","criticality":null}`)
+    expect cleared.status() == 400 and cleared.text_at("field") == "criticality"
+    for path in ["/services/payroll", "/firms/wages"] {
+      refusal = pat.patch(path, `{"other":1}`)
+      expect refusal.status() == 400 and refusal.text_at("error") == "unknown_name"
+    }
+
+    expect pat.get("/services/payroll").body == before
+  })
+}
+
 test "a service can't be recorded twice, which would count it twice" {
   with_server(() => {
     pat = hire("pat", "procurement")

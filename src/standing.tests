@@ -63,6 +63,17 @@ test "an overdue review outlasts a clock that's set back" {
   expect standing.due_on() == "2027-02-28"
 }
 
+test "of two lost tiers that tie, the later by date explains the deadline, or else the last" {
+  var standing = reviewed_in_august()
+  standing.set_contract_months(1, day("2026-09-01"))
+  standing.set_reliance(relied_on_at(:low), day("2026-12-15"))
+
+  (today, tier) =
+    each(("2026-12-14", Tier.critical), ("2026-12-15", Tier.low), ("2026-12-16", Tier.low))
+  standing.set_reliance(none, day(today))
+  expect standing.due_on() == "2026-09-30" and standing.deadline()?.reliance == relied_on_at(tier)
+}
+
 test "a tier that goes up and down is remembered once" {
   var standing = reviewed_in_august()
   for _ in 0..5 {

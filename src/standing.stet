@@ -48,25 +48,30 @@ pub fn Standing.was_ever_relied_on(self) -> Bool {
 // for one that's kept from before a longer interval.
 pub data Deadline { due: Due, reliance: Reliance, lowered_on: Date? = none }
 
-// Returns the earliest review that was overdue when one of these intervals ended. In a tie, the
-// last of them explains it.
-fn first_missed(lengthenings: [Lengthening], history: History) -> Deadline? {
-  claim never panics
-  claim every past in lengthenings { keeps(result, past.missed(history)) }
-  claim if result is some(deadline) {
-    any past in lengthenings { past.explains(deadline, history) }
+// A review that the firm owes, which may be the one to show as its deadline.
+data Owed { due: Due, reliance: read Reliance, source: Source }
+
+type Source = current_tier | lost_tier(Date) | old_interval
+
+// The earliest comes first. In a tie that's today's tier, then the lost tiers from the latest day
+// back, and then the old intervals.
+fn Owed.order(self) -> (Int, Int, Int) {
+  day = @due.on.day_number()
+  match @source {
+    :current_tier => (day, 0, 0)
+    :lost_tier(until) => (day, 1, -until.day_number())
+    :old_interval => (day, 2, 0)
   }
+}
 
-  var earliest: Deadline? = none
-  for at, past in lengthenings {
-    invariant every done in 0..at { keeps(earliest, lengthenings[done].missed(history)) }
+// If the order leaves them tied, `newer` wins.
+fn first_of(take older: Owed?, take newer: Owed) -> Owed? {
+  if older is some(found) and found.order() < newer.order() { older } else { newer }
+}
 
-    missed = past.missed(history) else continue
-    if earliest is some(found) and found.due.on < missed.due.on { continue }
-    earliest = missed
-  }
-
-  earliest
+fn Owed.deadline(take self) -> Deadline {
+  lowered_on = if @source is :lost_tier(until) { some(until) } else { none }
+  Deadline { due: @due, reliance: @reliance, lowered_on }
 }
 
 // Returns the earliest review that the firm owes, or none if it owes none.
@@ -76,35 +81,49 @@ pub fn Standing.deadline(self) -> Deadline? {
     is_due_by(result, current.due(@history, @contract_months).on)
   }
 
-  claim every lowering in @lowerings {
-    missed = lowering.from.due(@history, lowering.contract_months).on
-    missed >= lowering.on or is_due_by(result, missed)
+  claim every past in @lowerings {
+    missed = past.reliance.due(@history, past.contract_months).on
+    missed >= past.until or is_due_by(result, missed)
   }
 
-  claim every past in @lengthenings { keeps(result, past.missed(@history)) }
+  claim every past in @lengthenings {
+    if past.missed(@history) is some(due) { is_due_by(result, due.on) }
+  }
+
   claim if result is some(deadline) { @explains(deadline) }
 
-  var earliest =
-    @reliance.map(reliance => Deadline { due: reliance.due(@history, @contract_months), reliance })
-  for at, lowering in @lowerings {
-    invariant every done in 0..at {
-      lost = @lowerings[done]
-      missed = lost.from.due(@history, lost.contract_months).on
-      missed >= lost.on or is_due_by(earliest, missed)
-    }
-
-    due = lowering.from.due(@history, lowering.contract_months)
-    if not due.is_overdue(lowering.on) { continue }
-    if earliest is some(found) {
-      wins_a_tie = found.lowered_on is some(on) and on <= lowering.on
-      if found.due.on < due.on or (found.due.on == due.on and not wins_a_tie) { continue }
-    }
-
-    earliest = Deadline { due, reliance: lowering.from, lowered_on: lowering.on }
+  var first: Owed? = none
+  if @reliance is some(reliance) {
+    first = Owed { due: reliance.due(@history, @contract_months), reliance, source: :current_tier }
   }
 
-  missed = first_missed(@lengthenings, @history) else return earliest
-  if earliest is some(found) and found.due.on <= missed.due.on { earliest } else { missed }
+  spec by_current_tier = first?.due.on
+  for at, past in @lowerings {
+    invariant if by_current_tier is some(day) { is_owed_by(first, day) }
+    invariant if first is some(owed) { @explains(owed.deadline()) }
+    invariant every done in 0..at {
+      lost = @lowerings[done]
+      missed = lost.reliance.due(@history, lost.contract_months).on
+      missed >= lost.until or is_owed_by(first, missed)
+    }
+
+    due = past.missed(@history) else continue
+    first = first_of(first, Owed { due, reliance: past.reliance, source: :lost_tier(past.until) })
+  }
+
+  spec by_any_tier = first?.due.on
+  for at, past in @lengthenings {
+    invariant if by_any_tier is some(day) { is_owed_by(first, day) }
+    invariant if first is some(owed) { @explains(owed.deadline()) }
+    invariant every done in 0..at {
+      if @lengthenings[done].missed(@history) is some(due) { is_owed_by(first, due.on) }
+    }
+
+    due = past.missed(@history) else continue
+    first = first_of(first, Owed { due, reliance: past.reliance, source: :old_interval })
+  }
+
+  (try first).deadline()
 }
 
 pub fn Standing.set_reliance(edit self, take reliance: Reliance?, today: Date) {
@@ -117,8 +136,8 @@ pub fn Standing.set_reliance(edit self, take reliance: Reliance?, today: Date) {
     is_due_by(@deadline(), owed.due.on)
   }
 
-  if @reliance is some(from) and (reliance?.tier.rank else 0) < from.tier.rank {
-    lowering = Lowering { from, on: today, contract_months: @contract_months }
+  if @reliance is some(previous) and (reliance?.tier.rank else 0) < previous.tier.rank {
+    lowering = Lowering { reliance: previous, contract_months: @contract_months, until: today }
     @lowerings.retain(earlier => not lowering.replaces(earlier))  // This keeps the list short.
     @lowerings.push(lowering)
   }
@@ -138,12 +157,12 @@ pub fn Standing.set_contract_months(edit self, months: ContractMonths?, today: D
   // A firm that no service relies on gains no deadline.
   claim if @reliance is none and (old self).deadline() is none { @deadline() is none }
 
-  from = replace(edit @contract_months, months)
+  previous = replace(edit @contract_months, months)
   reliance = @reliance else return
-  if reliance.months(months) <= reliance.months(from) { return }
+  if reliance.months(months) <= reliance.months(previous) { return }
 
   // Even if no review looks overdue today, a late entry or a withdrawal may show that one was.
-  lengthening = Lengthening { from, reliance, on: today }
+  lengthening = Lengthening { reliance, contract_months: previous, until: today }
   @lengthenings.retain(earlier => not lengthening.replaces(earlier))
   @lengthenings.push(lengthening)
 }

@@ -1,28 +1,36 @@
-// The tiers and intervals that a firm used to have, which may have left a review overdue.
+// The tiers and intervals that a firm used to have, which may have left a review overdue. Each
+// record has the firm's reliance and its contract's interval, as they were until that day.
 part of standing
 
-// A tier that the firm lost, the day that it did, and its contract's interval then.
-pub data Lowering { from: Reliance, on: Date, contract_months: ContractMonths? = none }
+// A tier that the firm lost.
+pub data Lowering { reliance: Reliance, contract_months: ContractMonths? = none, until: Date }
 
-// Whether this is from the same tier, and holds every review that the other does.
-fn Lowering.replaces(self, other: Lowering) -> Bool {
-  @from.tier == other.from.tier
-    and @on >= other.on
-    and @from.months(@contract_months) <= other.from.months(other.contract_months)
+// An interval that a change of contract lengthened or cleared. `contract_months` is none only in
+// one that an earlier release saved, when a first contract could still undo the raise for sharing.
+pub data Lengthening { reliance: Reliance, contract_months: ContractMonths? = none, until: Date }
+
+// Returns the review that was overdue by then, if one was.
+fn Lowering.missed(self, history: History) -> Due? {
+  due = @reliance.due(history, @contract_months)
+  if due.is_overdue(@until) { due } else { none }
 }
 
-// The interval and the reliance that a firm had until this day, when a change to its contract
-// lengthened the time between its reviews.
-pub data Lengthening { from: ContractMonths?, reliance: Reliance, on: Date }
-
-// Whether this holds every review that the other does.
-fn Lengthening.replaces(self, other: Lengthening) -> Bool {
-  @on >= other.on and @reliance.months(@from) <= other.reliance.months(other.from)
-}
-
-// Returns the periodic review that was overdue by then, if one was.
-fn Lengthening.missed(self, history: History) -> Deadline? {
-  interval = policy.allowed_interval(@reliance.tier, @from)
+// The same, but an interval sets only the periodic review.
+fn Lengthening.missed(self, history: History) -> Due? {
+  interval = policy.allowed_interval(@reliance.tier, @contract_months)
   due = periodic_review(try history.last_review, @reliance.tier, interval)
-  if due.is_overdue(@on) { Deadline { due, reliance: @reliance } } else { none }
+  if due.is_overdue(@until) { due } else { none }
+}
+
+// Whether this keeps every review that the other does, whatever the history turns out to be.
+fn Lowering.replaces(self, other: Lowering) -> Bool {
+  @reliance.tier == other.reliance.tier
+    and @until >= other.until
+    and @reliance.months(@contract_months) <= other.reliance.months(other.contract_months)
+}
+
+// The same, but the tiers may differ, since a periodic review goes by the months alone.
+fn Lengthening.replaces(self, other: Lengthening) -> Bool {
+  @until >= other.until
+    and @reliance.months(@contract_months) <= other.reliance.months(other.contract_months)
 }

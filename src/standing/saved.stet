@@ -1,6 +1,17 @@
 // How a standing is saved, and how earlier releases saved one.
 part of standing
 
+// These fields are saved under the names that they first had.
+pub Lowering is store.Row {
+  reliance as "from"
+  until as "on"
+}
+
+pub Lengthening is store.Row {
+  contract_months as "from"
+  until as "on"
+}
+
 pub Standing is store.Row {
   version = 2
 
@@ -15,7 +26,7 @@ pub Standing is store.Row {
   }
 }
 
-// A standing as earlier releases saved it.
+// Earlier releases remembered at most one old interval.
 data StandingV1 {
   history: History,
   reliance: Reliance? = none,

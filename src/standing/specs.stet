@@ -6,10 +6,7 @@ pub spec fn is_due_by(deadline: Deadline?, day: Date) -> Bool {
   deadline is some(found) and found.due.on <= day
 }
 
-// Whether the review that was owed, if any, is still due, and no later.
-spec fn keeps(deadline: Deadline?, owed: Deadline?) -> Bool {
-  if owed is some(review) { is_due_by(deadline, review.due.on) }
-}
+spec fn is_owed_by(owed: Owed?, day: Date) -> Bool { owed is some(found) and found.due.on <= day }
 
 // Whether the firm really has or had the tier and the interval that this deadline names, and owes a
 // review for them.
@@ -17,8 +14,8 @@ spec fn Standing.explains(self, deadline: Deadline) -> Bool {
   Deadline { due, reliance, lowered_on } = deadline
   if lowered_on is some(on) {
     return due.on < on and any lost in @lowerings {
-      lost.from == reliance
-        and lost.on == on
+      lost.reliance == reliance
+        and lost.until == on
         and due == reliance.due(@history, lost.contract_months)
     }
   }
@@ -30,9 +27,9 @@ spec fn Standing.explains(self, deadline: Deadline) -> Bool {
 // Whether the deadline is a periodic review that was overdue by this interval when it ended.
 spec fn Lengthening.explains(self, deadline: Deadline, history: History) -> Bool {
   reviews_only = History { ..history, open_incident: none, open_exposure: none }
-  deadline == Deadline { due: @reliance.due(reviews_only, @from), reliance: @reliance }
+  deadline == Deadline { due: @reliance.due(reviews_only, @contract_months), reliance: @reliance }
     and deadline.due.trigger is :periodic_review
-    and deadline.due.on < @on
+    and deadline.due.on < @until
 }
 
 // Whether a change from this reliance to that one lowers a firm's tier, or leaves it with none.
@@ -45,7 +42,7 @@ spec fn is_lower(from: Reliance, to: Reliance?) -> Bool {
 // of interval and then one of reliance, made today.
 pub spec fn Standing.remembers(self, was: Standing, today: Date) -> Bool {
   lost = if was.reliance is some(from) and is_lower(from, @reliance) {
-    some(Lowering { from, on: today, contract_months: @contract_months })
+    some(Lowering { reliance: from, contract_months: @contract_months, until: today })
   } else {
     none
   }
@@ -54,9 +51,10 @@ pub spec fn Standing.remembers(self, was: Standing, today: Date) -> Bool {
   invents_none = every lowering in @lowerings { was.lowerings.has(lowering) or lost == lowering }
   forgets_none = every earlier in was.lowerings {
     any kept in @lowerings {
-      kept.from.tier == earlier.from.tier
-        and kept.on >= earlier.on
-        and kept.from.months(kept.contract_months) <= earlier.from.months(earlier.contract_months)
+      kept.reliance.tier == earlier.reliance.tier
+        and kept.until >= earlier.until
+        and kept.reliance.months(kept.contract_months)
+          <= earlier.reliance.months(earlier.contract_months)
     }
   }
 
@@ -70,12 +68,13 @@ spec fn Standing.remembers_intervals(self, was: Standing, today: Date) -> Bool {
     return @lengthenings == was.lengthenings
   }
 
-  ended = Lengthening { from: was.contract_months, reliance, on: today }
+  ended = Lengthening { reliance, contract_months: was.contract_months, until: today }
   invents_none = every past in @lengthenings { was.lengthenings.has(past) or past == ended }
   forgets_none = every earlier in was.lengthenings {
     @lengthenings.has(earlier)
-      or (today >= earlier.on
-        and reliance.months(was.contract_months) <= earlier.reliance.months(earlier.from))
+      or (today >= earlier.until
+        and reliance.months(was.contract_months)
+          <= earlier.reliance.months(earlier.contract_months))
   }
 
   @lengthenings.has(ended) and invents_none and forgets_none

@@ -8,24 +8,13 @@ import datetime
 import pathlib
 import random
 import sys
-import time
 
 sys.path.insert(0, str(pathlib.Path(__file__).resolve().parent.parent / "test"))
-from support.server import Server
+from support.long_ids import firm, link
+from support.server import Server, timed_restart
 
 SERVICES, FIRMS, LINKS, ENTRIES = 1_000, 10_000, 50_000, 10_000
 STEM = 12  # The firms before this one form a line, which leads to all the others.
-
-
-def firm(number):
-    return f"f{number:039}"
-
-
-def timed(label, *call, **options):
-    began = time.monotonic()
-    reply = server.call(*call, **options)
-    print(f"{(time.monotonic() - began) * 1000:6.0f} ms  {label}", flush=True)
-    return reply
 
 
 def subcontracts():
@@ -45,11 +34,11 @@ with Server() as server:
     for n in range(FIRMS):
         server.call(pat, "POST", "/firms", {"id": firm(n), "name": f"{n:0200}"}, 201)
     for user, used in subcontracts():
-        server.call(pat, "PUT", f"/firms/{firm(user)}/subcontractors/{firm(used)}", status=204)
+        server.call(pat, "PUT", link(user, used), status=204)
     for n in range(SERVICES):
         path = f"/services/s{n:04}/suppliers/{firm(0)}"
         if n % 250 == 0 or n == SERVICES - 1:
-            timed(f"link service {n + 1}", pat, "PUT", path, status=204)
+            server.timed(f"link service {n + 1}", pat, "PUT", path, status=204)
         else:
             server.call(pat, "PUT", path, status=204)
 
@@ -58,47 +47,41 @@ with Server() as server:
         day = str(datetime.date(1970, 1, 1) + datetime.timedelta(days=2 * n))
         server.call(rita, "POST", f"{last}/audit-reports", {"from": day, "to": day, "summary": "x" * 2000}, 201)
     review = {"date": "2020-01-01", "summary": "Fine"}
-    entry = timed("log the last entry", rita, "POST", f"{last}/reviews", review, 201)
+    entry = server.timed("log the last entry", rita, "POST", f"{last}/reviews", review, 201)
 
     server.call(rita, "POST", f"{last}/reviews", review, 409)
     too_long = {"from": "0026-10-01", "to": "2020-01-01", "summary": "SOC 2"}
     server.call(rita, "POST", f"{last}/audit-reports", too_long, 409)
     server.call(pat, "POST", "/firms", {"id": "more", "name": "More"}, 409)
-    timed("one service too many", pat, "POST", "/services", {"id": "more", "name": "More", "criticality": "low"}, 409)
-    timed("one link too many", pat, "PUT", f"/services/s0000/suppliers/{firm(1)}", status=409)
+    server.timed("one service too many", pat, "POST", "/services", {"id": "more", "name": "More", "criticality": "low"}, 409)
+    server.timed("one link too many", pat, "PUT", f"/services/s0000/suppliers/{firm(1)}", status=409)
 
-    assert timed("a firm", rita, "GET", last)["service_count"] == SERVICES
+    assert server.timed("a firm", rita, "GET", last)["service_count"] == SERVICES
     lists = {"/services": SERVICES, "/firms": FIRMS, "/deadlines": FIRMS, "/audit-gaps": FIRMS,
              f"{last}/log": ENTRIES, f"{last}/dependents": SERVICES}
     for path, size in lists.items():
-        page = timed(path, rita, "GET", f"{path}?limit=200")
-        seen = len(page["items"])
-        while page["next"]:
-            page = server.call(rita, "GET", f"{path}?limit=200&cursor={page['next']}")
-            seen += len(page["items"])
+        server.timed(path, rita, "GET", f"{path}?limit=200")
+        seen = len(server.all_items(rita, path))
         assert seen == size, (path, seen)
-    assert len(timed("its gaps", rita, "GET", f"{last}/audit-gaps?from=1970-01-01")["gaps"]) == ENTRIES - 1
+    assert len(server.timed("its gaps", rita, "GET", f"{last}/audit-gaps?from=1970-01-01")["gaps"]) == ENTRIES - 1
 
     outage = {"date": "2024-01-01", "summary": "Down", "severity": "major"}
-    timed("a major incident", rita, "POST", f"/firms/{firm(FIRMS - 2)}/incidents", outage, 201)
-    assert len(timed("/exposures", rita, "GET", "/exposures?limit=200")["items"]) == 200
-    timed("raise a service", pat, "PATCH", "/services/s0000", {"criticality": "critical"})
-    timed("cut the line", pat, "DELETE", f"/firms/{firm(0)}/subcontractors/{firm(1)}", status=204)
+    server.timed("a major incident", rita, "POST", f"/firms/{firm(FIRMS - 2)}/incidents", outage, 201)
+    assert len(server.timed("/exposures", rita, "GET", "/exposures?limit=200")["items"]) == 200
+    server.timed("raise a service", pat, "PATCH", "/services/s0000", {"criticality": "critical"})
+    server.timed("cut the line", pat, "DELETE", link(0, 1), status=204)
     assert server.call(rita, "GET", last)["deadline"]["due_on"] == "2020-07-01"
-    timed("mend it", pat, "PUT", f"/firms/{firm(0)}/subcontractors/{firm(1)}", status=204)
-    timed("set an interval", pat, "PATCH", last, {"contract_months": 1})
-    timed("clear it", pat, "PATCH", last, {"contract_months": None})
+    server.timed("mend it", pat, "PUT", link(0, 1), status=204)
+    server.timed("set an interval", pat, "PATCH", last, {"contract_months": 1})
+    server.timed("clear it", pat, "PATCH", last, {"contract_months": None})
     assert server.call(rita, "GET", last)["deadline"]["due_on"] == "2020-02-01"
     for n in range(FIRMS):
         server.call(pat, "PATCH", f"/firms/{firm(n)}", {"contract_months": 1 + n % 36})
-    timed("cut it, with intervals", pat, "DELETE", f"/firms/{firm(0)}/subcontractors/{firm(1)}", status=204)
-    timed("mend it again", pat, "PUT", f"/firms/{firm(0)}/subcontractors/{firm(1)}", status=204)
-    timed("retire a service", pat, "DELETE", "/services/s0000", status=204)
-    timed("withdraw", rita, "POST", f"{last}/log/{entry['id']}/withdrawal", {"reason": "Mistake"})
-    status = pathlib.Path(f"/proc/{server.process.pid}/status").read_text()
-    print(*[line for line in status.splitlines() if line.startswith("VmHWM")])
+    server.timed("cut it, with intervals", pat, "DELETE", link(0, 1), status=204)
+    server.timed("mend it again", pat, "PUT", link(0, 1), status=204)
+    server.timed("retire a service", pat, "DELETE", "/services/s0000", status=204)
+    server.timed("withdraw", rita, "POST", f"{last}/log/{entry['id']}/withdrawal", {"reason": "Mistake"})
+    server.print_peak_memory()
 
-began = time.monotonic()
-with Server() as server:
-    print(f"{(time.monotonic() - began) * 1000:6.0f} ms  restart")
+with timed_restart() as server:
     assert server.call(rita, "GET", last)["service_count"] == SERVICES - 1

@@ -3,33 +3,17 @@
 
 It takes several minutes. Run it in an empty folder, with PROGRAM and PORT set.
 """
-import datetime
 import pathlib
 import shutil
 import sys
-import time
 
 sys.path.insert(0, str(pathlib.Path(__file__).resolve().parent.parent / "test"))
-from support.server import Server
+from support.long_ids import firm, link
+from support.server import Server, timed_restart, today
 
 FIRMS, ENTRIES = 10_000, 10_000
 OUTAGE = {"date": "2020-01-01", "summary": "x" * 2000, "severity": "major"}
 MISTAKE = {"reason": "Mistake"}
-
-
-def firm(number):
-    return f"f{number:039}"
-
-
-def timed(label, *call, **options):
-    began = time.monotonic()
-    reply = server.call(*call, **options)
-    print(f"{(time.monotonic() - began) * 1000:6.0f} ms  {label}", flush=True)
-    return reply
-
-
-def link(user, used):
-    return f"/firms/{firm(user)}/subcontractors/{firm(used)}"
 
 
 def record(count, links):
@@ -58,14 +42,14 @@ def longest_rows():
         server.call(pat, method, f"{service}/suppliers/{firm(0)}", status=204)
 
     outages = log_outages(source, 3)
-    timed("a link that would make 29,940 exposures", pat, "PUT", link(source - 1, source), status=409)
+    server.timed("a link that would make 29,940 exposures", pat, "PUT", link(source - 1, source), status=409)
     server.call(rita, "POST", f"/firms/{firm(source)}/log/{outages[2]}/withdrawal", MISTAKE)
-    timed("a link that makes 19,960", pat, "PUT", link(source - 1, source), status=204)
-    timed("withdraw an incident", rita, "POST", f"/firms/{firm(source)}/log/{outages[0]}/withdrawal", MISTAKE)
+    server.timed("a link that makes 19,960", pat, "PUT", link(source - 1, source), status=204)
+    server.timed("withdraw an incident", rita, "POST", f"/firms/{firm(source)}/log/{outages[0]}/withdrawal", MISTAKE)
     earlier = dict(OUTAGE, date="2019-01-01")
-    timed("log one that moves every deadline", rita, "POST", f"/firms/{firm(source)}/incidents", earlier, 201)
-    assert len(timed("the deadlines", rita, "GET", "/deadlines?limit=200")["items"][-1]["exposure"]["chain"]) == 20
-    timed("the firms", rita, "GET", "/firms?limit=200")
+    server.timed("log one that moves every deadline", rita, "POST", f"/firms/{firm(source)}/incidents", earlier, 201)
+    assert len(server.timed("the deadlines", rita, "GET", "/deadlines?limit=200")["items"][-1]["exposure"]["chain"]) == 20
+    server.timed("the firms", rita, "GET", "/firms?limit=200")
 
 
 def most_in_all():
@@ -74,14 +58,14 @@ def most_in_all():
     server.call(pat, "PUT", f"/services/{'s' * 40}/suppliers/{firm(FIRMS - 1)}", status=204)
     for source in range(2, 101):
         log_outages(source, 1)
-    last = timed("log the 100th incident", rita, "POST", f"/firms/{firm(101)}/incidents", OUTAGE, 201)
-    timed("cut the link that all of them use", pat, "DELETE", link(0, 1), status=204)
-    timed("restore it", pat, "PUT", link(0, 1), status=204)
-    timed("link two users", pat, "PUT", link(200, 201), status=204)
+    last = server.timed("log the 100th incident", rita, "POST", f"/firms/{firm(101)}/incidents", OUTAGE, 201)
+    server.timed("cut the link that all of them use", pat, "DELETE", link(0, 1), status=204)
+    server.timed("restore it", pat, "PUT", link(0, 1), status=204)
+    server.timed("link two users", pat, "PUT", link(200, 201), status=204)
     for query in ["", "open=true", "open=false", f"firm={firm(200)}", f"incident={last['id']}"]:
-        page = timed(f"/exposures?{query[:12]}", rita, "GET", f"/exposures?limit=100&{query}")
+        page = server.timed(f"/exposures?{query[:12]}", rita, "GET", f"/exposures?limit=100&{query}")
         assert len(page["items"]) == (0 if query == "open=false" else 100)
-    timed("withdraw an incident", rita, "POST", f"/firms/{firm(101)}/log/{last['id']}/withdrawal", MISTAKE)
+    server.timed("withdraw an incident", rita, "POST", f"/firms/{firm(101)}/log/{last['id']}/withdrawal", MISTAKE)
 
 
 def most_for_one_firm():
@@ -93,11 +77,11 @@ def most_for_one_firm():
         server.call(rita, "POST", f"{path}/reviews", {"date": "2021-01-01", "summary": "Fine"}, 201)
     outages = log_outages(1, ENTRIES) + log_outages(2, ENTRIES)
     assessment = {"date": "2021-01-01", "summary": "Unaffected", "incident": outages[0]}
-    timed("assess one", rita, "POST", f"{path}/assessments", assessment, 201)
-    review = {"date": str(datetime.datetime.now(datetime.timezone.utc).date()), "summary": "Fine"}
-    entry = timed("close the rest", rita, "POST", f"{path}/reviews", review, 201)
-    assert timed("look for open ones", rita, "GET", f"/exposures?firm={firm(0)}&open=true")["items"] == []
-    timed("reopen them", rita, "POST", f"{path}/log/{entry['id']}/withdrawal", MISTAKE)
+    server.timed("assess one", rita, "POST", f"{path}/assessments", assessment, 201)
+    review = {"date": today(), "summary": "Fine"}
+    entry = server.timed("close the rest", rita, "POST", f"{path}/reviews", review, 201)
+    assert server.timed("look for open ones", rita, "GET", f"/exposures?firm={firm(0)}&open=true")["items"] == []
+    server.timed("reopen them", rita, "POST", f"{path}/log/{entry['id']}/withdrawal", MISTAKE)
     assert server.call(rita, "GET", path)["deadline"]["exposure"]["incident"] == outages[1]
 
 
@@ -108,10 +92,7 @@ for shape in [longest_rows, most_in_all, most_for_one_firm]:
         pat, rita = server.hire("pat", "procurement"), server.hire("rita", "risk_officer")
         shape()
         deadlines = server.call(rita, "GET", "/deadlines")
-        status = pathlib.Path(f"/proc/{server.process.pid}/status").read_text()
-        print(*[line for line in status.splitlines() if line.startswith("VmHWM")])
+        server.print_peak_memory()
 
-    began = time.monotonic()
-    with Server() as server:
-        print(f"{(time.monotonic() - began) * 1000:6.0f} ms  restart")
+    with timed_restart() as server:
         assert server.call(rita, "GET", "/deadlines") == deadlines

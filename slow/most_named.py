@@ -5,20 +5,11 @@ It takes several minutes. Run it in an empty folder, with PROGRAM and PORT set.
 """
 import pathlib
 import sys
-import time
 
 sys.path.insert(0, str(pathlib.Path(__file__).resolve().parent.parent / "test"))
 from support.server import Server
 
 ENTRIES, NAMED = 10_000, 200
-
-
-def timed(label, *call):
-    began = time.monotonic()
-    reply = server.call(*call)
-    print(f"{(time.monotonic() - began) * 1000:6.0f} ms  {label}", flush=True)
-    return reply
-
 
 with Server() as server:
     pat, rita = server.hire("pat", "procurement"), server.hire("rita", "risk_officer")
@@ -31,21 +22,20 @@ with Server() as server:
     review = {"date": "2020-02-01", "summary": "\N{BANK}" * 2000, "covers": covers}
     for n in range(NAMED + 1, ENTRIES + 1):
         if n % 2_000 == 0:
-            timed(f"log entry {n}", rita, "POST", "/firms/acme/reviews", review, 201)
+            server.timed(f"log entry {n}", rita, "POST", "/firms/acme/reviews", review, 201)
         else:
             server.call(rita, "POST", "/firms/acme/reviews", review, 201)
 
-    assert timed("the log", rita, "GET", "/firms/acme/log?limit=200")["items"][0]["fact"]["covers"] == covers
-    timed("the gaps", rita, "GET", "/audit-gaps")
-    timed("withdraw", rita, "POST", f"/firms/acme/log/{covers[0]}/withdrawal", {"reason": "Mistake"})
+    assert server.timed("the log", rita, "GET", "/firms/acme/log?limit=200")["items"][0]["fact"]["covers"] == covers
+    server.timed("the gaps", rita, "GET", "/audit-gaps")
+    server.timed("withdraw", rita, "POST", f"/firms/acme/log/{covers[0]}/withdrawal", {"reason": "Mistake"})
 
     server.call(pat, "POST", "/firms", {"id": "cloud", "name": "Cloud"}, 201)
     server.call(pat, "PUT", "/firms/acme/subcontractors/cloud", status=204)
     outage = {"date": "2024-01-01", "summary": "Down", "severity": "major"}
-    timed("expose it", rita, "POST", "/firms/cloud/incidents", outage, 201)
-    timed("withdraw another", rita, "POST", f"/firms/acme/log/{covers[1]}/withdrawal", {"reason": "Mistake"})
-    status = pathlib.Path(f"/proc/{server.process.pid}/status").read_text()
-    print(*[line for line in status.splitlines() if line.startswith("VmHWM")])
+    server.timed("expose it", rita, "POST", "/firms/cloud/incidents", outage, 201)
+    server.timed("withdraw another", rita, "POST", f"/firms/acme/log/{covers[1]}/withdrawal", {"reason": "Mistake"})
+    server.print_peak_memory()
 
 with Server() as server:
     assert server.call(rita, "GET", "/firms/acme")["deadline"]["due_on"] == "2020-08-01"

@@ -8,7 +8,8 @@ import pathlib
 import sys
 
 sys.path.insert(0, str(pathlib.Path(__file__).resolve().parent.parent / "test"))
-from support.full_register import FIRMS, FullRegister, firm, service
+from support.full_register import FIRMS, FullRegister
+from support.long_ids import firm, service
 from support.server import Server
 
 

@@ -14,26 +14,19 @@ with Server() as server:
     for _ in range(INCIDENTS):
         server.call(rita, "POST", "/firms/cloud/incidents", outage, 201)
 
-    def count_exposures():
-        count, cursor = 0, ""
-        while cursor is not None:
-            page = server.call(rita, "GET", f"/exposures?limit=200&cursor={cursor}")
-            count, cursor = count + len(page["items"]), page["next"]
-        return count
-
     # All but host itself are exposed to this already, so the link would make 20,001.
     server.call(pat, "PUT", "/firms/cloud/subcontractors/power", status=204)
     for n in range(1, USERS):
         server.call(pat, "PUT", f"/firms/f{n}/subcontractors/power", status=204)
     server.call(rita, "POST", "/firms/power/incidents", outage, 201)
-    assert count_exposures() == USERS
+    assert len(server.all_items(rita, "/exposures")) == USERS
     refusal = server.call(pat, "PUT", "/firms/host/subcontractors/cloud", status=409)
     assert "20,000" in refusal["message"], refusal
     assert server.call(pat, "GET", "/firms/host")["subcontractors"] == []
-    assert count_exposures() == USERS
+    assert len(server.all_items(rita, "/exposures")) == USERS
 
     server.call(pat, "DELETE", "/firms/cloud/subcontractors/power", status=204)
     server.call(pat, "PUT", "/firms/host/subcontractors/cloud", status=204)
 
 with Server() as server:
-    assert count_exposures() == USERS + 20_000
+    assert len(server.all_items(rita, "/exposures")) == USERS + 20_000

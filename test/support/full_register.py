@@ -1,23 +1,12 @@
 """A full register, in which every service relies on nearly every firm by a chain of 20 long ids."""
 import concurrent.futures
-import pathlib
 import random
 import time
 
+from support.long_ids import firm, link, service
+
 SERVICES, FIRMS, LINKS, CALLERS = 1_000, 10_000, 49_900, 8
 LINE = 19  # The firms before this one form a line, whose last uses all the others.
-
-
-def firm(number):
-    return f"f{number:039}"
-
-
-def service(number):
-    return f"s{number:039}"
-
-
-def link(user, used):
-    return f"/firms/{firm(user)}/subcontractors/{firm(used)}"
 
 
 class FullRegister:
@@ -64,14 +53,11 @@ class FullRegister:
             self.call(method, link(0, 1), None, 204)
 
     def expect_every_firm_medium(self):
-        ratings, cursor = [], ""
-        while cursor is not None:
-            page = self.call("GET", f"/firms?limit=200&cursor={cursor}")
-            ratings += [(item["reliance"]["tier"], item["service_count"]) for item in page["items"]]
-            cursor = page["next"]
+        with self.server.another_caller() as caller:
+            firms = caller.all_items(self.pat, "/firms")
+        ratings = [(item["reliance"]["tier"], item["service_count"]) for item in firms]
         assert ratings == [("medium", SERVICES)] * FIRMS
 
     def print_costs(self):
-        status = pathlib.Path(f"/proc/{self.server.process.pid}/status").read_text()
-        [peak] = [line for line in status.splitlines() if line.startswith("VmHWM")]
-        print(f"slowest call: {self.slowest:.1f} s, {peak}", flush=True)
+        print(f"slowest write: {self.slowest:.1f} s")
+        self.server.print_peak_memory()

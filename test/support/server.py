@@ -1,10 +1,29 @@
 """Runs the built server, which PROGRAM names, on PORT, with its data in the current folder."""
 import contextlib
 import copy
+import datetime
 import http.client
 import json
 import os
+import pathlib
 import subprocess
+import time
+
+
+def today():
+    return str(datetime.datetime.now(datetime.timezone.utc).date())
+
+
+@contextlib.contextmanager
+def stopwatch(label):
+    began = time.monotonic()
+    yield
+    print(f"{(time.monotonic() - began) * 1000:6.0f} ms  {label}", flush=True)
+
+
+def timed_restart():
+    with stopwatch("restart"):
+        return Server()
 
 
 class Server:
@@ -38,6 +57,23 @@ class Server:
         text = response.read()
         assert response.status == status, (method, path, response.status, text)
         return json.loads(text) if text else None
+
+    def timed(self, label, *call, **options):
+        with stopwatch(label):
+            return self.call(*call, **options)
+
+    def all_items(self, token, path):
+        items, cursor = [], ""
+        while cursor is not None:
+            page = self.call(token, "GET", f"{path}?limit=200&cursor={cursor}")
+            items += page["items"]
+            cursor = page["next"]
+        return items
+
+    def print_peak_memory(self):
+        status = pathlib.Path(f"/proc/{self.process.pid}/status").read_text()
+        [peak] = [line for line in status.splitlines() if line.startswith("VmHWM")]
+        print(peak, flush=True)
 
     def log_in(self, name):
         return self.call(None, "POST", "/login", {"name": name, "password": f"{name} password"})["token"]

@@ -9,9 +9,8 @@ pub type Summary = Text
 
 pub type Severity = ordinary | major
 
-// An incident.
-pub data Event { date: Day, summary: Summary, severity: Severity = :ordinary }
-pub Event is Json { omits_defaults = true }
+pub data Incident { date: Day, summary: Summary, severity: Severity = :ordinary }
+pub Incident is Json { omits_defaults = true }
 
 pub data Review {
   date: Day,
@@ -21,7 +20,9 @@ pub data Review {
   // firm's whole log would copy up to two million of them.
   covers: Frozen<List<Text>>? = none,
 
-  // A review that an earlier release saved covers an incident however late that was logged.
+  // A review that an earlier release saved covers an incident however late that was logged. Those
+  // were saved without this field, so its default is what marks them. A new review has to say
+  // false.
   is_legacy: Bool = true,
 }
 
@@ -34,10 +35,12 @@ pub spec fn Review.names(self, id: Text) -> Bool { @covers is some(ids) and ids.
 pub data Report is Json { from: Day, to: Day, summary: Summary }
   where from <= to, "`from` can't be after `to`"
 
+pub fn Report.days(self) -> Int { @to.day_number() - @from.day_number() + 1 }
+
 // A finding that the firm wasn't affected by the major incident with this id, which is another's.
 pub data Assessment is Json { date: Day, summary: Summary, incident: Text }
 
-pub type Fact = review(Review) | incident(Event) | audit_report(Report) | assessment(Assessment)
+pub type Fact = review(Review) | incident(Incident) | audit_report(Report) | assessment(Assessment)
 pub Fact is Json { tag = :member("kind") }
 
 // The latest day that it says anything about.
@@ -59,14 +62,14 @@ pub data Withdrawal is Json { reason: Summary, logged: Stamp }
 pub data Entry { fact: Fact, logged: Stamp, withdrawn: Withdrawal? = none }
 
 // Returns the incident, if this is a major one that hasn't been withdrawn.
-pub fn Entry.major_incident(self) -> Event? {
+pub fn Entry.major_incident(self) -> Incident? {
   :incident(incident) = @fact else return none
   if incident.severity is :major and @withdrawn is none { incident } else { none }
 }
 
 // Whether a review covers an incident that comes before it in the log. One that comes to light late
 // still brings a review forward, since one that took place before then may not have looked at it.
-pub spec fn Review.answers(self, id: Text, incident: Event, logged_at: Moment) -> Bool {
+pub spec fn Review.answers(self, id: Text, incident: Incident, logged_at: Moment) -> Bool {
   incident.date <= @date and (time.date(logged_at) <= @date or @names(id) or @is_legacy)
 }
 
@@ -99,7 +102,7 @@ pub fn history_of(recorded_on: Day, log: [(Text, Entry)]) -> History {
         if review.is_legacy { last_legacy = latest(last_legacy, review.date) }
         if review.covers is some(ids) { note_named(edit last_naming, ids.value, review.date) }
       }
-      :incident(Event { date, .. }) => {
+      :incident(Incident { date, .. }) => {
         is_covered = reaches(history.last_review, max(time.date(entry.logged.at), date))
           or reaches(last_naming.get(id), date)
           or reaches(last_legacy, date)

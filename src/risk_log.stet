@@ -6,11 +6,10 @@ import server/saved_state { Tx }
 import server/verbs { Verbs }
 import ./access { RiskOfficer }
 import ./entries {
-  Assessment, Entry, Event, Fact, Report, Review, Severity, Stamp, Summary, Withdrawal,
+  Assessment, Entry, Incident, Fact, Report, Review, Severity, Stamp, Summary, Withdrawal,
 }
 import ./paging { Page, Wanted }
 import ./queries
-import ./rules
 import ./standing { Day }
 import ./state { database, looks_blank, State }
 
@@ -60,7 +59,7 @@ data NewIncident is Json { date: Day, summary: TypedSummary, severity: Severity 
 
 fn add_incident(by: RiskOfficer, request: Request, id: Str, new: NewIncident) -> Response {
   NewIncident { date, summary, severity } = new
-  add(by, request, id, :incident(Event { date, summary, severity }))
+  add(by, request, id, :incident(Incident { date, summary, severity }))
 }
 
 data NewReport is Json { from: Day, to: Day, summary: TypedSummary }
@@ -82,40 +81,51 @@ fn add(by: RiskOfficer, request: Request, firm: Str, fact: Fact) -> Response {
   proved require if fact is :review(review) { not review.is_legacy }
 
   database.write(request, by.caller, (state, tx) => {
-    if not state.firms.has(firm) { fail error.not_found() }
-    if fact.last_day() > standing.day_of(tx.now) {
-      fail error.bad_request("only what has already happened can be logged", code: "in_the_future")
-    }
-
-    if fact is :review(review) and review.covers is some(ids) {
-      error.check(
-        ids.all(named => can_cover(state, firm, named, review.date)),
-        "a review names only its firm's incidents or exposures, not withdrawn or dated after it",
-        code: "cannot_cover",
-      )
-    }
-
-    if fact is :assessment(assessment) {
-      error.check(
-        is_exposed(state, firm, assessment.incident, assessment.date),
-        "the firm must have been exposed to the incident, which can't be withdrawn or dated later",
-        code: "not_exposed",
-      )
-    }
-
-    // A mistyped year would hide gaps. If the log is full, its quota refuses the report instead.
-    if fact is :audit_report(report) and state.log.count_under(firm) < rules.max_entries {
-      error.check(
-        report.to.day_number() - report.from.day_number() + 1 <= 1_096,
-        "a report can cover at most 1,096 days",
-        code: "period_too_long",
-      )
-    }
-
+    check_entry(state, firm, fact, standing.day_of(tx.now))
     (id, entry) = (tx.new_id(), Entry { fact, logged: stamp(tx) })
     state.log.insert((firm, id), entry)
     Created(view(id, entry)).respond()
   })
+}
+
+const max_entries = 10_000
+
+// That's three years, with a leap day. A longer report may have a mistyped year, and hide gaps.
+const max_report_days = 1_096
+
+// Fails with the first of these refusals that applies.
+fn check_entry(state: State, firm: Str, fact: Fact, today: Day) {
+  if not state.firms.has(firm) { fail error.not_found() }
+  if fact.last_day() > today {
+    fail error.bad_request("only what has already happened can be logged", code: "in_the_future")
+  }
+
+  if fact is :review(review) and not can_cover_all(state, firm, review) {
+    fail error.bad_request(
+      "a review names only its firm's incidents or exposures, not withdrawn or dated after it",
+      code: "cannot_cover",
+    )
+  }
+
+  if fact is :assessment(found) and not is_exposed(state, firm, found.incident, found.date) {
+    fail error.bad_request(
+      "the firm must have been exposed to the incident, which can't be withdrawn or dated later",
+      code: "not_exposed",
+    )
+  }
+
+  if state.log.count_under(firm) >= max_entries {
+    fail error.conflict("The limit is 10,000 entries for a firm.", code: "conflict")
+  }
+
+  if fact is :audit_report(report) and report.days() > max_report_days {
+    fail error.bad_request("a report can cover at most 1,096 days", code: "period_too_long")
+  }
+}
+
+fn can_cover_all(state: State, firm: Str, review: Review) -> Bool {
+  ids = review.covers else return true
+  ids.all(id => can_cover(state, firm, id, review.date))
 }
 
 fn can_cover(state: State, firm: Str, id: Str, date: Day) -> Bool {

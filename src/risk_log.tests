@@ -5,6 +5,7 @@ import ./scenes {
   add_firms, add_service, due, hire, log_event, move_clock_to, review_naming, set_criticality,
   with_server, withdraw_entry,
 }
+import ./state { Firm }
 
 with scenarios
 
@@ -263,4 +264,43 @@ test "the log shows a major incident's severity, and either kind counts alike at
       == `{"kind":"incident",` + "{event}{shown}}"
     expect due(pat, "acme") == "2027-03-06 incident"
   })
+}
+
+// Returns the status and the code that an entry about wages is refused with.
+fn refusal_of(state: State, fact: Fact, today: Day) -> Text {
+  check_entry(state, "wages", fact, today) catch refusal {
+    return "{refusal.status} {refusal.code}"
+  }
+
+  "none"
+}
+
+// Filling a log over HTTP takes too long for a scene, so slow/full_log.py does that.
+test "a full log refuses a report before its length does, and any other fault comes first" {
+  day_at = [0, 1_096, 1_097].map(days => standing.day_of(Moment.epoch() + days * day))
+  (long_ago, today, tomorrow) = (day_at[0], day_at[1], day_at[2])
+  fair = Review { date: today, summary: "Fine", is_legacy: false }
+  logged = Stamp { staff_id: "rita", name: "rita", at: Moment.epoch() }
+
+  var bank = State {}
+  bank.firms.insert("wages", Firm { name: "Wages" })
+  size = each(9_999, 10_000)
+  for n in 0..size {
+    bank.log.insert(("wages", "{n}"), Entry { fact: :review(fair), logged })
+  }
+
+  unknown: List<Text> = ["nope"]
+  naming = Review { ..fair, covers: Frozen.of(unknown) }
+  assessment = Assessment { date: today, summary: "Unaffected", incident: "nope" }
+  expect refusal_of(bank, :review(Review { ..fair, date: tomorrow }), today) == "400 in_the_future"
+  expect refusal_of(bank, :review(naming), today) == "400 cannot_cover"
+  expect refusal_of(bank, :assessment(assessment), today) == "400 not_exposed"
+
+  too_long = Report { from: long_ago, to: today, summary: "SOC 2" }
+  refusals = [Fact.audit_report(too_long), :review(fair)].map(fact => refusal_of(bank, fact, today))
+  if size == 10_000 {
+    expect refusals == ["409 conflict", "409 conflict"]
+  } else {
+    expect refusals == ["400 period_too_long", "none"]
+  }
 }

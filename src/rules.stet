@@ -129,14 +129,12 @@ pub fn firms_logged(before: State, after: State) -> Set<Text> {
   Set.of(changed_keys(before.log, after.log).map(key => key.0))
 }
 
-pub const max_entries = 10_000
-
 // These keep the tracing of the whole register short enough for one change. A request can break
 // them, so each has a message for its 409.
 pub fn guard_quotas(before: State, after: State, edit tx: Tx) {
   (services, firms) = (after.services.size(), after.firms.size())
   links = after.suppliers.size() + after.subcontractors.size()
-  logs_fit = firms_logged(before, after).all(id => after.log.count_under(id) <= max_entries)
+  logs_fit = firms_logged(before, after).all(id => after.log.count_under(id) <= 10_000)
   tx.guard_rule("service quota", services <= 1_000, message: "The limit is 1,000 services.")
   tx.guard_rule("firm quota", firms <= 10_000, message: "The limit is 10,000 firms.")
   tx.guard_rule("link quota", links <= 50_000, message: "The limit is 50,000 links.")

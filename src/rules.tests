@@ -105,8 +105,8 @@ test "an overdue review stays due" {
   })
 }
 
-fn event(days_after_epoch: Int) -> entries.Event {
-  entries.Event { date: standing.day_of(Moment.epoch() + days_after_epoch * 24h), summary: "Noted" }
+fn date_of(days_after_epoch: Int) -> standing.Day {
+  standing.day_of(Moment.epoch() + days_after_epoch * 24h)
 }
 
 fn signed_by(staff_id: Str, take fact: entries.Fact) -> Entry {
@@ -114,22 +114,22 @@ fn signed_by(staff_id: Str, take fact: entries.Fact) -> Entry {
 }
 
 fn review_by(staff_id: Str, days_after_epoch: Int) -> Entry {
-  entries.Event { date, summary, .. } = event(days_after_epoch)
-  signed_by(staff_id, :review(entries.Review { date, summary, is_legacy: false }))
+  date = date_of(days_after_epoch)
+  signed_by(staff_id, :review(entries.Review { date, summary: "Noted", is_legacy: false }))
 }
 
 fn review_on(day: Int) -> Entry { review_by("ann", day) }
 
 // It's logged on the day that it happens.
 fn incident_on(day: Int) -> Entry {
-  var entry = signed_by("ann", :incident(event(day)))
+  var entry = signed_by("ann", :incident(entries.Incident { date: date_of(day), summary: "Noted" }))
   entry.logged.at = Moment.epoch() + day * 24h
   entry
 }
 
 fn report_on(day: Int) -> Entry {
-  entries.Event { date, summary, .. } = event(day)
-  signed_by("ann", :audit_report(entries.Report { from: date, to: date, summary }))
+  date = date_of(day)
+  signed_by("ann", :audit_report(entries.Report { from: date, to: date, summary: "Noted" }))
 }
 
 // Returns whether a change that puts this entry in a log may also clear cloud's overdue review. The
@@ -138,7 +138,7 @@ fn may_clear(log: [Entry], key: (Text, Text), entry: Entry) -> Bool {
   expect is_allowed_with_log(log, :risk_officer, state => state.log.put(key, entry))
   is_allowed_with_log(log, :risk_officer, state => {
     state.log.put(key, entry)
-    state.standings.put("cloud", standing.Standing(event(0).date))
+    state.standings.put("cloud", standing.Standing(date_of(0)))
   })
 }
 
@@ -285,7 +285,7 @@ fn is_allowed_once_exposed(make_edit: fn(edit State)) -> Bool {
 }
 
 fn exposure_on(day: Int) -> Exposure {
-  date = event(day).date
+  date = date_of(day)
   chain: List<Text> = ["acme", "cloud"]
   Exposure { source: "cloud", incident_date: date, chain, exposed_on: date, began: "1" }
 }
@@ -305,16 +305,20 @@ fn may_clear_exposure(key: (Text, Text), entry: Entry) -> Bool {
   is_allowed_with_log(log, :risk_officer, state => {
     expect state.standing_of("acme").deadline()?.due.exposed_to == "1"
     state.log.put(key, entry)
-    state.standings.put("acme", standing.Standing(event(0).date))
+    state.standings.put("acme", standing.Standing(date_of(0)))
   })
 }
 
 fn major_on(day: Int) -> Entry {
-  signed_by("ann", :incident(entries.Event { ..event(day), severity: :major }))
+  signed_by("ann", :incident(entries.Incident {
+    date: date_of(day),
+    summary: "Noted",
+    severity: :major,
+  }))
 }
 
 fn assessment_of(incident: Str) -> Entry {
-  signed_by("ann", :assessment(entries.Assessment { date: event(0).date, summary: "No", incident }))
+  signed_by("ann", :assessment(entries.Assessment { date: date_of(0), summary: "No", incident }))
 }
 
 test "an overdue exposure is cleared only by its firm's own answer, or by withdrawing its incident" {

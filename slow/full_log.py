@@ -1,5 +1,12 @@
 #!/usr/bin/env python3
-"""Checks which refusal each entry gets once a firm's log is full, and that one can still be withdrawn."""
+"""Checks which refusal each entry gets once a firm's log is full, and that one can still be withdrawn.
+
+It takes about a minute. Run it in an empty folder, with PROGRAM and PORT set.
+"""
+import pathlib
+import sys
+
+sys.path.insert(0, str(pathlib.Path(__file__).resolve().parent.parent / "test"))
 from support.server import Server
 
 ENTRIES = 10_000

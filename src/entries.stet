@@ -3,9 +3,7 @@ import json { Json }
 import time { Date }
 import server/store
 import ./standing { Day, History }
-
-pub type Summary = Text
-  where not it.is_blank() and it.char_count() <= 2_000, "must be 1 to 2,000 characters"
+import ./texts { Summary }
 
 pub type Severity = ordinary | major
 

@@ -11,7 +11,8 @@ import ./paging { Page, Wanted }
 import ./policy { ContractMonths, Tier }
 import ./queries
 import ./standing
-import ./state { database, Firm, Id, name_key, State, TypedName }
+import ./state { database, Firm, State }
+import ./texts { Id, TypedName }
 
 pub fn add_routes(edit router: http.Router<Text>) {
   router.read("GET /firms", list)
@@ -87,9 +88,11 @@ fn list_dependents(
 }
 
 fn save(edit state: State, id: Str, take firm: Firm) {
-  is_new_name = state.firms.get(id)?.name != firm.name
-  namesakes = state.firms.all_with_key(it => it.name, name_key(firm.name)).keys()
-  if is_new_name and namesakes.any(other => other != id) {
+  is_taken = texts.is_name_taken(firm.name, id, state.firms.get(id)?.name, key => {
+    state.firms.all_with_key(it => it.name, key).keys()
+  })
+
+  if is_taken {
     fail error.conflict("a firm has that name", code: "name_taken")
   }
 

@@ -1,11 +1,12 @@
 // Keeps each exposure's follow-up in step with the logs.
 part proofs/follow_ups
 
+import ./changes { changed_keys }
 import ./exposure { Closers, FollowUp }
 import ./fallout { is_followed_up }
 import ./logbook { is_first_closer }
 import ./rules
-import ./state { changed_keys, State }
+import ./state { State }
 
 pub fn update(before: State, edit after: State) {
   claim only_follows_up(old after, after)

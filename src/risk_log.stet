@@ -5,13 +5,12 @@ import server/http { Created, Reply, Request, Response, SignedIn }
 import server/saved_state { Tx }
 import server/verbs { Verbs }
 import ./access { RiskOfficer }
-import ./entries {
-  Assessment, Entry, Incident, Fact, Report, Review, Severity, Stamp, Summary, Withdrawal,
-}
+import ./entries { Assessment, Entry, Incident, Fact, Report, Review, Severity, Stamp, Withdrawal }
 import ./paging { Page, Wanted }
 import ./queries
 import ./standing { Day }
-import ./state { database, looks_blank, State }
+import ./state { database, State }
+import ./texts { TypedSummary }
 
 pub fn add_routes(edit router: http.Router<Text>) {
   router.read("GET /firms/:id/log", list)
@@ -40,9 +39,6 @@ fn list(_: SignedIn<Text>, request: Request, id: Str, wanted: Wanted) -> Page<En
     )
   })
 }
-
-// A summary in a request. `Summary` is looser, since it has to admit every one that was ever saved.
-type TypedSummary = Summary where not looks_blank(it), "must be 1 to 2,000 characters"
 
 type EntryIds = List<Text> where it.size <= 200
 

@@ -1,9 +1,11 @@
 // The rules that every change has to follow, whichever route made it.
 import server/saved_state { Tx }
 import ./access { Role }
+import ./changes { changed_keys, is_unchanged }
 import ./entries { Entry }
 import ./standing { Due }
-import ./state { changed_keys, is_unchanged, name_key, State }
+import ./state { State }
+import ./texts { name_key }
 
 pub fn guard_register(before: State, after: State, edit tx: Tx) {
   is_same = is_unchanged(before.services, after.services)

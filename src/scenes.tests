@@ -125,6 +125,15 @@ pub fn withdraw_entry(officer: TestClient, firm: Str, id: Str) {
   expect officer.post("/firms/{firm}/log/{id}/withdrawal", `{"reason":"Mistake"}`).status() == 200
 }
 
+// Returns the field of a 400, the code of a 409, or any other status.
+pub fn outcome(reply: Reply) -> Text {
+  match reply.status() {
+    400 => "bad {reply.text_at("field")}"
+    409 => reply.text_at("error")
+    else => "{reply.status()}"
+  }
+}
+
 // Returns the firm's deadline as its date and its trigger, followed by its `contract_months` or its
 // exposure's chain if it has one.
 pub fn due(reader: TestClient, firm: Str) -> Text {

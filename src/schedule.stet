@@ -4,6 +4,7 @@ part proofs/schedule
 
 import server/rules as server_rules
 import server/saved_state { Tx }
+import ./changes { changed_keys, is_unchanged }
 import ./consistency {
   follows_the_log, has_every_firm, has_no_stray_log, has_traced, is_in_step, is_traced,
 }
@@ -15,7 +16,7 @@ import ./register { joins, Register }
 import ./rules
 import ./spreading
 import ./standing { Day, History, Standing }
-import ./state { database, is_unchanged, State }
+import ./state { database, State }
 
 // Whether `after` is `before` with a route's edits, which leave this module's tables alone.
 pub spec fn is_edit_of(after: State, before: State) -> Bool {
@@ -217,7 +218,7 @@ fn follow_firms(before: State, edit after: State, today: Day) {
     every id: Text { follows_firm(before, after, id, today) }
   }
 
-  changed = state.changed_keys(before.firms, after.firms)
+  changed = changed_keys(before.firms, after.firms)
   for id in changed {
     invariant if is_edit_of(old after, before) and has_every_firm(before) {
       every other: Text {
@@ -338,7 +339,7 @@ fn firms_followed_up(before: State, after: State) -> Set<Text> {
     }
   }
 
-  Set.of(state.changed_keys(before.follow_ups, after.follow_ups).map(key => key.1))
+  Set.of(changed_keys(before.follow_ups, after.follow_ups).map(key => key.1))
 }
 
 // Traces the whole register again, and saves only the rows that differ.

@@ -7,7 +7,8 @@ import ./access { Procurement }
 import ./paging { Page, Wanted }
 import ./policy { Tier }
 import ./queries
-import ./state { database, Id, name_key, Service, State, TypedName }
+import ./state { database, Service, State }
+import ./texts { Id, TypedName }
 
 pub fn add_routes(edit router: http.Router<Text>) {
   router.read("GET /services", list)
@@ -38,9 +39,11 @@ fn show(_: SignedIn<Text>, request: Request, id: Str) -> ServiceView {
 }
 
 fn save(edit state: State, id: Str, take service: Service) {
-  is_new_name = state.services.get(id)?.name != service.name
-  namesakes = state.services.all_with_key(it => it.name, name_key(service.name)).keys()
-  if is_new_name and namesakes.any(other => other != id) {
+  is_taken = texts.is_name_taken(service.name, id, state.services.get(id)?.name, key => {
+    state.services.all_with_key(it => it.name, key).keys()
+  })
+
+  if is_taken {
     fail error.conflict("a service has that name", code: "name_taken")
   }
 

@@ -2,13 +2,14 @@
 part proofs/spreading
 
 import server/saved_state { Tx }
+import ./changes { changed_keys }
 import ./exposure { Exposure }
 import ./fallout { is_founded, is_near, is_recent, is_spreading }
 import ./logbook { major_at }
 import ./paths { are_shortest, is_within, Paths }
 import ./register { joins, leads }
 import ./standing { Day }
-import ./state { changed_keys, Links, State }
+import ./state { Links, State }
 
 // A new link exposes firms for this many days after the day that an incident was logged.
 const spreading_days = 30

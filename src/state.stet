@@ -1,6 +1,5 @@
 // The stored data. The services, the firms and their links are called the register.
 import time { Date }
-import unicode
 import server/saved_state { Tx }
 import server/store
 import ./consistency { has_no_stray_log, is_in_step }
@@ -12,53 +11,7 @@ import ./policy { ContractMonths, Tier }
 import ./rules
 import ./schedule
 import ./standing { Day, History, OpenExposure, Standing }
-
-// Staff choose each id, so that a chain of them can be read as it is.
-pub type Id = Text
-  where 1 <= it.size <= 40 and it.bytes.all(byte => byte is 'a'..='z' | '0'..='9' | '-'),
-    "must be 1 to 40 lower-case letters, digits or hyphens"
-
-pub type Name = Text
-  where not unicode.trim(it).is_empty() and it.char_count() <= 200, "must be 1 to 200 characters"
-
-// A name in a request. `Name` is looser, since it has to admit every name that was ever saved.
-pub type TypedName = Name
-  where not looks_blank(it), "must be 1 to 200 characters",
-    not it.chars.any(char => unicode.category(char) is :control), "can't have a control character"
-
-fn is_invisible(char: Char) -> Bool {
-  char is '\u{ad}' | '\u{200b}'..='\u{200d}' | '\u{2060}' | '\u{feff}'
-}
-
-pub fn looks_blank(text: Str) -> Bool {
-  text.chars.all(char => char.is_space() or is_invisible(char))
-}
-
-// Names with the same key are the same name.
-pub fn name_key(name: Str) -> Text {
-  var visible = ""
-  for char in name.chars {
-    if not is_invisible(char) { visible.push_char(char) }
-  }
-
-  with_one_i(unicode.name_key(unicode.words(visible).join(" ")))
-}
-
-// Unicode's default key keeps ı apart from i, and has İ as an i with a dot above. This has them all
-// as i.
-fn with_one_i(key: Str) -> Text {
-  dot_above = '\u{307}'
-  var merged = "", is_on_i = false
-  for char in unicode.nfd(key.replace("ı", "i")).chars {
-    if is_on_i and char == dot_above { continue }
-    merged.push_char(char)
-
-    // An accent that sorts before the dot, as one below the letter does, may come between them.
-    is_on_i = char == 'i' or (is_on_i and unicode.nfd("{dot_above}{char}") == "{char}{dot_above}")
-  }
-
-  merged
-}
+import ./texts { Name, name_key }
 
 pub data Service { name: Name, criticality: Tier }
 
@@ -254,42 +207,6 @@ pub fn State.is_linked(self, firm: Str) -> Bool {
   @suppliers.count_by(it => it.used, firm) > 0
     or @subcontractors.count_by(it => it.used, firm) > 0
     or @subcontractors.count_under(firm) > 0
-}
-
-// Returns the keys of the rows that a change has added, edited or removed.
-pub fn changed_keys<K: store.SavedKey, V: Copy + Owned + Equal, By: store.Indexes<K, V>>(
-  before: store.Table<K, V, store.InMemory, By>,
-  after: store.Table<K, V, store.InMemory, By>,
-) -> Set<K> {
-  claim every key: K {
-    if after.has_same_origin(before) and before.row(key) != after.row(key) { result.has(key) }
-  }
-
-  claim if identical(before, after) { result.is_empty() }
-
-  var keys = Set<K>()
-  if is_unchanged(before, after) { return keys }
-  _ = after.all_changes(before, (key, _, _) => {
-    _ = keys.add(key)
-    true
-  })
-
-  // A proof knows what `all_changes` returns, but not which rows it visits.
-  if not after.all_changes(before, (key, _, _) => keys.has(key)) { panic("it visits every change") }
-  keys
-}
-
-pub fn is_unchanged<K: store.SavedKey, V: Copy + Owned + Equal, By: store.Indexes<K, V>>(
-  before: store.Table<K, V, store.InMemory, By>,
-  after: store.Table<K, V, store.InMemory, By>,
-) -> Bool {
-  claim if result and after.has_same_origin(before) {
-    every key: K { before.row(key) == after.row(key) }
-  }
-
-  claim if identical(before, after) { result }
-
-  after.all_changes(before, (_, _, _) => false)
 }
 
 pub State is saved_state.Stored {

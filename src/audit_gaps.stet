@@ -6,7 +6,7 @@ import server/http { Request, SignedIn }
 import server/verbs { Verbs }
 import ./coverage { Days }
 import ./logbook
-import ./paging { Page, Wanted }
+import ./paging { Page, PageQuery }
 import ./policy { Tier }
 import ./queries
 import ./standing
@@ -89,11 +89,11 @@ fn show(_: SignedIn<Text>, request: Request, id: Str, window: Window) -> Gaps {
 }
 
 // Lists the firms that have a gap, of those that a service relies on.
-fn list(_: SignedIn<Text>, request: Request, window: Window, wanted: Wanted) -> Page<Gaps> {
-  queries.allow_only(request, queries.names_in<Window> + queries.names_in<Wanted>)
+fn list(_: SignedIn<Text>, request: Request, window: Window, page: PageQuery) -> Page<Gaps> {
+  queries.allow_only(request, queries.names_in<Window> + queries.names_in<PageQuery>)
   days = window.days(standing.day_of(Clock.now()))
   database.read(request, state => {
-    paging.of(state.standings.all().page(wanted.cursor, wanted.limit, (id, firm) => {
+    paging.of(state.standings.all().page(page.cursor, page.limit, (id, firm) => {
       if firm.reliance is none { return none }
       found = gaps_of(state, id, days)
       if found.gaps.is_empty() { none } else { found }

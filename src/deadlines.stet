@@ -1,10 +1,9 @@
 // The list of review deadlines, and how a deadline and its explanation are sent.
-import error
 import json { Json }
 import time { Date }
 import server/http { Request, SignedIn }
 import server/verbs { Verbs }
-import ./paging { Page, PageSize }
+import ./paging { Page, PageQuery }
 import ./policy { ContractMonths, Tier }
 import ./queries
 import ./standing { Deadline, Reliance, Trigger }
@@ -67,26 +66,25 @@ pub fn view(state: State, firm: Str, deadline: Deadline, today: Date) -> Deadlin
   }
 }
 
-data Wanted is http.Query {
-  due_by: Date?,
-  overdue: Bool??,  // A plain optional would let `overdue=` list everything.
-  cursor: Text = "",
-  limit: PageSize = 50,
-}
+data DeadlineFilter is http.Query { due_by: Date?, overdue: queries.Flag }
 
 // The earliest come first.
-fn list(_: SignedIn<Text>, request: Request, wanted: Wanted) -> Page<DeadlineView> {
-  queries.allow_only(request, queries.names_in<Wanted>)
+fn list(
+  _: SignedIn<Text>,
+  request: Request,
+  filter: DeadlineFilter,
+  page: PageQuery,
+) -> Page<DeadlineView> {
+  queries.allow_only(request, queries.names_in<DeadlineFilter> + queries.names_in<PageQuery>)
   today = standing.day_of(Clock.now())
   database.read(request, state => {
     var rows = state.standings.all_by(it => it.due_on)
-    if wanted.due_by is some(last) { rows = rows.through(last) }
-    if wanted.overdue is some(sent) {
-      is_overdue = error.check_field("overdue", sent, "it has to be true or false")
+    if filter.due_by is some(last) { rows = rows.through(last) }
+    if queries.read_flag("overdue", filter.overdue) is some(is_overdue) {
       rows = if is_overdue { rows.before(today) } else { rows.from(today) }
     }
 
-    paging.of(rows.page(wanted.cursor, wanted.limit, (id, firm) => {
+    paging.of(rows.page(page.cursor, page.limit, (id, firm) => {
       deadline = firm.deadline() else panic("only a firm with a deadline is in the index")
       view(state, id, deadline, today)
     }))

@@ -7,7 +7,7 @@ import server/verbs { Verbs }
 import ./access { Procurement }
 import ./deadlines { DeadlineView, RelianceView }
 import ./network { Network }
-import ./paging { Page, Wanted }
+import ./paging { Page, PageQuery }
 import ./policy { ContractMonths, Tier }
 import ./queries
 import ./standing
@@ -52,12 +52,12 @@ fn view(state: State, id: Str, today: Date) -> FirmView {
   }
 }
 
-fn list(_: SignedIn<Text>, request: Request, wanted: Wanted) -> Page<FirmView> {
-  queries.allow_only(request, queries.names_in<Wanted>)
+fn list(_: SignedIn<Text>, request: Request, page: PageQuery) -> Page<FirmView> {
+  queries.allow_only(request, queries.names_in<PageQuery>)
   today = standing.day_of(Clock.now())
   database.read(request, state => {
     rows = state.firms.all()
-    paging.of(rows.page(wanted.cursor, wanted.limit, (id, _) => view(state, id, today)))
+    paging.of(rows.page(page.cursor, page.limit, (id, _) => view(state, id, today)))
   })
 }
 
@@ -74,13 +74,13 @@ fn list_dependents(
   _: SignedIn<Text>,
   request: Request,
   id: Str,
-  wanted: Wanted,
+  page: PageQuery,
 ) -> Page<Dependent> {
-  queries.allow_only(request, queries.names_in<Wanted>)
+  queries.allow_only(request, queries.names_in<PageQuery>)
   database.read(request, state => {
     if not state.firms.has(id) { fail error.not_found() }
     network = Network(state)
-    paging.of(state.services.all().page(wanted.cursor, wanted.limit, (service_id, service) => {
+    paging.of(state.services.all().page(page.cursor, page.limit, (service_id, service) => {
       chain = try network.chain(service_id, id)
       Dependent { service: service_id, criticality: service.criticality, chain }
     }))

@@ -13,7 +13,7 @@ import ./access { Role }
 import ./accounts
 import ./audit_gaps
 import ./deadlines
-import ./exposures
+import ./exposure_routes
 import ./firms
 import ./links
 import ./risk_log
@@ -37,7 +37,7 @@ fn add_routes(edit router: http.Router<Text>) {
   })
 
   deadlines.add_routes(edit router)
-  exposures.add_routes(edit router)
+  exposure_routes.add_routes(edit router)
   audit_gaps.add_routes(edit router)
   router.health("/healthz", () => true)
 }

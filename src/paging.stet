@@ -6,7 +6,7 @@ import server/store
 pub type PageSize = Int where 1 <= it <= 200
 
 // `cursor` is the `next` of the page before.
-pub data Wanted is http.Query { cursor: Text = "", limit: PageSize = 50 }
+pub data PageQuery is http.Query { cursor: Text = "", limit: PageSize = 50 }
 
 pub data Page<Item> { items: List<Item>, next: Text? }
 pub Page<Item: Json> is Json { writes_null = true }

@@ -6,7 +6,7 @@ import server/saved_state { Tx }
 import server/verbs { Verbs }
 import ./access { RiskOfficer }
 import ./entries { Assessment, Entry, Incident, Fact, Report, Review, Severity, Stamp, Withdrawal }
-import ./paging { Page, Wanted }
+import ./paging { Page, PageQuery }
 import ./queries
 import ./standing { Day }
 import ./state { database, State }
@@ -29,14 +29,12 @@ fn view(id: Str, entry: Entry) -> EntryView {
 }
 
 // The newest come first.
-fn list(_: SignedIn<Text>, request: Request, id: Str, wanted: Wanted) -> Page<EntryView> {
-  queries.allow_only(request, queries.names_in<Wanted>)
+fn list(_: SignedIn<Text>, request: Request, id: Str, page: PageQuery) -> Page<EntryView> {
+  queries.allow_only(request, queries.names_in<PageQuery>)
   database.read(request, state => {
     if not state.firms.has(id) { fail error.not_found() }
     rows = state.log.all().under(id).reversed()
-    paging.of(
-      rows.page(wanted.cursor, wanted.limit, ((_, entry_id), entry) => view(entry_id, entry))
-    )
+    paging.of(rows.page(page.cursor, page.limit, ((_, entry_id), entry) => view(entry_id, entry)))
   })
 }
 

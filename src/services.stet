@@ -4,7 +4,7 @@ import json { Json }
 import server/http { Created, Reply, Request, Response, SignedIn }
 import server/verbs { Verbs }
 import ./access { Procurement }
-import ./paging { Page, Wanted }
+import ./paging { Page, PageQuery }
 import ./policy { Tier }
 import ./queries
 import ./state { database, Service, State }
@@ -26,10 +26,10 @@ fn view(state: State, id: Str) -> ServiceView {
   ServiceView { id, name: service.name, criticality: service.criticality, suppliers }
 }
 
-fn list(_: SignedIn<Text>, request: Request, wanted: Wanted) -> Page<ServiceView> {
-  queries.allow_only(request, queries.names_in<Wanted>)
+fn list(_: SignedIn<Text>, request: Request, page: PageQuery) -> Page<ServiceView> {
+  queries.allow_only(request, queries.names_in<PageQuery>)
   database.read(request, state => {
-    paging.of(state.services.all().page(wanted.cursor, wanted.limit, (id, _) => view(state, id)))
+    paging.of(state.services.all().page(page.cursor, page.limit, (id, _) => view(state, id)))
   })
 }
 

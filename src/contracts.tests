@@ -100,7 +100,7 @@ test "an interval can make a firm overdue at once" {
   })
 }
 
-test "an interval applies only while every service that relies on the firm allows it" {
+test "an interval applies only while it's no longer than the months of its firm's tier" {
   with_bank((pat, _) => {
     give_interval(pat, "host", 7)
     expect pat.get("/firms/host").int_at("contract_months") == 7

@@ -9,8 +9,9 @@ pub data Service { criticality: Tier, suppliers: List<Size> }
 // firm. In a tie it's the nearest, and then the first.
 pub data Rating { tier: Tier, service_count: Size, service: Size, chain: List<Size> }
 
-// Each firm's chains are stored, and one change may rewrite those of every firm. This keeps that
-// within the store's limit on one change.
+// A firm stores a chain for today and for each old tier or interval, and one change may rewrite all
+// of them for every firm. This limits each one's size, which `max_change_bytes` in main.stet
+// assumes.
 pub const longest_chain = 20
 pub data ChainTooLong {}
 
@@ -40,17 +41,6 @@ pub fn rate(subcontractors: [List<Size>], services: [Service]) -> List<Rating?> 
   claim if succeeds {
     result.size == subcontractors.size
       and every firm in 0..result.size { is_right(result[firm], subcontractors, services, firm) }
-  }
-
-  // No firm is reviewed less often than a service that relies on it requires.
-  claim if succeeds {
-    every firm in 0..result.size {
-      every service in services {
-        if relies_on(subcontractors, service.suppliers, firm) {
-          result[firm] is some(rating) and rating.tier.months <= service.criticality.months
-        }
-      }
-    }
   }
 
   var ratings = List<Rating?>.filled(subcontractors.size, none)

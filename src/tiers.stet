@@ -45,6 +45,7 @@ pub fn rate(subcontractors: [List<Size>], services: [Service]) -> List<Rating?> 
 
   var ratings = List<Rating?>.filled(subcontractors.size, none)
   for number, service in services {
+    // Each rating is right for the services that have been counted so far.
     invariant every firm in 0..ratings.size {
       is_right(ratings[firm], subcontractors, services[..number], firm)
     }

@@ -4,8 +4,13 @@ An HTTP service that brings a bank's supplier reviews due, according to what dep
 supplier. It follows each service through its suppliers to their subcontractors, and returns review
 deadlines, the chain that explains each one, and gaps in audit coverage.
 
-A firm takes the tier of the most critical service that relies on it, and one tier higher if three
-or more services do. NOTES.md has the finer rules.
+Procurement staff record the bank's *services*, the *firms* that supply them or subcontract for
+those that do, and the *links* that say who uses whom. Together these are the *register*. A service
+*relies on* a firm if a *chain* of links leads to it. Risk officers write each firm's *log* of
+reviews, incidents and audit reports, and *withdraw* an entry that was a mistake.
+
+A firm's *tier* sets how often it's reviewed. It takes the tier of the most critical service that
+relies on it, and one tier higher if three or more services *share* it.
 
 | Tier | Reviewed every | First review, or one after an incident, within |
 |-|-|-|
@@ -14,13 +19,19 @@ or more services do. NOTES.md has the finer rules.
 | `medium` | 24 months | 60 days |
 | `low` | 36 months | 90 days |
 
+Lowering a tier never erases a review that's already overdue. When a firm's tier falls, or no
+service relies on it any more, it remembers the *lost tier*. A review that was overdue under that
+tier is *kept*, which means that it stays due, with the date and the explanation that it had.
+NOTES.md has the finer rules.
+
 ## Running it
 
     stet build
     ADMIN_NAME=ada ADMIN_PASSWORD='a long password' tmp/main
 
-It listens on `HOST` and `PORT` (127.0.0.1:8080), answers to the names in `HOSTS`, and saves its data
-in the folder `DATA` (data). In another shell:
+It listens on `HOST` and `PORT` (127.0.0.1:8080), answers to the names in `HOSTS`, and saves its
+data in the folder `DATA` (data). In another shell, this adds two staff, records a critical service
+whose supplier has a subcontractor, logs a review and an audit report, and asks what's due.
 
 ```sh
 call() { curl -sS -X "$2" "127.0.0.1:8080$3" -H "Authorization: Bearer $1" ${4:+--json "$4"}; echo; }
@@ -58,6 +69,10 @@ same explanation, and `tier_lowered_on` would say when.
  "tier_lowered_on":null,"exposure":null,"contract_months":null}
 ```
 
+### Upgrading
+**Stop the server and back up its data folder before you upgrade.** A new build opens older data and
+may upgrade it, and earlier builds refuse data that has been upgraded.
+
 ## Routes
 
 | Who | Route | Body, or what it returns |
@@ -88,12 +103,25 @@ same explanation, and `tier_lowered_on` would say when.
 | `admin` | `GET`, `POST /staff` | `name`, `password`, `role` |
 | | `DELETE /staff/:id` | Disables the account |
 
-An id is up to 40 lower-case letters, digits and hyphens. Periods include both ends. Lists other
-than the staff's come in pages of `items`: pass `limit` (up to 200), and a page's `next` as
-`cursor`. A refusal has an `error` code and a `message`. To retry a write safely, send an
-`Idempotency-Key`. A GET that needs sign-in answers 400 to a query parameter that it doesn't take,
-and names it in `field`.
+Periods include both ends. Lists other than the staff's come in pages of `items`. A page has 50,
+unless you pass a `limit` of 1 to 200. For the next page, pass this one's `next` as `cursor`.
 
+A refusal has an `error` code and a `message`. A GET that needs sign-in answers 400 to a query
+parameter that it doesn't take, and names it in `field`. To retry a write safely, send an
+`Idempotency-Key`.
+
+## Firms and names
+A firm that any service has ever relied on, through any chain, can't be removed (409
+`was_relied_on`). Recording it again under another id and name can't be detected.
+
+A firm can't be given another firm's name, nor a service another service's (409 `name_taken`). Names
+are shown as typed, but compared without case, U+00AD, U+200B to U+200D, U+2060 or U+FEFF, and with
+each run of white space as one space, and none at either end. I, i, ı and İ are one letter. Other
+look-alikes, such as a Cyrillic letter for a Latin one, aren't caught. A name with a control
+character gets 400. So does a name, a summary or a withdrawal's reason that has only white space and
+those ignored characters. What's already stored stays, even if it clashes or looks blank.
+
+## Reviews and audit reports
 A review covers an incident that was logged before it and isn't dated after it, if the incident was
 logged on or before the review's date, or the review names it in `covers`. That's a list of up to
 200 entry ids, and is how old records are loaded. Each must be an incident that the firm had or was
@@ -105,38 +133,6 @@ A new audit report may cover up to 1,096 days. A longer one gets 400 `period_too
 refused for another reason. Longer ones that are already stored count until they're withdrawn, so
 look through old reports for mistyped years.
 
-A firm that any service has ever relied on, through any chain, can't be removed (409
-`was_relied_on`). Recording it again under another id and name can't be detected.
-
-A firm can't be given another firm's name, nor a service another service's (409 `name_taken`). Names
-are shown as typed, but compared without case, U+00AD, U+200B to U+200D, U+2060 or U+FEFF, and with
-each run of white space as one space, and none at either end. I, i, ı and İ are one letter. Other
-look-alikes, such as a Cyrillic letter for a Latin one, aren't caught. A name with a control
-character gets 400. So does a name, a summary or a withdrawal's reason that has only white space and
-those ignored characters. What's already stored is kept, even if it clashes or looks blank.
-
-It holds up to 1,000 services, 10,000 firms, 50,000 links and 10,000 log entries for each firm. The
-shortest chain from a service to a firm may have 20 firms. Past those, a write gets 409. With the
-register full and every service relying on every firm, the slowest write took about 0.5 s, and the
-server used about 220 MB (slow/largest.py). Logs are kept in memory too, and have no limit in total:
-300,000 entries of 2,000 letters each took about 750 MB, and one firm's full log of reviews that
-each name 200 incidents took about 330 MB (slow/most_named.py).
-
-Those costs grow with the firms' pasts. Besides today's chain, a firm keeps up to one for each
-interval that was lengthened, and one for each tier that it lost under each interval. These are for
-a full register with the longest chains and ids.
-
-| Chains that every firm keeps | Slowest write | Memory | Measured by |
-|-|-|-|-|
-| 15 | About 1.2 s | 950 MB | test/many_large_writes.py |
-| 50 | About 6 to 9 s | 3.5 GB | slow/most_remembered.py |
-
-Even a small write can take that long, if it's left to rewrite the journal, and other writers wait
-meanwhile. With 50 chains, the journal took up to 11 GB of disk. One write may save 512 MiB, which
-has room for those 50. With more, one that changes all 10,000 firms' tiers or deadlines may get 413,
-and save nothing. A write that needs over 20 s of processor time gets 422, or 500 if it may have
-been saved.
-
 ## Contract intervals
 A firm's `contract_months` is a whole number from 1 to 36, or null for none. Its periodic review is
 due that many months after its latest review, in place of its tier's months, so setting one can make
@@ -147,7 +143,7 @@ relies on.
 
 There are two things that an interval can't do.
 - **Outrank the tier.** While it's longer than the months of the firm's tier, sharing included, it's
-  kept and shown, but the tier's months apply. The same goes for a tier that the firm has lost.
+  saved and shown, but the tier's months apply. The same goes for a tier that the firm has lost.
 - **Put off an overdue review.** A longer interval, or null, is saved, but a review that's already
   overdue stays due, even if that's only shown later, by a late entry or a withdrawal. Its deadline
   keeps the `contract_months` and `because` that it had then, with `tier_lowered_on` null.
@@ -156,7 +152,8 @@ There are two things that an interval can't do.
 Logging a major incident exposes every other firm that uses its firm, by a chain of up to 20 firms,
 counting both ends. No service need rely on them. A firm that gains such a chain by the 30th day
 after the day of logging is exposed then. Links that were removed before the logging aren't known,
-so they expose nobody, even if they were in place on the incident's date.
+so they expose nobody, even if they were in place on the incident's date. An ordinary incident
+affects only its own firm.
 
 A firm is exposed once to each incident, and keeps that day and a chain that was shortest then.
 Removing links never ends an exposure, and a firm that was ever exposed can't be removed (409
@@ -182,14 +179,47 @@ logged, and then by firm. Each has `firm`, `incident`, `incident_date`, `chain`,
 `closed_by`, which is the first logged entry that closes it, or null. An unknown `firm`, or an
 `incident` that was never a major one, gets 404.
 
-A write that would make over 20,000 exposures gets 409, and saves nothing. A link that's refused for
-this is on no chain, so it raises no tier or count, gives no deadline and exposes nobody. Staff have
-to track that dependence by hand, and send the link again once enough of those incidents have been
-withdrawn, or were logged over 30 days ago. It then exposes nobody to those, but only to the rest.
+## Limits
 
-Exposures have no limit in total, and are kept in memory. A link that made 19,960 with the longest
-chains took about 1 s. A million exposures took about 600 MB, and restoring a link that they all
-used took 1.2 s (slow/most_exposed.py).
+| What | At most | Past that |
+|-|-|-|
+| An id | 40 lower-case letters, digits and hyphens | 400 |
+| A firm's or a service's name | 200 characters | 400 |
+| A summary, or a withdrawal's reason | 2,000 characters | 400 |
+| The register | 1,000 services, 10,000 firms and 50,000 links | 409 |
+| One firm's log | 10,000 entries | 409 |
+| The shortest chain from a service to a firm | 20 firms | 409 |
+| New exposures in one write | 20,000 | 409 |
+| The data that one write saves | 512 MiB | 413 |
+| One write's processor time | 20 s | 422, or 500 if it may have been saved |
+
+A 409 saves nothing, so a link that's refused for making too many exposures is on no chain. It
+raises no tier or count, gives no deadline and exposes nobody. Staff have to track that dependence
+by hand, and send the link again once enough of those incidents have been withdrawn, or were logged
+over 30 days ago. It then exposes nobody to those, but only to the rest.
+
+## Time and memory
+All of the data is held in memory, and the logs and exposures have no limit in total.
+
+| The data | Slowest write | Memory | Measured by |
+|-|-|-|-|
+| A full register, with every service relying on every firm | About 0.5 s | 220 MB | slow/largest.py |
+| The same, with 15 chains stored for every firm | About 1.2 s | 950 MB | test/many_large_writes.py |
+| The same, with 50 | About 6 to 9 s | 3.5 GB | slow/most_remembered.py |
+| A million exposures | About 1.2 s | 600 MB | slow/most_exposed.py |
+
+A link that made 19,960 exposures with the longest chains took about 1 s. 300,000 log entries of
+2,000 letters each took about 750 MB, and one firm's full log of reviews that each name 200
+incidents took about 330 MB (slow/most_named.py).
+
+The costs grow with the firms' pasts. Besides today's chain, a firm stores up to one for each
+interval that was lengthened, and one for each tier that it lost under each interval. One write has
+room for 50 of the longest chains for each of 10,000 firms. With more, a write that changes all of
+their tiers or deadlines may get 413.
+
+Changes are saved in a journal on disk, which took up to 11 GB with 50 chains. Even a small write
+can be as slow as the table says, if it's left to rewrite that journal, and other writers wait
+meanwhile.
 
 ## What to watch for
 - Only an overdue review is kept. Lowering a tier or lengthening an interval still puts a review off
@@ -276,21 +306,30 @@ exposure's.
 
 ## What's only tested
 These are tested against a plain model (src/model.tests), over HTTP, and by examples.
-- That fair requests are accepted, and save what was asked for.
-- Which entries a review may name in `covers`, and which an assessment may be of.
-- Turning stored rows into replies, with their order, their pages and their filters.
-- That an exposure's chain is a shortest one.
-- Which of several equally critical services explains a tier, and that its chain is a shortest one.
-- Which tier, interval, trigger or exposure explains a deadline in a tie.
-- That a deadline shows an interval that's the same as the tier's months, and not one that's longer.
+- Fair requests are accepted, and save what was asked for.
+- A review's `covers` and an assessment may name just the incidents described above.
+- Replies match the stored rows, in the right order, pages and filters.
+- The chain of an exposure or a tier is a shortest one.
+- Ties between services, tiers, intervals, triggers and exposures are broken by the stated rules.
+- A deadline shows an interval that's the same as the tier's months, and not one that's longer.
 
-These are tested by examples or by simulation: the policy's numbers of months and days, which day it
-is, reading an audit window from a query, that the ids of log entries keep their order when the
-clock is set back, that only a chain of over 20 firms is refused as too long, the limit of 20,000
-exposures, that of 1,096 days in a report, that a full register takes every write, sign-in, staff
-who act at once, and that an acknowledged write survives a crash or a disk fault.
+These are tested by examples, by generated inputs or by simulation.
+- Each tier has the months and days in the table above, and the server knows which day it is.
+- An audit window is read correctly from a query.
+- The ids of log entries keep their order when the clock is set back.
+- Only a chain of over 20 firms is refused as too long.
+- The limits on ids, names, summaries, new exposures and a report's days are as given.
+- An entry with several faults gets the right refusal, also when its log is full.
+- A full register takes every write.
+- Names that read the same are treated as the same, and texts that look blank are refused.
+- Each GET that needs sign-in takes just its own query parameters.
+- Staff can sign in and out, and strangers are refused.
+- Staff who act at once don't undo each other's work.
+- An acknowledged write survives a crash or a disk fault.
 
-Which names count as the same, and which texts look blank, is tested on drawn spellings, and query
-parameters on every GET route. That an earlier release's data opens with every name, entry and
-deadline as it was, but for a deadline whose contract undid the raise for sharing, and that its
-reviews go on covering what they did, is tested on four saved samples (test/upgrade.py).
+Upgrades are tested on the data of four earlier releases (test/upgrade.py). It opens with every
+name, entry and deadline as it was, except for a deadline whose contract undid the raise for
+sharing. Its reviews go on covering the incidents that they did.
+
+To run the proofs and the tests, use `stet prove --thorough` and `stet test --thorough --scripts`.
+The scripts in slow/ are run by hand, and each says how.

@@ -1,4 +1,5 @@
 // The list of review deadlines, and how a deadline and its explanation are sent.
+import format
 import json { Json }
 import time { Date }
 import server/http { Request, SignedIn }
@@ -66,21 +67,21 @@ pub fn view(state: State, firm: Str, deadline: Deadline, today: Date) -> Deadlin
   }
 }
 
-data DeadlineFilter is http.Query { due_by: Date?, overdue: queries.Flag }
+data DeadlineQuery is http.Query {
+  due_by: Date?,
+  overdue: queries.Flag,
+  page: format.Flat<PageQuery>,
+}
 
 // The earliest come first.
-fn list(
-  _: SignedIn<Text>,
-  request: Request,
-  filter: DeadlineFilter,
-  page: PageQuery,
-) -> Page<DeadlineView> {
-  queries.allow_only(request, queries.names_in<DeadlineFilter> + queries.names_in<PageQuery>)
+fn list(_: SignedIn<Text>, request: Request, query: DeadlineQuery) -> Page<DeadlineView> {
+  queries.allow_only(request, queries.names_in<DeadlineQuery>)
+  page = query.page.value
   today = standing.day_of(Clock.now())
   database.read(request, state => {
     var rows = state.standings.all_by(it => it.due_on)
-    if filter.due_by is some(last) { rows = rows.through(last) }
-    if queries.read_flag("overdue", filter.overdue) is some(is_overdue) {
+    if query.due_by is some(last) { rows = rows.through(last) }
+    if queries.read_flag("overdue", query.overdue) is some(is_overdue) {
       rows = if is_overdue { rows.before(today) } else { rows.from(today) }
     }
 

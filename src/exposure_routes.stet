@@ -1,5 +1,6 @@
 // The list of exposures, for staff to follow up.
 import error
+import format
 import json { Json }
 import time { Date }
 import server/http { Request, SignedIn }
@@ -27,26 +28,27 @@ fn view(firm: Str, incident: Str, exposure: Exposure, follow_up: FollowUp) -> Ex
   ExposureView { firm, incident, incident_date, chain, exposed_on, closed_by: follow_up.closed_by }
 }
 
-data ExposureFilter is http.Query { firm: Text?, incident: Text?, open: queries.Flag }
+data ExposureQuery is http.Query {
+  firm: Text?,
+  incident: Text?,
+  open: queries.Flag,
+  page: format.Flat<PageQuery>,
+}
 
 // They come in the order that the incidents were logged, and then by firm.
-fn list(
-  _: SignedIn<Text>,
-  request: Request,
-  filter: ExposureFilter,
-  page: PageQuery,
-) -> Page<ExposureView> {
-  queries.allow_only(request, queries.names_in<ExposureFilter> + queries.names_in<PageQuery>)
-  open = queries.read_flag("open", filter.open)
+fn list(_: SignedIn<Text>, request: Request, query: ExposureQuery) -> Page<ExposureView> {
+  queries.allow_only(request, queries.names_in<ExposureQuery>)
+  open = queries.read_flag("open", query.open)
+  page = query.page.value
   database.read(request, state => {
-    if filter.incident is some(id) and state.log.count_by(it => it.major, id) == 0 {
+    if query.incident is some(id) and state.log.count_by(it => it.major, id) == 0 {
       fail error.not_found()
     }
 
-    if filter.firm is some(firm) {
-      of_firm(state, firm, filter.incident, open, page)
+    if query.firm is some(firm) {
+      of_firm(state, firm, query.incident, open, page)
     } else {
-      of_all(state, filter.incident, open, page)
+      of_all(state, query.incident, open, page)
     }
   })
 }

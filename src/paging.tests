@@ -27,3 +27,11 @@ test "a page has 50 items, unless `limit` asks for 1 to 200" {
     }
   })
 }
+
+test "a cursor that can't be decoded is refused before a bad filter" {
+  scenes.with_server(() => {
+    for path in ["/deadlines?overdue=maybe", "/exposures?open=maybe"] {
+      expect scenes.signed_in("ada").get("{path}&cursor=%ff").text_at("field") == "cursor"
+    }
+  })
+}

@@ -55,12 +55,11 @@ type Source = current_tier | lost_tier(Date) | old_interval
 
 // The earliest comes first. In a tie that's today's tier, then the lost tiers from the latest day
 // back, and then the old intervals.
-fn Owed.order(self) -> (Int, Int, Int) {
-  day = @due.on.day_number()
+fn Owed.order(self) -> (Date, Int, Int) {
   match @source {
-    :current_tier => (day, 0, 0)
-    :lost_tier(until) => (day, 1, -until.day_number())
-    :old_interval => (day, 2, 0)
+    :current_tier => (@due.on, 0, 0)
+    :lost_tier(until) => (@due.on, 1, -until.day_number())
+    :old_interval => (@due.on, 2, 0)
   }
 }
 
